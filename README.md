@@ -1,0 +1,3 @@
+# Rally Service Countdown
+
+A TCP console that plans a rally car's service stop.

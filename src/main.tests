@@ -1,0 +1,66 @@
+// These tests run the real main on a simulated network, disk and clock.
+import server/scenarios {
+  checkpoint, power_loss, send_sigterm, set_disk_fault, start, wait, write_bytes,
+}
+
+with scenarios
+
+fn with_server(scenario: fn()) {
+  scenarios.run(main, settings: ["--listen", "127.0.0.1:8090"], scenario)
+}
+
+// Types a line at the named console, which stays open, and returns all that arrives.
+fn send(console: Str, line: Str) -> Text {
+  write_bytes(console, "{line}\n", 5s).bytes().utf8_lossy().trim_end()
+}
+
+test "consoles share the crew, and it survives a power failure" {
+  with_server(() => {
+    expect send("chief", "MECHANIC Väinö brakes,Engine") == "OK väinö is in the crew"
+    power_loss()
+    start([])
+    expect send("tablet", "status\r").contains("  mechanic  väinö  brakes,engine\n")
+  })
+}
+
+test "a caller that doesn't open with a command is cut off, but a chief's typo is forgiven" {
+  with_server(() => {
+    reply = write_bytes("stranger", "EHLO example\nMECHANIC eve\n", 1s)
+    expect reply.bytes() == "ERR unknown: that isn't a command. Try HELP\n"
+    expect reply.is_closed()
+
+    expect send("chief", "HELP").contains("MECHANIC name")
+    expect send("chief", "STAUTS").starts_with("ERR unknown")
+    wait(1h)
+    status = send("chief", "\nSTATUS")
+    expect status.ends_with("OK") and not status.contains("eve")
+  })
+}
+
+test "a line that's too long ends the connection" {
+  with_server(() => {
+    reply = write_bytes("chief", "MECHANIC {"a".repeat(2_000)}\n", 1s)
+    expect reply.bytes() == "ERR long: a line can have 1024 bytes\n"
+    expect reply.is_closed()
+  })
+}
+
+test "a change that can't be saved isn't confirmed or shown" {
+  with_server(() => {
+    set_disk_fault(:full)
+    expect send("chief", "MECHANIC aino").starts_with("ERR unsaved")
+    expect not send("chief", "STATUS").contains("aino")
+    set_disk_fault(:ok)
+    expect send("chief", "MECHANIC aino") == "OK aino is in the crew"
+  })
+}
+
+test "a shutdown doesn't wait for an idle console" {
+  with_server(() => {
+    expect send("chief", "STATUS").ends_with("OK")
+    since = checkpoint()
+    send_sigterm()
+    expect since.exit_codes() == [0]
+    expect checkpoint().at - since.at < 1_000
+  })
+}
