@@ -1,16 +1,32 @@
 // Reads a line that was typed at a console. Case doesn't matter.
 import unicode
+import ./jobs { Details, Importance, Mechanic, Position, Stance }
 import ./refusal { Refusal }
-import ./stop { Mechanic }
+import ./timing { Span }
 
 const max_name_length = 32
 
+pub const details_form = "time safety|worth position,... raised|lowered|either [skills=a,b]"
+
 pub type Request = help | status | change(Command)
 
-pub type Command = set_mechanic(name: Text, Mechanic)
+pub type Command =
+  | set_mechanic(name: Text, Mechanic)
+  | dismiss(name: Text)
+  | add_job(name: Text, Details)
+  | amend_job(name: Text, Details)
+  | drop(job: Text)
+  | keep(job: Text)
+  | maybe(job: Text)
 
 pub table Verb | form: Str                   | purpose: Str {
   mechanic     | "MECHANIC name [skill,...]" | "add a mechanic, or change their skills"
+  dismiss      | "DISMISS name"              | "take a mechanic out of the crew"
+  job          | "JOB name details"          | "list a job"
+  amend        | "AMEND name details"        | "correct a job that hasn't started"
+  drop         | "DROP job"                  | "leave a job out of every plan"
+  keep         | "KEEP job"                  | "have a job in every plan, even if it brings a penalty"
+  maybe        | "MAYBE job"                 | "undo DROP or KEEP, and let the plan decide"
   status       | "STATUS"                    | "show how the stop stands"
   help         | "HELP"                      | "show this list"
 }
@@ -32,8 +48,59 @@ fn parse_command(verb: Verb, arguments: [Str]) -> Command {
     (:mechanic, [name]) => :set_mechanic(parse_name(name), Mechanic { skills: [] })
     (:mechanic, [name, skills]) =>
       :set_mechanic(parse_name(name), Mechanic { skills: parse_names(skills) })
+    (:dismiss, [name]) => :dismiss(parse_name(name))
+    (:job, [name, ..]) => :add_job(parse_name(name), parse_details(arguments[1..]))
+    (:amend, [name, ..]) => :amend_job(parse_name(name), parse_details(arguments[1..]))
+    (:drop, [job]) => :drop(parse_name(job))
+    (:keep, [job]) => :keep(parse_name(job))
+    (:maybe, [job]) => :maybe(parse_name(job))
     else => fail Refusal.usage(verb.form)
   }
+}
+
+fn parse_details(words: [Str]) -> Details {
+  [duration, importance, positions, stance, ..] =
+    words else fail Refusal.usage("a job's details are {details_form}")
+  var details = Details {
+    duration: parse_span(duration),
+    importance: parse_importance(importance),
+    positions: parse_positions(positions),
+    stance: parse_stance(stance),
+  }
+
+  for word in words[4..] {
+    match word.cut('=') {
+      ("skills", some(names)) if details.skills.is_empty() => details.skills = parse_names(names)
+      else => fail bad(word, "skills=..., given once")
+    }
+  }
+
+  details
+}
+
+fn parse_span(word: Str) -> Span {
+  timing.parse_span(word) else fail bad(word, "a time from 1s to 1440m, such as 4m30s")
+}
+
+fn parse_importance(word: Str) -> Importance {
+  if word == "safety" { return :safety }
+  :worth(timing.parse_span(word) else fail bad(word, "safety, or the job's worth, such as 20s"))
+}
+
+fn parse_positions(word: Str) -> List<Position> {
+  var positions = List<Position>()
+  for label in word.split(',') {
+    position = Position.all.first_where(each => each.label == label)
+      else fail bad(label, "one of {Position.all.map(each => each.label).join(", ")}")
+    positions.push_unique(position)
+  }
+
+  positions
+}
+
+fn parse_stance(word: Str) -> Stance? {
+  if word == "either" { return none }
+  Stance.from_name(word) else fail bad(word, "raised, lowered or either")
 }
 
 // Names are shown on every console, so they can't hold a control character.

@@ -5,6 +5,10 @@ pub type Refusal =
   | usage(form: Text)
   | bad(word: Text, expected: Text)
   | full(limit: Int, things: Text)
+  | missing(kind: Text, name: Text)
+  | exists(job: Text)
+  | unskilled(job: Text)
+  | safety(job: Text)
 
 // The line that a console gets: a code for programs, and then a sentence for the chief.
 pub fn Refusal.reply(self) -> Text {
@@ -13,5 +17,9 @@ pub fn Refusal.reply(self) -> Text {
     :usage(form) => "ERR usage: {form}"
     :bad(word, expected) => "ERR bad: \"{word}\" isn't {expected}"
     :full(limit, things) => "ERR full: there's room for {limit} {things}"
+    :missing(kind, name) => "ERR missing: there's no {kind} called {name}"
+    :exists(job) => "ERR exists: {job} is already listed. AMEND changes a job"
+    :unskilled(job) => "ERR unskilled: nobody in the crew could do {job}"
+    :safety(job) => "ERR safety: {job} is a safety job, and has to be done"
   }
 }

@@ -1,0 +1,105 @@
+// These tests type commands at a Stop, with no server around it.
+import ./display
+
+// Returns "OK" and the reply, or the refusal. It also checks that a refusal changes nothing.
+fn send(edit stop: Stop, line: Str) -> Text {
+  before = copy stop
+  reply = run_line(edit stop, line) catch refusal {
+    expect stop == before
+    return refusal.reply()
+  }
+
+  "OK {reply}"
+}
+
+fn run_line(edit stop: Stop, line: Str) -> Text {
+  :change(command) = protocol.parse(line) else panic("that line changes nothing")
+  run(edit stop, command)
+}
+
+fn stop_after(lines: [Str]) -> Stop {
+  var stop = Stop.new()
+  for line in lines { expect send(edit stop, line).starts_with("OK") }
+  stop
+}
+
+fn listed_stop() -> Stop {
+  stop_after([
+    "MECHANIC aino brakes,suspension",
+    "MECHANIC eero",
+    "JOB pads 4m safety front-left,front-right raised skills=brakes",
+    "JOB wash 90s 5s front either",
+  ])
+}
+
+test "STATUS shows each job as it was typed" {
+  lines = display.status(listed_stop())
+  expect lines.has("job  pads  waiting  4m safety front-left,front-right raised skills=brakes")
+  expect lines.has("job  wash  waiting  1m30s 5s front either")
+}
+
+test "a badly listed job is refused, with the reason" {
+  var stop = listed_stop()
+  for (line, refusal) in [
+    ("JOB", "ERR usage: JOB name details"),
+    ("JOB lamp 1m 5s front", "ERR usage: a job's details are"),
+    ("JOB lamp 1 5s front either", "ERR bad: \"1\" isn't a time"),
+    ("JOB lamp 1m high front either", "ERR bad: \"high\" isn't safety"),
+    ("JOB lamp 1m 5s roof either", "ERR bad: \"roof\" isn't one of front, front-left"),
+    ("JOB lamp 1m 5s front up", "ERR bad: \"up\" isn't raised"),
+    ("JOB lamp 1m 5s front either skills=a skills=b", "ERR bad: \"skills=b\""),
+    ("JOB lamp 1m 5s front either skills=brakes,wiring", "ERR unskilled"),
+    ("JOB pads 1m safety rear either", "ERR exists"),
+    ("AMEND lamp 1m 5s front either", "ERR missing"),
+  ] {
+    expect send(edit stop, line).starts_with(refusal)
+  }
+}
+
+test "a safety job can be corrected, but not dropped or made less important" {
+  var stop = listed_stop()
+  expect send(edit stop, "DROP pads").starts_with("ERR safety")
+  expect send(edit stop, "AMEND pads 4m 10s front raised").starts_with("ERR safety")
+  expect send(edit stop, "AMEND pads 5m safety rear raised") == "OK pads is amended"
+  expect stop.job("pads").details.duration == 300
+}
+
+test "a dropped job comes back by KEEP, by MAYBE or by becoming a safety job" {
+  var stop = listed_stop()
+  for (line, progress) in [
+    ("KEEP wash", "kept"),
+    ("MAYBE wash", "waiting"),
+    ("AMEND wash 1m safety front either", "waiting"),
+  ] {
+    expect send(edit stop, "DROP wash") == "OK wash is dropped"
+    expect send(edit stop, line).starts_with("OK")
+    expect display.status(stop).any(each => each.starts_with("job  wash  {progress} "))
+  }
+}
+
+test "the crew can't lose the last mechanic who could do a job" {
+  var stop = listed_stop()
+  expect send(edit stop, "DISMISS aino") == "ERR unskilled: nobody in the crew could do pads"
+  expect send(edit stop, "MECHANIC aino suspension").starts_with("ERR unskilled")
+  expect send(edit stop, "MECHANIC eero brakes").starts_with("OK")
+  expect send(edit stop, "DISMISS aino") == "OK aino has left the crew"
+  expect send(edit stop, "DISMISS aino").starts_with("ERR missing")
+}
+
+test "a dropped job can't come back once its mechanic has left" {
+  var stop =
+    stop_after(["MECHANIC aino", "JOB wash 1m 5s front either", "DROP wash", "DISMISS aino"])
+  expect send(edit stop, "KEEP wash").starts_with("ERR unskilled")
+}
+
+test "there's room for 20 mechanics and 100 jobs" {
+  var stop = Stop.new()
+  for i in 0..20 { expect send(edit stop, "MECHANIC m{i}").starts_with("OK") }
+  for i in 0..100 {
+    expect send(edit stop, "JOB j{i} 1m 1s front either").starts_with("OK")
+  }
+
+  expect send(edit stop, "MECHANIC extra") == "ERR full: there's room for 20 mechanics"
+  expect send(edit stop, "MECHANIC m0 brakes").starts_with("OK")
+  expect send(edit stop, "JOB extra 1m 1s front either") == "ERR full: there's room for 100 jobs"
+}

@@ -1,0 +1,51 @@
+// What a job is. The rules for changing one are in stop.stet.
+import ./timing { Span }
+
+// The places to work around the car. They're a fixed list, so that one place can't get two names.
+pub table Position | label: Str {
+  front            | "front"
+  front_left       | "front-left"
+  front_right      | "front-right"
+  left             | "left"
+  right            | "right"
+  rear_left        | "rear-left"
+  rear_right       | "rear-right"
+  rear             | "rear"
+  under            | "under"
+  cabin            | "cabin"
+}
+
+// A lowered car is on its wheels.
+pub type Stance = raised | lowered
+
+// A job's worth is the time that the car would lose on the stages without it.
+pub type Importance = safety | worth(Span)
+
+// What the chief says about a job when listing it.
+pub data Details {
+  duration: Span,
+  importance: Importance,
+  positions: List<Position>,
+  stance: Stance? = none,  // This is none if the job can be done either way.
+  skills: List<Text> = [],
+}
+
+pub type Progress =
+  | waiting  // A plan may leave it out, unless it's a safety job.
+  | kept     // It's waiting, and the chief wants it in every plan.
+  | dropped  // The chief wants it in no plan.
+
+pub data Job { details: Details, progress: Progress = :waiting }
+
+pub data Mechanic { skills: List<Text> }
+
+pub fn Job.is_safety(self) -> Bool { @details.importance is :safety }
+
+// Whether it has yet to start, and the chief hasn't dropped it.
+pub fn Job.is_pending(self) -> Bool { @progress is :waiting | :kept }
+
+pub fn Mechanic.can_do(self, details: Details) -> Bool {
+  claim result == every skill in details.skills { @skills.has(skill) }
+
+  details.skills.all(skill => @skills.has(skill))
+}
