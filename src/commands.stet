@@ -1,9 +1,11 @@
 // Carries out the commands that change the stop. Nothing here waits.
+import ./display
 import ./protocol { Command }
 import ./stop { Stop }
+import ./timing { clock_text, Terms }
 
 // Returns what the console is told.
-pub fn run(edit stop: Stop, command: Command) -> Text {
+pub fn run(edit stop: Stop, command: Command, now: Moment) -> Text {
   match command {
     :set_mechanic(name, mechanic) => {
       stop.set_mechanic(name, mechanic)
@@ -33,5 +35,30 @@ pub fn run(edit stop: Stop, command: Command) -> Text {
       stop.queue_job(job, is_kept: false)
       "{job} is up to the plan"
     }
+    :set_limit(limit) => set_terms(edit stop, Terms { ..stop.terms, limit })
+    :set_penalty(penalty_per_minute) =>
+      set_terms(edit stop, Terms { ..stop.terms, penalty_per_minute })
+    :set_jack(jack) => set_terms(edit stop, Terms { ..stop.terms, jack })
+    :check_in => {
+      stop.check_in(now)
+      "checked in, with {clock_text(stop.terms.limit)} to go"
+    }
+    :check_out => check_out(edit stop, now)
+    :next_stop => {
+      stop = stop.next()
+      "ready for the next stop's jobs"
+    }
   }
+}
+
+fn set_terms(edit stop: Stop, terms: Terms) -> Text {
+  stop.set_terms(terms)
+  display.terms_text(terms)
+}
+
+fn check_out(edit stop: Stop, now: Moment) -> Text {
+  stop.check_out(now)
+  undone = stop.jobs.keys()
+  summary = display.clock(stop, now)
+  if undone.is_empty() { summary } else { "{summary}. Not done: {undone.join(", ")}" }
 }

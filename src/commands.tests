@@ -1,10 +1,11 @@
 // These tests type commands at a Stop, with no server around it.
-import ./display
+
+const arrival = Moment.from_seconds(1_800_000_000)
 
 // Returns "OK" and the reply, or the refusal. It also checks that a refusal changes nothing.
-fn send(edit stop: Stop, line: Str) -> Text {
+fn send(edit stop: Stop, line: Str, at: Duration = 0s) -> Text {
   before = copy stop
-  reply = run_line(edit stop, line) catch refusal {
+  reply = run_line(edit stop, line, arrival + at) catch refusal {
     expect stop == before
     return refusal.reply()
   }
@@ -12,9 +13,9 @@ fn send(edit stop: Stop, line: Str) -> Text {
   "OK {reply}"
 }
 
-fn run_line(edit stop: Stop, line: Str) -> Text {
+fn run_line(edit stop: Stop, line: Str, now: Moment) -> Text {
   :change(command) = protocol.parse(line) else panic("that line changes nothing")
-  run(edit stop, command)
+  run(edit stop, command, now)
 }
 
 fn stop_after(lines: [Str]) -> Stop {
@@ -33,7 +34,7 @@ fn listed_stop() -> Stop {
 }
 
 test "STATUS shows each job as it was typed" {
-  lines = display.status(listed_stop())
+  lines = display.status(listed_stop(), arrival)
   expect lines.has("job  pads  waiting  4m safety front-left,front-right raised skills=brakes")
   expect lines.has("job  wash  waiting  1m30s 5s front either")
 }
@@ -73,7 +74,7 @@ test "a dropped job comes back by KEEP, by MAYBE or by becoming a safety job" {
   ] {
     expect send(edit stop, "DROP wash") == "OK wash is dropped"
     expect send(edit stop, line).starts_with("OK")
-    expect display.status(stop).any(each => each.starts_with("job  wash  {progress} "))
+    expect display.status(stop, arrival).any(each => each.starts_with("job  wash  {progress} "))
   }
 }
 
@@ -102,4 +103,45 @@ test "there's room for 20 mechanics and 100 jobs" {
   expect send(edit stop, "MECHANIC extra") == "ERR full: there's room for 20 mechanics"
   expect send(edit stop, "MECHANIC m0 brakes").starts_with("OK")
   expect send(edit stop, "JOB extra 1m 1s front either") == "ERR full: there's room for 100 jobs"
+}
+
+test "checking in starts the clock, once" {
+  var stop = stop_after(["LIMIT 15m", "PENALTY 20s"])
+  expect display.clock(stop, arrival) == "not checked in"
+  expect send(edit stop, "CHECKOUT") == "ERR phase: the car hasn't checked in"
+  expect send(edit stop, "CHECKIN") == "OK checked in, with 15:00 to go"
+  expect send(edit stop, "CHECKIN", at: 1m) == "ERR phase: the car has already checked in"
+  expect display.clock(stop, arrival + 90s) == "01:30 gone, 13:30 left"
+  expect display.clock(stop, arrival + 961s) == "16:01 gone, 1m1s late, penalty 40s so far"
+  expect display.clock(stop, arrival - 1h) == "00:00 gone, 15:00 left"
+}
+
+test "checking out stops the clock, and gives the penalty" {
+  (at, summary) = each(
+    (14m, "14:00, 1m to spare"),
+    (15m, "15:00, 0s to spare"),
+    (901s, "15:01, 1s late, penalty 10s"),
+  )
+  var stop = stop_after(["LIMIT 15m", "MECHANIC eero", "JOB wash 1m 5s front either", "CHECKIN"])
+  expect send(edit stop, "CHECKOUT", at) == "OK checked out at {summary}. Not done: wash"
+  expect display.clock(stop, arrival + 1h) == "checked out at {summary}"
+}
+
+test "a safety job holds the car, and can't be lost by starting another stop" {
+  var stop = listed_stop()
+  expect send(edit stop, "NEXT") == "ERR phase: the car hasn't checked out"
+  expect send(edit stop, "CHECKIN").starts_with("OK")
+  expect send(edit stop, "CHECKOUT") == "ERR safety: still to be done: pads"
+  expect send(edit stop, "NEXT").starts_with("ERR phase")
+}
+
+test "a stop that's over can't be changed, and the next one keeps its crew and terms" {
+  var stop =
+    stop_after(["JACK 5s", "MECHANIC eero", "JOB wash 1m 5s front either", "CHECKIN", "CHECKOUT"])
+  for line in ["LIMIT 1m", "JOB tyre 1m safety front raised", "KEEP wash", "CHECKIN", "CHECKOUT"] {
+    expect send(edit stop, line).starts_with("ERR phase: the car has checked out")
+  }
+
+  expect send(edit stop, "NEXT").starts_with("OK")
+  expect stop == stop_after(["JACK 5s", "MECHANIC eero"])
 }

@@ -3,7 +3,7 @@ import unicode
 import ./jobs { Details, Job, Position }
 import ./protocol { Verb }
 import ./stop { Stop }
-import ./timing { span_text }
+import ./timing { clock_text, Elapsed, span_text, Terms }
 
 pub fn help() -> List<Text> {
   columns(Verb.all.map(verb => row([verb.form, verb.purpose]))) + [
@@ -13,8 +13,30 @@ pub fn help() -> List<Text> {
   ]
 }
 
-pub fn status(stop: Stop) -> List<Text> {
-  columns(stop.crew.map((name, mechanic) => row(["mechanic", name, mechanic.skills.join(",")])))
+pub fn terms_text(terms: Terms) -> Text {
+  "limit {span_text(terms.limit)}, penalty {span_text(terms.penalty_per_minute)} a minute, jack {span_text(terms.jack)}"
+}
+
+pub fn clock(stop: Stop, now: Moment) -> Text {
+  at = stop.clock(now)
+  match stop.phase {
+    :expected => "not checked in"
+    :in_service(_) if at <= stop.terms.limit =>
+      "{clock_text(at)} gone, {clock_text(stop.terms.limit - at)} left"
+    :in_service(_) => "{clock_text(at)} gone, {lateness(stop.terms, at)} so far"
+    :checked_out(_) => "checked out at {clock_text(at)}, {lateness(stop.terms, at)}"
+  }
+}
+
+// What comes of leaving at this time.
+fn lateness(terms: Terms, at: Elapsed) -> Text {
+  if at <= terms.limit { return "{span_text(terms.limit - at)} to spare" }
+  "{span_text(at - terms.limit)} late, penalty {span_text(terms.penalty(at))}"
+}
+
+pub fn status(stop: Stop, now: Moment) -> List<Text> {
+  [clock(stop, now), terms_text(stop.terms)]
+    + columns(stop.crew.map((name, mechanic) => row(["mechanic", name, mechanic.skills.join(",")])))
     + columns(stop.jobs.map((name, job) => row([
       "job",
       name,

@@ -64,3 +64,13 @@ test "a shutdown doesn't wait for an idle console" {
     expect checkpoint().at - since.at < 1_000
   })
 }
+
+test "the clock keeps running while the server is down" {
+  with_server(() => {
+    expect send("before", "CHECKIN") == "OK checked in, with 30:00 to go"
+    power_loss()
+    wait(2m)
+    start([])
+    expect send("after", "STATUS").contains("02:00 gone, 28:00 left")
+  })
+}

@@ -18,6 +18,12 @@ pub type Command =
   | drop(job: Text)
   | keep(job: Text)
   | maybe(job: Text)
+  | set_limit(Span)
+  | set_penalty(Span)
+  | set_jack(Span)
+  | check_in
+  | check_out
+  | next_stop
 
 pub table Verb | form: Str                   | purpose: Str {
   mechanic     | "MECHANIC name [skill,...]" | "add a mechanic, or change their skills"
@@ -27,6 +33,12 @@ pub table Verb | form: Str                   | purpose: Str {
   drop         | "DROP job"                  | "leave a job out of every plan"
   keep         | "KEEP job"                  | "have a job in every plan, even if it brings a penalty"
   maybe        | "MAYBE job"                 | "undo DROP or KEEP, and let the plan decide"
+  limit        | "LIMIT time"                | "set how long the stop may take"
+  penalty      | "PENALTY time"              | "set the penalty for each minute begun after that"
+  jack         | "JACK time"                 | "set how long raising or lowering the car takes"
+  checkin      | "CHECKIN"                   | "start the clock"
+  checkout     | "CHECKOUT"                  | "stop the clock, and leave"
+  next         | "NEXT"                      | "begin the next stop, with the same crew"
   status       | "STATUS"                    | "show how the stop stands"
   help         | "HELP"                      | "show this list"
 }
@@ -54,6 +66,12 @@ fn parse_command(verb: Verb, arguments: [Str]) -> Command {
     (:drop, [job]) => :drop(parse_name(job))
     (:keep, [job]) => :keep(parse_name(job))
     (:maybe, [job]) => :maybe(parse_name(job))
+    (:limit, [time]) => :set_limit(parse_span(time))
+    (:penalty, [time]) => :set_penalty(parse_span(time))
+    (:jack, [time]) => :set_jack(parse_span(time))
+    (:checkin, []) => :check_in
+    (:checkout, []) => :check_out
+    (:next, []) => :next_stop
     else => fail Refusal.usage(verb.form)
   }
 }

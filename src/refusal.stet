@@ -9,6 +9,11 @@ pub type Refusal =
   | exists(job: Text)
   | unskilled(job: Text)
   | safety(job: Text)
+  | not_checked_in
+  | checked_in
+  | not_checked_out
+  | checked_out
+  | unsafe(jobs: List<Text>)
 
 // The line that a console gets: a code for programs, and then a sentence for the chief.
 pub fn Refusal.reply(self) -> Text {
@@ -21,5 +26,10 @@ pub fn Refusal.reply(self) -> Text {
     :exists(job) => "ERR exists: {job} is already listed. AMEND changes a job"
     :unskilled(job) => "ERR unskilled: nobody in the crew could do {job}"
     :safety(job) => "ERR safety: {job} is a safety job, and has to be done"
+    :not_checked_in => "ERR phase: the car hasn't checked in"
+    :checked_in => "ERR phase: the car has already checked in"
+    :not_checked_out => "ERR phase: the car hasn't checked out"
+    :checked_out => "ERR phase: the car has checked out. NEXT begins another stop"
+    :unsafe(jobs) => "ERR safety: still to be done: {jobs.join(", ")}"
   }
 }

@@ -42,11 +42,11 @@ pub fn handle_connection(edit connection: listener.Connection) {
 fn respond(request: Request) -> Text {
   match request {
     :help => listing(display.help())
-    :status => listing(display.status(database.state().stop))
+    :status => listing(display.status(database.state().stop, Clock.now()))
     :change(command) => {
       reply = database.change(
         rules.no_caller(),
-        (state, _) => commands.run(edit state.stop, command),
+        (state, tx) => commands.run(edit state.stop, command, tx.now),
       ) catch e {
         return match e {
           Refusal(refusal) => "{refusal.reply()}\n"

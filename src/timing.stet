@@ -1,9 +1,37 @@
-// Lengths of time, which are all in whole seconds.
+// Lengths of time and the penalty for leaving late, which are all in whole seconds.
 
 pub const max_span = 24 * 60 * 60
 
 // A length of time that the chief typed.
 pub type Span = Int where 1 <= it <= max_span
+
+// A time on the stop's clock, which starts at check-in. The bound is beyond any two Moments.
+pub type Elapsed = Int where 0 <= it <= 1 << 42
+
+// The figures that the rally and the car set for a stop.
+pub data Terms {
+  limit: Span = 30 * 60,
+  penalty_per_minute: Span = 10,
+  jack: Span = 20,  // How long it takes to raise the car, or to lower it.
+}
+
+pub fn Terms.penalty(self, leaving_at: Elapsed) -> Int {
+  // **The penalty.** Leaving within the limit is free, and each minute begun after it is charged.
+  claim (result == 0) == (leaving_at <= @limit)
+  claim every minute in 1..1 << 42 {
+    if @limit + 60 * (minute - 1) < leaving_at <= @limit + 60 * minute {
+      result == minute * @penalty_per_minute
+    }
+  }
+
+  if leaving_at <= @limit { return 0 }
+  (leaving_at - @limit).ceil_div(60) * @penalty_per_minute
+}
+
+// Writes a time on the stop's clock, as in 04:30.
+pub fn clock_text(seconds: Int) -> Text {
+  "{(seconds / 60).zero_pad(2)}:{(seconds % 60).zero_pad(2)}"
+}
 
 // Reads "4m", "90s" or "4m30s".
 pub fn parse_span(word: Str) -> Span? {
@@ -27,6 +55,7 @@ pub fn span_text(seconds: Int) -> Text {
   }
 }
 
+expect [0, 1_800, 1_801, 1_860, 1_861].map(at => Terms {}.penalty(at)) == [0, 0, 10, 10, 20]
 expect parse_span("4m") == 240 and parse_span("90s") == 90 and parse_span("4m30s") == 270
 expect parse_span(each("", "4", "m", "0s", "4m30", "-1s", "1441m", "4294967295m", "1s1m")) is none
 
