@@ -1,8 +1,9 @@
 // Carries out the commands that change the stop. Nothing here waits.
 import ./display
 import ./protocol { Command }
+import ./refusal { Refusal }
 import ./stop { Stop }
-import ./timing { clock_text, Terms }
+import ./timing { clock_text, span_text, Terms }
 
 // Returns what the console is told.
 pub fn run(edit stop: Stop, command: Command, now: Moment) -> Text {
@@ -43,6 +44,19 @@ pub fn run(edit stop: Stop, command: Command, now: Moment) -> Text {
       stop.check_in(now)
       "checked in, with {clock_text(stop.terms.limit)} to go"
     }
+    :start(job) => start(edit stop, job, now)
+    :eta(job, left) => {
+      stop.set_time_left(job, left, now)
+      "{job} needs {span_text(left)} more"
+    }
+    :done(job) => {
+      stop.finish_job(job)
+      "{job} is done"
+    }
+    :move_car(stance) => {
+      stop.move_car(stance)
+      "the car is {stance.name}"
+    }
     :check_out => check_out(edit stop, now)
     :next_stop => {
       stop = stop.next()
@@ -56,9 +70,19 @@ fn set_terms(edit stop: Stop, terms: Terms) -> Text {
   display.terms_text(terms)
 }
 
+// Picks the free mechanic with the fewest skills, to leave the others for harder jobs.
+fn start(edit stop: Stop, job: Str, now: Moment) -> Text {
+  stop.check_ready(job)
+  details = stop.job(job).details
+  able = stop.crew.keys().filter(name => stop.is_free(name) and stop.crew[name].can_do(details))
+  mechanic = able.min_by(name => stop.crew[name].skills.size) else fail Refusal.nobody_free(job)
+  stop.start_job(job, mechanic, now)
+  "{mechanic} starts {job}"
+}
+
 fn check_out(edit stop: Stop, now: Moment) -> Text {
   stop.check_out(now)
-  undone = stop.jobs.keys()
+  undone = stop.jobs_where(job => job.progress is not :done)
   summary = display.clock(stop, now)
   if undone.is_empty() { summary } else { "{summary}. Not done: {undone.join(", ")}" }
 }

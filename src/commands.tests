@@ -145,3 +145,77 @@ test "a stop that's over can't be changed, and the next one keeps its crew and t
   expect send(edit stop, "NEXT").starts_with("OK")
   expect stop == stop_after(["JACK 5s", "MECHANIC eero"])
 }
+
+// Aino is changing the pads, with the car raised.
+fn busy_stop() -> Stop {
+  var stop = listed_stop()
+  for line in ["CHECKIN", "RAISE"] { expect send(edit stop, line).starts_with("OK") }
+  expect send(edit stop, "START pads") == "OK aino starts pads"
+  stop
+}
+
+test "no work starts before check-in, or with the car standing the wrong way" {
+  var stop = listed_stop()
+  for line in ["START wash", "RAISE"] {
+    expect send(edit stop, line) == "ERR phase: the car hasn't checked in"
+  }
+
+  expect send(edit stop, "CHECKIN").starts_with("OK")
+  expect send(edit stop, "START pads") == "ERR car: pads needs the car raised"
+  expect send(edit stop, "START wash") == "OK eero starts wash"
+  expect send(edit stop, "RAISE") == "OK the car is raised"
+}
+
+test "a job holds its mechanic, its positions and the car until it's done" {
+  (details, refusal) = each(
+    ("rear raised skills=suspension", "ERR busy: everyone who could do other is on another job"),
+    ("cabin,front-right either", "ERR occupied: the position is taken by pads"),
+  )
+  var stop = busy_stop()
+  expect send(edit stop, "JOB other 1m 5s {details}").starts_with("OK")
+  expect send(edit stop, "START other") == refusal
+  expect send(edit stop, "LOWER") == "ERR working: still under way: pads"
+  expect send(edit stop, "DISMISS aino") == "ERR busy: aino is on a job"
+  expect send(edit stop, "DONE pads") == "OK pads is done"
+  expect send(edit stop, "START other").starts_with("OK")
+}
+
+test "a job starts once, and only one that's under way can finish" {
+  var stop = busy_stop()
+  for line in ["START pads", "KEEP pads", "AMEND pads 1m safety rear either"] {
+    expect send(edit stop, line) == "ERR progress: pads is under way"
+  }
+
+  for line in ["DONE wash", "ETA wash 1m"] {
+    expect send(edit stop, line) == "ERR progress: wash is not under way"
+  }
+
+  expect send(edit stop, "DONE pads").starts_with("OK")
+  for line in ["START pads", "MAYBE pads", "DROP pads"] {
+    expect send(edit stop, line) == "ERR progress: pads is done"
+  }
+}
+
+test "ETA counts from the time that it's typed" {
+  var stop = busy_stop()
+  expect send(edit stop, "ETA pads 2m", at: 5m) == "OK pads needs 2m more"
+  expect stop.job("pads").progress == :running("aino", 420)
+}
+
+test "the car leaves once its safety jobs are done, the work has stopped and it's on its wheels" {
+  var stop = busy_stop()
+  for (line, reply) in [
+    ("START wash", "OK eero starts wash"),
+    ("DROP pads", "ERR safety: pads is a safety job, and has to be done"),
+    ("CHECKOUT", "ERR safety: still to be done: pads"),
+    ("DONE pads", "OK pads is done"),
+    ("CHECKOUT", "ERR working: still under way: wash"),
+    ("DROP wash", "OK wash is dropped"),
+    ("START wash", "ERR progress: wash is dropped"),
+    ("CHECKOUT", "ERR car: checkout needs the car lowered"),
+    ("LOWER", "OK the car is lowered"),
+    ("CHECKOUT", "OK checked out at 05:00, 25m to spare. Not done: wash"),
+  ] {
+    expect send(edit stop, line, at: 5m) == reply
+  }
+}

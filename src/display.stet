@@ -35,7 +35,7 @@ fn lateness(terms: Terms, at: Elapsed) -> Text {
 }
 
 pub fn status(stop: Stop, now: Moment) -> List<Text> {
-  [clock(stop, now), terms_text(stop.terms)]
+  ["{clock(stop, now)}, car {stop.car.name}", terms_text(stop.terms)]
     + columns(stop.crew.map((name, mechanic) => row(["mechanic", name, mechanic.skills.join(",")])))
     + columns(stop.jobs.map((name, job) => row([
       "job",
@@ -45,7 +45,15 @@ pub fn status(stop: Stop, now: Moment) -> List<Text> {
     ])))
 }
 
-fn progress_text(job: Job) -> Text { job.progress.name }
+fn progress_text(job: Job) -> Text {
+  match job.progress {
+    :waiting => "waiting"
+    :kept => "kept"
+    :dropped => "dropped"
+    :running(mechanic, due) => "{mechanic}, due {clock_text(due)}"
+    :done => "done"
+  }
+}
 
 // The details as the chief would type them.
 fn details_text(details: Details) -> Text {

@@ -31,9 +31,11 @@ pub data Details {
 }
 
 pub type Progress =
-  | waiting  // A plan may leave it out, unless it's a safety job.
-  | kept     // It's waiting, and the chief wants it in every plan.
-  | dropped  // The chief wants it in no plan.
+  | waiting                            // A plan may leave it out, unless it's a safety job.
+  | kept                               // It's waiting, and the chief wants it in every plan.
+  | dropped                            // The chief wants it in no plan.
+  | running(mechanic: Text, due: Int)  // `due` is a time on the stop's clock.
+  | done
 
 pub data Job { details: Details, progress: Progress = :waiting }
 
@@ -43,6 +45,18 @@ pub fn Job.is_safety(self) -> Bool { @details.importance is :safety }
 
 // Whether it has yet to start, and the chief hasn't dropped it.
 pub fn Job.is_pending(self) -> Bool { @progress is :waiting | :kept }
+
+pub fn Job.is_running(self) -> Bool { @progress is :running(_, _) }
+
+pub fn Job.is_worked_by(self, name: Str) -> Bool {
+  @progress is :running(mechanic, _) and mechanic == name
+}
+
+pub fn Details.allows(self, car: Stance) -> Bool { @stance is none or @stance == car }
+
+pub fn Details.shares_position(self, other: Details) -> Bool {
+  @positions.any(position => other.positions.has(position))
+}
 
 pub fn Mechanic.can_do(self, details: Details) -> Bool {
   claim result == every skill in details.skills { @skills.has(skill) }

@@ -1,4 +1,5 @@
 // These tests run the real main on a simulated network, disk and clock.
+import tasks
 import server/scenarios {
   checkpoint, power_loss, send_sigterm, set_disk_fault, start, wait, write_bytes,
 }
@@ -72,5 +73,33 @@ test "the clock keeps running while the server is down" {
     wait(2m)
     start([])
     expect send("after", "STATUS").contains("02:00 gone, 28:00 left")
+  })
+}
+
+// Types each line, and expects it to be accepted.
+fn send_all(console: Str, lines: [Str]) {
+  for line in lines { expect send(console, line).starts_with("OK") }
+}
+
+test "when two consoles start jobs at once, the one mechanic gets only one of them" {
+  with_server(() => {
+    send_all("chief", [
+      "MECHANIC aino",
+      "JOB a 1m 5s front either",
+      "JOB b 1m 5s rear either",
+      "CHECKIN",
+    ])
+    replies = simulate(only: [], () => tasks.map(["a", "b"], job => send(job, "START {job}")))
+    expect replies.count(reply => reply.starts_with("OK aino starts")) == 1
+    expect replies.count(reply => reply.starts_with("ERR busy")) == 1
+  })
+}
+
+test "when one console lowers the car as another starts a job under it, only one succeeds" {
+  with_server(() => {
+    send_all("chief", ["MECHANIC aino", "JOB sump 1m 5s under raised", "CHECKIN", "RAISE"])
+    replies = simulate(only: [], () => tasks.map(["LOWER", "START sump"], line => send(line, line)))
+    expect replies.count(reply => reply.starts_with("OK")) == 1
+    expect replies.count(reply => reply.starts_with("ERR")) == 1
   })
 }

@@ -22,6 +22,10 @@ pub type Command =
   | set_penalty(Span)
   | set_jack(Span)
   | check_in
+  | start(job: Text)
+  | eta(job: Text, left: Span)
+  | done(job: Text)
+  | move_car(Stance)
   | check_out
   | next_stop
 
@@ -37,6 +41,11 @@ pub table Verb | form: Str                   | purpose: Str {
   penalty      | "PENALTY time"              | "set the penalty for each minute begun after that"
   jack         | "JACK time"                 | "set how long raising or lowering the car takes"
   checkin      | "CHECKIN"                   | "start the clock"
+  start        | "START job"                 | "have a free mechanic start a job"
+  eta          | "ETA job time"              | "say how much longer a job will take"
+  done         | "DONE job"                  | "report a job finished"
+  raise        | "RAISE"                     | "report that the car is now raised"
+  lower        | "LOWER"                     | "report that it's back on its wheels"
   checkout     | "CHECKOUT"                  | "stop the clock, and leave"
   next         | "NEXT"                      | "begin the next stop, with the same crew"
   status       | "STATUS"                    | "show how the stop stands"
@@ -70,6 +79,11 @@ fn parse_command(verb: Verb, arguments: [Str]) -> Command {
     (:penalty, [time]) => :set_penalty(parse_span(time))
     (:jack, [time]) => :set_jack(parse_span(time))
     (:checkin, []) => :check_in
+    (:start, [job]) => :start(parse_name(job))
+    (:eta, [job, time]) => :eta(parse_name(job), parse_span(time))
+    (:done, [job]) => :done(parse_name(job))
+    (:raise, []) => :move_car(:raised)
+    (:lower, []) => :move_car(:lowered)
     (:checkout, []) => :check_out
     (:next, []) => :next_stop
     else => fail Refusal.usage(verb.form)

@@ -1,4 +1,5 @@
 // Why a command was refused. A refused command changes nothing.
+import ./jobs { Stance }
 
 pub type Refusal =
   | unknown
@@ -14,6 +15,12 @@ pub type Refusal =
   | not_checked_out
   | checked_out
   | unsafe(jobs: List<Text>)
+  | progress(job: Text, state: Text)
+  | busy(mechanic: Text)
+  | nobody_free(job: Text)
+  | occupied(jobs: List<Text>)
+  | working(jobs: List<Text>)
+  | wrong_stance(what: Text, needed: Stance)
 
 // The line that a console gets: a code for programs, and then a sentence for the chief.
 pub fn Refusal.reply(self) -> Text {
@@ -31,5 +38,11 @@ pub fn Refusal.reply(self) -> Text {
     :not_checked_out => "ERR phase: the car hasn't checked out"
     :checked_out => "ERR phase: the car has checked out. NEXT begins another stop"
     :unsafe(jobs) => "ERR safety: still to be done: {jobs.join(", ")}"
+    :progress(job, state) => "ERR progress: {job} is {state}"
+    :busy(mechanic) => "ERR busy: {mechanic} is on a job"
+    :nobody_free(job) => "ERR busy: everyone who could do {job} is on another job"
+    :occupied(jobs) => "ERR occupied: the position is taken by {jobs.join(", ")}"
+    :working(jobs) => "ERR working: still under way: {jobs.join(", ")}"
+    :wrong_stance(what, needed) => "ERR car: {what} needs the car {needed.name}"
   }
 }

@@ -1,8 +1,8 @@
 // One service stop, and the rules for changing it. Other modules can't write its fields.
 import bytes { Bytes }
-import ./jobs { Details, Job, Mechanic }
+import ./jobs { Details, Job, Mechanic, Stance }
 import ./refusal { Refusal }
-import ./timing { Elapsed, Terms }
+import ./timing { Elapsed, Span, Terms }
 
 pub const max_mechanics = 20
 pub const max_jobs = 100
@@ -12,9 +12,26 @@ pub type Phase = expected | in_service(checked_in: Moment) | checked_out(at: Ela
 pub type Stop {
   pub readonly phase: Phase = :expected,
   pub readonly terms: Terms = Terms {},
+  pub readonly car: Stance = :lowered,
   pub readonly crew: Map<Text, Mechanic> = Map(),
   pub readonly jobs: Map<Text, Job> = Map(),
 }
+  // **No clashes.** Two jobs that are under way never have the same mechanic, or share a position.
+  // allow(slow-guard): there are at most `max_jobs` jobs.
+  claim every name, job in @jobs {
+    every other_name, other in @jobs {
+      if name != other_name
+          and job.progress is :running(mechanic, _)
+          and other.progress is :running(other_mechanic, _) {
+        mechanic != other_mechanic
+          and every position in job.details.positions { not other.details.positions.has(position) }
+      }
+    }
+  }
+  // **The car.** It stands as each job that's under way needs it to.
+  claim every _, job in @jobs {
+    if job.progress is :running(_, _) and job.details.stance is some(needed) { @car == needed }
+  }
   // **Safety jobs.** None is ever marked as dropped, taken off the list or made less important.
   claim every _, job in @jobs { not (job.is_safety() and job.progress is :dropped) }
   claim every method {
@@ -22,9 +39,12 @@ pub type Stop {
       if job.is_safety() { @jobs.get(name) is some(now) and now.is_safety() }
     }
   }
-  // **Checkout.** A car that has left had no safety job outstanding.
+  // **Checkout.** A car that has left was on its wheels, with every safety job done and nobody
+  // working on it.
   claim if @phase is :checked_out(_) {
-    every _, job in @jobs { not job.is_safety() }
+    @car is :lowered and every _, job in @jobs {
+      not job.is_running() and (not job.is_safety() or job.progress is :done)
+    }
   }
 
 pub Stop is Bytes
@@ -78,8 +98,11 @@ pub fn Stop.check_out(edit self, now: Moment) {
   claim if succeeds { @phase == :checked_out((old self).clock(now)) }
 
   @check_in_service()
-  unfinished = @jobs_where(job => job.is_safety())
+  unfinished = @jobs_where(job => job.is_safety() and job.progress is not :done)
   if not unfinished.is_empty() { fail Refusal.unsafe(unfinished) }
+  running = @jobs_where(job => job.is_running())
+  if not running.is_empty() { fail Refusal.working(running) }
+  if @car is :raised { fail Refusal.wrong_stance("checkout", :lowered) }
 
   @phase = :checked_out(@clock(now))
 }
@@ -99,6 +122,7 @@ pub fn Stop.set_mechanic(edit self, name: Str, take mechanic: Mechanic) {
 
 pub fn Stop.dismiss(edit self, name: Str) {
   if not @crew.has(name) { fail Refusal.missing("mechanic", name) }
+  @check_free(name)
   var crew = copy @crew
   crew.retain((each, _) => each != name)
   @set_crew(crew)
@@ -121,7 +145,18 @@ fn check_skills(crew: Map<Text, Mechanic>, name: Str, details: Details) {
 
 pub fn Stop.job(self, name: Str) -> Job { @jobs.get(name) else fail Refusal.missing("job", name) }
 
-pub fn Stop.jobs_where(self, test: fn(Job) -> Bool) -> List<Text> {
+fn Stop.unstarted_job(self, name: Str) -> Job {
+  job = @job(name)
+  match job.progress {
+    :waiting | :kept | :dropped => job
+    :running(_, _) => fail Refusal.progress(name, "under way")
+    :done => fail Refusal.progress(name, "done")
+  }
+}
+
+pub fn Stop.jobs_where(self, test: pure fn(Job) -> Bool) -> List<Text> {
+  claim result.is_empty() == every _, job in @jobs { not test(job) }
+
   var names = List<Text>()
   for name, job in @jobs {
     if test(job) { names.push(name) }
@@ -141,15 +176,17 @@ pub fn Stop.add_job(edit self, name: Str, take details: Details) {
 // A dropped job goes back to waiting, since it may now be a safety job.
 pub fn Stop.amend_job(edit self, name: Str, take details: Details) {
   @check_not_over()
-  job = @job(name)
+  job = @unstarted_job(name)
   if job.is_safety() and details.importance is not :safety { fail Refusal.safety(name) }
   check_skills(@crew, name, details)
   @jobs[name] = Job { details, progress: if job.progress is :kept { :kept } else { :waiting } }
 }
 
+// A job that's under way can be dropped too, which frees its mechanic.
 pub fn Stop.drop_job(edit self, name: Str) {
   @check_not_over()
   job = @job(name)
+  if job.progress is :done { fail Refusal.progress(name, "done") }
   if job.is_safety() { fail Refusal.safety(name) }
   @jobs[name] = Job { ..job, progress: :dropped }
 }
@@ -157,7 +194,68 @@ pub fn Stop.drop_job(edit self, name: Str) {
 // Undoes an earlier choice to drop or keep a job. If `is_kept` is set, no plan may leave it out.
 pub fn Stop.queue_job(edit self, name: Str, is_kept: Bool) {
   @check_not_over()
-  job = @job(name)
+  job = @unstarted_job(name)
   check_skills(@crew, name, job.details)
   @jobs[name] = Job { ..job, progress: if is_kept { :kept } else { :waiting } }
+}
+
+// ## The work
+
+pub fn Stop.is_free(self, mechanic: Str) -> Bool {
+  not @jobs.any((_, job) => job.is_worked_by(mechanic))
+}
+
+fn Stop.check_free(self, mechanic: Str) {
+  if not @is_free(mechanic) { fail Refusal.busy(mechanic) }
+}
+
+// Fails unless the job could start now, given a mechanic.
+pub fn Stop.check_ready(self, name: Str) {
+  @check_in_service()
+  job = @unstarted_job(name)
+  if job.progress is :dropped { fail Refusal.progress(name, "dropped") }
+  if job.details.stance is some(needed) and needed != @car {
+    fail Refusal.wrong_stance(name, needed)
+  }
+
+  in_the_way =
+    @jobs_where(other => other.is_running() and other.details.shares_position(job.details))
+  if not in_the_way.is_empty() { fail Refusal.occupied(in_the_way) }
+}
+
+pub fn Stop.start_job(edit self, name: Str, mechanic: Str, now: Moment) {
+  claim if succeeds {
+    @jobs.get(name) is some(job)
+      and job.is_worked_by(mechanic)
+      and @crew.get(mechanic) is some(member)
+      and member.can_do(job.details)
+  }
+
+  @check_ready(name)
+  job = @job(name)
+  member = @crew.get(mechanic) else fail Refusal.missing("mechanic", mechanic)
+  if not member.can_do(job.details) { fail Refusal.unskilled(name) }
+  @check_free(mechanic)
+  @jobs[name] = Job { ..job, progress: :running(mechanic, @clock(now) + job.details.duration) }
+}
+
+pub fn Stop.set_time_left(edit self, name: Str, left: Span, now: Moment) {
+  job = @job(name)
+  :running(mechanic, _) = job.progress else fail Refusal.progress(name, "not under way")
+  @jobs[name] = Job { ..job, progress: :running(mechanic, @clock(now) + left) }
+}
+
+pub fn Stop.finish_job(edit self, name: Str) {
+  job = @job(name)
+  if not job.is_running() { fail Refusal.progress(name, "not under way") }
+  @jobs[name] = Job { ..job, progress: :done }
+}
+
+pub fn Stop.move_car(edit self, to: Stance) {
+  claim @car == if succeeds { to } else { old @car }
+
+  @check_in_service()
+  in_the_way = @jobs_where(job => job.is_running() and not job.details.allows(to))
+  if not in_the_way.is_empty() { fail Refusal.working(in_the_way) }
+  @car = to
 }
