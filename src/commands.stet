@@ -49,6 +49,14 @@ pub fn run(edit stop: Stop, command: Command, now: Moment) -> Text {
       stop.set_time_left(job, left, now)
       "{job} needs {span_text(left)} more"
     }
+    :remove(job, parts) => {
+      stop.remove_parts(job, parts)
+      parts_report(stop, job)
+    }
+    :fit(job, parts) => {
+      stop.fit_parts(job, parts)
+      parts_report(stop, job)
+    }
     :done(job) => {
       stop.finish_job(job)
       "{job} is done"
@@ -78,6 +86,11 @@ fn start(edit stop: Stop, job: Str, now: Moment) -> Text {
   mechanic = able.min_by(name => stop.crew[name].skills.size) else fail Refusal.nobody_free(job)
   stop.start_job(job, mechanic, now)
   "{mechanic} starts {job}"
+}
+
+fn parts_report(stop: Stop, job: Str) -> Text {
+  parts = stop.job(job).parts_off
+  "{job} has {if parts.is_empty() { "nothing" } else { parts.join(", ") }} off the car"
 }
 
 fn check_out(edit stop: Stop, now: Moment) -> Text {

@@ -219,3 +219,46 @@ test "the car leaves once its safety jobs are done, the work has stopped and it'
     expect send(edit stop, line, at: 5m) == reply
   }
 }
+
+test "while a part is off, its job can't end, and the car can't come down or leave" {
+  var stop = stop_after([
+    "MECHANIC aino",
+    "JOB damper 6m 40s front-left raised parts=wheel,damper",
+    "CHECKIN",
+    "RAISE",
+    "START damper",
+  ])
+  expect display.status(stop, arrival).has("off the car for damper: wheel, damper")
+  for (line, reply) in [
+    ("CHECKOUT", "ERR unfitted: damper still has wheel, damper off the car"),
+    ("REMOVE damper wheel,caliper", "OK damper has wheel, damper, caliper off the car"),
+    ("FIT damper damper,whel", "ERR missing: damper has no part called whel off the car"),
+    ("FIT damper damper,caliper", "OK damper has wheel off the car"),
+    ("DONE damper", "ERR unfitted: damper still has wheel off the car"),
+    ("DROP damper", "ERR unfitted: damper still has wheel off the car"),
+    ("LOWER", "ERR working: still under way: damper"),
+    ("CHECKOUT", "ERR unfitted: damper still has wheel off the car"),
+    ("FIT damper wheel", "OK damper has nothing off the car"),
+    ("DONE damper", "OK damper is done"),
+    ("REMOVE damper wheel", "ERR progress: damper is not under way"),
+    ("LOWER", "OK the car is lowered"),
+    ("CHECKOUT", "OK checked out at 00:00, 30m to spare"),
+  ] {
+    expect send(edit stop, line) == reply
+  }
+}
+
+test "fitting one job's wheel doesn't count for another's" {
+  var stop = stop_after([
+    "MECHANIC aino",
+    "MECHANIC eero",
+    "JOB front 1m safety front-left raised parts=wheel",
+    "JOB rear 1m safety rear-left raised parts=wheel",
+    "CHECKIN",
+    "RAISE",
+    "START front",
+    "START rear",
+    "FIT front wheel",
+  ])
+  expect send(edit stop, "CHECKOUT") == "ERR unfitted: rear still has wheel off the car"
+}

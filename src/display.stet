@@ -35,14 +35,17 @@ fn lateness(terms: Terms, at: Elapsed) -> Text {
 }
 
 pub fn status(stop: Stop, now: Moment) -> List<Text> {
-  ["{clock(stop, now)}, car {stop.car.name}", terms_text(stop.terms)]
-    + columns(stop.crew.map((name, mechanic) => row(["mechanic", name, mechanic.skills.join(",")])))
-    + columns(stop.jobs.map((name, job) => row([
-      "job",
-      name,
-      progress_text(job),
-      details_text(job.details),
-    ])))
+  heading: List<Text> = ["{clock(stop, now)}, car {stop.car.name}", terms_text(stop.terms)]
+  crew = stop.crew.map((name, mechanic) => row(["mechanic", name, mechanic.skills.join(",")]))
+  listed =
+    stop.jobs.map((name, job) => row(["job", name, progress_text(job), details_text(job.details)]))
+  heading + columns(crew) + columns(listed) + parts_off(stop)
+}
+
+fn parts_off(stop: Stop) -> List<Text> {
+  stop
+    .jobs_where(job => not job.parts_off.is_empty())
+    .map(name => "off the car for {name}: {stop.jobs[name].parts_off.join(", ")}")
 }
 
 fn progress_text(job: Job) -> Text {
@@ -64,6 +67,7 @@ fn details_text(details: Details) -> Text {
 
   var text = "{span_text(details.duration)} {importance} {positions_text(details)} {details.stance?.name else "either"}"
   if not details.skills.is_empty() { text.add(" skills={details.skills.join(",")}") }
+  if not details.parts.is_empty() { text.add(" parts={details.parts.join(",")}") }
   text
 }
 

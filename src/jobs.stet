@@ -28,6 +28,7 @@ pub data Details {
   positions: List<Position>,
   stance: Stance? = none,  // This is none if the job can be done either way.
   skills: List<Text> = [],
+  parts: List<Text> = [],  // What comes off the car when the job starts.
 }
 
 pub type Progress =
@@ -37,7 +38,7 @@ pub type Progress =
   | running(mechanic: Text, due: Int)  // `due` is a time on the stop's clock.
   | done
 
-pub data Job { details: Details, progress: Progress = :waiting }
+pub data Job { details: Details, progress: Progress = :waiting, parts_off: List<Text> = [] }
 
 pub data Mechanic { skills: List<Text> }
 

@@ -103,3 +103,17 @@ test "when one console lowers the car as another starts a job under it, only one
     expect replies.count(reply => reply.starts_with("ERR")) == 1
   })
 }
+
+// This runs many times, with a crash, a power loss or a bad disk at each step of the REMOVE.
+test "whatever fails, a part that was confirmed as off holds the car" {
+  with_server(() => {
+    send_all("chief", ["MECHANIC aino", "JOB lamp 1m 5s front either", "CHECKIN", "START lamp"])
+    reply = simulate(() => send("chief", "REMOVE lamp bumper"))
+
+    refusal = send("later", "CHECKOUT")
+    was_saved = refusal == "ERR unfitted: lamp still has bumper off the car"
+    was_lost = refusal == "ERR working: still under way: lamp"
+    expect (was_saved and not reply.starts_with("ERR unsaved"))
+      or (was_lost and not reply.starts_with("OK"))
+  })
+}

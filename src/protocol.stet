@@ -6,7 +6,8 @@ import ./timing { Span }
 
 const max_name_length = 32
 
-pub const details_form = "time safety|worth position,... raised|lowered|either [skills=a,b]"
+pub const details_form =
+  "time safety|worth position,... raised|lowered|either [skills=a,b] [parts=a,b]"
 
 pub type Request = help | status | change(Command)
 
@@ -24,6 +25,8 @@ pub type Command =
   | check_in
   | start(job: Text)
   | eta(job: Text, left: Span)
+  | remove(job: Text, parts: List<Text>)
+  | fit(job: Text, parts: List<Text>)
   | done(job: Text)
   | move_car(Stance)
   | check_out
@@ -43,6 +46,8 @@ pub table Verb | form: Str                   | purpose: Str {
   checkin      | "CHECKIN"                   | "start the clock"
   start        | "START job"                 | "have a free mechanic start a job"
   eta          | "ETA job time"              | "say how much longer a job will take"
+  remove       | "REMOVE job part,..."       | "report that more parts have come off"
+  fit          | "FIT job part,..."          | "report that parts are back on"
   done         | "DONE job"                  | "report a job finished"
   raise        | "RAISE"                     | "report that the car is now raised"
   lower        | "LOWER"                     | "report that it's back on its wheels"
@@ -81,6 +86,8 @@ fn parse_command(verb: Verb, arguments: [Str]) -> Command {
     (:checkin, []) => :check_in
     (:start, [job]) => :start(parse_name(job))
     (:eta, [job, time]) => :eta(parse_name(job), parse_span(time))
+    (:remove, [job, parts]) => :remove(parse_name(job), parse_names(parts))
+    (:fit, [job, parts]) => :fit(parse_name(job), parse_names(parts))
     (:done, [job]) => :done(parse_name(job))
     (:raise, []) => :move_car(:raised)
     (:lower, []) => :move_car(:lowered)
@@ -103,7 +110,8 @@ fn parse_details(words: [Str]) -> Details {
   for word in words[4..] {
     match word.cut('=') {
       ("skills", some(names)) if details.skills.is_empty() => details.skills = parse_names(names)
-      else => fail bad(word, "skills=..., given once")
+      ("parts", some(names)) if details.parts.is_empty() => details.parts = parse_names(names)
+      else => fail bad(word, "skills=... or parts=..., each given once")
     }
   }
 

@@ -21,6 +21,8 @@ pub type Refusal =
   | occupied(jobs: List<Text>)
   | working(jobs: List<Text>)
   | wrong_stance(what: Text, needed: Stance)
+  | unfitted(job: Text, parts: List<Text>)
+  | not_off(job: Text, part: Text)
 
 // The line that a console gets: a code for programs, and then a sentence for the chief.
 pub fn Refusal.reply(self) -> Text {
@@ -44,5 +46,7 @@ pub fn Refusal.reply(self) -> Text {
     :occupied(jobs) => "ERR occupied: the position is taken by {jobs.join(", ")}"
     :working(jobs) => "ERR working: still under way: {jobs.join(", ")}"
     :wrong_stance(what, needed) => "ERR car: {what} needs the car {needed.name}"
+    :unfitted(job, parts) => "ERR unfitted: {job} still has {parts.join(", ")} off the car"
+    :not_off(job, part) => "ERR missing: {job} has no part called {part} off the car"
   }
 }

@@ -6,6 +6,7 @@ import ./timing { Elapsed, Span, Terms }
 
 pub const max_mechanics = 20
 pub const max_jobs = 100
+const max_parts_off = 1_000  // This is for each job.
 
 pub type Phase = expected | in_service(checked_in: Moment) | checked_out(at: Elapsed)
 
@@ -39,11 +40,21 @@ pub type Stop {
       if job.is_safety() { @jobs.get(name) is some(now) and now.is_safety() }
     }
   }
-  // **Checkout.** A car that has left was on its wheels, with every safety job done and nobody
-  // working on it.
+  // **Parts.** A part counts as off until it's fitted, and its job can't end before then. So the
+  // car isn't lowered while a job that needs it raised has a wheel off.
+  claim every _, job in @jobs { job.parts_off.is_empty() or job.is_running() }
+  claim every method except [fit_parts] {
+    every name, job in (old self).jobs {
+      every part in job.parts_off { @jobs.get(name) is some(now) and now.parts_off.has(part) }
+    }
+  }
+  // **Checkout.** A car that has left was on its wheels, with every safety job done, every part
+  // fitted and nobody working on it.
   claim if @phase is :checked_out(_) {
     @car is :lowered and every _, job in @jobs {
-      not job.is_running() and (not job.is_safety() or job.progress is :done)
+      job.parts_off.is_empty()
+        and not job.is_running()
+        and (not job.is_safety() or job.progress is :done)
     }
   }
 
@@ -98,6 +109,7 @@ pub fn Stop.check_out(edit self, now: Moment) {
   claim if succeeds { @phase == :checked_out((old self).clock(now)) }
 
   @check_in_service()
+  for name, job in @jobs { check_fitted(name, job) }
   unfinished = @jobs_where(job => job.is_safety() and job.progress is not :done)
   if not unfinished.is_empty() { fail Refusal.unsafe(unfinished) }
   running = @jobs_where(job => job.is_running())
@@ -154,6 +166,12 @@ fn Stop.unstarted_job(self, name: Str) -> Job {
   }
 }
 
+fn Stop.running_job(self, name: Str) -> Job {
+  job = @job(name)
+  if not job.is_running() { fail Refusal.progress(name, "not under way") }
+  job
+}
+
 pub fn Stop.jobs_where(self, test: pure fn(Job) -> Bool) -> List<Text> {
   claim result.is_empty() == every _, job in @jobs { not test(job) }
 
@@ -188,6 +206,7 @@ pub fn Stop.drop_job(edit self, name: Str) {
   job = @job(name)
   if job.progress is :done { fail Refusal.progress(name, "done") }
   if job.is_safety() { fail Refusal.safety(name) }
+  check_fitted(name, job)
   @jobs[name] = Job { ..job, progress: :dropped }
 }
 
@@ -229,6 +248,7 @@ pub fn Stop.start_job(edit self, name: Str, mechanic: Str, now: Moment) {
       and job.is_worked_by(mechanic)
       and @crew.get(mechanic) is some(member)
       and member.can_do(job.details)
+      and job.parts_off == job.details.parts
   }
 
   @check_ready(name)
@@ -236,7 +256,11 @@ pub fn Stop.start_job(edit self, name: Str, mechanic: Str, now: Moment) {
   member = @crew.get(mechanic) else fail Refusal.missing("mechanic", mechanic)
   if not member.can_do(job.details) { fail Refusal.unskilled(name) }
   @check_free(mechanic)
-  @jobs[name] = Job { ..job, progress: :running(mechanic, @clock(now) + job.details.duration) }
+  @jobs[name] = Job {
+    ..job,
+    progress: :running(mechanic, @clock(now) + job.details.duration),
+    parts_off: job.details.parts,
+  }
 }
 
 pub fn Stop.set_time_left(edit self, name: Str, left: Span, now: Moment) {
@@ -246,8 +270,8 @@ pub fn Stop.set_time_left(edit self, name: Str, left: Span, now: Moment) {
 }
 
 pub fn Stop.finish_job(edit self, name: Str) {
-  job = @job(name)
-  if not job.is_running() { fail Refusal.progress(name, "not under way") }
+  job = @running_job(name)
+  check_fitted(name, job)
   @jobs[name] = Job { ..job, progress: :done }
 }
 
@@ -258,4 +282,39 @@ pub fn Stop.move_car(edit self, to: Stance) {
   in_the_way = @jobs_where(job => job.is_running() and not job.details.allows(to))
   if not in_the_way.is_empty() { fail Refusal.working(in_the_way) }
   @car = to
+}
+
+// ## Parts
+
+fn check_fitted(name: Str, job: Job) {
+  if not job.parts_off.is_empty() { fail Refusal.unfitted(name, job.parts_off) }
+}
+
+// Records parts that a job turned out to need off, besides those in its details.
+pub fn Stop.remove_parts(edit self, name: Str, parts: [Text]) {
+  claim if succeeds {
+    @jobs.get(name) is some(job) and every part in parts { job.parts_off.has(part) }
+  }
+
+  job = @running_job(name)
+  parts_off = job.parts_off + parts.filter(part => not job.parts_off.has(part))
+  if parts_off.size > max_parts_off { fail Refusal.full(max_parts_off, "parts off for one job") }
+  @jobs[name] = Job { ..job, parts_off }
+}
+
+pub fn Stop.fit_parts(edit self, name: Str, parts: [Text]) {
+  // Only the parts that were named stop counting as off.
+  claim every each, job in (old self).jobs {
+    every part in job.parts_off {
+      (each == name and parts.has(part))
+        or (@jobs.get(each) is some(now) and now.parts_off.has(part))
+    }
+  }
+
+  job = @running_job(name)
+  for part in parts {
+    if not job.parts_off.has(part) { fail Refusal.not_off(name, part) }
+  }
+
+  @jobs[name] = Job { ..job, parts_off: job.parts_off.filter(part => not parts.has(part)) }
 }
