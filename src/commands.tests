@@ -1,28 +1,5 @@
 // These tests type commands at a Stop, with no server around it.
-
-const arrival = Moment.from_seconds(1_800_000_000)
-
-// Returns "OK" and the reply, or the refusal. It also checks that a refusal changes nothing.
-fn send(edit stop: Stop, line: Str, at: Duration = 0s) -> Text {
-  before = copy stop
-  reply = run_line(edit stop, line, arrival + at) catch refusal {
-    expect stop == before
-    return refusal.reply()
-  }
-
-  "OK {reply}"
-}
-
-fn run_line(edit stop: Stop, line: Str, now: Moment) -> Text {
-  :change(command) = protocol.parse(line) else panic("that line changes nothing")
-  run(edit stop, command, now)
-}
-
-fn stop_after(lines: [Str]) -> Stop {
-  var stop = Stop.new()
-  for line in lines { expect send(edit stop, line).starts_with("OK") }
-  stop
-}
+import ./helpers { arrival, send, stop_after }
 
 fn listed_stop() -> Stop {
   stop_after([
