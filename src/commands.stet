@@ -96,6 +96,6 @@ fn parts_report(stop: Stop, job: Str) -> Text {
 fn check_out(edit stop: Stop, now: Moment) -> Text {
   stop.check_out(now)
   undone = stop.jobs_where(job => job.progress is not :done)
-  summary = display.clock(stop, now)
+  summary = display.clock(stop, stop.clock(now))
   if undone.is_empty() { summary } else { "{summary}. Not done: {undone.join(", ")}" }
 }

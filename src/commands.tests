@@ -84,13 +84,14 @@ test "there's room for 20 mechanics and 100 jobs" {
 
 test "checking in starts the clock, once" {
   var stop = stop_after(["LIMIT 15m", "PENALTY 20s"])
-  expect display.clock(stop, arrival) == "not checked in"
+  expect display.clock(stop, stop.clock(arrival)) == "not checked in"
   expect send(edit stop, "CHECKOUT") == "ERR phase: the car hasn't checked in"
   expect send(edit stop, "CHECKIN") == "OK checked in, with 15:00 to go"
   expect send(edit stop, "CHECKIN", at: 1m) == "ERR phase: the car has already checked in"
-  expect display.clock(stop, arrival + 90s) == "01:30 gone, 13:30 left"
-  expect display.clock(stop, arrival + 961s) == "16:01 gone, 1m1s late, penalty 40s so far"
-  expect display.clock(stop, arrival - 1h) == "00:00 gone, 15:00 left"
+  expect display.clock(stop, stop.clock(arrival + 90s)) == "01:30 gone, 13:30 left"
+  expect display.clock(stop, stop.clock(arrival + 961s))
+    == "16:01 gone, 1m1s late, penalty 40s so far"
+  expect display.clock(stop, stop.clock(arrival - 1h)) == "00:00 gone, 15:00 left"
 }
 
 test "checking out stops the clock, and gives the penalty" {
@@ -101,7 +102,7 @@ test "checking out stops the clock, and gives the penalty" {
   )
   var stop = stop_after(["LIMIT 15m", "MECHANIC eero", "JOB wash 1m 5s front either", "CHECKIN"])
   expect send(edit stop, "CHECKOUT", at) == "OK checked out at {summary}. Not done: wash"
-  expect display.clock(stop, arrival + 1h) == "checked out at {summary}"
+  expect display.clock(stop, stop.clock(arrival + 1h)) == "checked out at {summary}"
 }
 
 test "a safety job holds the car, and can't be lost by starting another stop" {

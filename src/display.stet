@@ -1,6 +1,7 @@
 // Lays out what a console shows. Each function returns lines, with no prefixes or line ends.
 import unicode
 import ./jobs { Details, Job, Position }
+import ./plan { Plan, Slot }
 import ./protocol { Verb }
 import ./stop { Stop }
 import ./timing { clock_text, Elapsed, span_text, Terms }
@@ -17,8 +18,7 @@ pub fn terms_text(terms: Terms) -> Text {
   "limit {span_text(terms.limit)}, penalty {span_text(terms.penalty_per_minute)} a minute, jack {span_text(terms.jack)}"
 }
 
-pub fn clock(stop: Stop, now: Moment) -> Text {
-  at = stop.clock(now)
+pub fn clock(stop: Stop, at: Elapsed) -> Text {
   match stop.phase {
     :expected => "not checked in"
     :in_service(_) if at <= stop.terms.limit =>
@@ -34,12 +34,57 @@ fn lateness(terms: Terms, at: Elapsed) -> Text {
   "{span_text(at - terms.limit)} late, penalty {span_text(terms.penalty(at))}"
 }
 
+fn heading(stop: Stop, at: Elapsed) -> Text { "{clock(stop, at)}, car {stop.car.name}" }
+
+pub fn plan(stop: Stop, plan: Plan) -> List<Text> {
+  var rows = List<(Elapsed, List<Text>)>()
+  for i in 1..plan.spells.size {
+    (start, end) = (plan.spells[i - 1].end, plan.spells[i].start)
+    command = if plan.spells[i].stance is :raised { "RAISE" } else { "LOWER" }
+    rows.push((start, row([period(start, end), command])))
+  }
+
+  for slot in plan.slots { rows.push((slot.start, slot_row(slot, stop.jobs[slot.job]))) }
+  rows.sort_by(each => each.0)
+
+  var lines: List<Text> = [heading(stop, plan.made_at)]
+  lines.append(columns(rows.map(each => each.1)))
+  lines.append(parts_off(stop))
+  lines.push("ready at {clock_text(plan.ready_at)}, {lateness(stop.terms, plan.ready_at)}")
+  lines
+}
+
+fn slot_row(slot: Slot, job: Job) -> List<Text> {
+  importance: Text = match job.details.importance {
+    :safety => "safety"
+    :worth(seconds) => "worth {span_text(seconds)}"
+  }
+
+  note: Text = match job.progress {
+    :running(_, due) if due <= slot.start => "OVERRUN, was due {clock_text(due)}"
+    :running(_, _) => "under way"
+    :kept => "kept"
+    :waiting | :dropped | :done => ""
+  }
+
+  row([
+    period(slot.start, slot.end),
+    slot.job,
+    slot.mechanic,
+    positions_text(job.details),
+    importance,
+    note,
+  ])
+}
+
+fn period(start: Elapsed, end: Elapsed) -> Text { "{clock_text(start)}-{clock_text(end)}" }
+
 pub fn status(stop: Stop, now: Moment) -> List<Text> {
-  heading: List<Text> = ["{clock(stop, now)}, car {stop.car.name}", terms_text(stop.terms)]
+  top: List<Text> = [heading(stop, stop.clock(now)), terms_text(stop.terms)]
   crew = stop.crew.map((name, mechanic) => row(["mechanic", name, mechanic.skills.join(",")]))
   listed =
     stop.jobs.map((name, job) => row(["job", name, progress_text(job), details_text(job.details)]))
-  heading + columns(crew) + columns(listed) + parts_off(stop)
+  top + columns(crew) + columns(listed) + parts_off(stop)
 }
 
 fn parts_off(stop: Stop) -> List<Text> {

@@ -1,5 +1,5 @@
 // What a job is. The rules for changing one are in stop.stet.
-import ./timing { Span }
+import ./timing { Elapsed, Span }
 
 // The places to work around the car. They're a fixed list, so that one place can't get two names.
 pub table Position | label: Str {
@@ -32,10 +32,10 @@ pub data Details {
 }
 
 pub type Progress =
-  | waiting                            // A plan may leave it out, unless it's a safety job.
-  | kept                               // It's waiting, and the chief wants it in every plan.
-  | dropped                            // The chief wants it in no plan.
-  | running(mechanic: Text, due: Int)  // `due` is a time on the stop's clock.
+  | waiting  // A plan may leave it out, unless it's a safety job.
+  | kept     // It's waiting, and the chief wants it in every plan.
+  | dropped  // The chief wants it in no plan.
+  | running(mechanic: Text, due: Elapsed)
   | done
 
 pub data Job { details: Details, progress: Progress = :waiting, parts_off: List<Text> = [] }

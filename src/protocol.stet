@@ -9,7 +9,7 @@ const max_name_length = 32
 pub const details_form =
   "time safety|worth position,... raised|lowered|either [skills=a,b] [parts=a,b]"
 
-pub type Request = help | status | change(Command)
+pub type Request = help | status | plan | change(Command)
 
 pub type Command =
   | set_mechanic(name: Text, Mechanic)
@@ -53,6 +53,7 @@ pub table Verb | form: Str                   | purpose: Str {
   lower        | "LOWER"                     | "report that it's back on its wheels"
   checkout     | "CHECKOUT"                  | "stop the clock, and leave"
   next         | "NEXT"                      | "begin the next stop, with the same crew"
+  plan         | "PLAN"                      | "revise the plan, and show it"
   status       | "STATUS"                    | "show how the stop stands"
   help         | "HELP"                      | "show this list"
 }
@@ -64,6 +65,7 @@ pub fn parse(line: [u8]) -> Request {
   verb = Verb.from_name(words.first() else "") else fail Refusal.unknown
   match (verb, words[1..]) {
     (:help, []) => :help
+    (:plan, []) => :plan
     (:status, []) => :status
     else => :change(parse_command(verb, words[1..]))
   }

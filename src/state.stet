@@ -1,15 +1,39 @@
-// What's saved on disk.
+// What's saved on disk: the stop, and the plan that was last offered for it.
 import server/saved_state
 import server/store
+import ./commands
+import ./plan { Plan }
+import ./planner
+import ./protocol { Command }
 import ./stop { Stop }
 
-pub type State { pub stop: Stop = Stop.new() }
+pub type State {
+  pub readonly stop: Stop = Stop.new(),
+  pub readonly plan: Plan? = none,  // There's none before the first command, or after checkout.
+}
 
 pub State is store.Tables
 
 pub State is saved_state.Stored {
-  // A Stop keeps its own rules, so there's nothing to add here.
+  // A Stop keeps its own rules, and the planner checks each plan, so there's nothing to add here.
   fn rules(_before: State, _after: State, edit _tx: saved_state.Tx) {}
 }
 
 pub const database = saved_state.Database<State>.new()
+
+pub fn State.new() -> State { State {} }
+
+// Returns what the console is told.
+pub fn State.apply(edit self, command: Command, now: Moment) -> Text {
+  reply = commands.run(edit @stop, command, now)
+  @revise(now)
+  reply
+}
+
+pub fn State.revise(edit self, now: Moment) {
+  @plan = if @stop.phase is :checked_out(_) {
+    none
+  } else {
+    planner.make_plan(@stop, @stop.clock(now))
+  }
+}

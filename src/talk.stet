@@ -3,7 +3,6 @@ import error
 import net
 import server/listener
 import server/rules
-import ./commands
 import ./display
 import ./protocol { Request }
 import ./refusal { Refusal }
@@ -40,20 +39,24 @@ pub fn handle_connection(edit connection: listener.Connection) {
 }
 
 fn respond(request: Request) -> Text {
+  carry_out(request) catch e {
+    match e {
+      Refusal(refusal) => "{refusal.reply()}\n"
+      error.Error(failure) => report_unsaved(failure)
+    }
+  }
+}
+
+fn carry_out(request: Request) -> Text {
   match request {
     :help => listing(display.help())
     :status => listing(display.status(database.state().stop, Clock.now()))
+    :plan => listing(database.change(rules.no_caller(), (state, tx) => {
+      state.revise(tx.now)
+      display.plan(state.stop, state.plan else fail Refusal.checked_out)
+    }))
     :change(command) => {
-      reply = database.change(
-        rules.no_caller(),
-        (state, tx) => commands.run(edit state.stop, command, tx.now),
-      ) catch e {
-        return match e {
-          Refusal(refusal) => "{refusal.reply()}\n"
-          error.Error(failure) => report_unsaved(failure)
-        }
-      }
-
+      reply = database.change(rules.no_caller(), (state, tx) => state.apply(command, tx.now))
       "OK {reply}\n"
     }
   }

@@ -28,6 +28,14 @@ pub fn Terms.penalty(self, leaving_at: Elapsed) -> Int {
   (leaving_at - @limit).ceil_div(60) * @penalty_per_minute
 }
 
+// When a job that's under way is expected to end. Once it has overrun, and until the chief says how
+// long it will take, that's its next whole minute over.
+pub fn expected_end(due: Elapsed, now: Elapsed) -> Elapsed {
+  claim result > now and result >= due
+
+  if now < due { due } else { now + 60 - (now - due) % 60 }
+}
+
 // Writes a time on the stop's clock, as in 04:30.
 pub fn clock_text(seconds: Int) -> Text {
   "{(seconds / 60).zero_pad(2)}:{(seconds % 60).zero_pad(2)}"

@@ -1,0 +1,145 @@
+// Turns an order of jobs into times, by starting each as early as those before it allow. The search
+// does this many thousands of times, so jobs, mechanics and positions are numbers here.
+import ./jobs { Job, Position, Stance }
+import ./plan { Plan, Slot, Spell }
+import ./stop { Stop }
+import ./timing { Elapsed, Span, Terms }
+
+// A job that has yet to start.
+pub data Task {
+  name: Text,
+  duration: Span,
+  worth: Span?,  // This is none if a plan may not leave it out.
+  positions: List<Size>,
+  stance: Stance?,
+  mechanics: List<Size>,  // Those who can do it, with the least skilled first.
+}
+
+// One place in an order. With no mechanic, the task goes to whoever can start it first.
+pub data Step { task: Size, mechanic: Size? = none }
+
+// When each thing is next free, after the jobs that have been placed so far.
+pub type Bay {
+  mechanics: [Elapsed; stop.max_mechanics],
+  positions: [Elapsed; Position.all.size],
+  stance: Stance,
+  stance_since: Elapsed,
+  stance_needed_until: Elapsed,
+  last_end: Elapsed,
+}
+
+// What's left to plan at one moment.
+pub type Problem {
+  pub readonly tasks: List<Task>,
+  pub readonly mechanics: List<Text>,
+  pub readonly terms: Terms,
+  pub readonly now: Elapsed,
+  pub readonly bay: Bay,  // It has only the jobs that are under way.
+  running: List<Slot>,
+}
+
+pub fn Problem.new(stop: Stop, now: Elapsed) -> Problem {
+  mechanics = stop.crew.keys().sorted_by(name => stop.crew[name].skills.size)
+  var tasks = List<Task>(), running = List<Slot>(), bay = Bay.empty(stop.car, now)
+  for name, job in stop.jobs {
+    if job.is_pending() { tasks.push(to_task(name, job, stop, mechanics)) }
+    if job.progress is :running(mechanic, due) {
+      end = timing.expected_end(due, now)
+      running.push(Slot { job: name, mechanic, start: now, end })
+      index = mechanics.find(mechanic) else panic("a mechanic can't be dismissed during a job")
+      bay.occupy(to_task(name, job, stop, mechanics), index, end)
+    }
+  }
+
+  Problem { tasks, mechanics, terms: stop.terms, now, bay, running }
+}
+
+fn to_task(name: Str, job: Job, stop: Stop, mechanics: [Text]) -> Task {
+  var able = List<Size>()
+  for index, mechanic in mechanics {
+    if stop.crew[mechanic].can_do(job.details) { able.push(index) }
+  }
+
+  Task {
+    name,
+    duration: job.details.duration,
+    worth: if job.progress is :waiting and job.details.importance is :worth(worth) {
+      worth
+    } else {
+      none
+    },
+    positions: job.details.positions.map(position => Size(Int(position))),
+    stance: job.details.stance,
+    mechanics: able,
+  }
+}
+
+fn Bay.empty(stance: Stance, now: Elapsed) -> Bay {
+  Bay {
+    mechanics: [now; stop.max_mechanics],
+    positions: [now; Position.all.size],
+    stance,
+    stance_since: now,
+    stance_needed_until: now,
+    last_end: now,
+  }
+}
+
+pub data Placement { mechanic: Size, start: Elapsed, end: Elapsed }
+
+pub fn Bay.place(edit self, problem: Problem, step: Step) -> Placement {
+  task = problem.tasks[step.task]
+  var earliest = problem.now
+  if task.stance is some(needed) {
+    @move_car(needed, problem.terms)
+    earliest = @stance_since
+  }
+
+  for position in task.positions { earliest = max(earliest, @positions[position]) }
+  mechanic = step.mechanic
+    else task.mechanics.min_by(each => max(earliest, @mechanics[each]))
+    else panic("a stop has a mechanic for each job that's waiting")
+  start = max(earliest, @mechanics[mechanic])
+  @occupy(task, mechanic, start + task.duration)
+  Placement { mechanic, start, end: start + task.duration }
+}
+
+fn Bay.occupy(edit self, task: Task, mechanic: Size, end: Elapsed) {
+  @mechanics[mechanic] = end
+  for position in task.positions { @positions[position] = end }
+  if task.stance is not none { @stance_needed_until = max(@stance_needed_until, end) }
+  @last_end = max(@last_end, end)
+}
+
+fn Bay.move_car(edit self, to: Stance, terms: Terms) {
+  if @stance == to { return }
+  @stance = to
+  @stance_since = @stance_needed_until + terms.jack
+  @stance_needed_until = @stance_since
+}
+
+// Lowers the car, and returns when it can leave.
+pub fn Bay.finish(edit self, terms: Terms) -> Elapsed {
+  @move_car(:lowered, terms)
+  max(@last_end, @stance_since)
+}
+
+fn Bay.spell(self) -> Spell {
+  Spell { stance: @stance, start: @stance_since, end: @stance_needed_until }
+}
+
+pub fn Problem.to_plan(self, order: [Step]) -> Plan {
+  var bay = @bay, slots = copy @running, spells = List<Spell>()
+  for step in order {
+    before = bay.spell()
+    Placement { mechanic, start, end } = bay.place(self, step)
+    slots.push(Slot { job: @tasks[step.task].name, mechanic: @mechanics[mechanic], start, end })
+    if bay.stance != before.stance { spells.push(before) }
+  }
+
+  if bay.stance is :raised { spells.push(bay.spell()) }
+  ready_at = bay.finish(@terms)
+  spells.push(Spell { ..bay.spell(), end: ready_at })
+  slots.sort_by(slot => slot.start)
+  Plan { made_at: @now, slots, spells, ready_at }
+}
