@@ -50,16 +50,15 @@ pub fn plan(stop: Stop, plan: Plan) -> List<Text> {
   var lines: List<Text> = [heading(stop, plan.made_at)]
   lines.append(columns(rows.map(each => each.1)))
   lines.append(parts_off(stop))
+  for name in plan.drops(stop) {
+    lines.push("DROP {name}, {importance_text(stop.jobs[name].details)}")
+  }
+
   lines.push("ready at {clock_text(plan.ready_at)}, {lateness(stop.terms, plan.ready_at)}")
   lines
 }
 
 fn slot_row(slot: Slot, job: Job) -> List<Text> {
-  importance: Text = match job.details.importance {
-    :safety => "safety"
-    :worth(seconds) => "worth {span_text(seconds)}"
-  }
-
   note: Text = match job.progress {
     :running(_, due) if due <= slot.start => "OVERRUN, was due {clock_text(due)}"
     :running(_, _) => "under way"
@@ -72,9 +71,16 @@ fn slot_row(slot: Slot, job: Job) -> List<Text> {
     slot.job,
     slot.mechanic,
     positions_text(job.details),
-    importance,
+    importance_text(job.details),
     note,
   ])
+}
+
+fn importance_text(details: Details) -> Text {
+  match details.importance {
+    :safety => "safety"
+    :worth(seconds) => "worth {span_text(seconds)}"
+  }
 }
 
 fn period(start: Elapsed, end: Elapsed) -> Text { "{clock_text(start)}-{clock_text(end)}" }

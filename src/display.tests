@@ -12,11 +12,11 @@ test "a plan shows who does what, when the car moves, and when it can leave" {
   ])
   expect plan(stop, planner.make_plan(stop, 0)).join("\n") == """
     not checked in, car lowered
-    00:00-00:20  RAISE
     00:00-02:00  lamp   eero   front                   worth 20s
-    00:20-04:20  pads   väinö  front-left              safety
-    04:20-04:40  LOWER
-    04:40-07:40  align  eero   front-left,front-right  safety
+    00:00-03:00  align  väinö  front-left,front-right  safety
+    03:00-03:20  RAISE
+    03:20-07:20  pads   väinö  front-left              safety
+    07:20-07:40  LOWER
     ready at 07:40, 2m20s to spare
     """
 }

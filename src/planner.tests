@@ -1,0 +1,144 @@
+import random
+import ./helpers { stop_after }
+import ./jobs { Details, Mechanic, Position, Stance }
+import ./timing { Terms }
+
+fn cost(plan: Plan, stop: Stop) -> Int {
+  lost = plan.drops(stop).sum(name => match stop.jobs[name].details.importance {
+    :worth(seconds) => seconds
+    :safety => panic("a safety job was dropped")
+  })
+
+  stop.terms.penalty(plan.ready_at) + lost
+}
+
+test "jobs that need the car the same way go together, so it's raised only once" {
+  stop = stop_after([
+    "MECHANIC aino",
+    "JOB a 1m safety front raised",
+    "JOB b 1m safety front lowered",
+    "JOB c 1m safety front raised",
+  ])
+  expect make_plan(stop, 0).ready_at == 220
+}
+
+test "the one mechanic with a rare skill is left free for it" {
+  stop = stop_after([
+    "MECHANIC aino brakes,gears",
+    "MECHANIC eero brakes,body,wiring",
+    "JOB pads 5m safety front either skills=brakes",
+    "JOB gearbox 5m safety under either skills=gears",
+  ])
+  expect make_plan(stop, 0).ready_at == 300
+}
+
+test "a job is dropped only if it's worth less than the penalty that it would bring" {
+  (worth, drops) = each(("19s", 1), ("20s", 0), ("safety", 0))
+  stop = stop_after([
+    "LIMIT 5m",
+    "MECHANIC aino",
+    "JOB a 5m safety front either",
+    "JOB b 2m {worth} rear either",
+  ])
+  expect make_plan(stop, 0).drops(stop).size == drops
+}
+
+test "two jobs that share one penalty are kept, though neither would be alone" {
+  stop = stop_after([
+    "LIMIT 1m",
+    "MECHANIC aino",
+    "MECHANIC eero",
+    "JOB a 2m 8s front either",
+    "JOB b 2m 8s rear either",
+  ])
+  expect make_plan(stop, 0).drops(stop).is_empty()
+}
+
+test "a job that the chief keeps stays in, whatever it costs" {
+  stop = stop_after(["LIMIT 1m", "MECHANIC aino", "JOB wash 9m 1s front either", "KEEP wash"])
+  expect cost(make_plan(stop, 0), stop) == 80
+}
+
+// A stop with more work than time, and few enough skills and positions that its jobs compete.
+fn random_stop(seed: u64, mechanics: Size, job_count: Size) -> Stop {
+  var rng = random.new(seed), stop = Stop.new()
+  stop.set_terms(Terms { limit: 30 + rng.below(job_count * 120) })
+  stop.set_mechanic("m0", Mechanic { skills: ["s0", "s1", "s2"] })
+  for i in 1..mechanics {
+    stop.set_mechanic("m{i}", Mechanic { skills: ["s{rng.below(3)}", "s{rng.below(3)}"] })
+  }
+
+  for i in 0..job_count {
+    stop.add_job("j{i}", Details {
+      duration: rng.between(20, 400),
+      importance: if rng.chance(0.25) { :safety } else { :worth(rng.between(1, 60)) },
+      positions: rng.sample(Position.all[..6], rng.between(1, 2)),
+      stance: if rng.chance(0.3) { none } else { rng.choice(Stance.all) },
+      skills: ["s{rng.below(3)}"],
+    })
+  }
+
+  stop
+}
+
+// A plain model of the best plan. It tries every order, choice of mechanics and set of drops.
+data Booking { job: Text, details: Details, mechanic: Text, end: Int }
+
+fn least_cost(stop: Stop, booked: [Booking]) -> Int {
+  var least = cost_of_leaving(stop, booked) else Int.max_value()
+  for job, listed in stop.jobs {
+    if booked.any(other => other.job == job) { continue }
+    details = listed.details
+    for mechanic, member in stop.crew {
+      if not details.skills.all(skill => member.skills.has(skill)) { continue }
+      var start = if details.stance is :raised { stop.terms.jack } else { 0 }
+      for other in booked {
+        if details.stance is some(mine)
+            and other.details.stance is some(theirs)
+            and mine != theirs {
+          start = max(start, other.end + stop.terms.jack)
+        } else if other.mechanic == mechanic
+            or other.details.positions.any(each => details.positions.has(each)) {
+          start = max(start, other.end)
+        }
+      }
+
+      booking = Booking { job, details, mechanic, end: start + details.duration }
+      least = min(least, least_cost(stop, booked + [booking]))
+    }
+  }
+
+  least
+}
+
+fn cost_of_leaving(stop: Stop, booked: [Booking]) -> Int? {
+  var total = 0
+  for job, listed in stop.jobs {
+    if booked.any(other => other.job == job) { continue }
+    :worth(seconds) = listed.details.importance else return none
+    total += seconds
+  }
+
+  ends =
+    booked.map(each => each.end + if each.details.stance is :raised { stop.terms.jack } else { 0 })
+  var late = (ends.max() else 0) - stop.terms.limit
+  while late > 0 {
+    total += stop.terms.penalty_per_minute
+    late -= 60
+  }
+
+  total
+}
+
+test "on these small stops, the plan costs as little as the best that there is" {
+  set_time_limit(120s)
+  for seed in 0..60 {
+    stop = random_stop(u64(seed), mechanics: 2 + seed % 2, job_count: 6)
+    expect cost(make_plan(stop, 0), stop) == least_cost(stop, [])
+  }
+}
+
+test "there's a plan for the largest stop" {
+  stop = random_stop(1, mechanics: 20, job_count: 100)
+  expect make_plan(stop, 0).is_sound(stop)
+}

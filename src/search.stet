@@ -1,0 +1,131 @@
+// Searches for the order of jobs that costs the car the least time. A job that isn't in the order
+// is dropped. The search keeps taking a few jobs out and putting them back where they fit best, so
+// it may miss the very best order. It does a bounded amount of work, and repeats exactly.
+import random
+import ./schedule { Bay, Problem, Step, Task }
+import ./timing
+
+const rounds_per_task = 60
+const max_effort = 600_000  // A round's effort is the square of the number of tasks.
+const max_tasks_per_round = 4
+
+// Lower is better, and each field only breaks a tie in those above it.
+data Rank {
+  cost: Int,  // The penalty, and the worth of what's dropped.
+  drops: Int,
+  ready_at: Int,
+  urgency: Int,  // This puts important jobs first, so that a later overrun costs only minor ones.
+}
+
+Rank is Ordered
+
+pub type Order { pub readonly steps: List<Step>, rank: Rank }
+
+pub fn Order.new(problem: Problem, take steps: List<Step>) -> Order {
+  rank = Tally(problem).rank_after(problem, steps)
+  Order { steps, rank }
+}
+
+pub fn Order.beats(self, other: Order) -> Bool { @rank < other.rank }
+
+fn Order.has(self, task: Size) -> Bool { @steps.any(step => step.task == task) }
+
+// Where an order stands after its first few steps.
+type Tally { bay: Bay, lost: Int, drops: Int, urgency: Int = 0 }
+
+fn Tally.new(problem: Problem) -> Tally {
+  Tally {
+    bay: problem.bay,
+    lost: problem.tasks.sum(task => task.worth else 0),
+    drops: problem.tasks.size,
+  }
+}
+
+fn Tally.add(edit self, problem: Problem, step: Step) {
+  task = problem.tasks[step.task]
+  end = @bay.place(problem, step).end
+  @lost -= task.worth else 0
+  @drops -= 1
+  @urgency += weight(task) * (end - problem.now)
+}
+
+fn Tally.rank_after(self, problem: Problem, steps: [Step]) -> Rank {
+  var tally = copy self
+  for step in steps { tally.add(problem, step) }
+  ready_at = tally.bay.finish(problem.terms)
+  Rank {
+    cost: problem.terms.penalty(ready_at) + tally.lost,
+    drops: tally.drops,
+    ready_at,
+    urgency: tally.urgency,
+  }
+}
+
+fn weight(task: Task) -> Int { task.worth else (timing.max_span + 1) }
+
+// Returns the order with one more step, in the place where it ranks best.
+fn Order.adding(self, problem: Problem, step: Step) -> Order {
+  var before = Tally(problem), best: (Rank, Size)? = none
+  for at in 0..=@steps.size {
+    var tally = copy before
+    tally.add(problem, step)
+    rank = tally.rank_after(problem, @steps[at..])
+    if best is not some((best_rank, _)) or rank < best_rank { best = (rank, at) }
+    if at < @steps.size { before.add(problem, @steps[at]) }
+  }
+
+  (rank, at) = best else panic("there's always a place to try")
+  Order { steps: @steps[..at] + [step] + @steps[at..], rank }
+}
+
+// Adds the step if it's required or forced, or if it pays for itself.
+fn Order.consider(edit self, problem: Problem, step: Step, is_forced: Bool = false) {
+  longer = @adding(problem, step)
+  if is_forced or problem.tasks[step.task].worth is none or longer.beats(self) { self = longer }
+}
+
+// Considers each task that's missing, starting with the most important.
+fn Order.fill(edit self, problem: Problem) {
+  tasks = List.filled_by(problem.tasks.size, task => task)
+  for task in tasks.sorted_by(each => -weight(problem.tasks[each])) {
+    if not @has(task) { @consider(problem, Step { task }) }
+  }
+}
+
+// Takes a few tasks out, if they're in, and considers them again.
+fn Order.shaken(self, problem: Problem, edit rng: random.Rng) -> Order {
+  var chosen = List<Size>()
+  for _ in 0..rng.between(1, max_tasks_per_round) {
+    chosen.push_unique(rng.below(problem.tasks.size))
+  }
+
+  // Jobs that run side by side can pay for a penalty together when none would alone, so sometimes
+  // they're all forced in. And the mechanic who can start first may be needed for something else.
+  is_forced = rng.chance(0.3)
+  var order = Order(problem, @steps.filter(step => not chosen.has(step.task)))
+  for task in chosen {
+    mechanic = if rng.chance(0.3) { rng.choice(problem.tasks[task].mechanics) } else { none }
+    order.consider(problem, Step { task, mechanic }, is_forced)
+  }
+
+  order
+}
+
+pub fn best_order(problem: Problem) -> Order {
+  var current = Order(problem, [])
+  size = problem.tasks.size
+  if size == 0 { return current }
+  current.fill(problem)
+
+  var best = copy current, rng = random.new(1)
+  for _ in 0..min(rounds_per_task * size, max_effort / (size * size)) {
+    candidate = current.shaken(problem, edit rng)
+    if candidate.beats(best) { best = candidate }
+
+    // Now and then a worse order is taken up, to get out of a dead end.
+    if not current.beats(candidate) or rng.chance(0.1) { current = candidate }
+  }
+
+  best.fill(problem)
+  best
+}
