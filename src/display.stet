@@ -2,6 +2,7 @@
 import unicode
 import ./jobs { Details, Job, Position }
 import ./plan { Plan, Slot }
+import ./planner { Offer }
 import ./protocol { Verb }
 import ./stop { Stop }
 import ./timing { clock_text, Elapsed, span_text, Terms }
@@ -36,7 +37,28 @@ fn lateness(terms: Terms, at: Elapsed) -> Text {
 
 fn heading(stop: Stop, at: Elapsed) -> Text { "{clock(stop, at)}, car {stop.car.name}" }
 
-pub fn plan(stop: Stop, plan: Plan) -> List<Text> {
+pub fn offer(stop: Stop, offer: Offer) -> List<Text> {
+  plan = offer.plan
+  var lines: List<Text> = [heading(stop, plan.made_at)]
+  lines.append(timetable(stop, plan))
+  lines.append(parts_off(stop))
+  for name in plan.drops(stop) {
+    lines.push("DROP {name}, {importance_text(stop.jobs[name].details)}")
+  }
+
+  lines.push(outcome(stop.terms, plan))
+  if offer.without_drops is some(whole) {
+    lines.push("with no drops: {outcome(stop.terms, whole)}")
+  }
+
+  lines
+}
+
+fn outcome(terms: Terms, plan: Plan) -> Text {
+  "ready at {clock_text(plan.ready_at)}, {lateness(terms, plan.ready_at)}"
+}
+
+fn timetable(stop: Stop, plan: Plan) -> List<Text> {
   var rows = List<(Elapsed, List<Text>)>()
   for i in 1..plan.spells.size {
     (start, end) = (plan.spells[i - 1].end, plan.spells[i].start)
@@ -46,16 +68,7 @@ pub fn plan(stop: Stop, plan: Plan) -> List<Text> {
 
   for slot in plan.slots { rows.push((slot.start, slot_row(slot, stop.jobs[slot.job]))) }
   rows.sort_by(each => each.0)
-
-  var lines: List<Text> = [heading(stop, plan.made_at)]
-  lines.append(columns(rows.map(each => each.1)))
-  lines.append(parts_off(stop))
-  for name in plan.drops(stop) {
-    lines.push("DROP {name}, {importance_text(stop.jobs[name].details)}")
-  }
-
-  lines.push("ready at {clock_text(plan.ready_at)}, {lateness(stop.terms, plan.ready_at)}")
-  lines
+  columns(rows.map(each => each.1))
 }
 
 fn slot_row(slot: Slot, job: Job) -> List<Text> {

@@ -1,5 +1,4 @@
 import ./helpers { stop_after }
-import ./planner
 
 test "a plan shows who does what, when the car moves, and when it can leave" {
   stop = stop_after([
@@ -10,7 +9,7 @@ test "a plan shows who does what, when the car moves, and when it can leave" {
     "JOB lamp 2m 20s front either",
     "JOB align 3m safety front-left,front-right lowered",
   ])
-  expect plan(stop, planner.make_plan(stop, 0)).join("\n") == """
+  expect offer(stop, planner.make_offer(stop, 0)).join("\n") == """
     not checked in, car lowered
     00:00-02:00  lamp   eero   front                   worth 20s
     00:00-03:00  align  väinö  front-left,front-right  safety
@@ -28,5 +27,19 @@ test "a job that's past its time is given until its next whole minute over" {
     (190, "03:10-04:00  lamp  eero  front  safety  OVERRUN, was due 02:00"),
   )
   stop = stop_after(["MECHANIC eero", "JOB lamp 2m safety front either", "CHECKIN", "START lamp"])
-  expect plan(stop, planner.make_plan(stop, at))[1] == line
+  expect offer(stop, planner.make_offer(stop, at))[1] == line
+}
+
+test "a plan that drops a job also shows the penalty for keeping it" {
+  stop = stop_after([
+    "LIMIT 5m",
+    "MECHANIC eero",
+    "JOB lamp 4m safety front either",
+    "JOB wash 3m 5s rear either",
+  ])
+  expect offer(stop, planner.make_offer(stop, 0))[2..] == [
+    "DROP wash, worth 5s",
+    "ready at 04:00, 1m to spare",
+    "with no drops: ready at 07:00, 2m late, penalty 20s",
+  ]
 }

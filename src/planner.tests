@@ -3,6 +3,8 @@ import ./helpers { stop_after }
 import ./jobs { Details, Mechanic, Position, Stance }
 import ./timing { Terms }
 
+fn first_plan(stop: Stop) -> Plan { make_offer(stop, 0).plan }
+
 fn cost(plan: Plan, stop: Stop) -> Int {
   lost = plan.drops(stop).sum(name => match stop.jobs[name].details.importance {
     :worth(seconds) => seconds
@@ -19,7 +21,7 @@ test "jobs that need the car the same way go together, so it's raised only once"
     "JOB b 1m safety front lowered",
     "JOB c 1m safety front raised",
   ])
-  expect make_plan(stop, 0).ready_at == 220
+  expect first_plan(stop).ready_at == 220
 }
 
 test "the one mechanic with a rare skill is left free for it" {
@@ -29,7 +31,7 @@ test "the one mechanic with a rare skill is left free for it" {
     "JOB pads 5m safety front either skills=brakes",
     "JOB gearbox 5m safety under either skills=gears",
   ])
-  expect make_plan(stop, 0).ready_at == 300
+  expect first_plan(stop).ready_at == 300
 }
 
 test "a job is dropped only if it's worth less than the penalty that it would bring" {
@@ -40,7 +42,7 @@ test "a job is dropped only if it's worth less than the penalty that it would br
     "JOB a 5m safety front either",
     "JOB b 2m {worth} rear either",
   ])
-  expect make_plan(stop, 0).drops(stop).size == drops
+  expect first_plan(stop).drops(stop).size == drops
 }
 
 test "two jobs that share one penalty are kept, though neither would be alone" {
@@ -51,12 +53,12 @@ test "two jobs that share one penalty are kept, though neither would be alone" {
     "JOB a 2m 8s front either",
     "JOB b 2m 8s rear either",
   ])
-  expect make_plan(stop, 0).drops(stop).is_empty()
+  expect first_plan(stop).drops(stop).is_empty()
 }
 
 test "a job that the chief keeps stays in, whatever it costs" {
   stop = stop_after(["LIMIT 1m", "MECHANIC aino", "JOB wash 9m 1s front either", "KEEP wash"])
-  expect cost(make_plan(stop, 0), stop) == 80
+  expect cost(first_plan(stop), stop) == 80
 }
 
 // A stop with more work than time, and few enough skills and positions that its jobs compete.
@@ -134,11 +136,36 @@ test "on these small stops, the plan costs as little as the best that there is" 
   set_time_limit(120s)
   for seed in 0..60 {
     stop = random_stop(u64(seed), mechanics: 2 + seed % 2, job_count: 6)
-    expect cost(make_plan(stop, 0), stop) == least_cost(stop, [])
+    expect cost(first_plan(stop), stop) == least_cost(stop, [])
   }
 }
 
 test "there's a plan for the largest stop" {
   stop = random_stop(1, mechanics: 20, job_count: 100)
-  expect make_plan(stop, 0).is_sound(stop)
+  expect first_plan(stop).is_sound(stop)
+}
+
+test "a plan stands when another is only as good" {
+  stop = stop_after([
+    "MECHANIC aino",
+    "MECHANIC eero",
+    "JOB a 1m 5s front either",
+    "JOB b 1m 5s rear either",
+  ])
+  (first, second) = each(("aino", "eero"), ("eero", "aino"))
+  earlier = [
+    Slot { job: "a", mechanic: first, start: 0, end: 60 },
+    Slot { job: "b", mechanic: second, start: 0, end: 60 },
+  ]
+  expect make_offer(stop, 0, earlier).plan.slots == earlier
+}
+
+test "revising a plan never makes it cost more, and a drop never costs more than keeping everything" {
+  for seed in 0..20 {
+    stop = random_stop(u64(seed), mechanics: 4, job_count: 14)
+    offer = make_offer(stop, 0)
+    expect cost(make_offer(stop, 0, offer.plan.slots).plan, stop) <= cost(offer.plan, stop)
+    whole = offer.without_drops else offer.plan
+    expect whole.drops(stop).is_empty() and cost(offer.plan, stop) <= cost(whole, stop)
+  }
 }

@@ -54,6 +54,23 @@ pub fn Problem.new(stop: Stop, now: Elapsed) -> Problem {
   Problem { tasks, mechanics, terms: stop.terms, now, bay, running }
 }
 
+// The same problem, for a chief who won't drop anything.
+pub fn Problem.without_drops(self) -> Problem {
+  Problem { ..self, tasks: @tasks.map(task => Task { ..task, worth: none }) }
+}
+
+// The steps that repeat an earlier plan, as far as its jobs and mechanics still allow.
+pub fn Problem.steps_of(self, slots: [Slot]) -> List<Step> {
+  var steps = List<Step>()
+  for slot in slots {
+    task = @tasks.find_where(each => each.name == slot.job) else continue
+    mechanic = @tasks[task].mechanics.first_where(each => @mechanics[each] == slot.mechanic)
+    steps.push(Step { task, mechanic })
+  }
+
+  steps
+}
+
 fn to_task(name: Str, job: Job, stop: Stop, mechanics: [Text]) -> Task {
   var able = List<Size>()
   for index, mechanic in mechanics {

@@ -111,13 +111,20 @@ fn Order.shaken(self, problem: Problem, edit rng: random.Rng) -> Order {
   order
 }
 
-pub fn best_order(problem: Problem) -> Order {
-  var current = Order(problem, [])
+// The earlier steps stand unless something better is found, so that the crew isn't reshuffled for
+// nothing.
+pub fn best_order(problem: Problem, earlier: [Step]) -> Order {
+  var best = Order(problem, earlier)
   size = problem.tasks.size
-  if size == 0 { return current }
-  current.fill(problem)
+  if size == 0 { return best }
+  best.fill(problem)
 
-  var best = copy current, rng = random.new(1)
+  var current = Order(problem, best.steps.map(step => Step { task: step.task }))
+  var fresh = Order(problem, []), rng = random.new(1)
+  fresh.fill(problem)
+  if fresh.beats(current) { current = fresh }
+  if current.beats(best) { best = current }
+
   for _ in 0..min(rounds_per_task * size, max_effort / (size * size)) {
     candidate = current.shaken(problem, edit rng)
     if candidate.beats(best) { best = candidate }

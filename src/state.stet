@@ -2,14 +2,13 @@
 import server/saved_state
 import server/store
 import ./commands
-import ./plan { Plan }
-import ./planner
+import ./planner { Offer }
 import ./protocol { Command }
 import ./stop { Stop }
 
 pub type State {
   pub readonly stop: Stop = Stop.new(),
-  pub readonly plan: Plan? = none,  // There's none before the first command, or after checkout.
+  pub readonly offer: Offer? = none,  // There's none before the first command, or after checkout.
 }
 
 pub State is store.Tables
@@ -31,9 +30,10 @@ pub fn State.apply(edit self, command: Command, now: Moment) -> Text {
 }
 
 pub fn State.revise(edit self, now: Moment) {
-  @plan = if @stop.phase is :checked_out(_) {
-    none
-  } else {
-    planner.make_plan(@stop, @stop.clock(now))
+  if @stop.phase is :checked_out(_) {
+    @offer = none
+    return
   }
+
+  @offer = planner.make_offer(@stop, @stop.clock(now), @offer?.plan.slots else [])
 }

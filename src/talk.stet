@@ -53,7 +53,7 @@ fn carry_out(request: Request) -> Text {
     :status => listing(display.status(database.state().stop, Clock.now()))
     :plan => listing(database.change(rules.no_caller(), (state, tx) => {
       state.revise(tx.now)
-      display.plan(state.stop, state.plan else fail Refusal.checked_out)
+      display.offer(state.stop, state.offer else fail Refusal.checked_out)
     }))
     :change(command) => {
       reply = database.change(rules.no_caller(), (state, tx) => state.apply(command, tx.now))
