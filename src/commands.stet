@@ -1,12 +1,13 @@
 // Carries out the commands that change the stop. Nothing here waits.
 import ./display
+import ./plan { Plan }
 import ./protocol { Command }
 import ./refusal { Refusal }
 import ./stop { Stop }
 import ./timing { clock_text, span_text, Terms }
 
-// Returns what the console is told.
-pub fn run(edit stop: Stop, command: Command, now: Moment) -> Text {
+// Returns what the console is told. `plan` is the one that was last offered for this stop.
+pub fn run(edit stop: Stop, plan: Plan?, command: Command, now: Moment) -> Text {
   match command {
     :set_mechanic(name, mechanic) => {
       stop.set_mechanic(name, mechanic)
@@ -44,7 +45,8 @@ pub fn run(edit stop: Stop, command: Command, now: Moment) -> Text {
       stop.check_in(now)
       "checked in, with {clock_text(stop.terms.limit)} to go"
     }
-    :start(job) => start(edit stop, job, now)
+    :start_due => start_due(edit stop, plan, now)
+    :start(job) => start_chosen(edit stop, plan, job, now)
     :eta(job, left) => {
       stop.set_time_left(job, left, now)
       "{job} needs {span_text(left)} more"
@@ -78,12 +80,28 @@ fn set_terms(edit stop: Stop, terms: Terms) -> Text {
   display.terms_text(terms)
 }
 
-// Picks the free mechanic with the fewest skills, to leave the others for harder jobs.
-fn start(edit stop: Stop, job: Str, now: Moment) -> Text {
+fn start_due(edit stop: Stop, plan: Plan?, now: Moment) -> Text {
+  stop.check_in_service()
+  due = plan?.due_now(stop) else []
+  if due.is_empty() { fail Refusal.nothing_due }
+  var started = List<Text>()
+  for slot in due { started.push(start(edit stop, slot.job, slot.mechanic, now)) }
+  started.join(", ")
+}
+
+// The job goes to its mechanic in the plan, if they're free. Otherwise it goes to the free one with
+// the fewest skills, which leaves the others for harder jobs.
+fn start_chosen(edit stop: Stop, plan: Plan?, job: Str, now: Moment) -> Text {
   stop.check_ready(job)
   details = stop.job(job).details
+  planned = plan?.slots.first_where(slot => slot.job == job)?.mechanic
   able = stop.crew.keys().filter(name => stop.is_free(name) and stop.crew[name].can_do(details))
-  mechanic = able.min_by(name => stop.crew[name].skills.size) else fail Refusal.nobody_free(job)
+  mechanic = able.min_by(name => (planned != name, stop.crew[name].skills.size))
+    else fail Refusal.nobody_free(job)
+  start(edit stop, job, mechanic, now)
+}
+
+fn start(edit stop: Stop, job: Str, mechanic: Str, now: Moment) -> Text {
   stop.start_job(job, mechanic, now)
   "{mechanic} starts {job}"
 }

@@ -1,6 +1,6 @@
 // Lays out what a console shows. Each function returns lines, with no prefixes or line ends.
 import unicode
-import ./jobs { Details, Job, Position }
+import ./jobs { Details, Job, Position, Stance }
 import ./plan { Plan, Slot }
 import ./planner { Offer }
 import ./protocol { Verb }
@@ -51,7 +51,31 @@ pub fn offer(stop: Stop, offer: Offer) -> List<Text> {
     lines.push("with no drops: {outcome(stop.terms, whole)}")
   }
 
+  if stop.phase is :in_service(_) and next_actions(stop, plan) is some(actions) {
+    lines.push("next: {actions}")
+  }
+
   lines
+}
+
+// What the plan has the chief do at once, if anything.
+fn next_actions(stop: Stop, plan: Plan) -> Text? {
+  if plan.ready_at == plan.made_at { return "CHECKOUT" }
+  var actions = List<Text>()
+  due = plan.due_now(stop).map(slot => slot.job)
+  if not due.is_empty() { actions.push("START ({due.join(", ")})") }
+  if plan.spells.get(1) is some(spell) and plan.spells[0].end == plan.made_at {
+    actions.push(move_command(spell.stance))
+  }
+
+  if actions.is_empty() { none } else { actions.join(" and ") }
+}
+
+fn move_command(to: Stance) -> Str {
+  match to {
+    :raised => "RAISE"
+    :lowered => "LOWER"
+  }
 }
 
 fn outcome(terms: Terms, plan: Plan) -> Text {
@@ -62,8 +86,7 @@ fn timetable(stop: Stop, plan: Plan) -> List<Text> {
   var rows = List<(Elapsed, List<Text>)>()
   for i in 1..plan.spells.size {
     (start, end) = (plan.spells[i - 1].end, plan.spells[i].start)
-    command = if plan.spells[i].stance is :raised { "RAISE" } else { "LOWER" }
-    rows.push((start, row([period(start, end), command])))
+    rows.push((start, row([period(start, end), move_command(plan.spells[i].stance)])))
   }
 
   for slot in plan.slots { rows.push((slot.start, slot_row(slot, stop.jobs[slot.job]))) }

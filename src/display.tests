@@ -1,4 +1,4 @@
-import ./helpers { stop_after }
+import ./helpers { send, stop_after }
 
 test "a plan shows who does what, when the car moves, and when it can leave" {
   stop = stop_after([
@@ -42,4 +42,25 @@ test "a plan that drops a job also shows the penalty for keeping it" {
     "ready at 04:00, 1m to spare",
     "with no drops: ready at 07:00, 2m late, penalty 20s",
   ]
+}
+
+test "once the car is in, a plan says what to do next" {
+  var stop = stop_after([
+    "MECHANIC aino",
+    "MECHANIC eero",
+    "JOB lamp 9m safety front either",
+    "JOB sump 9m safety under raised",
+  ])
+  for (line, next) in [
+    ("CHECKIN", "next: START (lamp) and RAISE"),
+    ("START lamp", "next: RAISE"),
+    ("RAISE", "next: START (sump)"),
+    ("START sump", "ready at 09:20, 20m40s to spare"),
+    ("DONE sump", "next: LOWER"),
+    ("LOWER", "ready at 09:00, 21m to spare"),
+    ("DONE lamp", "next: CHECKOUT"),
+  ] {
+    expect send(edit stop, line).starts_with("OK")
+    expect offer(stop, planner.make_offer(stop, 0)).last() == next
+  }
 }

@@ -1,7 +1,10 @@
 // Lets a test type commands with no server.
+import random
 import ./commands
+import ./jobs { Details, Mechanic, Position, Stance }
 import ./protocol
 import ./stop { Stop }
+import ./timing { Terms }
 
 pub const arrival = Moment.from_seconds(1_800_000_000)
 
@@ -18,11 +21,33 @@ pub fn send(edit stop: Stop, line: Str, at: Duration = 0s) -> Text {
 
 fn run_line(edit stop: Stop, line: Str, now: Moment) -> Text {
   :change(command) = protocol.parse(line) else panic("that line changes nothing")
-  commands.run(edit stop, command, now)
+  commands.run(edit stop, none, command, now)
 }
 
 pub fn stop_after(lines: [Str]) -> Stop {
   var stop = Stop.new()
   for line in lines { expect send(edit stop, line).starts_with("OK") }
+  stop
+}
+
+// A stop with more work than time, and few enough skills and positions that its jobs compete.
+pub fn random_stop(seed: u64, mechanics: Size, job_count: Size) -> Stop {
+  var rng = random.new(seed), stop = Stop.new()
+  stop.set_terms(Terms { limit: 30 + rng.below(job_count * 120) })
+  stop.set_mechanic("m0", Mechanic { skills: ["s0", "s1", "s2"] })
+  for i in 1..mechanics {
+    stop.set_mechanic("m{i}", Mechanic { skills: ["s{rng.below(3)}", "s{rng.below(3)}"] })
+  }
+
+  for i in 0..job_count {
+    stop.add_job("j{i}", Details {
+      duration: rng.between(20, 400),
+      importance: if rng.chance(0.25) { :safety } else { :worth(rng.between(1, 60)) },
+      positions: rng.sample(Position.all[..6], rng.between(1, 2)),
+      stance: if rng.chance(0.3) { none } else { rng.choice(Stance.all) },
+      skills: ["s{rng.below(3)}"],
+    })
+  }
+
   stop
 }

@@ -122,7 +122,8 @@ test "PLAN is up to the second, and there's none once the car has left" {
   with_server(() => {
     send_all("chief", ["LIMIT 5m", "MECHANIC aino", "JOB lamp 4m 1m front either", "CHECKIN"])
     wait(90s)
-    expect send("chief", "PLAN").ends_with("  ready at 05:30, 30s late, penalty 10s\nOK")
+    expect send("chief", "PLAN")
+      .ends_with("  ready at 05:30, 30s late, penalty 10s\n  next: START (lamp)\nOK")
     send_all("chief", ["CHECKOUT"])
     expect send("chief", "PLAN").starts_with("ERR phase")
   })

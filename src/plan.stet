@@ -22,6 +22,11 @@ pub fn Plan.drops(self, stop: Stop) -> List<Text> {
   stop.jobs.keys().filter(name => stop.jobs[name].is_pending() and not @has_job(name))
 }
 
+// The jobs that the plan has starting at once.
+pub fn Plan.due_now(self, stop: Stop) -> List<Slot> {
+  @slots.filter(slot => slot.start == @made_at and stop.jobs[slot.job].is_pending())
+}
+
 fn Plan.has_job(self, name: Str) -> Bool { @slots.any(slot => slot.job == name) }
 
 // The rules as the crew would put them: second by second, and with no helper of the check's.

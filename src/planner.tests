@@ -1,7 +1,5 @@
-import random
-import ./helpers { stop_after }
-import ./jobs { Details, Mechanic, Position, Stance }
-import ./timing { Terms }
+import ./helpers { random_stop, stop_after }
+import ./jobs { Details }
 
 fn first_plan(stop: Stop) -> Plan { make_offer(stop, 0).plan }
 
@@ -59,28 +57,6 @@ test "two jobs that share one penalty are kept, though neither would be alone" {
 test "a job that the chief keeps stays in, whatever it costs" {
   stop = stop_after(["LIMIT 1m", "MECHANIC aino", "JOB wash 9m 1s front either", "KEEP wash"])
   expect cost(first_plan(stop), stop) == 80
-}
-
-// A stop with more work than time, and few enough skills and positions that its jobs compete.
-fn random_stop(seed: u64, mechanics: Size, job_count: Size) -> Stop {
-  var rng = random.new(seed), stop = Stop.new()
-  stop.set_terms(Terms { limit: 30 + rng.below(job_count * 120) })
-  stop.set_mechanic("m0", Mechanic { skills: ["s0", "s1", "s2"] })
-  for i in 1..mechanics {
-    stop.set_mechanic("m{i}", Mechanic { skills: ["s{rng.below(3)}", "s{rng.below(3)}"] })
-  }
-
-  for i in 0..job_count {
-    stop.add_job("j{i}", Details {
-      duration: rng.between(20, 400),
-      importance: if rng.chance(0.25) { :safety } else { :worth(rng.between(1, 60)) },
-      positions: rng.sample(Position.all[..6], rng.between(1, 2)),
-      stance: if rng.chance(0.3) { none } else { rng.choice(Stance.all) },
-      skills: ["s{rng.below(3)}"],
-    })
-  }
-
-  stop
 }
 
 // A plain model of the best plan. It tries every order, choice of mechanics and set of drops.

@@ -23,6 +23,7 @@ pub type Command =
   | set_penalty(Span)
   | set_jack(Span)
   | check_in
+  | start_due
   | start(job: Text)
   | eta(job: Text, left: Span)
   | remove(job: Text, parts: List<Text>)
@@ -44,7 +45,7 @@ pub table Verb | form: Str                   | purpose: Str {
   penalty      | "PENALTY time"              | "set the penalty for each minute begun after that"
   jack         | "JACK time"                 | "set how long raising or lowering the car takes"
   checkin      | "CHECKIN"                   | "start the clock"
-  start        | "START job"                 | "have a free mechanic start a job"
+  start        | "START [job]"               | "start what the plan has next, or a job of your choice"
   eta          | "ETA job time"              | "say how much longer a job will take"
   remove       | "REMOVE job part,..."       | "report that more parts have come off"
   fit          | "FIT job part,..."          | "report that parts are back on"
@@ -86,6 +87,7 @@ fn parse_command(verb: Verb, arguments: [Str]) -> Command {
     (:penalty, [time]) => :set_penalty(parse_span(time))
     (:jack, [time]) => :set_jack(parse_span(time))
     (:checkin, []) => :check_in
+    (:start, []) => :start_due
     (:start, [job]) => :start(parse_name(job))
     (:eta, [job, time]) => :eta(parse_name(job), parse_span(time))
     (:remove, [job, parts]) => :remove(parse_name(job), parse_names(parts))

@@ -18,6 +18,7 @@ pub type Refusal =
   | progress(job: Text, state: Text)
   | busy(mechanic: Text)
   | nobody_free(job: Text)
+  | nothing_due
   | occupied(jobs: List<Text>)
   | working(jobs: List<Text>)
   | wrong_stance(what: Text, needed: Stance)
@@ -43,6 +44,7 @@ pub fn Refusal.reply(self) -> Text {
     :progress(job, state) => "ERR progress: {job} is {state}"
     :busy(mechanic) => "ERR busy: {mechanic} is on a job"
     :nobody_free(job) => "ERR busy: everyone who could do {job} is on another job"
+    :nothing_due => "ERR plan: the plan has no job to start now"
     :occupied(jobs) => "ERR occupied: the position is taken by {jobs.join(", ")}"
     :working(jobs) => "ERR working: still under way: {jobs.join(", ")}"
     :wrong_stance(what, needed) => "ERR car: {what} needs the car {needed.name}"

@@ -24,7 +24,7 @@ pub fn State.new() -> State { State {} }
 
 // Returns what the console is told.
 pub fn State.apply(edit self, command: Command, now: Moment) -> Text {
-  reply = commands.run(edit @stop, command, now)
+  reply = commands.run(edit @stop, @offer?.plan, command, now)
   @revise(now)
   reply
 }

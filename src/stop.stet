@@ -85,7 +85,7 @@ fn Stop.check_not_over(self) {
   if @phase is :checked_out(_) { fail Refusal.checked_out }
 }
 
-fn Stop.check_in_service(self) {
+pub fn Stop.check_in_service(self) {
   @check_not_over()
   if @phase is :expected { fail Refusal.not_checked_in }
 }

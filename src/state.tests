@@ -1,0 +1,85 @@
+// These tests play whole stops, with a plan made after each command.
+import random
+import ./helpers { arrival, random_stop, stop_after }
+import ./plan { Plan }
+
+// Returns "OK" and the reply, or the refusal.
+fn State.send(edit self, line: Str, at: Int = 0) -> Text {
+  :change(command) = protocol.parse(line) catch e { return e.reply() } else panic("it's a query")
+  "OK {@apply(command, arrival + at * 1s) catch e { return e.reply() }}"
+}
+
+fn State.plan(self) -> Plan { @offer?.plan else panic("there's no plan") }
+
+test "START starts what the plan has next, with the plan's mechanics" {
+  var state = State {
+    stop: stop_after([
+      "MECHANIC aino brakes,gears",
+      "MECHANIC eero brakes,body,wiring",
+      "JOB pads 5m safety front either skills=brakes",
+      "JOB gearbox 5m safety under either skills=gears",
+      "JOB wash 1m 5s cabin either",
+    ]),
+  }
+
+  expect state.send("START") == "ERR phase: the car hasn't checked in"
+  expect state.send("CHECKIN").starts_with("OK")
+  expect state.send("START pads") == "OK eero starts pads"
+  expect state.send("START") == "OK aino starts gearbox"
+  expect state.send("START") == "ERR plan: the plan has no job to start now"
+}
+
+// Plays a crew that does as the plans say, and takes up to `max_overrun` longer over each job.
+// Returns the penalty, plus the worth of the jobs that weren't done.
+fn follow_plans(edit state: State, max_overrun: Int) -> Int {
+  var rng = random.new(7), ends = Map<Text, Int>(), jacking_ends: Int? = none
+  for at in 0..20_000 {
+    for job, end in ends {
+      if end == at { expect state.send("DONE {job}", at).starts_with("OK") }
+    }
+
+    if jacking_ends == at {
+      expect state.send(if state.stop.car is :raised { "LOWER" } else { "RAISE" }, at)
+        .starts_with("OK")
+      jacking_ends = none
+    }
+
+    plan = state.plan()
+    if plan.made_at != at or jacking_ends is not none { continue }
+    if plan.ready_at == at {
+      expect state.send("CHECKOUT", at).starts_with("OK")
+      return cost_of(state.stop.jobs_where(job => job.progress is not :done), state.stop, at)
+    }
+
+    for slot in plan.due_now(state.stop) { ends[slot.job] = slot.end + rng.between(0, max_overrun) }
+    if not plan.due_now(state.stop).is_empty() { expect state.send("START", at).starts_with("OK") }
+    spells = state.plan().spells
+    if spells.size > 1 and spells[0].end == at { jacking_ends = spells[1].start }
+  }
+
+  panic("the plans never got the car out")
+}
+
+fn cost_of(drops: [Text], stop: Stop, leaving_at: Int) -> Int {
+  stop.terms.penalty(leaving_at) + drops.sum(name => match stop.jobs[name].details.importance {
+    :worth(seconds) => seconds
+    :safety => panic("a safety job was dropped")
+  })
+}
+
+test "a crew that follows the plans always gets the car out, however its jobs overrun" {
+  for seed in 0..20 {
+    var state = State { stop: random_stop(u64(seed), mechanics: 3, job_count: 8) }
+    expect state.send("CHECKIN").starts_with("OK")
+    _ = follow_plans(edit state, max_overrun: 200)
+  }
+}
+
+test "with one mechanic and no overruns, a stop costs no more than its first plan said" {
+  for seed in 0..20 {
+    var state = State { stop: random_stop(u64(seed), mechanics: 1, job_count: 7) }
+    expect state.send("CHECKIN").starts_with("OK")
+    promised = cost_of(state.plan().drops(state.stop), state.stop, state.plan().ready_at)
+    expect follow_plans(edit state, max_overrun: 0) <= promised
+  }
+}
