@@ -63,8 +63,12 @@ pub fn run(edit stop: Stop, plan: Plan?, command: Command, now: Moment) -> Text 
       stop.finish_job(job)
       "{job} is done"
     }
-    :move_car(stance) => {
-      stop.move_car(stance)
+    :begin_move(stance) => {
+      stop.begin_move(stance, now)
+      "go ahead, and type {stance.name.upper_ascii()} when it's done"
+    }
+    :end_move(stance) => {
+      stop.end_move(stance)
       "the car is {stance.name}"
     }
     :check_out => check_out(edit stop, now)

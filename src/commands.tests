@@ -127,7 +127,7 @@ test "a stop that's over can't be changed, and the next one keeps its crew and t
 // Aino is changing the pads, with the car raised.
 fn busy_stop() -> Stop {
   var stop = listed_stop()
-  for line in ["CHECKIN", "RAISE"] { expect send(edit stop, line).starts_with("OK") }
+  for line in ["CHECKIN", "RAISE", "RAISED"] { expect send(edit stop, line).starts_with("OK") }
   expect send(edit stop, "START pads") == "OK aino starts pads"
   stop
 }
@@ -141,7 +141,7 @@ test "no work starts before check-in, or with the car standing the wrong way" {
   expect send(edit stop, "CHECKIN").starts_with("OK")
   expect send(edit stop, "START pads") == "ERR car: pads needs the car raised"
   expect send(edit stop, "START wash") == "OK eero starts wash"
-  expect send(edit stop, "RAISE") == "OK the car is raised"
+  expect send(edit stop, "RAISE").starts_with("OK")
 }
 
 test "a job holds its mechanic, its positions and the car until it's done" {
@@ -191,7 +191,9 @@ test "the car leaves once its safety jobs are done, the work has stopped and it'
     ("DROP wash", "OK wash is dropped"),
     ("START wash", "ERR progress: wash is dropped"),
     ("CHECKOUT", "ERR car: checkout needs the car lowered"),
-    ("LOWER", "OK the car is lowered"),
+    ("LOWER", "OK go ahead, and type LOWERED when it's done"),
+    ("CHECKOUT", "ERR car: checkout needs the car lowered"),
+    ("LOWERED", "OK the car is lowered"),
     ("CHECKOUT", "OK checked out at 05:00, 25m to spare. Not done: wash"),
   ] {
     expect send(edit stop, line, at: 5m) == reply
@@ -204,6 +206,7 @@ test "while a part is off, its job can't end, and the car can't come down or lea
     "JOB damper 6m 40s front-left raised parts=wheel,damper",
     "CHECKIN",
     "RAISE",
+    "RAISED",
     "START damper",
   ])
   expect display.status(stop, arrival).has("off the car for damper: wheel, damper")
@@ -219,7 +222,9 @@ test "while a part is off, its job can't end, and the car can't come down or lea
     ("FIT damper wheel", "OK damper has nothing off the car"),
     ("DONE damper", "OK damper is done"),
     ("REMOVE damper wheel", "ERR progress: damper is not under way"),
-    ("LOWER", "OK the car is lowered"),
+    ("LOWER", "OK go ahead, and type LOWERED when it's done"),
+    ("CHECKOUT", "ERR car: checkout needs the car lowered"),
+    ("LOWERED", "OK the car is lowered"),
     ("CHECKOUT", "OK checked out at 00:00, 30m to spare"),
   ] {
     expect send(edit stop, line) == reply
@@ -234,9 +239,31 @@ test "fitting one job's wheel doesn't count for another's" {
     "JOB rear 1m safety rear-left raised parts=wheel",
     "CHECKIN",
     "RAISE",
+    "RAISED",
     "START front",
     "START rear",
     "FIT front wheel",
   ])
   expect send(edit stop, "CHECKOUT") == "ERR unfitted: rear still has wheel off the car"
+}
+
+test "while the car is on the move, no job that needs it either way can start" {
+  var stop = listed_stop()
+  for (line, reply) in [
+    ("JOB align 1m 5s rear lowered", "OK align is listed"),
+    ("CHECKIN", "OK checked in, with 30:00 to go"),
+    ("LOWER", "ERR car: the car is lowered"),
+    ("RAISED", "ERR car: the car is lowered"),
+    ("RAISE", "OK go ahead, and type RAISED when it's done"),
+    ("START pads", "ERR car: pads needs the car raised"),
+    ("START align", "ERR car: align needs the car lowered"),
+    ("START wash", "OK eero starts wash"),
+    ("LOWERED", "ERR car: the car is being raised"),
+    ("LOWER", "OK go ahead, and type LOWERED when it's done"),
+    ("LOWERED", "OK the car is lowered"),
+    ("START align", "OK aino starts align"),
+    ("RAISE", "ERR working: still under way: align"),
+  ] {
+    expect send(edit stop, line) == reply
+  }
 }

@@ -35,7 +35,7 @@ fn lateness(terms: Terms, at: Elapsed) -> Text {
   "{span_text(at - terms.limit)} late, penalty {span_text(terms.penalty(at))}"
 }
 
-fn heading(stop: Stop, at: Elapsed) -> Text { "{clock(stop, at)}, car {stop.car.name}" }
+fn heading(stop: Stop, at: Elapsed) -> Text { "{clock(stop, at)}, car {stop.car.description()}" }
 
 pub fn offer(stop: Stop, offer: Offer) -> List<Text> {
   plan = offer.plan
@@ -64,6 +64,7 @@ fn next_actions(stop: Stop, plan: Plan) -> Text? {
   var actions = List<Text>()
   due = plan.due_now(stop).map(slot => slot.job)
   if not due.is_empty() { actions.push("START ({due.join(", ")})") }
+  if stop.car is :moving(to, _) { actions.push(to.name.upper_ascii()) }
   if plan.spells.get(1) is some(spell) and plan.spells[0].end == plan.made_at {
     actions.push(move_command(spell.stance))
   }
@@ -84,6 +85,10 @@ fn outcome(terms: Terms, plan: Plan) -> Text {
 
 fn timetable(stop: Stop, plan: Plan) -> List<Text> {
   var rows = List<(Elapsed, List<Text>)>()
+  if stop.car is :moving(to, _) {
+    rows.push((plan.made_at, row([period(plan.made_at, plan.spells[0].start), move_command(to)])))
+  }
+
   for i in 1..plan.spells.size {
     (start, end) = (plan.spells[i - 1].end, plan.spells[i].start)
     rows.push((start, row([period(start, end), move_command(plan.spells[i].stance)])))

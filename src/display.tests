@@ -54,10 +54,12 @@ test "once the car is in, a plan says what to do next" {
   for (line, next) in [
     ("CHECKIN", "next: START (lamp) and RAISE"),
     ("START lamp", "next: RAISE"),
-    ("RAISE", "next: START (sump)"),
+    ("RAISE", "next: RAISED"),
+    ("RAISED", "next: START (sump)"),
     ("START sump", "ready at 09:20, 20m40s to spare"),
     ("DONE sump", "next: LOWER"),
-    ("LOWER", "ready at 09:00, 21m to spare"),
+    ("LOWER", "next: LOWERED"),
+    ("LOWERED", "ready at 09:00, 21m to spare"),
     ("DONE lamp", "next: CHECKOUT"),
   ] {
     expect send(edit stop, line).starts_with("OK")

@@ -18,6 +18,9 @@ pub table Position | label: Str {
 // A lowered car is on its wheels.
 pub type Stance = raised | lowered
 
+// While the car is moving, it suits only the jobs that can be done either way.
+pub type Car = standing(Stance) | moving(to: Stance, due: Elapsed)
+
 // A job's worth is the time that the car would lose on the stages without it.
 pub type Importance = safety | worth(Span)
 
@@ -63,4 +66,11 @@ pub fn Mechanic.can_do(self, details: Details) -> Bool {
   claim result == every skill in details.skills { @skills.has(skill) }
 
   details.skills.all(skill => @skills.has(skill))
+}
+
+pub fn Car.description(self) -> Text {
+  match self {
+    :standing(stance) => stance.name
+    :moving(to, _) => "being {to.name}"
+  }
 }

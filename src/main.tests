@@ -97,7 +97,13 @@ test "when two consoles start jobs at once, the one mechanic gets only one of th
 
 test "when one console lowers the car as another starts a job under it, only one succeeds" {
   with_server(() => {
-    send_all("chief", ["MECHANIC aino", "JOB sump 1m 5s under raised", "CHECKIN", "RAISE"])
+    send_all("chief", [
+      "MECHANIC aino",
+      "JOB sump 1m 5s under raised",
+      "CHECKIN",
+      "RAISE",
+      "RAISED",
+    ])
     replies = simulate(only: [], () => tasks.map(["LOWER", "START sump"], line => send(line, line)))
     expect replies.count(reply => reply.starts_with("OK")) == 1
     expect replies.count(reply => reply.starts_with("ERR")) == 1

@@ -99,12 +99,16 @@ fn clash(a: Slot, b: Slot, stop: Stop) -> Bool {
     or (one.details.stance is some(needed) and not other.details.allows(needed))
 }
 
-// The car begins as it stands now, has time for each move, and ends on its wheels.
+// The car begins as it is now, has time for each move, and ends on its wheels.
 fn Plan.moves_car_properly(self, stop: Stop) -> Bool {
   first = @spells.first() else return false
   last = @spells.last() else return false
-  first.stance == stop.car
-    and first.start == @made_at
+  begins_right = match stop.car {
+    :standing(stance) => first.stance == stance and first.start == @made_at
+    :moving(to, due) => first.stance == to and first.start > @made_at and first.start >= due
+  }
+
+  begins_right
     and last.stance is :lowered
     and last.end == @ready_at
     and @spells.all(spell => spell.start <= spell.end)

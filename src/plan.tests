@@ -15,6 +15,7 @@ fn sample_stop() -> Stop {
     "KEEP align",
     "CHECKIN",
     "RAISE",
+    "RAISED",
     "START pads",
   ])
 }

@@ -29,7 +29,8 @@ pub type Command =
   | remove(job: Text, parts: List<Text>)
   | fit(job: Text, parts: List<Text>)
   | done(job: Text)
-  | move_car(Stance)
+  | begin_move(Stance)
+  | end_move(Stance)
   | check_out
   | next_stop
 
@@ -50,8 +51,10 @@ pub table Verb | form: Str                   | purpose: Str {
   remove       | "REMOVE job part,..."       | "report that more parts have come off"
   fit          | "FIT job part,..."          | "report that parts are back on"
   done         | "DONE job"                  | "report a job finished"
-  raise        | "RAISE"                     | "report that the car is now raised"
-  lower        | "LOWER"                     | "report that it's back on its wheels"
+  raise        | "RAISE"                     | "ask to raise the car"
+  raised       | "RAISED"                    | "report that it's up"
+  lower        | "LOWER"                     | "ask to lower the car"
+  lowered      | "LOWERED"                   | "report that it's on its wheels"
   checkout     | "CHECKOUT"                  | "stop the clock, and leave"
   next         | "NEXT"                      | "begin the next stop, with the same crew"
   plan         | "PLAN"                      | "revise the plan, and show it"
@@ -93,8 +96,10 @@ fn parse_command(verb: Verb, arguments: [Str]) -> Command {
     (:remove, [job, parts]) => :remove(parse_name(job), parse_names(parts))
     (:fit, [job, parts]) => :fit(parse_name(job), parse_names(parts))
     (:done, [job]) => :done(parse_name(job))
-    (:raise, []) => :move_car(:raised)
-    (:lower, []) => :move_car(:lowered)
+    (:raise, []) => :begin_move(:raised)
+    (:raised, []) => :end_move(:raised)
+    (:lower, []) => :begin_move(:lowered)
+    (:lowered, []) => :end_move(:lowered)
     (:checkout, []) => :check_out
     (:next, []) => :next_stop
     else => fail Refusal.usage(verb.form)

@@ -1,5 +1,5 @@
 // Why a command was refused. A refused command changes nothing.
-import ./jobs { Stance }
+import ./jobs { Car, Stance }
 
 pub type Refusal =
   | unknown
@@ -21,6 +21,7 @@ pub type Refusal =
   | nothing_due
   | occupied(jobs: List<Text>)
   | working(jobs: List<Text>)
+  | car(Car)
   | wrong_stance(what: Text, needed: Stance)
   | unfitted(job: Text, parts: List<Text>)
   | not_off(job: Text, part: Text)
@@ -47,6 +48,7 @@ pub fn Refusal.reply(self) -> Text {
     :nothing_due => "ERR plan: the plan has no job to start now"
     :occupied(jobs) => "ERR occupied: the position is taken by {jobs.join(", ")}"
     :working(jobs) => "ERR working: still under way: {jobs.join(", ")}"
+    :car(car) => "ERR car: the car is {car.description()}"
     :wrong_stance(what, needed) => "ERR car: {what} needs the car {needed.name}"
     :unfitted(job, parts) => "ERR unfitted: {job} still has {parts.join(", ")} off the car"
     :not_off(job, part) => "ERR missing: {job} has no part called {part} off the car"

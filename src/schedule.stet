@@ -1,6 +1,6 @@
 // Turns an order of jobs into times, by starting each as early as those before it allow. The search
 // does this many thousands of times, so jobs, mechanics and positions are numbers here.
-import ./jobs { Job, Position, Stance }
+import ./jobs { Car, Job, Position, Stance }
 import ./plan { Plan, Slot, Spell }
 import ./stop { Stop }
 import ./timing { Elapsed, Span, Terms }
@@ -91,13 +91,19 @@ fn to_task(name: Str, job: Job, stop: Stop, mechanics: [Text]) -> Task {
   }
 }
 
-fn Bay.empty(stance: Stance, now: Elapsed) -> Bay {
+fn Bay.empty(car: Car, now: Elapsed) -> Bay {
+  // A move that's overdue is expected to end at any second.
+  (stance, since) = match car {
+    :standing(stance) => (stance, now)
+    :moving(to, due) => (to, max(due, now + 1))
+  }
+
   Bay {
     mechanics: [now; stop.max_mechanics],
     positions: [now; Position.all.size],
     stance,
-    stance_since: now,
-    stance_needed_until: now,
+    stance_since: since,
+    stance_needed_until: since,
     last_end: now,
   }
 }

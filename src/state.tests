@@ -32,20 +32,18 @@ test "START starts what the plan has next, with the plan's mechanics" {
 // Plays a crew that does as the plans say, and takes up to `max_overrun` longer over each job.
 // Returns the penalty, plus the worth of the jobs that weren't done.
 fn follow_plans(edit state: State, max_overrun: Int) -> Int {
-  var rng = random.new(7), ends = Map<Text, Int>(), jacking_ends: Int? = none
+  var rng = random.new(7), ends = Map<Text, Int>()
   for at in 0..20_000 {
     for job, end in ends {
       if end == at { expect state.send("DONE {job}", at).starts_with("OK") }
     }
 
-    if jacking_ends == at {
-      expect state.send(if state.stop.car is :raised { "LOWER" } else { "RAISE" }, at)
-        .starts_with("OK")
-      jacking_ends = none
+    if state.stop.car is :moving(to, due) and due == at {
+      expect state.send(to.name, at).starts_with("OK")
     }
 
     plan = state.plan()
-    if plan.made_at != at or jacking_ends is not none { continue }
+    if plan.made_at != at { continue }
     if plan.ready_at == at {
       expect state.send("CHECKOUT", at).starts_with("OK")
       return cost_of(state.stop.jobs_where(job => job.progress is not :done), state.stop, at)
@@ -54,7 +52,10 @@ fn follow_plans(edit state: State, max_overrun: Int) -> Int {
     for slot in plan.due_now(state.stop) { ends[slot.job] = slot.end + rng.between(0, max_overrun) }
     if not plan.due_now(state.stop).is_empty() { expect state.send("START", at).starts_with("OK") }
     spells = state.plan().spells
-    if spells.size > 1 and spells[0].end == at { jacking_ends = spells[1].start }
+    if spells.size > 1 and spells[0].end == at {
+      expect state.send(if spells[1].stance is :raised { "RAISE" } else { "LOWER" }, at)
+        .starts_with("OK")
+    }
   }
 
   panic("the plans never got the car out")
@@ -75,9 +76,9 @@ test "a crew that follows the plans always gets the car out, however its jobs ov
   }
 }
 
-test "with one mechanic and no overruns, a stop costs no more than its first plan said" {
+test "with no overruns, a stop costs no more than its first plan said" {
   for seed in 0..20 {
-    var state = State { stop: random_stop(u64(seed), mechanics: 1, job_count: 7) }
+    var state = State { stop: random_stop(u64(seed), mechanics: 1 + seed % 3, job_count: 7) }
     expect state.send("CHECKIN").starts_with("OK")
     promised = cost_of(state.plan().drops(state.stop), state.stop, state.plan().ready_at)
     expect follow_plans(edit state, max_overrun: 0) <= promised

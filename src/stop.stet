@@ -1,6 +1,6 @@
 // One service stop, and the rules for changing it. Other modules can't write its fields.
 import bytes { Bytes }
-import ./jobs { Details, Job, Mechanic, Stance }
+import ./jobs { Car, Details, Job, Mechanic, Stance }
 import ./refusal { Refusal }
 import ./timing { Elapsed, Span, Terms }
 
@@ -13,7 +13,7 @@ pub type Phase = expected | in_service(checked_in: Moment) | checked_out(at: Ela
 pub type Stop {
   pub readonly phase: Phase = :expected,
   pub readonly terms: Terms = Terms {},
-  pub readonly car: Stance = :lowered,
+  pub readonly car: Car = :standing(:lowered),
   pub readonly crew: Map<Text, Mechanic> = Map(),
   pub readonly jobs: Map<Text, Job> = Map(),
 }
@@ -31,7 +31,9 @@ pub type Stop {
   }
   // **The car.** It stands as each job that's under way needs it to.
   claim every _, job in @jobs {
-    if job.progress is :running(_, _) and job.details.stance is some(needed) { @car == needed }
+    if job.progress is :running(_, _) and job.details.stance is some(needed) {
+      @car == :standing(needed)
+    }
   }
   // **Safety jobs.** None is ever marked as dropped, taken off the list or made less important.
   claim every _, job in @jobs { not (job.is_safety() and job.progress is :dropped) }
@@ -51,7 +53,7 @@ pub type Stop {
   // **Checkout.** A car that has left was on its wheels, with every safety job done, every part
   // fitted and nobody working on it.
   claim if @phase is :checked_out(_) {
-    @car is :lowered and every _, job in @jobs {
+    @car is :standing(:lowered) and every _, job in @jobs {
       job.parts_off.is_empty()
         and not job.is_running()
         and (not job.is_safety() or job.progress is :done)
@@ -114,7 +116,7 @@ pub fn Stop.check_out(edit self, now: Moment) {
   if not unfinished.is_empty() { fail Refusal.unsafe(unfinished) }
   running = @jobs_where(job => job.is_running())
   if not running.is_empty() { fail Refusal.working(running) }
-  if @car is :raised { fail Refusal.wrong_stance("checkout", :lowered) }
+  if @car is not :standing(:lowered) { fail Refusal.wrong_stance("checkout", :lowered) }
 
   @phase = :checked_out(@clock(now))
 }
@@ -233,7 +235,7 @@ pub fn Stop.check_ready(self, name: Str) {
   @check_in_service()
   job = @unstarted_job(name)
   if job.progress is :dropped { fail Refusal.progress(name, "dropped") }
-  if job.details.stance is some(needed) and needed != @car {
+  if job.details.stance is some(needed) and @car != :standing(needed) {
     fail Refusal.wrong_stance(name, needed)
   }
 
@@ -275,13 +277,26 @@ pub fn Stop.finish_job(edit self, name: Str) {
   @jobs[name] = Job { ..job, progress: :done }
 }
 
-pub fn Stop.move_car(edit self, to: Stance) {
-  claim @car == if succeeds { to } else { old @car }
+// ## The car
 
+// This is asked before the jack is touched, so that a refusal comes in time.
+pub fn Stop.begin_move(edit self, to: Stance, now: Moment) {
   @check_in_service()
-  in_the_way = @jobs_where(job => job.is_running() and not job.details.allows(to))
+  if @car == :standing(to) or (@car is :moving(already, _) and already == to) {
+    fail Refusal.car(@car)
+  }
+
+  in_the_way = @jobs_where(job => job.is_running() and job.details.stance is not none)
   if not in_the_way.is_empty() { fail Refusal.working(in_the_way) }
-  @car = to
+  @car = :moving(to, @clock(now) + @terms.jack)
+}
+
+pub fn Stop.end_move(edit self, stance: Stance) {
+  claim succeeds == (old @car is :moving(to, _) and to == stance)
+  claim @car == if succeeds { :standing(stance) } else { old @car }
+
+  if not (@car is :moving(to, _) and to == stance) { fail Refusal.car(@car) }
+  @car = :standing(stance)
 }
 
 // ## Parts
