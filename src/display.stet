@@ -37,6 +37,15 @@ fn lateness(terms: Terms, at: Elapsed) -> Text {
 
 fn heading(stop: Stop, at: Elapsed) -> Text { "{clock(stop, at)}, car {stop.car.description()}" }
 
+// What a console is sent without asking. Until check-in, the chief is left to type in peace.
+pub fn news(stop: Stop, latest: Offer?) -> List<Text> {
+  match stop.phase {
+    :expected => []
+    :in_service(_) => offer(stop, latest else panic("checking in makes a plan"))
+    :checked_out(at) => [clock(stop, at)]
+  }
+}
+
 pub fn offer(stop: Stop, offer: Offer) -> List<Text> {
   plan = offer.plan
   var lines: List<Text> = [heading(stop, plan.made_at)]

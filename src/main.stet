@@ -5,6 +5,7 @@ import system
 import tasks
 import server/listener
 import server/saved_state
+import ./countdown
 import ./state { database }
 import ./talk
 
@@ -21,6 +22,7 @@ fn serve(address: net.Address) {
     port => Console.line("listening on {address.line_with_port(port)}"),
     connection => talk.handle_connection(edit connection),
     talk.send_goodbye,
+    background: countdown.run,
   )
   if not has_listened { tasks.quit(1) }
 }

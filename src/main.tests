@@ -11,9 +11,16 @@ fn with_server(scenario: fn()) {
 }
 
 // Types a line at the named console, which stays open, and returns all that arrives.
-fn send(console: Str, line: Str) -> Text {
+fn exchange(console: Str, line: Str) -> Text {
   write_bytes(console, "{line}\n", 5s).bytes().utf8_lossy().trim_end()
 }
+
+// The same, without the revised plans.
+fn send(console: Str, line: Str) -> Text {
+  exchange(console, line).lines().filter(each => not each.starts_with("* ")).join("\n")
+}
+
+fn receive(console: Str) -> Text { write_bytes(console, "", 1s).bytes().utf8_lossy().trim_end() }
 
 test "consoles share the crew, and it survives a power failure" {
   with_server(() => {
@@ -132,5 +139,80 @@ test "PLAN is up to the second, and there's none once the car has left" {
       .ends_with("  ready at 05:30, 30s late, penalty 10s\n  next: START (lamp)\nOK")
     send_all("chief", ["CHECKOUT"])
     expect send("chief", "PLAN").starts_with("ERR phase")
+  })
+}
+
+fn start_a_tight_stop() {
+  send_all("chief", [
+    "LIMIT 5m",
+    "MECHANIC aino",
+    "JOB pump 2m30s safety rear either",
+    "JOB wash 2m20s 5s front either",
+    "CHECKIN",
+    "START",
+  ])
+}
+
+test "when a repair runs long, the chief is told what to drop without asking" {
+  with_server(() => {
+    start_a_tight_stop()
+    wait(130s)
+    expect receive("chief").ends_with("* ready at 04:50, 10s to spare")
+
+    wait(20s)
+    expect receive("chief") == """
+      * 02:30 gone, 02:30 left, car lowered
+      * 02:30-03:30  pump  aino  rear  safety  OVERRUN, was due 02:30
+      * DROP wash, worth 5s
+      * ready at 03:30, 1m30s to spare
+      * with no drops: ready at 05:50, 50s late, penalty 10s
+      """
+
+    // It was only advice, so the job comes back when there turns out to be time.
+    expect exchange("chief", "DONE pump").ends_with("* next: START (wash)")
+  })
+}
+
+test "the countdown comes each minute, and goes on after a restart" {
+  with_server(() => {
+    send_all("chief", ["LIMIT 90s", "CHECKIN"])
+    power_loss()
+    start([])
+    expect exchange("wall", "WATCH").starts_with("OK watching\n* 00:00 gone, 01:30 left")
+    wait(160s)
+    expect receive("wall").lines().filter(line => line.contains(" gone")) == [
+      "* 00:30 gone, 01:00 left, car lowered",
+      "* 01:30 gone, 00:00 left, car lowered",
+      "* 02:30 gone, 1m late, penalty 10s so far, car lowered",
+    ]
+  })
+}
+
+test "other consoles hear of each change from check-in to checkout, unless they're quiet" {
+  with_server(() => {
+    send_all("wall", ["WATCH"])
+    send_all("script", ["QUIET"])
+    send_all("chief", ["MECHANIC aino"])
+    expect receive("wall") == ""
+
+    send_all("chief", ["CHECKIN"])
+    expect receive("wall").ends_with("* next: CHECKOUT")
+    expect not exchange("chief", "PLAN").contains("*")
+    send_all("chief", ["CHECKOUT"])
+    expect receive("wall").contains("* checked out at 00:0")
+
+    wait(3m)
+    expect receive("wall") == "" and receive("script") == ""
+  })
+}
+
+test "an overrun that came while the disk was full is reported once it has room" {
+  with_server(() => {
+    start_a_tight_stop()
+    set_disk_fault(:full)
+    wait(155s)
+    set_disk_fault(:ok)
+    wait(10s)
+    expect receive("chief").contains("OVERRUN")
   })
 }

@@ -9,7 +9,7 @@ const max_name_length = 32
 pub const details_form =
   "time safety|worth position,... raised|lowered|either [skills=a,b] [parts=a,b]"
 
-pub type Request = help | status | plan | change(Command)
+pub type Request = help | status | plan | watch | quiet | change(Command)
 
 pub type Command =
   | set_mechanic(name: Text, Mechanic)
@@ -59,6 +59,8 @@ pub table Verb | form: Str                   | purpose: Str {
   next         | "NEXT"                      | "begin the next stop, with the same crew"
   plan         | "PLAN"                      | "revise the plan, and show it"
   status       | "STATUS"                    | "show how the stop stands"
+  quiet        | "QUIET"                     | "stop sending revised plans to this console"
+  watch        | "WATCH"                     | "send them again, starting with the latest"
   help         | "HELP"                      | "show this list"
 }
 
@@ -70,6 +72,8 @@ pub fn parse(line: [u8]) -> Request {
   match (verb, words[1..]) {
     (:help, []) => :help
     (:plan, []) => :plan
+    (:watch, []) => :watch
+    (:quiet, []) => :quiet
     (:status, []) => :status
     else => :change(parse_command(verb, words[1..]))
   }

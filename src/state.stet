@@ -9,6 +9,7 @@ import ./stop { Stop }
 pub type State {
   pub readonly stop: Stop = Stop.new(),
   pub readonly offer: Offer? = none,  // There's none before the first command, or after checkout.
+  pub readonly revision: Int = 0,     // This tells consoles that there is news.
 }
 
 pub State is store.Tables
@@ -30,10 +31,21 @@ pub fn State.apply(edit self, command: Command, now: Moment) -> Text {
 }
 
 pub fn State.revise(edit self, now: Moment) {
+  @revision += 1
   if @stop.phase is :checked_out(_) {
     @offer = none
     return
   }
 
   @offer = planner.make_offer(@stop, @stop.clock(now), @offer?.plan.slots else [])
+}
+
+// A plan goes stale when a job outlasts its slot, and at each whole minute of the countdown.
+pub fn State.is_stale(self, now: Moment) -> Bool {
+  if @stop.phase is not :in_service(_) { return false }
+  plan = @offer?.plan else return true
+  at = @stop.clock(now)
+  limit = @stop.terms.limit
+  (at - limit).floor_div(60) != (plan.made_at - limit).floor_div(60)
+    or plan.slots.any(slot => @stop.jobs[slot.job].is_running() and slot.end <= at)
 }

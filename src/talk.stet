@@ -6,7 +6,7 @@ import server/rules
 import ./display
 import ./protocol { Request }
 import ./refusal { Refusal }
-import ./state { database }
+import ./state { database, State }
 
 const max_line_size = 1_024
 
@@ -16,11 +16,16 @@ pub const options: listener.Options = listener.Options {
   files_per_connection: 0,
 }
 
+type Session {
+  has_sent_command: Bool = false,
+  is_watching: Bool = true,
+  seen: Int?,  // The last revision that this console knows of.
+}
+
 pub fn handle_connection(edit connection: listener.Connection) {
-  var is_console = false
+  var session = Session { seen: database.state().revision }
   loop {
-    connection.mark_idle()
-    line = connection.read_line(max_line_size)
+    line = session.next_line(edit connection)
     if line.trim().is_empty() { continue }
 
     request = protocol.parse(line) catch refusal {
@@ -28,18 +33,41 @@ pub fn handle_connection(edit connection: listener.Connection) {
 
       // A chief's typo mustn't cost the connection, but a caller that opens with something other
       // than a command may be speaking another protocol, so its later lines mustn't be run.
-      if refusal is :unknown and not is_console { return }
+      if refusal is :unknown and not session.has_sent_command { return }
       continue
     }
 
-    is_console = true
+    session.has_sent_command = true
     connection.idle_timeout = forever  // The chief may be silent for a whole stage.
-    connection.send(respond(request))
+    connection.send(session.respond(request))
   }
 }
 
-fn respond(request: Request) -> Text {
-  carry_out(request) catch e {
+// Sends revised plans while it waits. A console that falls behind skips to the latest.
+fn Session.next_line(edit self, edit connection: listener.Connection) -> List<u8> {
+  while @has_sent_command and @is_watching {
+    connection.send(@take_news(database.state()))
+    seen = @seen
+    news = database.watch(state => state.revision != seen) catch _ {
+      fail listener.EndReason.aborted
+    }
+
+    connection.mark_idle()
+    return connection.read_line_or(max_line_size, news.key, () => news.is_due()) else continue
+  }
+
+  connection.mark_idle()
+  connection.read_line(max_line_size)
+}
+
+fn Session.take_news(edit self, state: State) -> Text {
+  if @seen == state.revision { return "" }
+  @seen = state.revision
+  display.news(state.stop, state.offer).map(line => "* {line}\n").join("")
+}
+
+fn Session.respond(edit self, request: Request) -> Text {
+  @carry_out(request) catch e {
     match e {
       Refusal(refusal) => "{refusal.reply()}\n"
       error.Error(failure) => report_unsaved(failure)
@@ -47,14 +75,28 @@ fn respond(request: Request) -> Text {
   }
 }
 
-fn carry_out(request: Request) -> Text {
+fn Session.carry_out(edit self, request: Request) -> Text {
   match request {
     :help => listing(display.help())
     :status => listing(display.status(database.state().stop, Clock.now()))
-    :plan => listing(database.change(rules.no_caller(), (state, tx) => {
-      state.revise(tx.now)
-      display.offer(state.stop, state.offer else fail Refusal.checked_out)
-    }))
+    :plan => {
+      (lines, revision) = database.change(rules.no_caller(), (state, tx) => {
+        state.revise(tx.now)
+        (display.offer(state.stop, state.offer else fail Refusal.checked_out), state.revision)
+      })
+
+      @seen = revision
+      listing(lines)
+    }
+    :watch => {
+      @is_watching = true
+      @seen = none
+      "OK watching\n"
+    }
+    :quiet => {
+      @is_watching = false
+      "OK quiet\n"
+    }
     :change(command) => {
       reply = database.change(rules.no_caller(), (state, tx) => state.apply(command, tx.now))
       "OK {reply}\n"
