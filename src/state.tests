@@ -1,5 +1,6 @@
 // These tests play whole stops, with a plan made after each command.
 import random
+import ./display
 import ./helpers { arrival, random_stop, stop_after }
 import ./plan { Plan }
 
@@ -82,5 +83,96 @@ test "with no overruns, a stop costs no more than its first plan said" {
     expect state.send("CHECKIN").starts_with("OK")
     promised = cost_of(state.plan().drops(state.stop), state.stop, state.plan().ready_at)
     expect follow_plans(edit state, max_overrun: 0) <= promised
+  }
+}
+
+// What a bystander would know of the car, from the commands that were accepted and nothing else.
+type Bystander {
+  car: Text = "lowered",
+  listed: Map<Text, List<Text>> = Map(),  // Each job's words: time, worth, position, stance, ...
+  working: Map<Text, Text> = Map(),       // Each job's mechanic.
+  off: Set<(Text, Text)> = Set(),         // Jobs and parts.
+  unsafe: Set<Text> = Set(),
+}
+
+fn Bystander.see(edit self, line: Str, reply: Str) {
+  words = line.words().map(word => Text(word))
+  match line.words().list() {
+    ["job" | "amend", job, _, worth, ..] => {
+      @listed[job] = copy words[2..]
+      if worth == "safety" { @unsafe.add(job) }
+    }
+    ["start", ..] => for each in reply.trim_prefix("OK ").split(',') {
+      [mechanic, "starts", job] = each.words().list() else panic("an odd reply to START")
+      @see_start(job, mechanic)
+    }
+    ["remove", job, part] => _ = @off.add((job, part))
+    ["fit", job, part] => _ = @off.swap_remove((job, part))
+    ["done", job] => {
+      @working.swap_remove(job)
+      @unsafe.swap_remove(job)
+    }
+    ["drop", job] => {
+      expect not @unsafe.has(job)
+      @working.swap_remove(job)
+    }
+    ["raise" | "lower" | "raised" | "lowered"] => @car = line
+    ["checkout"] => {
+      expect @off.is_empty() and @unsafe.is_empty() and @working.is_empty() and @car == "lowered"
+    }
+    else => {}
+  }
+
+  for job, _ in @working {
+    expect @listed[job][3] == "either" or @listed[job][3] == @car
+  }
+}
+
+fn Bystander.see_start(edit self, job: Str, mechanic: Str) {
+  for other, other_mechanic in @working {
+    expect other_mechanic != mechanic and @listed[other][2] != @listed[job][2]
+  }
+
+  @working[job] = mechanic
+  if @listed[job].has("parts=wheel") { @off.add((job, "wheel")) }
+}
+
+fn pick(edit rng: random.Rng, choices: Str) -> Text {
+  rng.choice(choices.split('|').list()) else panic("there's always a choice")
+}
+
+fn random_line(edit rng: random.Rng) -> Text {
+  job = pick(edit rng, "a|b|c")
+  time = pick(edit rng, "1s|45s|4m|1440m")
+  match rng.below(10) {
+    0 => {
+      var line = "{pick(edit rng, "job|job|amend")} {job} {time}"
+      for choices in [
+        "safety|1s|1m", "front|rear", "raised|lowered|either", "|skills=gears", "|parts=wheel",
+      ] {
+        line.add(" {pick(edit rng, choices)}")
+      }
+
+      line
+    }
+    1 => "{pick(edit rng, "mechanic|mechanic|dismiss")} {pick(edit rng, "aino|eero|aino gears")}"
+    2 => "{pick(edit rng, "limit|penalty|jack|eta {job}")} {time}"
+    3 => "{pick(edit rng, "fit|fit|fit|remove")} {job} wheel"
+    4 | 5 => "{pick(edit rng, "start|done|done|drop|keep|maybe")} {job}"
+    6 | 7 => pick(edit rng, "raise|raised|lower|lowered|lowered")
+    else => pick(edit rng, "checkin|start|start|checkout|next")
+  }
+}
+
+test "whatever is typed, and however the clock jumps, a bystander sees no rule broken" (seed: u64) {
+  var rng = random.new(seed), state = State.new(), bystander = Bystander {}, at = 0
+  for _ in 0..300 {
+    line = random_line(edit rng)
+    at += rng.between(-20, 60)
+    reply = state.send(line, at)
+    if reply.starts_with("OK") { bystander.see(line, reply) }
+    if state.is_stale(arrival + at * 1s) { state.revise(arrival + at * 1s) }
+    expect not state.is_stale(arrival + at * 1s)
+    _ = display.news(state.stop, state.offer)
   }
 }
