@@ -267,3 +267,13 @@ test "while the car is on the move, no job that needs it either way can start" {
     expect send(edit stop, line) == reply
   }
 }
+
+test "one job can have 1,000 parts off" {
+  var stop = busy_stop()
+  for i in 0..10 {
+    parts = List.filled_by(100, part => "p{100 * i + part}").join(",")
+    expect send(edit stop, "REMOVE pads {parts}").starts_with("OK")
+  }
+
+  expect send(edit stop, "REMOVE pads extra").starts_with("ERR full")
+}

@@ -18,6 +18,47 @@ fn ask(console: net.Conn, line: Str) -> Text {
   }
 }
 
+fn wait_for(console: net.Conn, wanted: Str) {
+  var received = List<u8>()
+  while not received.contains(wanted) {
+    received.extend(console.next() else panic("{wanted} never came"))
+  }
+}
+
+// Lists as many mechanics and jobs as there's room for, each with a line that's nearly full.
+fn list_largest_stop(chief: net.Conn) {
+  names = List.filled_by(14, i => "{"x".repeat(30)}{i}").join(",")
+  positions = ["front", "rear", "left", "right", "under", "cabin", "front-left", "rear-right"]
+  for i in 0..20 { _ = ask(chief, "MECHANIC m{i} {names}") }
+  for i in 0..100 {
+    importance: Text = if i % 10 == 0 { "safety" } else { "{1 + i * 7 % 40}s" }
+    stance = ["raised", "lowered", "either"][i % 3]
+    _ = ask(
+      chief,
+      "JOB j{i} {60 + i * 37 % 400}s {importance} {positions[i % 8]} {stance} skills={names} parts={names}",
+    )
+  }
+}
+
+fn run_largest_stop(port: net.Port) {
+  chief = net.connect("127.0.0.1", port)
+  _ = ask(chief, "QUIET")
+  list_largest_stop(chief)
+
+  var watchers = List<net.Conn>()
+  for _ in 0..100 { watchers.push(net.connect("127.0.0.1", port)) }
+  for watcher in watchers { _ = ask(watcher, "WATCH") }
+
+  for line in ["CHECKIN", "START j2", "STATUS", "ETA j2 1s"] { _ = ask(chief, line) }
+  for watcher in watchers { wait_for(watcher, "OVERRUN") }
+
+  began = Clock.monotonic()
+  if not ask(chief, "PLAN").contains("with no drops") { panic("the plan drops nothing") }
+  elapsed = Clock.monotonic() - began
+  Console.print("the largest plan took {elapsed}")
+  if elapsed > 5s { panic("that's too slow for a service stop") }
+}
+
 fn main() {
   program = Env.get("PROGRAM") else panic("PROGRAM isn't set")
   port = settings.port("PORT") else panic("PORT isn't set")
@@ -26,9 +67,7 @@ fn main() {
     else panic("the server didn't start")
   if Exec.stream(server, :output)?.next() is none { panic("the server didn't start") }
 
-  chief = net.connect("127.0.0.1", port)
-  _ = ask(chief, "MECHANIC aino brakes")
-  if not ask(chief, "STATUS").contains("aino") { panic("the mechanic is missing") }
+  run_largest_stop(port)
 
   // On Windows, :term is a kill.
   stopped = exec.stop(server, :term, 10s)
