@@ -36,15 +36,19 @@ pub type Stop {
     }
   }
   // **Safety jobs.** None is ever marked as dropped, taken off the list or made less important.
-  claim every _, job in @jobs { not (job.is_safety() and job.progress is :dropped) }
+  claim every _, job in @jobs {
+    not (job.details.importance is :safety and job.progress is :dropped)
+  }
   claim every method {
     every name, job in (old self).jobs {
-      if job.is_safety() { @jobs.get(name) is some(now) and now.is_safety() }
+      if job.details.importance is :safety {
+        @jobs.get(name) is some(now) and now.details.importance is :safety
+      }
     }
   }
   // **Parts.** A part counts as off until it's fitted, and its job can't end before then. So the
   // car isn't lowered while a job that needs it raised has a wheel off.
-  claim every _, job in @jobs { job.parts_off.is_empty() or job.is_running() }
+  claim every _, job in @jobs { job.parts_off.is_empty() or job.progress is :running(_, _) }
   claim every method except [fit_parts] {
     every name, job in (old self).jobs {
       every part in job.parts_off { @jobs.get(name) is some(now) and now.parts_off.has(part) }
@@ -55,8 +59,8 @@ pub type Stop {
   claim if @phase is :checked_out(_) {
     @car is :standing(:lowered) and every _, job in @jobs {
       job.parts_off.is_empty()
-        and not job.is_running()
-        and (not job.is_safety() or job.progress is :done)
+        and job.progress is not :running(_, _)
+        and (job.details.importance is not :safety or job.progress is :done)
     }
   }
 
@@ -108,6 +112,14 @@ pub fn Stop.check_in(edit self, now: Moment) {
 }
 
 pub fn Stop.check_out(edit self, now: Moment) {
+  // A car that's ready is never held back.
+  spec is_finished = every _, job in (old self).jobs {
+    job.progress is not :running(_, _)
+      and (job.details.importance is not :safety or job.progress is :done)
+  }
+
+  claim succeeds
+    == (old @phase is :in_service(_) and old @car is :standing(:lowered) and is_finished)
   claim if succeeds { @phase == :checked_out((old self).clock(now)) }
 
   @check_in_service()
