@@ -1,3 +1,76 @@
 # Rally Service Countdown
 
-A TCP console that plans a rally car's service stop.
+A TCP console that plans a rally car's service stop. The crew chief lists the jobs, and the server assigns mechanics, counts down, and says what to drop when a repair runs long.
+
+    stet build
+    tmp/main --listen 127.0.0.1:7000 --data data
+    nc 127.0.0.1 7000
+
+A server looks after one car. There's no sign-in, so listen only where the crew alone can reach it.
+
+## A stop
+The lines with `>` are typed, and most replies are left out.
+
+    > LIMIT 15m
+    > MECHANIC Aino suspension,brakes
+    > MECHANIC Väinö brakes
+    > JOB damper 7m safety front-left raised skills=suspension parts=wheel,damper
+    > JOB pads 5m safety rear-left,rear-right raised skills=brakes
+    > JOB align 5m 25s front-left,front-right lowered skills=suspension
+    > CHECKIN
+    > RAISE
+    > RAISED
+    > START
+    OK aino starts damper, väinö starts pads
+    > ETA damper 13m
+    OK damper needs 13m more
+    * 00:00 gone, 15:00 left, car raised
+    * 00:00-13:00  damper  aino   front-left            safety  under way
+    * 00:00-05:00  pads    väinö  rear-left,rear-right  safety  under way
+    * 13:00-13:20  LOWER
+    * off the car for damper: wheel, damper
+    * DROP align, worth 25s
+    * ready at 13:20, 1m40s to spare
+    * with no drops: ready at 18:20, 3m20s late, penalty 40s
+    > DONE pads
+    > CHECKOUT
+    ERR unfitted: damper still has wheel, damper off the car
+    > FIT damper wheel,damper
+    > DONE damper
+    > LOWER
+    > LOWERED
+    > CHECKOUT
+
+A job has a name, a duration, an importance, its positions, and whether it needs the car `raised`, `lowered` or `either`. It may also name the skills that it takes and the parts that come off for it. Its importance is `safety`, or its *worth*: the time that the car would lose on the stages without it.
+
+A plan aims for the least time lost, counting the penalty and the worth of what's dropped. Its drops are advice: START passes those jobs over, and they come back if time is regained.
+
+| When | Commands (HELP explains each) |
+|-|-|
+| Setting up, or later | `MECHANIC` `DISMISS` `JOB` `AMEND` `LIMIT` `PENALTY` `JACK` |
+| The clock | `CHECKIN` `CHECKOUT` `NEXT` |
+| The work | `START` `ETA` `REMOVE` `FIT` `DONE` |
+| The car | `RAISE` or `LOWER` before touching the jack, then `RAISED` or `LOWERED` |
+| Overruling the plan | `KEEP` `DROP` `MAYBE` `START job` |
+| Looking | `PLAN` `STATUS` `WATCH` `QUIET` |
+
+A reply ends with a line that begins `OK` or `ERR code:`, and any lines before that are indented. Lines that begin `* ` are a revised plan. From check-in, one goes to every console that has sent a command, at each change, each overrun and each minute of the countdown.
+
+## What's proved
+These are about the server's record of a stop, which knows only what it's told.
+- Two jobs that are under way never have the same mechanic or share a position. A job starts only with a mechanic who has its skills.
+- While a job is under way, the car stands as the job needs it to, so raised and lowered jobs never overlap.
+- A safety job is never dropped, taken off the stop's list or made less important. The next stop can't begin before checkout.
+- A job's parts count as off from its start or from REMOVE, until each is fitted, and the job can't end before then.
+- Checkout succeeds exactly when the car is checked in and on its wheels, every safety job is done, and no job is under way, which means that no part is off.
+- The penalty for a given leaving time is nothing within the limit, and the set amount for each minute begun after it. A second check-in can't restart the clock.
+
+**Checked on every plan,** before it's offered: it has every unfinished safety job, assigns no mechanic or position twice at once, never overlaps raised and lowered jobs, respects skills and leaves time to move the car. It's proved that the planner can't skip this check, and that passing it means the first three.
+
+**Only tested:** that a plan is always found, and how good it is. The search matches an exhaustive one on 60 stops of six jobs, but may miss the very best plan. Also only tested are reading commands and calling the right rule, what's displayed, the clock, the sending of plans, consoles acting at once, and that confirmed changes survive a crash. The largest stop, with 20 mechanics and 100 jobs, is planned in about 70 ms.
+
+## The code
+- **stop.stet** has the rules and their claims, using the types in **jobs.stet** and **timing.stet**.
+- **planner.stet** makes a plan: **search.stet** picks an order, **schedule.stet** times it, and **plan.stet** checks it.
+- **talk.stet** serves a console, with **protocol.stet**, **commands.stet**, **display.stet** and **refusal.stet**.
+- **state.stet** is what's saved, and **countdown.stet** revises the plan as time passes.
