@@ -21,7 +21,7 @@ The lines with `>` are typed, and most replies are left out.
     > RAISE
     > RAISED
     > START
-    OK aino starts damper, väinö starts pads
+    OK väinö starts pads, aino starts damper
     > ETA damper 13m
     OK damper needs 13m more
     * 00:00 gone, 15:00 left, car raised
