@@ -60,7 +60,7 @@ A reply ends with a line that begins `OK` or `ERR code:`, and any lines before t
 These are about the server's record of a stop, which knows only what it's told.
 - Two jobs that are under way never have the same mechanic or share a position. A job starts only with a mechanic who has its skills.
 - While a job is under way, the car stands as the job needs it to, so raised and lowered jobs never overlap.
-- A safety job is never dropped, taken off the stop's list or made less important. The next stop can't begin before checkout.
+- A safety job is never dropped, taken off the stop's list or made less important, and counts as done only once it has been reported done. The next stop can't begin before checkout.
 - A job's parts count as off from its start or from REMOVE, until each is fitted, and the job can't end before then.
 - Checkout succeeds exactly when the car is checked in and on its wheels, every safety job is done, and no job is under way, which means that no part is off.
 - The penalty for a given leaving time is nothing within the limit, and the set amount for each minute begun after it. A second check-in can't restart the clock.

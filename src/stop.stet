@@ -46,6 +46,31 @@ pub type Stop {
       }
     }
   }
+  // **No short cuts.** A job gets its mechanic only by being started, and counts as done only by
+  // being reported done. Once it has started, its details can't be changed to suit the rules above.
+  claim every method except [start_job] {
+    every name, job in @jobs {
+      if job.progress is :running(mechanic, _) {
+        (old self).jobs.get(name) is some(before)
+          and before.progress is :running(earlier_mechanic, _)
+          and earlier_mechanic == mechanic
+      }
+    }
+  }
+  claim every method except [finish_job] {
+    every name, job in @jobs {
+      if job.progress is :done {
+        (old self).jobs.get(name) is some(before) and before.progress is :done
+      }
+    }
+  }
+  claim every method {
+    every name, job in (old self).jobs {
+      if job.progress is :running(_, _) | :done {
+        @jobs.get(name) is some(now) and now.details == job.details
+      }
+    }
+  }
   // **Parts.** A part counts as off until it's fitted, and its job can't end before then. So the
   // car isn't lowered while a job that needs it raised has a wheel off.
   claim every _, job in @jobs { job.parts_off.is_empty() or job.progress is :running(_, _) }
@@ -257,6 +282,7 @@ pub fn Stop.check_ready(self, name: Str) {
 }
 
 pub fn Stop.start_job(edit self, name: Str, mechanic: Str, now: Moment) {
+  claim every each, job in @jobs { each == name or (old self).jobs.get(each) == job }
   claim if succeeds {
     @jobs.get(name) is some(job)
       and job.is_worked_by(mechanic)
@@ -284,6 +310,9 @@ pub fn Stop.set_time_left(edit self, name: Str, left: Span, now: Moment) {
 }
 
 pub fn Stop.finish_job(edit self, name: Str) {
+  // No other job ends with it.
+  claim every each, job in @jobs { each == name or (old self).jobs.get(each) == job }
+
   job = @running_job(name)
   check_fitted(name, job)
   @jobs[name] = Job { ..job, progress: :done }
