@@ -59,19 +59,48 @@ fn run_largest_stop(port: net.Port) {
   if elapsed > 5s { panic("that's too slow for a service stop") }
 }
 
-fn main() {
+// The longest replies come when a job is under way at every position, each with as many parts off
+// as it may have, and their names are all of four-byte letters.
+fn run_stripped_car(port: net.Port) {
+  chief = net.connect("127.0.0.1", port)
+  for line in ["QUIET", "CHECKIN"] { _ = ask(chief, line) }
+  positions = "front front-left front-right left right rear-left rear-right rear under cabin"
+  parts = List.filled_by(1_000, i => "{"\u{20000}".repeat(29)}{i.zero_pad(3)}")
+  for name in positions.words() {
+    _ = ask(chief, "MECHANIC {name}")
+    _ = ask(chief, "JOB {name} 20m safety {name} either")
+    _ = ask(chief, "START {name}")
+    for batch in parts.chunks(8) { _ = ask(chief, "REMOVE {name} {batch.join(",")}") }
+  }
+
+  for line in ["STATUS", "PLAN"] {
+    reply = ask(chief, line)
+    for name in positions.words() {
+      if not reply.contains("off the car for {name}: {parts.join(", ")}\n") {
+        panic("{line} doesn't list all the parts for {name}")
+      }
+    }
+  }
+}
+
+fn with_server<E>(folder: Str, scenario: fn(net.Port) fails E) {
   program = Env.get("PROGRAM") else panic("PROGRAM isn't set")
   port = settings.port("PORT") else panic("PORT isn't set")
-  command = exec.any_program(program, ["--listen", "127.0.0.1:{port}"])
+  command = exec.any_program(program, ["--listen", "127.0.0.1:{port}", "--data", folder])
   :started(server) = exec.start(command, exec.Start { output: :pipe, error: :inherit })
     else panic("the server didn't start")
   if Exec.stream(server, :output)?.next() is none { panic("the server didn't start") }
 
-  run_largest_stop(port)
+  scenario(port)
 
   // On Windows, :term is a kill.
   stopped = exec.stop(server, :term, 10s)
   if stopped is not :exited(0) and Process.system() is not :windows {
     panic("the server didn't stop cleanly")
   }
+}
+
+fn main() {
+  with_server("largest", port => run_largest_stop(port))
+  with_server("stripped", port => run_stripped_car(port))
 }
