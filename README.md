@@ -67,7 +67,7 @@ These are about the server's record of a stop, which knows only what it's told.
 
 **Checked on every plan,** before it's offered: it has every unfinished safety job, assigns no mechanic or position twice at once, never overlaps raised and lowered jobs, respects skills and leaves time to move the car. It's proved that the planner can't skip this check, and that passing it means the first three.
 
-**Only tested:** that a plan is always found, and how good it is. The search matches an exhaustive one on 60 stops of six jobs, but may miss the very best plan. Also only tested are reading commands and calling the right rule, what's displayed, the clock, the sending of plans, consoles acting at once, and that confirmed changes survive a crash. The largest stop, with 20 mechanics and 100 jobs, is planned in about 70 ms.
+**Only tested:** that a plan is always found, and how good it is. The search matches an exhaustive one on 60 stops of six jobs, but may miss the very best plan. Also only tested are reading commands and calling the right rule, what's displayed, the clock, the sending of plans, consoles acting at once, and that confirmed changes survive a crash. A stop has room for 20 mechanics and 100 jobs, and one that large is planned in under a second.
 
 ## The code
 - **stop.stet** has the rules and their claims, using the types in **jobs.stet** and **timing.stet**.
