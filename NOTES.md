@@ -4,7 +4,7 @@
 - **What is the penalty?** The spec gives no rate. It's 10 seconds for each minute begun after the limit, and the chief can set another. There's no maximum lateness, though real rallies retire a car that is very late.
 - **What is a job's importance?** It's either `safety`, or the time that the car would lose on the stages without the job. That lets a plan weigh a dropped job against a penalty.
 - **Can a safety job ever be taken off the list?** "Never dropped" is read strictly: not even before check-in, or if the car retires. Its details can be corrected, but it has to be reported done.
-- **What if nobody in the crew can do a job?** It's refused, even if it's a safety job, so the chief has to add the mechanic first. Nor can the crew lose the last mechanic who could do a waiting job.
+- **What if nobody in the crew can do a job?** It's refused, even if it's a safety job, so the chief has to add the mechanic first. Nor can the crew lose the last mechanic who could do a waiting job, or a mechanic lose a skill that their job under way takes.
 - **Who may use the console?** The spec names no sign-in, so anyone who can reach the port acts as the chief.
 
 ## Rules that must always hold

@@ -158,6 +158,16 @@ test "a job holds its mechanic, its positions and the car until it's done" {
   expect send(edit stop, "START other").starts_with("OK")
 }
 
+test "a mechanic keeps the skills for the job that they're on" {
+  var stop = busy_stop()
+  expect send(edit stop, "MECHANIC eero brakes").starts_with("OK")
+  expect send(edit stop, "MECHANIC aino suspension")
+    == "ERR unskilled: aino is on pads, and needs its skills"
+  expect send(edit stop, "MECHANIC aino brakes,wiring").starts_with("OK")
+  expect send(edit stop, "DONE pads").starts_with("OK")
+  expect send(edit stop, "MECHANIC aino suspension").starts_with("OK")
+}
+
 test "a job starts once, and only one that's under way can finish" {
   var stop = busy_stop()
   for line in ["START pads", "KEEP pads", "AMEND pads 1m safety rear either"] {

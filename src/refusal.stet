@@ -9,6 +9,7 @@ pub type Refusal =
   | missing(kind: Text, name: Text)
   | exists(job: Text)
   | unskilled(job: Text)
+  | needs_skills(mechanic: Text, job: Text)
   | safety(job: Text)
   | not_checked_in
   | checked_in
@@ -36,6 +37,7 @@ pub fn Refusal.reply(self) -> Text {
     :missing(kind, name) => "ERR missing: there's no {kind} called {name}"
     :exists(job) => "ERR exists: {job} is already listed. AMEND changes a job"
     :unskilled(job) => "ERR unskilled: nobody in the crew could do {job}"
+    :needs_skills(mechanic, job) => "ERR unskilled: {mechanic} is on {job}, and needs its skills"
     :safety(job) => "ERR safety: {job} is a safety job, and has to be done"
     :not_checked_in => "ERR phase: the car hasn't checked in"
     :checked_in => "ERR phase: the car has already checked in"

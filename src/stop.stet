@@ -160,10 +160,17 @@ pub fn Stop.check_out(edit self, now: Moment) {
 
 // ## The crew
 
-// A mechanic who is already in the crew gets these skills in place of their old ones.
+// A mechanic who is already in the crew gets these skills in place of their old ones, which have to
+// cover any job that they're on.
 pub fn Stop.set_mechanic(edit self, name: Str, take mechanic: Mechanic) {
   if not @crew.has(name) and @crew.size >= max_mechanics {
     fail Refusal.full(max_mechanics, "mechanics")
+  }
+
+  for job_name, job in @jobs {
+    if job.is_worked_by(name) and not mechanic.can_do(job.details) {
+      fail Refusal.needs_skills(name, job_name)
+    }
   }
 
   var crew = copy @crew
