@@ -13,7 +13,7 @@ pub fn run() {
 
     // A panic here would otherwise end the server.
     tasks.isolated(
-      () => database.change(rules.no_caller(), (state, tx) => state.revise(tx.now))
+      () => database.change(rules.no_caller(), (state, _) => state.revise(Clock.now()))
     ) catch e {
       Log.line("can't revise the plan: {e}")
       _ = tasks.sleep(retry_delay)

@@ -1,7 +1,7 @@
 // These tests run the real main on a simulated network, disk and clock.
 import tasks
 import server/scenarios {
-  checkpoint, power_loss, send_sigterm, set_disk_fault, start, wait, write_bytes,
+  checkpoint, move_clock, power_loss, send_sigterm, set_disk_fault, start, wait, write_bytes,
 }
 
 with scenarios
@@ -214,5 +214,23 @@ test "an overrun that came while the disk was full is reported once it has room"
     set_disk_fault(:ok)
     wait(10s)
     expect receive("chief").contains("OVERRUN")
+  })
+}
+
+test "when the machine's clock is reset, the plan, STATUS and CHECKOUT still agree" {
+  (step, heading, summary) = each(
+    (-30s, "00:43 gone, 00:17 left", "00:43, 17s to spare"),
+    (-1h, "00:00 gone, 01:00 left", "00:00, 1m to spare"),
+    (1m, "02:13 gone, 1m13s late, penalty 20s so far", "02:13, 1m13s late, penalty 20s"),
+  )
+  with_server(() => {
+    send_all("chief", ["LIMIT 1m", "CHECKIN"])
+    wait(70s)
+    expect send("chief", "PLAN").contains("01:10 gone, 10s late, penalty 10s so far")
+    move_clock(step)
+    wait(3s)
+    expect receive("chief").lines().count(line => line.contains(" gone")) == 1
+    for line in ["STATUS", "PLAN"] { expect send("chief", line).contains(heading) }
+    expect send("chief", "CHECKOUT") == "OK checked out at {summary}"
   })
 }

@@ -19,6 +19,8 @@ pub State is saved_state.Stored {
   fn rules(_before: State, _after: State, edit _tx: saved_state.Tx) {}
 }
 
+// A change takes its time from `Clock.now()`, as STATUS and the countdown do. `tx.now` stands still
+// when the machine's clock is set back a little, so it would disagree with them.
 pub const database = saved_state.Database<State>.new()
 
 pub fn State.new() -> State { State {} }

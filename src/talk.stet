@@ -81,8 +81,8 @@ fn Session.carry_out(edit self, request: Request) -> Text {
     :help => listing(display.help())
     :status => listing(display.status(database.state().stop, Clock.now()))
     :plan => {
-      (lines, revision) = database.change(rules.no_caller(), (state, tx) => {
-        state.revise(tx.now)
+      (lines, revision) = database.change(rules.no_caller(), (state, _) => {
+        state.revise(Clock.now())
         (display.offer(state.stop, state.offer else fail Refusal.checked_out), state.revision)
       })
 
@@ -99,7 +99,7 @@ fn Session.carry_out(edit self, request: Request) -> Text {
       "OK quiet\n"
     }
     :change(command) => {
-      reply = database.change(rules.no_caller(), (state, tx) => state.apply(command, tx.now))
+      reply = database.change(rules.no_caller(), (state, _) => state.apply(command, Clock.now()))
       "OK {reply}\n"
     }
   }
