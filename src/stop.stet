@@ -35,6 +35,12 @@ pub type Stop {
       @car == :standing(needed)
     }
   }
+  // It moves only when it's reported to.
+  claim every method except [begin_move, end_move] { @car == old @car }
+  // **The clock.** Only check-in starts it and only checkout stops it. The terms change only when
+  // they're set, so nothing else can alter a penalty.
+  claim every method except [check_in, check_out] { @phase == old @phase }
+  claim every method except [set_terms] { @terms == old @terms }
   // **Safety jobs.** None is ever marked as dropped, taken off the list or made less important.
   claim every _, job in @jobs {
     not (job.details.importance is :safety and job.progress is :dropped)
@@ -96,6 +102,13 @@ pub fn Stop.new() -> Stop { Stop {} }
 // The car's next stop, which has the same crew and terms, and no jobs yet.
 pub fn Stop.next(self) -> Stop {
   claim succeeds == (@phase is :checked_out(_))
+  claim if succeeds {
+    result.phase is :expected
+      and result.jobs.is_empty()
+      and result.car == @car
+      and result.terms == @terms
+      and identical(result.crew, @crew)
+  }
 
   if @phase is not :checked_out(_) { fail Refusal.not_checked_out }
   Stop { terms: @terms, crew: copy @crew }
@@ -104,6 +117,17 @@ pub fn Stop.next(self) -> Stop {
 // ## The clock
 
 pub fn Stop.clock(self, now: Moment) -> Elapsed {
+  // It reads the whole seconds since check-in, and stands still before that and after checkout.
+  claim match @phase {
+    :expected => result == 0
+    :in_service(checked_in) => if now < checked_in {
+      result == 0
+    } else {
+      result * 1_000_000 <= now.micros() - checked_in.micros() < (result + 1) * 1_000_000
+    }
+    :checked_out(at) => result == at
+  }
+
   match @phase {
     :expected => 0
     // The machine's clock may have been set back to before the check-in.
@@ -122,6 +146,10 @@ pub fn Stop.check_in_service(self) {
 }
 
 pub fn Stop.set_terms(edit self, terms: Terms) {
+  // A penalty is final once the car has left.
+  claim succeeds == (old @phase is not :checked_out(_))
+  claim @terms == if succeeds { terms } else { old @terms }
+
   @check_not_over()
   @terms = terms
 }
@@ -145,7 +173,7 @@ pub fn Stop.check_out(edit self, now: Moment) {
 
   claim succeeds
     == (old @phase is :in_service(_) and old @car is :standing(:lowered) and is_finished)
-  claim if succeeds { @phase == :checked_out((old self).clock(now)) }
+  claim @phase == if succeeds { :checked_out((old self).clock(now)) } else { old @phase }
 
   @check_in_service()
   for name, job in @jobs { check_fitted(name, job) }
@@ -156,6 +184,18 @@ pub fn Stop.check_out(edit self, now: Moment) {
   if @car is not :standing(:lowered) { fail Refusal.wrong_stance("checkout", :lowered) }
 
   @phase = :checked_out(@clock(now))
+}
+
+// Waiting never lowers the penalty, and leaving in time never brings one.
+pub proof fn lateness_is_charged(stop: Stop, earlier: Moment, later: Moment) {
+  claim if earlier <= later {
+    stop.terms.penalty(stop.clock(earlier)) <= stop.terms.penalty(stop.clock(later))
+  }
+
+  claim if stop.phase is :in_service(checked_in) {
+    (stop.terms.penalty(stop.clock(later)) == 0)
+      == (later.micros() - checked_in.micros() < (stop.terms.limit + 1) * 1_000_000)
+  }
 }
 
 // ## The crew
@@ -329,6 +369,8 @@ pub fn Stop.finish_job(edit self, name: Str) {
 
 // This is asked before the jack is touched, so that a refusal comes in time.
 pub fn Stop.begin_move(edit self, to: Stance, now: Moment) {
+  claim @car == if succeeds { :moving(to, @clock(now) + @terms.jack) } else { old @car }
+
   @check_in_service()
   if @car == :standing(to) or (@car is :moving(already, _) and already == to) {
     fail Refusal.car(@car)
