@@ -1,4 +1,6 @@
 // One service stop, and the rules for changing it. Other modules can't write its fields.
+part allowed
+
 import bytes { Bytes }
 import ./jobs { Car, Details, Job, Mechanic, Stance }
 import ./refusal { Refusal }
@@ -94,6 +96,10 @@ pub type Stop {
         and (job.details.importance is not :safety or job.progress is :done)
     }
   }
+  // **Refusals.** A change that's refused leaves the stop as it was.
+  claim every method {
+    if fails { identical(self, old self) }
+  }
 
 pub Stop is Bytes
 
@@ -166,13 +172,7 @@ pub fn Stop.check_in(edit self, now: Moment) {
 
 pub fn Stop.check_out(edit self, now: Moment) {
   // A car that's ready is never held back.
-  spec is_finished = every _, job in (old self).jobs {
-    job.progress is not :running(_, _)
-      and (job.details.importance is not :safety or job.progress is :done)
-  }
-
-  claim succeeds
-    == (old @phase is :in_service(_) and old @car is :standing(:lowered) and is_finished)
+  claim succeeds == (old self).may_leave()
   claim @phase == if succeeds { :checked_out((old self).clock(now)) } else { old @phase }
 
   @check_in_service()
@@ -288,6 +288,9 @@ pub fn Stop.amend_job(edit self, name: Str, take details: Details) {
 
 // A job that's under way can be dropped too, which frees its mechanic.
 pub fn Stop.drop_job(edit self, name: Str) {
+  claim succeeds == (old self).may_drop(name)
+  claim if succeeds { @jobs.get(name) is some(job) and job.progress is :dropped }
+
   @check_not_over()
   job = @job(name)
   if job.progress is :done { fail Refusal.progress(name, "done") }
@@ -316,6 +319,8 @@ fn Stop.check_free(self, mechanic: Str) {
 
 // Fails unless the job could start now, given a mechanic.
 pub fn Stop.check_ready(self, name: Str) {
+  claim succeeds == @is_ready_for(name)
+
   @check_in_service()
   job = @unstarted_job(name)
   if job.progress is :dropped { fail Refusal.progress(name, "dropped") }
@@ -329,12 +334,16 @@ pub fn Stop.check_ready(self, name: Str) {
 }
 
 pub fn Stop.start_job(edit self, name: Str, mechanic: Str, now: Moment) {
+  claim succeeds == ((old self).is_ready_for(name) and (old self).may_assign(name, mechanic))
   claim every each, job in @jobs { each == name or (old self).jobs.get(each) == job }
   claim if succeeds {
     @jobs.get(name) is some(job)
-      and job.is_worked_by(mechanic)
+      and job.details == (old self).jobs[name].details
+      and job.progress is :running(worker, due)
+      and worker == mechanic
+      and due == @clock(now) + job.details.duration
       and @crew.get(mechanic) is some(member)
-      and member.can_do(job.details)
+      and has_skills(member, job)
       and job.parts_off == job.details.parts
   }
 
@@ -351,12 +360,20 @@ pub fn Stop.start_job(edit self, name: Str, mechanic: Str, now: Moment) {
 }
 
 pub fn Stop.set_time_left(edit self, name: Str, left: Span, now: Moment) {
+  claim succeeds == (old self).is_under_way(name)
+  claim if succeeds {
+    @jobs.get(name) is some(job) and job.progress is :running(_, due) and due == @clock(now) + left
+  }
+
   job = @job(name)
   :running(mechanic, _) = job.progress else fail Refusal.progress(name, "not under way")
   @jobs[name] = Job { ..job, progress: :running(mechanic, @clock(now) + left) }
 }
 
 pub fn Stop.finish_job(edit self, name: Str) {
+  claim succeeds == (old self).may_finish(name)
+  claim if succeeds { @jobs.get(name) is some(job) and job.progress is :done }
+
   // No other job ends with it.
   claim every each, job in @jobs { each == name or (old self).jobs.get(each) == job }
 
@@ -369,6 +386,7 @@ pub fn Stop.finish_job(edit self, name: Str) {
 
 // This is asked before the jack is touched, so that a refusal comes in time.
 pub fn Stop.begin_move(edit self, to: Stance, now: Moment) {
+  claim succeeds == (old self).may_move(to)
   claim @car == if succeeds { :moving(to, @clock(now) + @terms.jack) } else { old @car }
 
   @check_in_service()
@@ -397,6 +415,11 @@ fn check_fitted(name: Str, job: Job) {
 
 // Records parts that a job turned out to need off, besides those in its details.
 pub fn Stop.remove_parts(edit self, name: Str, parts: [Text]) {
+  claim if (old self).is_under_way(name)
+      and (old self).jobs[name].parts_off.size + parts.size <= 1_000 {
+    succeeds
+  }
+
   claim if succeeds {
     @jobs.get(name) is some(job) and every part in parts { job.parts_off.has(part) }
   }
@@ -408,6 +431,11 @@ pub fn Stop.remove_parts(edit self, name: Str, parts: [Text]) {
 }
 
 pub fn Stop.fit_parts(edit self, name: Str, parts: [Text]) {
+  claim succeeds == (old self).may_fit(name, parts)
+  claim if succeeds {
+    @jobs.get(name) is some(job) and every part in parts { not job.parts_off.has(part) }
+  }
+
   // Only the parts that were named stop counting as off.
   claim every each, job in (old self).jobs {
     every part in job.parts_off {

@@ -1,0 +1,68 @@
+// When each thing may be done, for the claims that say what's accepted. These call none of the code
+// that they judge.
+part of stop
+
+pub spec fn has_skills(mechanic: Mechanic, job: Job) -> Bool {
+  every skill in job.details.skills { mechanic.skills.has(skill) }
+}
+
+// The job is waiting, the car stands as it needs to, and its positions are free.
+pub spec fn Stop.is_ready_for(self, name: Str) -> Bool {
+  @phase is :in_service(_)
+    and @jobs.get(name) is some(job)
+    and job.progress is :waiting | :kept
+    and (job.details.stance is not some(needed) or @car == :standing(needed))
+    and every _, other in @jobs {
+      if other.progress is :running(_, _) {
+        every position in other.details.positions { not job.details.positions.has(position) }
+      }
+    }
+}
+
+// The mechanic is in the crew, has the job's skills and isn't on another job.
+pub spec fn Stop.may_assign(self, name: Str, mechanic: Str) -> Bool {
+  @jobs.get(name) is some(job)
+    and @crew.get(mechanic) is some(member)
+    and has_skills(member, job)
+    and every _, other in @jobs {
+      if other.progress is :running(worker, _) { worker != mechanic }
+    }
+}
+
+pub spec fn Stop.is_under_way(self, name: Str) -> Bool {
+  @jobs.get(name) is some(job) and job.progress is :running(_, _)
+}
+
+pub spec fn Stop.may_fit(self, name: Str, parts: [Text]) -> Bool {
+  @is_under_way(name) and every part in parts { @jobs[name].parts_off.has(part) }
+}
+
+pub spec fn Stop.may_finish(self, name: Str) -> Bool {
+  @is_under_way(name) and @jobs[name].parts_off.is_empty()
+}
+
+pub spec fn Stop.may_drop(self, name: Str) -> Bool {
+  @phase is not :checked_out(_)
+    and @jobs.get(name) is some(job)
+    and job.details.importance is not :safety
+    and job.progress is not :done
+    and job.parts_off.is_empty()
+}
+
+// The car isn't there or on its way already, and no job under way needs it to stand still.
+pub spec fn Stop.may_move(self, to: Stance) -> Bool {
+  heading = match @car {
+    :standing(stance) | :moving(stance, _) => stance
+  }
+
+  @phase is :in_service(_) and heading != to and every _, job in @jobs {
+    if job.progress is :running(_, _) { job.details.stance is none }
+  }
+}
+
+pub spec fn Stop.may_leave(self) -> Bool {
+  @phase is :in_service(_) and @car is :standing(:lowered) and every _, job in @jobs {
+    job.progress is not :running(_, _)
+      and (job.details.importance is not :safety or job.progress is :done)
+  }
+}
