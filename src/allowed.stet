@@ -66,3 +66,14 @@ pub spec fn Stop.may_leave(self) -> Bool {
       and (job.details.importance is not :safety or job.progress is :done)
   }
 }
+
+// Each job under way has a mechanic with its skills, and the crew has one for each waiting job.
+pub spec fn Stop.is_staffed(self) -> Bool {
+  every _, job in @jobs {
+    match job.progress {
+      :running(mechanic, _) => @crew.get(mechanic) is some(member) and has_skills(member, job)
+      :waiting | :kept => any _, member in @crew { has_skills(member, job) }
+      :dropped | :done => true
+    }
+  }
+}

@@ -54,6 +54,11 @@ pub type Stop {
       }
     }
   }
+  // **Skills.** No change leaves a job without a mechanic for it. This isn't claimed of every
+  // Stop, since an earlier version could save one whose mechanic had lost a skill during a job.
+  claim every pub method {
+    if (old self).is_staffed() { @is_staffed() }
+  }
   // **No short cuts.** A job gets its mechanic only by being started, and counts as done only by
   // being reported done. Once it has started, its details can't be changed to suit the rules above.
   claim every method except [start_job] {
@@ -227,6 +232,15 @@ pub fn Stop.dismiss(edit self, name: Str) {
 }
 
 fn Stop.set_crew(edit self, take crew: Map<Text, Mechanic>) {
+  claim identical(@jobs, old @jobs)
+  claim if succeeds {
+    identical(@crew, old crew) and every _, job in @jobs {
+      if job.progress is :waiting | :kept {
+        any _, member in @crew { has_skills(member, job) }
+      }
+    }
+  }
+
   for name, job in @jobs {
     if job.is_pending() { check_skills(crew, name, job.details) }
   }
