@@ -1,7 +1,7 @@
 // What a plan is, and the check that each one has to pass before it's offered. The check shares no
 // code with the search that proposes plans. All times are on the stop's clock.
 import ./jobs { Job, Stance }
-import ./stop { Stop }
+import ./stop { has_skills, Stop }
 import ./timing { Elapsed }
 
 // A job's place in a plan. If the job is under way, its slot starts when the plan was made.
@@ -29,20 +29,89 @@ pub fn Plan.due_now(self, stop: Stop) -> List<Slot> {
 
 fn Plan.has_job(self, name: Str) -> Bool { @slots.any(slot => slot.job == name) }
 
-// The rules as the crew would put them: second by second, and with no helper of the check's.
+// The rules as the crew would put them, with no helper of the check's.
 pub spec fn Plan.is_safe(self, stop: Stop) -> Bool {
-  does_safety_jobs = every name, job in stop.jobs {
-    if job.details.importance is :safety and job.progress is not :done {
+  @does_required_jobs(stop)
+    and @allows_full_time(stop)
+    and @respects_skills(stop)
+    and @never_double_books(stop)
+    and @follows_car(stop)
+    and @suits_car(stop)
+}
+
+// It has each safety job that isn't done, and each job that's kept or under way.
+spec fn Plan.does_required_jobs(self, stop: Stop) -> Bool {
+  every name, job in stop.jobs {
+    if (job.details.importance is :safety and job.progress is not :done)
+        or job.progress is :kept | :running(_, _) {
       any slot in @slots { slot.job == name and slot.end <= @ready_at }
     }
   }
+}
 
-  does_safety_jobs and every i, a in @slots {
+// Each job gets all the time that it needs, between now and when the car leaves.
+spec fn Plan.allows_full_time(self, stop: Stop) -> Bool {
+  every slot in @slots {
+    @made_at <= slot.start < slot.end <= @ready_at
+      and stop.jobs.get(slot.job) is some(job)
+      and match job.progress {
+        :waiting | :kept => slot.end - slot.start == job.details.duration
+        :running(_, due) => slot.start == @made_at and slot.end >= due
+        :dropped | :done => false
+      }
+  }
+}
+
+// A job that's under way stays with its mechanic, and any other goes to one who has its skills.
+spec fn Plan.respects_skills(self, stop: Stop) -> Bool {
+  every slot in @slots {
+    stop.jobs.get(slot.job) is some(job)
+      and if job.progress is :running(mechanic, _) {
+        slot.mechanic == mechanic
+      } else {
+        stop.crew.get(slot.mechanic) is some(member) and has_skills(member, job)
+      }
+  }
+}
+
+// No job is there twice, and in no second do two jobs get in each other's way.
+spec fn Plan.never_double_books(self, stop: Stop) -> Bool {
+  every i, a in @slots {
     every j, b in @slots {
-      every second: Int {
-        if i != j and a.start <= second < a.end and b.start <= second < b.end {
-          can_work_together(a, b, stop)
+      if i != j {
+        a.job != b.job and every second: Int {
+          if a.start <= second < a.end and b.start <= second < b.end {
+            can_work_together(a, b, stop)
+          }
         }
+      }
+    }
+  }
+}
+
+// The car begins as it is now, and is on its wheels when it leaves. Any two of its spells are at
+// least a move apart, so it never stands both ways at once.
+spec fn Plan.follows_car(self, stop: Stop) -> Bool {
+  @spells.first() is some(first)
+    and match stop.car {
+      :standing(stance) => first.stance == stance and first.start == @made_at
+      :moving(to, due) => first.stance == to and first.start > @made_at and first.start >= due
+    }
+    and @spells.last() is some(last)
+    and last.stance is :lowered
+    and last.end == @ready_at
+    and every spell in @spells { spell.start <= spell.end }
+    and every j in 0..@spells.size {
+      every i in 0..j { @spells[i].end + stop.terms.jack <= @spells[j].start }
+    }
+}
+
+// For all of a job's time, the car stands as the job needs it to.
+spec fn Plan.suits_car(self, stop: Stop) -> Bool {
+  every slot in @slots {
+    if stop.jobs.get(slot.job) is some(job) and job.details.stance is some(needed) {
+      any spell in @spells {
+        spell.stance == needed and spell.start <= slot.start and slot.end <= spell.end
       }
     }
   }
@@ -54,6 +123,16 @@ spec fn can_work_together(a: Slot, b: Slot, stop: Stop) -> Bool {
     and stop.jobs.get(b.job) is some(other)
     and not (one.details.stance == :raised and other.details.stance == :lowered)
     and every position in one.details.positions { not other.details.positions.has(position) }
+}
+
+// So nobody is ever asked to do a job that they lack the skills for, even one that's under way.
+pub proof fn every_mechanic_is_able(plan: Plan, stop: Stop) {
+  require plan.is_safe(stop), stop.is_staffed()
+  claim every slot in plan.slots {
+    stop.jobs.get(slot.job) is some(job)
+      and stop.crew.get(slot.mechanic) is some(member)
+      and has_skills(member, job)
+  }
 }
 
 pub fn Plan.is_sound(self, stop: Stop) -> Bool {
@@ -77,7 +156,10 @@ fn Plan.has_no_clashes(self, stop: Stop) -> Bool {
   claim if result {
     every i, a in @slots {
       every j, b in @slots {
-        if i != j and a.start < b.end and b.start < a.end { can_work_together(a, b, stop) }
+        if i != j {
+          a.job != b.job
+            and if a.start < b.end and b.start < a.end { can_work_together(a, b, stop) }
+        }
       }
     }
   }
@@ -88,6 +170,7 @@ fn Plan.has_no_clashes(self, stop: Stop) -> Bool {
 }
 
 fn clash(a: Slot, b: Slot, stop: Stop) -> Bool {
+  claim if not result { a.job != b.job }
   claim if not result and a.start < b.end and b.start < a.end { can_work_together(a, b, stop) }
 
   if a.job == b.job { return true }
@@ -101,6 +184,8 @@ fn clash(a: Slot, b: Slot, stop: Stop) -> Bool {
 
 // The car begins as it is now, has time for each move, and ends on its wheels.
 fn Plan.moves_car_properly(self, stop: Stop) -> Bool {
+  claim if result { @follows_car(stop) }
+
   first = @spells.first() else return false
   last = @spells.last() else return false
   begins_right = match stop.car {

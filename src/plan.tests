@@ -69,9 +69,16 @@ test "a slot has to suit its job, the car and the other slots" {
     (3, slot("align", "eero", 50, 90)),    // The car is raised.
     (3, slot("align", "eero", 105, 145)),  // The car is coming down.
     (0, slot("pads", "aino", 0, 99)),      // It ends before it's due.
+    (1, slot("horn", "eero", 0, 50)),      // There's no such job.
   ] {
     expect not is_sound_after(plan => { plan.slots[index] = wrong })
   }
+}
+
+test "a plan can't bring back a job that the chief has dropped" {
+  var stop = sample_stop()
+  stop.drop_job("bleed")
+  expect not sample_plan().is_sound(stop)
 }
 
 test "two mechanics can't share a position" {

@@ -11,7 +11,8 @@ pub data Offer { plan: Plan, without_drops: Plan? }
 // `earlier` has the slots of the plan that this one replaces.
 pub fn make_offer(stop: Stop, now: Elapsed, earlier: [Slot] = []) -> Offer {
   claim result.plan.is_sound(stop) and result.plan.is_safe(stop)
-  claim if result.without_drops is some(plan) { plan.is_sound(stop) }
+  claim if result.without_drops is some(plan) { plan.is_sound(stop) and plan.is_safe(stop) }
+  claim result.plan.made_at == now
 
   offer = propose(Problem(stop, now), earlier)
   is_sound = offer.plan.is_sound(stop) and (offer.without_drops?.is_sound(stop) else true)
