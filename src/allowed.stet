@@ -2,8 +2,27 @@
 // that they judge.
 part of stop
 
-pub spec fn has_skills(mechanic: Mechanic, job: Job) -> Bool {
-  every skill in job.details.skills { mechanic.skills.has(skill) }
+pub spec fn has_skills(mechanic: Mechanic, details: Details) -> Bool {
+  every skill in details.skills { mechanic.skills.has(skill) }
+}
+
+spec fn Stop.has_mechanic_for(self, details: Details) -> Bool {
+  any _, member in @crew { has_skills(member, details) }
+}
+
+pub spec fn Stop.may_list(self, name: Str, details: Details) -> Bool {
+  @phase is not :checked_out(_)
+    and not @jobs.has(name)
+    and @jobs.size < 100
+    and @has_mechanic_for(details)
+}
+
+pub spec fn Stop.may_amend(self, name: Str, details: Details) -> Bool {
+  @phase is not :checked_out(_)
+    and @jobs.get(name) is some(job)
+    and job.progress is :waiting | :kept | :dropped
+    and (job.details.importance is not :safety or details.importance is :safety)
+    and @has_mechanic_for(details)
 }
 
 // The job is waiting, the car stands as it needs to, and its positions are free.
@@ -23,7 +42,7 @@ pub spec fn Stop.is_ready_for(self, name: Str) -> Bool {
 pub spec fn Stop.may_assign(self, name: Str, mechanic: Str) -> Bool {
   @jobs.get(name) is some(job)
     and @crew.get(mechanic) is some(member)
-    and has_skills(member, job)
+    and has_skills(member, job.details)
     and every _, other in @jobs {
       if other.progress is :running(worker, _) { worker != mechanic }
     }
@@ -71,8 +90,9 @@ pub spec fn Stop.may_leave(self) -> Bool {
 pub spec fn Stop.is_staffed(self) -> Bool {
   every _, job in @jobs {
     match job.progress {
-      :running(mechanic, _) => @crew.get(mechanic) is some(member) and has_skills(member, job)
-      :waiting | :kept => any _, member in @crew { has_skills(member, job) }
+      :running(mechanic, _) =>
+        @crew.get(mechanic) is some(member) and has_skills(member, job.details)
+      :waiting | :kept => @has_mechanic_for(job.details)
       :dropped | :done => true
     }
   }

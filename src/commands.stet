@@ -1,5 +1,6 @@
 // Carries out the commands that change the stop. Nothing here waits.
 import ./display
+import ./outcomes { verdict, was_obeyed }
 import ./plan { Plan }
 import ./protocol { Command }
 import ./refusal { Refusal }
@@ -8,6 +9,10 @@ import ./timing { clock_text, span_text, Terms }
 
 // Returns what the console is told. `plan` is the one that was last offered for this stop.
 pub fn run(edit stop: Stop, plan: Plan?, command: Command, now: Moment) -> Text {
+  claim if verdict(old stop, command) is some(is_valid) { succeeds == is_valid }
+  claim if succeeds { was_obeyed(old stop, command, now, stop) }
+  claim if (old stop).is_staffed() { stop.is_staffed() }
+
   match command {
     :set_mechanic(name, mechanic) => {
       stop.set_mechanic(name, mechanic)
@@ -85,11 +90,20 @@ fn set_terms(edit stop: Stop, terms: Terms) -> Text {
 }
 
 fn start_due(edit stop: Stop, plan: Plan?, now: Moment) -> Text {
+  claim was_obeyed(old stop, :start_due, now, stop)
+  claim if (old stop).is_staffed() { stop.is_staffed() }
+
   stop.check_in_service()
   due = plan?.due_now(stop) else []
   if due.is_empty() { fail Refusal.nothing_due }
   var started = List<Text>()
-  for slot in due { started.push(start(edit stop, slot.job, slot.mechanic, now)) }
+  for slot in due {
+    invariant was_obeyed(old stop, :start_due, now, stop)
+    invariant if (old stop).is_staffed() { stop.is_staffed() }
+
+    started.push(start(edit stop, slot.job, slot.mechanic, now))
+  }
+
   started.join(", ")
 }
 

@@ -69,7 +69,7 @@ spec fn Plan.respects_skills(self, stop: Stop) -> Bool {
       and if job.progress is :running(mechanic, _) {
         slot.mechanic == mechanic
       } else {
-        stop.crew.get(slot.mechanic) is some(member) and has_skills(member, job)
+        stop.crew.get(slot.mechanic) is some(member) and has_skills(member, job.details)
       }
   }
 }
@@ -131,7 +131,7 @@ pub proof fn every_mechanic_is_able(plan: Plan, stop: Stop) {
   claim every slot in plan.slots {
     stop.jobs.get(slot.job) is some(job)
       and stop.crew.get(slot.mechanic) is some(member)
-      and has_skills(member, job)
+      and has_skills(member, job.details)
   }
 }
 

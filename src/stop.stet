@@ -235,9 +235,7 @@ fn Stop.set_crew(edit self, take crew: Map<Text, Mechanic>) {
   claim identical(@jobs, old @jobs)
   claim if succeeds {
     identical(@crew, old crew) and every _, job in @jobs {
-      if job.progress is :waiting | :kept {
-        any _, member in @crew { has_skills(member, job) }
-      }
+      if job.progress is :waiting | :kept { @has_mechanic_for(job.details) }
     }
   }
 
@@ -357,7 +355,7 @@ pub fn Stop.start_job(edit self, name: Str, mechanic: Str, now: Moment) {
       and worker == mechanic
       and due == @clock(now) + job.details.duration
       and @crew.get(mechanic) is some(member)
-      and has_skills(member, job)
+      and has_skills(member, job.details)
       and job.parts_off == job.details.parts
   }
 

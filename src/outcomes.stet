@@ -1,0 +1,132 @@
+// What each command has to come to, for the claims on carrying it out. These only read a stop.
+import ./jobs { Job }
+import ./protocol { Command }
+import ./stop { Stop }
+import ./timing { Terms }
+
+// Whether the command has to be accepted or refused. It's none for those that this leaves open.
+pub spec fn verdict(stop: Stop, command: Command) -> Bool? {
+  match command {
+    :add_job(job, details) => stop.may_list(job, details)
+    :amend_job(job, details) => stop.may_amend(job, details)
+    :keep(job) | :maybe(job) => stop.jobs.has(job) and stop.may_amend(job, stop.jobs[job].details)
+    :drop(job) => stop.may_drop(job)
+    :set_limit(_) | :set_penalty(_) | :set_jack(_) => stop.phase is not :checked_out(_)
+    :check_in => stop.phase is :expected
+    :start(job) => stop.is_ready_for(job)
+      and any name, _ in stop.crew { stop.may_assign(job, name) }
+    :eta(job, _) => stop.is_under_way(job)
+    :fit(job, parts) => stop.may_fit(job, parts)
+    :done(job) => stop.may_finish(job)
+    :begin_move(to) => stop.may_move(to)
+    :end_move(stance) => stop.car is :moving(to, _) and to == stance
+    :check_out => stop.may_leave()
+    :next_stop => stop.phase is :checked_out(_)
+    :set_mechanic(_, _) | :dismiss(_) | :remove(_, _) | :start_due => none
+  }
+}
+
+// A command that was accepted did what it says, and nothing happened that wasn't reported.
+pub spec fn was_obeyed(before: Stop, command: Command, now: Moment, after: Stop) -> Bool {
+  clock_obeys(before, command, now, after)
+    and terms_obey(before.terms, command, after.terms)
+    and car_obeys(before, command, after)
+    and crew_obeys(before, command, after)
+    and was_recorded(command, after)
+    and (command is :next_stop or jobs_obey(before, command, after))
+}
+
+spec fn clock_obeys(before: Stop, command: Command, now: Moment, after: Stop) -> Bool {
+  match command {
+    :check_in => after.phase == :in_service(now)
+    :check_out => after.phase == :checked_out(before.clock(now))
+    :next_stop => after.phase is :expected and after.jobs.is_empty()
+    else => after.phase == before.phase
+  }
+}
+
+spec fn terms_obey(before: Terms, command: Command, after: Terms) -> Bool {
+  after == match command {
+    :set_limit(limit) => Terms { ..before, limit }
+    :set_penalty(penalty_per_minute) => Terms { ..before, penalty_per_minute }
+    :set_jack(jack) => Terms { ..before, jack }
+    else => before
+  }
+}
+
+spec fn car_obeys(before: Stop, command: Command, after: Stop) -> Bool {
+  match command {
+    :begin_move(stance) => after.car is :moving(to, _) and to == stance
+    :end_move(stance) => after.car == :standing(stance)
+    else => after.car == before.car
+  }
+}
+
+spec fn crew_obeys(before: Stop, command: Command, after: Stop) -> Bool {
+  every name: Text {
+    after.crew.get(name) == match command {
+      :set_mechanic(named, mechanic) if named == name => some(mechanic)
+      :dismiss(named) if named == name => none
+      else => before.crew.get(name)
+    }
+  }
+}
+
+spec fn was_recorded(command: Command, after: Stop) -> Bool {
+  match command {
+    :add_job(name, details) | :amend_job(name, details) =>
+      after.jobs.get(name) is some(job) and job.details == details
+    :drop(name) => after.jobs.get(name) is some(job) and job.progress is :dropped
+    :keep(name) => after.jobs.get(name) is some(job) and job.progress is :kept
+    :maybe(name) => after.jobs.get(name) is some(job) and job.progress is :waiting
+    :start(name) => after.is_under_way(name)
+    :remove(name, parts) => after.jobs.get(name) is some(job)
+      and every part in parts { job.parts_off.has(part) }
+    :fit(name, parts) => after.jobs.get(name) is some(job)
+      and every part in parts { not job.parts_off.has(part) }
+    :done(name) => after.jobs.get(name) is some(job) and job.progress is :done
+    else => true
+  }
+}
+
+// No job leaves the list, and one joins it only by JOB. A job changes only by a command that names
+// it, or by a bare START.
+spec fn jobs_obey(before: Stop, command: Command, after: Stop) -> Bool {
+  every name, was in before.jobs {
+    after.jobs.get(name) is some(job) and job_obeys(name, was, command, job)
+  }
+    and every name, job in after.jobs {
+      before.jobs.has(name)
+        or (command is :add_job(named, _) and named == name and job.progress is :waiting)
+    }
+}
+
+spec fn job_obeys(name: Str, was: Job, command: Command, job: Job) -> Bool {
+  match command {
+    :amend_job(named, _) | :drop(named) | :keep(named) | :maybe(named) | :done(named)
+      if named == name => job.parts_off == was.parts_off
+        and (job.progress is :done) == (command is :done(_))
+        and job.progress is not :running(_, _)
+        and (command is :amend_job(_, _) or job.details == was.details)
+    :eta(named, _) if named == name =>
+      job == Job { ..was, progress: job.progress } and has_same_mechanic(was, job)
+    :remove(named, _) if named == name => job == Job { ..was, parts_off: job.parts_off }
+      and every part in was.parts_off { job.parts_off.has(part) }
+    :fit(named, parts) if named == name => job == Job { ..was, parts_off: job.parts_off }
+      and every part in was.parts_off { parts.has(part) or job.parts_off.has(part) }
+    :start(named) if named == name => was_started(was, job)
+    :start_due => job == was or was_started(was, job)
+    else => job == was
+  }
+}
+
+spec fn has_same_mechanic(was: Job, job: Job) -> Bool {
+  was.progress is :running(before, _) and job.progress is :running(after, _) and before == after
+}
+
+spec fn was_started(was: Job, job: Job) -> Bool {
+  was.progress is :waiting | :kept
+    and job.progress is :running(_, _)
+    and job.details == was.details
+    and job.parts_off == job.details.parts
+}
