@@ -52,6 +52,10 @@ pub spec fn Stop.is_under_way(self, name: Str) -> Bool {
   @jobs.get(name) is some(job) and job.progress is :running(_, _)
 }
 
+pub spec fn Stop.has_at_work(self, name: Str, mechanic: Str) -> Bool {
+  @jobs.get(name) is some(job) and job.progress is :running(worker, _) and worker == mechanic
+}
+
 pub spec fn Stop.may_fit(self, name: Str, parts: [Text]) -> Bool {
   @is_under_way(name) and every part in parts { @jobs[name].parts_off.has(part) }
 }

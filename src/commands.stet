@@ -1,6 +1,6 @@
 // Carries out the commands that change the stop. Nothing here waits.
 import ./display
-import ./outcomes { verdict, was_obeyed }
+import ./outcomes { has_work_due, verdict, was_followed, was_obeyed }
 import ./plan { Plan }
 import ./protocol { Command }
 import ./refusal { Refusal }
@@ -10,6 +10,11 @@ import ./timing { clock_text, span_text, Terms }
 // Returns what the console is told. `plan` is the one that was last offered for this stop.
 pub fn run(edit stop: Stop, plan: Plan?, command: Command, now: Moment) -> Text {
   claim if verdict(old stop, command) is some(is_valid) { succeeds == is_valid }
+  claim if command is :start_due and plan is some(offered) and offered.is_safe(old stop) {
+    succeeds == has_work_due(old stop, offered)
+      and if succeeds { was_followed(old stop, offered, stop) }
+  }
+
   claim if succeeds { was_obeyed(old stop, command, now, stop) }
   claim if (old stop).is_staffed() { stop.is_staffed() }
 
@@ -90,6 +95,11 @@ fn set_terms(edit stop: Stop, terms: Terms) -> Text {
 }
 
 fn start_due(edit stop: Stop, plan: Plan?, now: Moment) -> Text {
+  claim if plan is some(offered) and offered.is_safe(old stop) {
+    succeeds == has_work_due(old stop, offered)
+      and if succeeds { was_followed(old stop, offered, stop) }
+  }
+
   claim was_obeyed(old stop, :start_due, now, stop)
   claim if (old stop).is_staffed() { stop.is_staffed() }
 
@@ -97,7 +107,15 @@ fn start_due(edit stop: Stop, plan: Plan?, now: Moment) -> Text {
   due = plan?.due_now(stop) else []
   if due.is_empty() { fail Refusal.nothing_due }
   var started = List<Text>()
-  for slot in due {
+  spec is_safe = plan is some(offered) and offered.is_safe(stop)
+  for at, slot in due {
+    invariant every i in 0..at { stop.has_at_work(due[i].job, due[i].mechanic) }
+    invariant if is_safe {
+      every i in at..due.size {
+        stop.is_ready_for(due[i].job) and stop.may_assign(due[i].job, due[i].mechanic)
+      }
+    }
+
     invariant was_obeyed(old stop, :start_due, now, stop)
     invariant if (old stop).is_staffed() { stop.is_staffed() }
 

@@ -1,5 +1,6 @@
 // What each command has to come to, for the claims on carrying it out. These only read a stop.
 import ./jobs { Job }
+import ./plan { Plan, Slot }
 import ./protocol { Command }
 import ./stop { Stop }
 import ./timing { Terms }
@@ -24,6 +25,24 @@ pub spec fn verdict(stop: Stop, command: Command) -> Bool? {
     :next_stop => stop.phase is :checked_out(_)
     :set_mechanic(_, _) | :dismiss(_) | :remove(_, _) | :start_due => none
   }
+}
+
+// A bare START has to be accepted if the plan has a job to start at once.
+pub spec fn has_work_due(stop: Stop, plan: Plan) -> Bool {
+  stop.phase is :in_service(_) and any slot in plan.slots { is_due(stop, plan, slot) }
+}
+
+// It then starts each such job, with the plan's mechanic.
+pub spec fn was_followed(before: Stop, plan: Plan, after: Stop) -> Bool {
+  every slot in plan.slots {
+    if is_due(before, plan, slot) { after.has_at_work(slot.job, slot.mechanic) }
+  }
+}
+
+pub spec fn is_due(stop: Stop, plan: Plan, slot: Slot) -> Bool {
+  slot.start == plan.made_at
+    and stop.jobs.get(slot.job) is some(job)
+    and job.progress is :waiting | :kept
 }
 
 // A command that was accepted did what it says, and nothing happened that wasn't reported.

@@ -24,6 +24,21 @@ pub fn Plan.drops(self, stop: Stop) -> List<Text> {
 
 // The jobs that the plan has starting at once.
 pub fn Plan.due_now(self, stop: Stop) -> List<Slot> {
+  // Each can start, and none is in another's way.
+  claim if @is_safe(stop) and stop.phase is :in_service(_) {
+    every slot in result {
+      stop.is_ready_for(slot.job) and stop.may_assign(slot.job, slot.mechanic)
+    }
+  }
+
+  claim if @is_safe(stop) {
+    every i, a in result {
+      every j, b in result {
+        if i != j { a.job != b.job and can_work_together(a, b, stop) }
+      }
+    }
+  }
+
   @slots.filter(slot => slot.start == @made_at and stop.jobs[slot.job].is_pending())
 }
 
