@@ -5,3 +5,5 @@ limits src/main.stet
   may listen on $--listen
   may read $BACKUP_SENT
   may edit $--data, data
+  // The rules in src/state.stet are proved for every change, with no exceptions.
+  nobody may use saved_state.Tx.skip_proof

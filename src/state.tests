@@ -176,3 +176,52 @@ test "whatever is typed, and however the clock jumps, a bystander sees no rule b
     _ = display.news(state.stop, state.offer)
   }
 }
+
+// Whether the store would save a change from the stop after some lines to the stop after others.
+fn is_saved(before: Str, after: Str) -> Bool {
+  var tx = saved_state.fake_tx("", arrival)
+  saved_state.run_rules(state_after(before), state_after(after), edit tx)
+  tx.broken_rule is none
+}
+
+fn state_after(lines: Str) -> State {
+  State { stop: stop_after("MECHANIC aino; {lines}".split(';').list()) }
+}
+
+// No command makes a change that breaks these rules, so nothing else would notice a weaker one.
+test "the store refuses a change that loses a safety job" {
+  listed = "CHECKIN; JOB a 1m safety front either"
+  expect is_saved("{listed}; START a", "{listed}; START a; DONE a")
+  expect is_saved("{listed}; START a; DONE a; CHECKOUT", "LIMIT 30m")
+  expect not is_saved(
+    listed,
+    each("CHECKIN", "CHECKIN; JOB a 1m 5s front either", "{listed}; START a; DONE a"),
+  )
+}
+
+test "the store refuses a change that forgets a part" {
+  listed = "CHECKIN; JOB a 1m 5s front either parts=lamp"
+  expect is_saved("{listed}; START a", "{listed}; START a; FIT a lamp")
+  expect not is_saved(
+    "{listed}; START a",
+    each("CHECKIN", listed, "{listed}; START a; FIT a lamp; DONE a"),
+  )
+}
+
+test "the store refuses a change that restarts the clock, or alters a final penalty" {
+  expect is_saved("CHECKIN", "CHECKIN; LIMIT 5m")
+  expect not is_saved("CHECKIN", "LIMIT 30m")
+  expect not is_saved("LIMIT 30m", "CHECKIN; CHECKOUT")
+  expect not is_saved("CHECKIN; CHECKOUT", each("CHECKIN", "LIMIT 5m; CHECKIN; CHECKOUT"))
+
+  var later = State.new(), tx = saved_state.fake_tx("", arrival)
+  expect later.send("CHECKIN", at: 60).starts_with("OK")
+  saved_state.run_rules(state_after("CHECKIN"), later, edit tx)
+  expect tx.broken_rule is not none
+}
+
+test "the store refuses a change in which the car jumps" {
+  expect is_saved("CHECKIN; RAISE", each("CHECKIN; RAISE; RAISED", "CHECKIN; RAISE; LOWER"))
+  expect not is_saved("CHECKIN", "CHECKIN; RAISE; RAISED")
+  expect not is_saved("CHECKIN; RAISE", "CHECKIN")
+}
