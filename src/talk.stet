@@ -3,6 +3,7 @@ import error
 import net
 import server/listener
 import server/rules
+import server/saved_state
 import ./display
 import ./protocol { Request }
 import ./refusal { Refusal }
@@ -77,6 +78,12 @@ fn Session.respond(edit self, request: Request) -> Text {
 }
 
 fn Session.carry_out(edit self, request: Request) -> Text {
+  // Only the command that was asked for is carried out, and it's confirmed only once it's saved.
+  claim before State.apply(_, command, _) { request == :change(command) }
+  claim if succeeds and request is :change(_) {
+    saved_state.Database.change returned _ and State.apply returned _
+  }
+
   match request {
     :help => listing(display.help())
     :status => listing(display.status(database.state().stop, Clock.now()))
