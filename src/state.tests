@@ -93,11 +93,18 @@ type Bystander {
   working: Map<Text, Text> = Map(),       // Each job's mechanic.
   off: Set<(Text, Text)> = Set(),         // Jobs and parts.
   unsafe: Set<Text> = Set(),
+  has_gears: Map<Text, Bool> = Map(),  // Whether each mechanic has the one skill.
+  terms: Map<Text, Int> = Map.of_pairs([("limit", 1_800), ("penalty", 10), ("jack", 20)]),
+  checked_in: Int? = none,
 }
 
-fn Bystander.see(edit self, line: Str, reply: Str) {
+fn Bystander.see(edit self, line: Str, reply: Str, at: Int) {
   words = line.words().map(word => Text(word))
   match line.words().list() {
+    ["mechanic", name, ..] => @has_gears[name] = line.ends_with(" gears")
+    ["dismiss", name] => _ = @has_gears.swap_remove(name)
+    ["limit" | "penalty" | "jack", time] => @terms[words[0]] = seconds_in(time)
+    ["checkin"] => @checked_in = at
     ["job" | "amend", job, _, worth, ..] => {
       @listed[job] = copy words[2..]
       if worth == "safety" { @unsafe.add(job) }
@@ -119,13 +126,104 @@ fn Bystander.see(edit self, line: Str, reply: Str) {
     ["raise" | "lower" | "raised" | "lowered"] => @car = line
     ["checkout"] => {
       expect @off.is_empty() and @unsafe.is_empty() and @working.is_empty() and @car == "lowered"
+      expect penalty_in(reply) == @penalty(@gone(at))
+      @checked_in = none
     }
     else => {}
   }
 
-  for job, _ in @working {
+  for job, mechanic in @working {
     expect @listed[job][3] == "either" or @listed[job][3] == @car
+    expect @is_able(mechanic, job)
   }
+}
+
+fn Bystander.is_able(self, mechanic: Str, job: Str) -> Bool {
+  @has_gears.get(mechanic) is some(has_gears)
+    and (has_gears or not @listed[job].has("skills=gears"))
+}
+
+fn Bystander.gone(self, at: Int) -> Int { max(at - (@checked_in else at), 0) }
+
+fn Bystander.penalty(self, leaving_at: Int) -> Int {
+  max(leaving_at - @terms["limit"] + 59, 0) / 60 * @terms["penalty"]
+}
+
+// Reads a time such as 4m30s, however long it is.
+fn seconds_in(word: Str) -> Int {
+  var total = 0, number = 0
+  for c in word.bytes {
+    if c is '0'..='9' {
+      number = number * 10 + Int(c - '0')
+    } else {
+      total += if c == 'm' { number * 60 } else { number }
+      number = 0
+    }
+  }
+
+  total + number
+}
+
+// Reads a time such as 04:30.
+fn clock_in(word: Str) -> Int { seconds_in(word.replace(":", "m")) }
+
+// The penalty that a line gives, which is 0 if it names none.
+fn penalty_in(line: Str) -> Int {
+  rest = line.cut_text("penalty ").1 else return 0
+  seconds_in(rest.words().first() else "")
+}
+
+// A job's line in a plan, as it's printed.
+data Row { start: Int, end: Int, job: Text, mechanic: Text }
+
+// Holds a printed plan to the rules, taking the car's moves from its RAISE and LOWER lines.
+fn Bystander.read_plan(self, lines: [Text]) {
+  var rows = List<Row>(), car = @car, since = 0
+  expect penalty_in(lines[0]) == @penalty(clock_in(lines[0].words().first() else ""))
+  for line in lines[1..] {
+    match line.words().list() {
+      ["ready", "at", time, ..] => {
+        expect car == "lowered" and since <= clock_in(time)
+        expect rows.all(row => row.end <= clock_in(time))
+        expect penalty_in(line) == @penalty(clock_in(time))
+      }
+      ["with", "no", "drops:", "ready", "at", time, ..] =>
+        expect penalty_in(line) == @penalty(clock_in(time))
+      ["DROP", job, ..] => expect not @unsafe.has(job.trim_suffix(","))
+      ["off" | "next:", ..] => {}
+      [period, "RAISE" | "LOWER"] => {
+        (start, end) = period_in(period)
+        expect rows.all(row => row.end <= start or @listed[row.job][3] == "either")
+        expect car is "raise" | "lower" or (since <= start and end - start == @terms["jack"])
+        car = if line.ends_with("RAISE") { "raised" } else { "lowered" }
+        since = end
+      }
+      [period, job, mechanic, ..] => {
+        (start, end) = period_in(period)
+        expect @is_able(mechanic, job)
+        expect @listed[job][3] == "either" or (@listed[job][3] == car and since <= start)
+        if @working.get(job) is some(worker) {
+          expect mechanic == worker
+        } else {
+          expect end - start == seconds_in(@listed[job][0])
+        }
+
+        for other in rows.filter(row => row.start < end and start < row.end) {
+          expect other.mechanic != mechanic and @listed[other.job][2] != @listed[job][2]
+        }
+
+        rows.push(Row { start, end, job, mechanic })
+      }
+      else => panic("an odd line in a plan: {line}")
+    }
+  }
+
+  for job in @unsafe.keys() + @working.keys() { expect rows.any(row => row.job == job) }
+}
+
+fn period_in(word: Str) -> (Int, Int) {
+  (start, end) = word.cut('-')
+  (clock_in(start), clock_in(end else ""))
 }
 
 fn Bystander.see_start(edit self, job: Str, mechanic: Str) {
@@ -170,10 +268,14 @@ test "whatever is typed, and however the clock jumps, a bystander sees no rule b
     line = random_line(edit rng)
     at += rng.between(-20, 60)
     reply = state.send(line, at)
-    if reply.starts_with("OK") { bystander.see(line, reply) }
+    if reply.starts_with("OK") { bystander.see(line, reply, at) }
     if state.is_stale(arrival + at * 1s) { state.revise(arrival + at * 1s) }
     expect not state.is_stale(arrival + at * 1s)
-    _ = display.news(state.stop, state.offer)
+    news = display.news(state.stop, state.offer)
+    if bystander.checked_in is none { continue }
+    bystander.read_plan(news)
+    heading = display.status(state.stop, arrival + at * 1s)[0]
+    expect penalty_in(heading) == bystander.penalty(bystander.gone(at))
   }
 }
 
