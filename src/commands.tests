@@ -16,6 +16,18 @@ test "STATUS shows each job as it was typed" {
   expect lines.has("job  wash  waiting  1m30s 5s front either")
 }
 
+test "STATUS tells a job that's under way from one that's done or dropped" {
+  var stop = busy_stop()
+  for (line, shown) in [
+    ("DROP wash", "job  wash  dropped "),
+    ("ETA pads 2m", "job  pads  aino, due 02:00 "),
+    ("DONE pads", "job  pads  done "),
+  ] {
+    expect send(edit stop, line).starts_with("OK")
+    expect display.status(stop, arrival).any(each => each.starts_with(shown))
+  }
+}
+
 test "a badly listed job is refused, with the reason" {
   var stop = listed_stop()
   for (line, refusal) in [

@@ -13,3 +13,37 @@ test "any line is either read, or refused in one line" (verb: Verb, rest: List<u
     expect refusal.reply().lines().size == 1
   }
 }
+
+fn command(line: Str) -> Command {
+  :change(command) = parse(line) else panic("that line changes nothing")
+  command
+}
+
+// A part or a skill that was lost here would never reach the rules.
+test "every name in a list reaches its command, however many fit on the line" {
+  names = List.filled_by(each(1, 3, 200), i => "n{i}")
+  list = names.join(",")
+  expect command("REMOVE a {list}") == :remove("a", names)
+  expect command("FIT a {list},n0") == :fit("a", names)
+  expect command("MECHANIC a {list}") == :set_mechanic("a", Mechanic { skills: names })
+
+  plain = Details { duration: 60, importance: :safety, positions: [:front] }
+  expect command("JOB a 1m safety front either parts={list}")
+    == :add_job("a", Details { ..plain, parts: names })
+  expect command("AMEND a 1m safety front either skills={list}")
+    == :amend_job("a", Details { ..plain, skills: names })
+}
+
+test "a job's details are read as they were typed" (duration: Span, worth: Span?, stance: Stance?) {
+  importance: Text = if worth is some(seconds) { "{seconds}s" } else { "safety" }
+  positions = "front,front-left,front-right,left,right,rear-left,rear-right,rear,under,cabin"
+  line = "JOB a {duration}s {importance} {positions} {stance?.name else "either"} parts=p skills=s"
+  expect command(line) == :add_job("a", Details {
+    duration,
+    importance: if worth is some(seconds) { :worth(seconds) } else { :safety },
+    positions: Position.all,
+    stance,
+    skills: ["s"],
+    parts: ["p"],
+  })
+}
