@@ -234,3 +234,65 @@ test "when the machine's clock is reset, the plan, STATUS and CHECKOUT still agr
     expect send("chief", "CHECKOUT") == "OK checked out at {summary}"
   })
 }
+
+// STATUS, without the time, which moves on during a restart.
+fn status_at(console: Str) -> Text {
+  send(console, "STATUS").cut_text(", car ").1
+    else panic("STATUS begins with the clock and the car")
+}
+
+test "each change of a whole stop survives a power failure just after its OK" {
+  lines = [
+    "MECHANIC aino brakes",
+    "MECHANIC eero",
+    "DISMISS eero",
+    "LIMIT 1s",
+    "PENALTY 7s",
+    "JACK 5s",
+    "JOB pads 4m safety front raised skills=brakes parts=wheel",
+    "JOB wash 1m 1s rear either",
+    "AMEND wash 2m 1s rear either",
+    "KEEP wash",
+    "MAYBE wash",
+    "DROP wash",
+    "CHECKIN",
+    "RAISE",
+    "RAISED",
+    "START",
+    "ETA pads 9m",
+    "REMOVE pads caliper",
+    "FIT pads wheel,caliper",
+    "DONE pads",
+    "LOWER",
+    "LOWERED",
+    "CHECKOUT",
+    "NEXT",
+  ]
+  with_server(() => {
+    for i, line in lines {
+      expect send("chief{i}", line).starts_with("OK")
+      confirmed = status_at("chief{i}")
+      power_loss()
+      start([])
+      expect status_at("later{i}") == confirmed
+    }
+  })
+}
+
+// This runs many times, with a crash, a power loss or a bad disk at each step of the CHECKOUT.
+test "whatever fails, a checkout that was confirmed keeps its penalty" {
+  with_server(() => {
+    send_all("chief", ["LIMIT 1m", "CHECKIN"])
+    wait(70s)
+    reply = simulate(() => send("chief", "CHECKOUT"))
+
+    wait(2m)
+    status = send("later", "STATUS")
+    if reply.starts_with("OK ") {
+      expect status.starts_with("  {reply.trim_prefix("OK ")}, car")
+    }
+
+    if reply.starts_with("ERR unsaved") { expect status.contains(" so far, car") }
+    expect status.contains(" late, penalty ")
+  })
+}
