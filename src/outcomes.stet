@@ -51,7 +51,7 @@ pub spec fn was_obeyed(before: Stop, command: Command, now: Moment, after: Stop)
     and terms_obey(before.terms, command, after.terms)
     and car_obeys(before, command, after)
     and crew_obeys(before, command, after)
-    and was_recorded(command, after)
+    and was_recorded(command, after.clock(now), after)
     and (command is :next_stop or jobs_obey(before, command, after))
 }
 
@@ -91,7 +91,7 @@ spec fn crew_obeys(before: Stop, command: Command, after: Stop) -> Bool {
   }
 }
 
-spec fn was_recorded(command: Command, after: Stop) -> Bool {
+spec fn was_recorded(command: Command, at: Int, after: Stop) -> Bool {
   match command {
     :add_job(name, details) | :amend_job(name, details) =>
       after.jobs.get(name) is some(job) and job.details == details
@@ -99,6 +99,8 @@ spec fn was_recorded(command: Command, after: Stop) -> Bool {
     :keep(name) => after.jobs.get(name) is some(job) and job.progress is :kept
     :maybe(name) => after.jobs.get(name) is some(job) and job.progress is :waiting
     :start(name) => after.is_under_way(name)
+    :eta(name, left) =>
+      after.jobs.get(name) is some(job) and job.progress is :running(_, due) and due == at + left
     :remove(name, parts) => after.jobs.get(name) is some(job)
       and every part in parts { job.parts_off.has(part) }
     :fit(name, parts) => after.jobs.get(name) is some(job)
