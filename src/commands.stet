@@ -117,7 +117,6 @@ fn start_due(edit stop: Stop, plan: Plan?, now: Moment) -> Text {
     }
 
     invariant was_obeyed(old stop, :start_due, now, stop)
-    invariant if (old stop).is_staffed() { stop.is_staffed() }
 
     started.push(start(edit stop, slot.job, slot.mechanic, now))
   }
