@@ -18,6 +18,7 @@
 
 ## Other rules
 - The limit is 30 minutes and moving the car takes 20 seconds, until the chief sets others. NEXT keeps these, the penalty and the crew, and carries no job over.
+- LIMIT and PENALTY can be changed until checkout, and then apply to the whole stop, even if the car is already late.
 - A job takes one mechanic, who has to have all of its skills. Moving the car takes none, and `either` jobs carry on meanwhile.
 - The positions are a fixed list, and none includes another. A job that fills the whole front lists `front,front-left,front-right`.
 - A job that has overrun is expected to end at its next whole minute over, until ETA says otherwise.

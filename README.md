@@ -57,20 +57,37 @@ A plan aims for the least time lost, counting the penalty and the worth of what'
 A reply ends with a line that begins `OK` or `ERR code:`, and any lines before that are indented. Lines that begin `* ` are a revised plan. From check-in, one goes to every console that has sent a command, at each change, each overrun and each minute of the countdown.
 
 ## What's proved
-These are about the server's record of a stop, which knows only what it's told.
-- Two jobs that are under way never have the same mechanic or share a position. A job starts only with a mechanic who has its skills.
-- While a job is under way, the car stands as the job needs it to, so raised and lowered jobs never overlap.
-- A safety job is never dropped, taken off the stop's list or made less important, and counts as done only once it has been reported done. The next stop can't begin before checkout.
-- A job's parts count as off from its start or from REMOVE, until each is fitted, and the job can't end before then.
+These are about the server's record of a stop, which knows only what it's told. They hold for every change that the server saves.
+- Two jobs that are under way never have the same mechanic or share a position.
+- A job starts only with a mechanic who has its skills, and they keep those until it ends. The crew always has someone who could do each waiting job. (An earlier version let a mechanic lose a skill during a job. A stop that was saved like that still loads.)
+- While a job is under way, the car stands as the job needs it to, so raised and lowered jobs never overlap. The car moves only by RAISE, LOWER, RAISED and LOWERED.
+- A safety job is never dropped or made less important, and counts as done only once DONE names it. It stays on the list until NEXT, which is refused before checkout.
+- A job's parts count as off from its start or from REMOVE, until FIT names each, and the job can't end before then.
 - Checkout succeeds exactly when the car is checked in and on its wheels, every safety job is done, and no job is under way, which means that no part is off.
-- The penalty for a given leaving time is nothing within the limit, and the set amount for each minute begun after it. A second check-in can't restart the clock.
+- The clock reads the whole seconds from CHECKIN to the time that it's given, until CHECKOUT stops it, and no command restarts it during a stop.
+- The penalty for a given leaving time is nothing within the limit, and the set amount for each minute begun after it. Only LIMIT and PENALTY change those figures, and not once the car has left.
+- A valid command is accepted and recorded, and an invalid one is refused. A bare START starts all that the plan has due, with the plan's mechanics. When MECHANIC, DISMISS and REMOVE are accepted is only tested.
 
-**Checked on every plan,** before it's offered: it has every unfinished safety job, assigns no mechanic or position twice at once, never overlaps raised and lowered jobs, respects skills and leaves time to move the car. It's proved that the planner can't skip this check, and that passing it means the first three.
+**Checked on every plan,** before it's offered:
+- It has every unfinished safety job, and every job that's kept or under way.
+- It gives each job its full time, and a mechanic with its skills. A job that's under way stays with its mechanic.
+- It assigns no mechanic or position twice at once.
+- The car stands as each job needs throughout that job, has time for each move, and ends on its wheels.
 
-**Only tested:** that a plan is always found, and how good it is. The search matches an exhaustive one on 60 stops of six jobs, but may miss the very best plan. Also only tested are reading commands and calling the right rule, what's displayed, the clock, the sending of plans, consoles acting at once, and that confirmed changes survive a crash. A stop has room for 20 mechanics and 100 jobs, and one that large is planned in under a second.
+It's proved that passing the check means all of that, that the planner can't skip it, and that the saved plan is never one that was left over from before a change.
+
+**Where the proofs stop.** They begin with a command that has been read and a time, and end with what's handed to Stet's store, which they trust. It's proved that a command's OK waits for the store to report it saved. They don't cover a panic, which saves nothing, and is what happens to a plan that fails its check.
+
+**Only tested:**
+- That a plan is always found, and how good it is, including that the one "with no drops" drops nothing. The search matches an exhaustive one on 60 stops of six jobs, but may miss the very best plan.
+- Reading commands, and all that's displayed. One test types random commands, reads each printed plan and penalty, and holds them to the rules above.
+- That STATUS, plans and CHECKOUT all go by the machine's clock, even when that's reset.
+- The sending of plans, consoles acting at once, and that confirmed changes survive a crash.
+- That the largest stop, of 20 mechanics and 100 jobs, is planned in time. It takes under a second, and the test allows five.
 
 ## The code
 - **stop.stet** has the rules and their claims, using the types in **jobs.stet** and **timing.stet**.
+- **allowed.stet** and **outcomes.stet** are only for claims. They say when each command is valid, and what it may change.
 - **planner.stet** makes a plan: **search.stet** picks an order, **schedule.stet** times it, and **plan.stet** checks it.
 - **talk.stet** serves a console, with **protocol.stet**, **commands.stet**, **display.stet** and **refusal.stet**.
-- **state.stet** is what's saved, and **countdown.stet** revises the plan as time passes.
+- **state.stet** is what's saved, with the rules for every change, and **countdown.stet** revises the plan as time passes.
