@@ -173,6 +173,30 @@ test "when a repair runs long, the chief is told what to drop without asking" {
   })
 }
 
+test "when a slow start or a stuck jack uses up the spare time, the chief is told what to drop" {
+  (lines, spare) = each((1, 10s), (2, 29s), (3, 30s))
+  with_server(() => {
+    send_all("chief", ["LIMIT 5m", "MECHANIC aino", "JOB sump 4m10s 5s under raised parts=guard"])
+    send_all("chief", ["CHECKIN", "RAISE", "RAISED"][..lines])
+    wait(spare - 2s)
+    expect receive("chief") == ""
+
+    wait(3s)
+    expect receive("chief").contains("* DROP sump, worth 5s\n")
+    expect send("chief", "START") == "ERR plan: the plan has no job to start now"
+  })
+}
+
+test "a car that's ready to leave is shown the penalty that CHECKOUT then gives" {
+  (delay, penalty) = each((70s, "penalty 10s"), (130s, "penalty 20s"))
+  with_server(() => {
+    send_all("chief", ["LIMIT 1m", "CHECKIN"])
+    wait(delay)
+    expect receive("chief").ends_with("{penalty}\n* next: CHECKOUT")
+    expect send("chief", "CHECKOUT").ends_with(penalty)
+  })
+}
+
 test "the countdown comes each minute, and goes on after a restart" {
   with_server(() => {
     send_all("chief", ["LIMIT 90s", "CHECKIN"])
