@@ -279,6 +279,26 @@ test "whatever is typed, and however the clock jumps, a bystander sees no rule b
   }
 }
 
+fn State.cost(self, plan: Plan) -> Int { cost_of(plan.drops(@stop), @stop, plan.ready_at) }
+
+fn State.whole_plan(self) -> Plan { @offer?.without_drops else @plan() }
+
+// The countdown revises a plan only when it's stale, so this is what a silent chief is left to see.
+test "however time passes, the plan on show costs what PLAN would say now" (seed: u64) {
+  var rng = random.new(seed), state = State.new(), at = 0
+  for _ in 0..300 {
+    _ = state.send(random_line(edit rng), at)
+    at += rng.between(-20, 60)
+    if state.stop.phase is not :in_service(_) { continue }
+
+    var fresh = copy state
+    fresh.revise(arrival + at * 1s)
+    if state.is_stale(arrival + at * 1s) { state.revise(arrival + at * 1s) }
+    expect state.cost(state.plan()) == fresh.cost(fresh.plan())
+    expect state.cost(state.whole_plan()) == fresh.cost(fresh.whole_plan())
+  }
+}
+
 // Whether the store would save a change from the stop after some lines to the stop after others.
 fn is_saved(before: Str, after: Str) -> Bool {
   var tx = saved_state.fake_tx("", arrival)
