@@ -54,7 +54,7 @@ A plan aims for the least time lost, counting the penalty and the worth of what'
 | Overruling the plan | `KEEP` `DROP` `MAYBE` `START job` |
 | Looking | `PLAN` `STATUS` `WATCH` `QUIET` |
 
-A reply ends with a line that begins `OK` or `ERR code:`, and any lines before that are indented. Lines that begin `* ` are a revised plan. From check-in, one goes to every console that has sent a command, at each change, each overrun and each minute of the countdown.
+A reply ends with a line that begins `OK` or `ERR code:`, and any lines before that are indented. Lines that begin `* ` are a revised plan. From check-in, one goes to every console that has sent a command, at each change, each overrun of a job and each minute of the countdown. One also goes as soon as any other delay, such as a late start or a stuck jack, raises the penalty that the last plan gave.
 
 ## What's proved
 These are about the server's record of a stop, which knows only what it's told. They hold for every change that the server saves.

@@ -9,14 +9,15 @@ const retry_delay = 5s
 
 pub fn run() {
   while tasks.sleep(check_interval) is :woke {
-    if not database.state().is_stale(Clock.now()) { continue }
-
     // A panic here would otherwise end the server.
-    tasks.isolated(
-      () => database.change(rules.no_caller(), (state, _) => state.revise(Clock.now()))
-    ) catch e {
+    tasks.isolated(() => revise_if_stale()) catch e {
       Log.line("can't revise the plan: {e}")
       _ = tasks.sleep(retry_delay)
     }
   }
+}
+
+fn revise_if_stale() {
+  if not database.state().is_stale(Clock.now()) { return }
+  database.change(rules.no_caller(), (state, _) => state.revise(Clock.now()))
 }

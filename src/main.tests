@@ -207,7 +207,9 @@ test "the countdown comes each minute, and goes on after a restart" {
     expect receive("wall").lines().filter(line => line.contains(" gone")) == [
       "* 00:30 gone, 01:00 left, car lowered",
       "* 01:30 gone, 00:00 left, car lowered",
+      "* 01:31 gone, 1s late, penalty 10s so far, car lowered",
       "* 02:30 gone, 1m late, penalty 10s so far, car lowered",
+      "* 02:31 gone, 1m1s late, penalty 20s so far, car lowered",
     ]
   })
 }

@@ -20,6 +20,18 @@ pub fn make_offer(stop: Stop, now: Elapsed, earlier: [Slot] = []) -> Offer {
   offer
 }
 
+// Whether the work is so far behind one of the plans that following it now brings a higher penalty.
+pub fn Offer.has_slipped(self, stop: Stop, now: Elapsed) -> Bool {
+  problem = Problem(stop, now)
+  costs_more_now(@plan, problem)
+    or (@without_drops is some(whole) and costs_more_now(whole, problem))
+}
+
+fn costs_more_now(plan: Plan, problem: Problem) -> Bool {
+  ready_at = problem.to_plan(problem.steps_of(plan.slots)).ready_at
+  problem.terms.penalty(ready_at) > problem.terms.penalty(plan.ready_at)
+}
+
 fn propose(problem: Problem, earlier: [Slot]) -> Offer {
   best = search.best_order(problem, problem.steps_of(earlier))
   plan = problem.to_plan(best.steps)

@@ -40,14 +40,15 @@ pub type Problem {
 
 pub fn Problem.new(stop: Stop, now: Elapsed) -> Problem {
   mechanics = stop.crew.keys().sorted_by(name => stop.crew[name].skills.size)
+  skills = mechanics.map(name => Set.of(stop.crew[name].skills))
   var tasks = List<Task>(), running = List<Slot>(), bay = Bay.empty(stop.car, now)
   for name, job in stop.jobs {
-    if job.is_pending() { tasks.push(to_task(name, job, stop, mechanics)) }
+    if job.is_pending() { tasks.push(to_task(name, job, skills)) }
     if job.progress is :running(mechanic, due) {
       end = timing.expected_end(due, now)
       running.push(Slot { job: name, mechanic, start: now, end })
       index = mechanics.find(mechanic) else panic("a mechanic can't be dismissed during a job")
-      bay.occupy(to_task(name, job, stop, mechanics), index, end)
+      bay.occupy(to_task(name, job, skills), index, end)
     }
   }
 
@@ -71,10 +72,12 @@ pub fn Problem.steps_of(self, slots: [Slot]) -> List<Step> {
   steps
 }
 
-fn to_task(name: Str, job: Job, stop: Stop, mechanics: [Text]) -> Task {
+// `skills` has each mechanic's. They're sets because the countdown asks several times a second, and
+// a job may name hundreds.
+fn to_task(name: Str, job: Job, skills: [Set<Text>]) -> Task {
   var able = List<Size>()
-  for index, mechanic in mechanics {
-    if stop.crew[mechanic].can_do(job.details) { able.push(index) }
+  for mechanic, known in skills {
+    if job.details.skills.all(skill => known.has(skill)) { able.push(mechanic) }
   }
 
   Task {

@@ -125,12 +125,16 @@ pub fn State.revise(edit self, now: Moment) {
   @offer = planner.make_offer(@stop, @stop.clock(now), @offer?.plan.slots else [])
 }
 
-// A plan goes stale when a job outlasts its slot, and at each whole minute of the countdown.
+// A plan goes stale at each whole minute of the countdown, when a job outlasts its slot, when any
+// other delay raises its penalty, and when the clock is set back to before it was made.
 pub fn State.is_stale(self, now: Moment) -> Bool {
   if @stop.phase is not :in_service(_) { return false }
-  plan = @offer?.plan else return true
+  offer = @offer else return true
+  plan = offer.plan
   at = @stop.clock(now)
   limit = @stop.terms.limit
   (at - limit).floor_div(60) != (plan.made_at - limit).floor_div(60)
     or plan.slots.any(slot => @stop.jobs[slot.job].is_running() and slot.end <= at)
+    or offer.has_slipped(@stop, at)
+    or at < plan.made_at
 }
