@@ -1,5 +1,6 @@
 // These tests type commands at a Stop, with no server around it.
 import ./helpers { arrival, send, stop_after }
+import ./jobs
 
 fn listed_stop() -> Stop {
   stop_after([
@@ -65,6 +66,14 @@ test "a dropped job comes back by KEEP, by MAYBE or by becoming a safety job" {
     expect send(edit stop, line).starts_with("OK")
     expect display.status(stop, arrival).any(each => each.starts_with("job  wash  {progress} "))
   }
+}
+
+test "correcting a job doesn't undo the chief's choice to drop or keep it" {
+  (choice, progress) = each(("DROP", jobs.Progress.dropped), ("KEEP", jobs.Progress.kept))
+  var stop = listed_stop()
+  expect send(edit stop, "{choice} wash").starts_with("OK")
+  expect send(edit stop, "AMEND wash 9m 5s front either") == "OK wash is amended"
+  expect stop.job("wash").progress == progress
 }
 
 test "the crew can't lose the last mechanic who could do a job" {
