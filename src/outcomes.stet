@@ -124,11 +124,10 @@ spec fn jobs_obey(before: Stop, command: Command, after: Stop) -> Bool {
 
 spec fn job_obeys(name: Str, was: Job, command: Command, job: Job) -> Bool {
   match command {
-    :amend_job(named, _) | :drop(named) | :keep(named) | :maybe(named) | :done(named)
-      if named == name => job.parts_off == was.parts_off
-        and (job.progress is :done) == (command is :done(_))
-        and job.progress is not :running(_, _)
-        and (command is :amend_job(_, _) or job.details == was.details)
+    :amend_job(named, _) if named == name =>
+      job.parts_off == was.parts_off and keeps_choice(was, job)
+    :drop(named) | :keep(named) | :maybe(named) | :done(named) if named == name => job
+      == Job { ..was, progress: job.progress }
     :eta(named, _) if named == name =>
       job == Job { ..was, progress: job.progress } and has_same_mechanic(was, job)
     :remove(named, _) if named == name => job == Job { ..was, parts_off: job.parts_off }
@@ -139,6 +138,12 @@ spec fn job_obeys(name: Str, was: Job, command: Command, job: Job) -> Bool {
     :start_due => job == was or was_started(was, job)
     else => job == was
   }
+}
+
+// Only safety overrules the chief's choice to drop a job, keep it or leave it to the plan.
+spec fn keeps_choice(was: Job, job: Job) -> Bool {
+  job.progress == was.progress
+    or (was.progress is :dropped and job.details.importance is :safety and job.progress is :waiting)
 }
 
 spec fn has_same_mechanic(was: Job, job: Job) -> Bool {
