@@ -23,6 +23,7 @@
 - The positions are a fixed list, and none includes another. A job that fills the whole front lists `front,front-left,front-right`.
 - A job that has overrun is expected to end at its next whole minute over, until ETA says otherwise.
 - A plan never drops a job that's under way. The chief can, once its parts are fitted.
+- AMEND doesn't undo DROP or KEEP, but a dropped job that becomes a safety job is waiting again.
 - A job's duration includes refitting its parts. Each job has its own parts, even if two use the same name.
 - Where plans cost the same, the one with fewer drops wins, then the earlier finish, then the one with its important jobs first. Failing that, the last plan stands.
 - A bare START follows the latest plan, which may have been revised a moment before, so its reply says what started.

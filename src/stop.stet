@@ -289,13 +289,14 @@ pub fn Stop.add_job(edit self, name: Str, take details: Details) {
   @jobs[name] = Job { details }
 }
 
-// A dropped job goes back to waiting, since it may now be a safety job.
+// A dropped job stays dropped, unless it becomes a safety job.
 pub fn Stop.amend_job(edit self, name: Str, take details: Details) {
   @check_not_over()
   job = @unstarted_job(name)
   if job.is_safety() and details.importance is not :safety { fail Refusal.safety(name) }
   check_skills(@crew, name, details)
-  @jobs[name] = Job { details, progress: if job.progress is :kept { :kept } else { :waiting } }
+  comes_back = job.progress is :dropped and details.importance is :safety
+  @jobs[name] = Job { details, progress: if comes_back { :waiting } else { job.progress } }
 }
 
 // A job that's under way can be dropped too, which frees its mechanic.
