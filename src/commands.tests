@@ -278,6 +278,16 @@ test "fitting one job's wheel doesn't count for another's" {
   expect send(edit stop, "CHECKOUT") == "ERR unfitted: rear still has wheel off the car"
 }
 
+test "two wheels can't be listed under one name, since one FIT would count for both" {
+  var stop = busy_stop()
+  line = each(
+    "JOB drums 5m safety rear-left,rear-right raised parts=wheel,wheel",
+    "REMOVE pads wheel,Wheel",
+  )
+  expect send(edit stop, line)
+    == "ERR twice: wheel is named twice. Give each part its own name, such as wheel-2"
+}
+
 test "while the car is on the move, no job that needs it either way can start" {
   var stop = listed_stop()
   for (line, reply) in [
