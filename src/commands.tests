@@ -288,6 +288,34 @@ test "two wheels can't be listed under one name, since one FIT would count for b
     == "ERR twice: wheel is named twice. Give each part its own name, such as wheel-2"
 }
 
+type Part = wheel | pad | guard | bolt
+
+test "however parts are reported off, the car is held until as many are fitted" (
+  first: Part,
+  rest: List<Part>,
+) {
+  parts = ([first] + rest).map(part => Text(part.name))
+  details = "a 1m 5s front either"
+  reports: List<Text> = each(
+    ["JOB {details} parts={parts.join(",")}", "START a"],
+    ["JOB {details}", "AMEND {details} parts={parts.join(",")}", "START a"],
+    ["JOB {details}", "START a", "REMOVE a {parts.join(",")}"],
+  )
+  var stop = stop_after(["MECHANIC aino", "CHECKIN"])
+  for line in reports {
+    if send(edit stop, line).starts_with("OK") { continue }
+    expect Set.of(parts).size < parts.size
+    return
+  }
+
+  for part in parts {
+    expect send(edit stop, "CHECKOUT").starts_with("ERR unfitted")
+    expect send(edit stop, "FIT a {part}").starts_with("OK")
+  }
+
+  for line in ["DONE a", "CHECKOUT"] { expect send(edit stop, line).starts_with("OK") }
+}
+
 test "while the car is on the move, no job that needs it either way can start" {
   var stop = listed_stop()
   for (line, reply) in [
