@@ -25,6 +25,7 @@
 - A plan never drops a job that's under way. The chief can, once its parts are fitted.
 - AMEND doesn't undo DROP or KEEP, but a dropped job that becomes a safety job is waiting again.
 - A job's duration includes refitting its parts. Each job has its own parts, even if two use the same name.
+- JOB, AMEND and REMOVE refuse a list that names a part twice, so two wheels need two names.
 - Where plans cost the same, the one with fewer drops wins, then the earlier finish, then the one with its important jobs first. Failing that, the last plan stands.
 - A bare START follows the latest plan, which may have been revised a moment before, so its reply says what started.
 - Jobs that were never started don't hold the car, even if they were kept, unless they're safety jobs. Checkout lists them.

@@ -97,7 +97,7 @@ fn parse_command(verb: Verb, arguments: [Str]) -> Command {
     (:start, []) => :start_due
     (:start, [job]) => :start(parse_name(job))
     (:eta, [job, time]) => :eta(parse_name(job), parse_span(time))
-    (:remove, [job, parts]) => :remove(parse_name(job), parse_names(parts))
+    (:remove, [job, parts]) => :remove(parse_name(job), parse_parts_off(parts))
     (:fit, [job, parts]) => :fit(parse_name(job), parse_names(parts))
     (:done, [job]) => :done(parse_name(job))
     (:raise, []) => :begin_move(:raised)
@@ -123,7 +123,7 @@ fn parse_details(words: [Str]) -> Details {
   for word in words[4..] {
     match word.cut('=') {
       ("skills", some(names)) if details.skills.is_empty() => details.skills = parse_names(names)
-      ("parts", some(names)) if details.parts.is_empty() => details.parts = parse_names(names)
+      ("parts", some(names)) if details.parts.is_empty() => details.parts = parse_parts_off(names)
       else => fail bad(word, "skills=... or parts=..., each given once")
     }
   }
@@ -172,6 +172,17 @@ fn parse_names(word: Str) -> List<Text> {
   var names = List<Text>()
   for name in word.split(',') { names.push_unique(parse_name(name)) }
   names
+}
+
+// Parts that come off each need their own name, or fitting one would count for another.
+fn parse_parts_off(word: Str) -> List<Text> {
+  var parts = List<Text>()
+  for name in word.split(',') {
+    if parts.has(name) { fail Refusal.twice(name) }
+    parts.push(parse_name(name))
+  }
+
+  parts
 }
 
 // The word is sent back, so whatever could upset a terminal is replaced.

@@ -5,6 +5,7 @@ pub type Refusal =
   | unknown
   | usage(form: Text)
   | bad(word: Text, expected: Text)
+  | twice(part: Text)
   | full(limit: Int, things: Text)
   | missing(kind: Text, name: Text)
   | exists(job: Text)
@@ -33,6 +34,7 @@ pub fn Refusal.reply(self) -> Text {
     :unknown => "ERR unknown: that isn't a command. Try HELP"
     :usage(form) => "ERR usage: {form}"
     :bad(word, expected) => "ERR bad: \"{word}\" isn't {expected}"
+    :twice(part) => "ERR twice: {part} is named twice. Give each part its own name, such as wheel-2"
     :full(limit, things) => "ERR full: there's room for {limit} {things}"
     :missing(kind, name) => "ERR missing: there's no {kind} called {name}"
     :exists(job) => "ERR exists: {job} is already listed. AMEND changes a job"
