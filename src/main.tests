@@ -45,6 +45,14 @@ test "a caller that doesn't open with a command is cut off, but a chief's typo i
   })
 }
 
+test "a chief who gets the first command's details wrong keeps the connection" {
+  with_server(() => {
+    expect send("chief", "LIMIT 15").starts_with("ERR bad")
+    wait(2m)
+    expect send("chief", "LIMIT 15m").starts_with("OK")
+  })
+}
+
 test "a line that's too long ends the connection" {
   with_server(() => {
     reply = write_bytes("chief", "MECHANIC {"a".repeat(2_000)}\n", 1s)
