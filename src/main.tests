@@ -3,6 +3,7 @@ import tasks
 import server/scenarios {
   checkpoint, move_clock, power_loss, send_sigterm, set_disk_fault, start, wait, write_bytes,
 }
+import ./protocol { Verb }
 
 with scenarios
 
@@ -50,6 +51,23 @@ test "a chief who gets the first command's details wrong keeps the connection" {
     expect send("chief", "LIMIT 15").starts_with("ERR bad")
     wait(2m)
     expect send("chief", "LIMIT 15m").starts_with("OK")
+  })
+}
+
+test "whatever follows its first command word, a console hears the news and may idle or mistype" {
+  rest = each("", "15", "a b c", "a 1m 5s front either parts=p,p")
+
+  // QUIET and CHECKOUT are meant to end the news.
+  verbs = Verb.all.filter(verb => verb is not :quiet | :checkout).map(verb => verb.name)
+  with_server(() => {
+    send_all("chief", ["CHECKIN"])
+    for verb in verbs { _ = send(verb, "{verb} {rest}") }
+    wait(2m)
+    for verb in verbs {
+      expect receive(verb).contains("* 02:00 gone")
+      expect send(verb, "STAUTS").starts_with("ERR unknown")
+      expect send(verb, "STATUS").ends_with("OK")
+    }
   })
 }
 
