@@ -32,4 +32,4 @@
 - The stop's clock follows the machine's in whole seconds, even when that's reset, but never reads less than 00:00.
 - If the disk is full, changes are refused and no revised plan is sent until it has room. STATUS still works.
 - Case doesn't matter. A name has up to 32 letters, digits and hyphens, a time is from 1s to 1440m, a line has up to 1,024 bytes, and a job has up to 1,000 parts off.
-- A connection is closed if its first line isn't a command, or doesn't come within a minute. After that it may be idle for any time.
+- A connection is closed if its first line doesn't begin with a command word, or if it's silent for a minute before then. After that it may be idle for any time, except for a minute partway through a line. Blank lines are ignored.

@@ -34,15 +34,20 @@ pub fn handle_connection(edit connection: listener.Connection) {
       connection.send("{refusal.reply()}\n")
 
       // A chief's typo mustn't cost the connection, but a caller that opens with something other
-      // than a command may be speaking another protocol, so its later lines mustn't be run.
+      // than a command word may be speaking another protocol, so its later lines mustn't be run.
       if refusal is :unknown and not session.has_sent_command { return }
+      session.admit(edit connection)
       continue
     }
 
-    session.has_sent_command = true
-    connection.idle_timeout = forever  // The chief may be silent for a whole stage.
+    session.admit(edit connection)
     connection.send(session.respond(request))
   }
+}
+
+fn Session.admit(edit self, edit connection: listener.Connection) {
+  @has_sent_command = true
+  connection.idle_timeout = forever  // The chief may be silent for a whole stage.
 }
 
 // Sends revised plans while it waits. A console that falls behind skips to the latest.
