@@ -110,6 +110,10 @@ fn start_due(edit stop: Stop, plan: Plan?, now: Moment) -> Text {
   spec is_safe = plan is some(offered) and offered.is_safe(stop)
   for at, slot in due {
     invariant every i in 0..at { stop.has_at_work(due[i].job, due[i].mechanic) }
+    invariant every name, job in stop.jobs {
+      (old stop).jobs.get(name) == job or any i in 0..at { due[i].job == name }
+    }
+
     invariant if is_safe {
       every i in at..due.size {
         stop.is_ready_for(due[i].job) and stop.may_assign(due[i].job, due[i].mechanic)

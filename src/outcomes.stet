@@ -32,11 +32,16 @@ pub spec fn has_work_due(stop: Stop, plan: Plan) -> Bool {
   stop.phase is :in_service(_) and any slot in plan.slots { is_due(stop, plan, slot) }
 }
 
-// It then starts each such job, with the plan's mechanic.
+// It then starts each such job, with the plan's mechanic, and none that the plan drops or has
+// later.
 pub spec fn was_followed(before: Stop, plan: Plan, after: Stop) -> Bool {
   every slot in plan.slots {
     if is_due(before, plan, slot) { after.has_at_work(slot.job, slot.mechanic) }
   }
+    and every name, job in after.jobs {
+      before.jobs.get(name) == job
+        or any slot in plan.slots { slot.job == name and is_due(before, plan, slot) }
+    }
 }
 
 pub spec fn is_due(stop: Stop, plan: Plan, slot: Slot) -> Bool {
@@ -52,7 +57,7 @@ pub spec fn was_obeyed(before: Stop, command: Command, now: Moment, after: Stop)
     and car_obeys(before, command, after)
     and crew_obeys(before, command, after)
     and was_recorded(command, after.clock(now), after)
-    and (command is :next_stop or jobs_obey(before, command, after))
+    and (command is :next_stop or jobs_obey(before, command, after.clock(now), after))
 }
 
 spec fn clock_obeys(before: Stop, command: Command, now: Moment, after: Stop) -> Bool {
@@ -112,9 +117,9 @@ spec fn was_recorded(command: Command, at: Int, after: Stop) -> Bool {
 
 // No job leaves the list, and one joins it only by JOB. A job changes only by a command that names
 // it, or by a bare START.
-spec fn jobs_obey(before: Stop, command: Command, after: Stop) -> Bool {
+spec fn jobs_obey(before: Stop, command: Command, at: Int, after: Stop) -> Bool {
   every name, was in before.jobs {
-    after.jobs.get(name) is some(job) and job_obeys(name, was, command, job)
+    after.jobs.get(name) is some(job) and job_obeys(name, was, command, at, job)
   }
     and every name, job in after.jobs {
       before.jobs.has(name)
@@ -122,7 +127,7 @@ spec fn jobs_obey(before: Stop, command: Command, after: Stop) -> Bool {
     }
 }
 
-spec fn job_obeys(name: Str, was: Job, command: Command, job: Job) -> Bool {
+spec fn job_obeys(name: Str, was: Job, command: Command, at: Int, job: Job) -> Bool {
   match command {
     :amend_job(named, _) if named == name =>
       job.parts_off == was.parts_off and keeps_choice(was, job)
@@ -134,8 +139,8 @@ spec fn job_obeys(name: Str, was: Job, command: Command, job: Job) -> Bool {
       and every part in was.parts_off { job.parts_off.has(part) }
     :fit(named, parts) if named == name => job == Job { ..was, parts_off: job.parts_off }
       and every part in was.parts_off { parts.has(part) or job.parts_off.has(part) }
-    :start(named) if named == name => was_started(was, job)
-    :start_due => job == was or was_started(was, job)
+    :start(named) if named == name => was_started(was, at, job)
+    :start_due => job == was or was_started(was, at, job)
     else => job == was
   }
 }
@@ -150,9 +155,10 @@ spec fn has_same_mechanic(was: Job, job: Job) -> Bool {
   was.progress is :running(before, _) and job.progress is :running(after, _) and before == after
 }
 
-spec fn was_started(was: Job, job: Job) -> Bool {
+spec fn was_started(was: Job, at: Int, job: Job) -> Bool {
   was.progress is :waiting | :kept
-    and job.progress is :running(_, _)
+    and job.progress is :running(_, due)
+    and due == at + was.details.duration
     and job.details == was.details
     and job.parts_off == job.details.parts
 }

@@ -19,6 +19,21 @@ pub data Plan {
 
 // The jobs that the plan advises the chief to drop.
 pub fn Plan.drops(self, stop: Stop) -> List<Text> {
+  // It names each waiting job that the plan leaves out, and never one that has to be done.
+  claim every name, job in stop.jobs {
+    if job.progress is :waiting {
+      result.has(name) == every slot in @slots { slot.job != name }
+    }
+  }
+
+  claim if @is_safe(stop) {
+    every name in result {
+      stop.jobs.get(name) is some(job)
+        and job.progress is :waiting
+        and job.details.importance is not :safety
+    }
+  }
+
   stop.jobs.keys().filter(name => stop.jobs[name].is_pending() and not @has_job(name))
 }
 
