@@ -66,7 +66,7 @@ These are about the server's record of a stop, which knows only what it's told. 
 - Checkout succeeds exactly when the car is checked in and on its wheels, every safety job is done, and no job is under way, which means that no part is off.
 - The clock reads the whole seconds from CHECKIN to the time that it's given, until CHECKOUT stops it, and no command restarts it during a stop.
 - The penalty for a given leaving time is nothing within the limit, and the set amount for each minute begun after it. Only LIMIT and PENALTY change those figures, and not once the car has left.
-- A valid command is accepted and recorded, and an invalid one is refused. A bare START starts exactly what the plan has due, with the plan's mechanics. A job falls due its listed time after it starts. When MECHANIC, DISMISS and REMOVE are accepted is only tested.
+- A valid command is accepted and recorded, and an invalid one is refused. A bare START starts exactly what the plan has due, with the plan's mechanics. A job falls due its listed time after it starts.
 
 **Checked on every plan,** before it's offered:
 - It has every unfinished safety job, and every job that's kept or under way, so none of those is among its drops.

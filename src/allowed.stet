@@ -10,6 +10,27 @@ spec fn Stop.has_mechanic_for(self, details: Details) -> Bool {
   any _, member in @crew { has_skills(member, details) }
 }
 
+// There's room for them, and their new skills cover any job that depends on them.
+pub spec fn Stop.may_set_mechanic(self, name: Str, mechanic: Mechanic) -> Bool {
+  (@crew.has(name) or @crew.size < 20)
+    and every _, job in @jobs { has_skills(mechanic, job.details) or @can_spare(name, job) }
+}
+
+pub spec fn Stop.may_dismiss(self, name: Str) -> Bool {
+  @crew.has(name) and every _, job in @jobs { @can_spare(name, job) }
+}
+
+// The job can be done without this mechanic.
+spec fn Stop.can_spare(self, name: Str, job: Job) -> Bool {
+  match job.progress {
+    :running(worker, _) => worker != name
+    :waiting | :kept => any other, member in @crew {
+      other != name and has_skills(member, job.details)
+    }
+    :dropped | :done => true
+  }
+}
+
 pub spec fn Stop.may_list(self, name: Str, details: Details) -> Bool {
   @phase is not :checked_out(_)
     and not @jobs.has(name)
@@ -54,6 +75,12 @@ pub spec fn Stop.is_under_way(self, name: Str) -> Bool {
 
 pub spec fn Stop.has_at_work(self, name: Str, mechanic: Str) -> Bool {
   @jobs.get(name) is some(job) and job.progress is :running(worker, _) and worker == mechanic
+}
+
+pub spec fn Stop.may_remove(self, name: Str, parts: [Text]) -> Bool {
+  @jobs.get(name) is some(job)
+    and job.progress is :running(_, _)
+    and job.parts_off.size + parts.count(part => not job.parts_off.has(part)) <= 1_000
 }
 
 pub spec fn Stop.may_fit(self, name: Str, parts: [Text]) -> Bool {

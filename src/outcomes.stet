@@ -5,9 +5,12 @@ import ./protocol { Command }
 import ./stop { Stop }
 import ./timing { Terms }
 
-// Whether the command has to be accepted or refused. It's none for those that this leaves open.
+// Whether the command has to be accepted or refused. It's none for a bare START, which depends on
+// the plan.
 pub spec fn verdict(stop: Stop, command: Command) -> Bool? {
   match command {
+    :set_mechanic(name, mechanic) => stop.may_set_mechanic(name, mechanic)
+    :dismiss(name) => stop.may_dismiss(name)
     :add_job(job, details) => stop.may_list(job, details)
     :amend_job(job, details) => stop.may_amend(job, details)
     :keep(job) | :maybe(job) => stop.jobs.has(job) and stop.may_amend(job, stop.jobs[job].details)
@@ -17,13 +20,14 @@ pub spec fn verdict(stop: Stop, command: Command) -> Bool? {
     :start(job) => stop.is_ready_for(job)
       and any name, _ in stop.crew { stop.may_assign(job, name) }
     :eta(job, _) => stop.is_under_way(job)
+    :remove(job, parts) => stop.may_remove(job, parts)
     :fit(job, parts) => stop.may_fit(job, parts)
     :done(job) => stop.may_finish(job)
     :begin_move(to) => stop.may_move(to)
     :end_move(stance) => stop.car is :moving(to, _) and to == stance
     :check_out => stop.may_leave()
     :next_stop => stop.phase is :checked_out(_)
-    :set_mechanic(_, _) | :dismiss(_) | :remove(_, _) | :start_due => none
+    :start_due => none
   }
 }
 

@@ -102,6 +102,7 @@ pub fn State.apply(edit self, command: Command, now: Moment) -> Text {
 
   claim if succeeds {
     was_obeyed(old @stop, command, now, @stop)
+      and keeps_safety_jobs(old @stop, @stop)
       and keeps_parts(old @stop, @stop)
       and @has_safe_plans()
   }

@@ -208,6 +208,8 @@ pub proof fn lateness_is_charged(stop: Stop, earlier: Moment, later: Moment) {
 // A mechanic who is already in the crew gets these skills in place of their old ones, which have to
 // cover any job that they're on.
 pub fn Stop.set_mechanic(edit self, name: Str, take mechanic: Mechanic) {
+  claim succeeds == (old self).may_set_mechanic(name, old mechanic)
+
   if not @crew.has(name) and @crew.size >= max_mechanics {
     fail Refusal.full(max_mechanics, "mechanics")
   }
@@ -224,6 +226,8 @@ pub fn Stop.set_mechanic(edit self, name: Str, take mechanic: Mechanic) {
 }
 
 pub fn Stop.dismiss(edit self, name: Str) {
+  claim succeeds == (old self).may_dismiss(name)
+
   if not @crew.has(name) { fail Refusal.missing("mechanic", name) }
   @check_free(name)
   var crew = copy @crew
@@ -428,11 +432,7 @@ fn check_fitted(name: Str, job: Job) {
 
 // Records parts that a job turned out to need off, besides those in its details.
 pub fn Stop.remove_parts(edit self, name: Str, parts: [Text]) {
-  claim if (old self).is_under_way(name)
-      and (old self).jobs[name].parts_off.size + parts.size <= 1_000 {
-    succeeds
-  }
-
+  claim succeeds == (old self).may_remove(name, parts)
   claim if succeeds {
     @jobs.get(name) is some(job) and every part in parts { job.parts_off.has(part) }
   }
