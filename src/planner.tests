@@ -145,3 +145,16 @@ test "revising a plan never makes it cost more, and a drop never costs more than
     expect whole.drops(stop).is_empty() and cost(offer.plan, stop) <= cost(whole, stop)
   }
 }
+
+test "when the first search misses that it's best to drop nothing, the plan still drops nothing" {
+  stop = random_stop(130, mechanics: 4, job_count: 20)
+
+  // Few stops are like this. If a better search no longer misses on this one, find another seed.
+  problem = Problem(stop, 0)
+  missed = problem.to_plan(search.best_order(problem, []).steps)
+  expect not missed.drops(stop).is_empty()
+
+  offer = make_offer(stop, 0)
+  expect offer.plan.drops(stop).is_empty() and offer.without_drops is none
+  expect cost(offer.plan, stop) < cost(missed, stop)
+}
