@@ -1,6 +1,12 @@
 # Notes
 
 ## Open questions
+- **Should a plan advise abandoning a job that's under way?** It never does, since the server can't know whether the car can be driven with that job half done, or how long refitting takes. So if a wash worth 5s will end 15 minutes late, the plan shows a penalty of 2m30s and drops other jobs. The chief can DROP it once its parts are fitted. The alternative is to show what that would save.
+- **Can a job under way be paused or handed over?** Only by DROP and then KEEP, which a safety job or a part that's off rules out. So if its mechanic is hurt, or it turns out to need the car the other way up, the chief has to report it done and list the rest as a new job. The alternative is a command that puts it back to waiting, with its parts still off.
+- **Can a part come off outside a job?** REMOVE is refused unless its job is under way, even just after DONE, and a refused part doesn't hold the car. The chief has to list and start a job for it. The alternative is for REMOVE to reopen the job.
+- **Is a second REMOVE of the same name a second part?** It's taken as the same one, so it's safe to repeat, and one FIT clears it. The alternative is to refuse it.
+- **May the car be lowered with a wheel off?** It may if that job was listed as `either`, since the server doesn't know what a part is. The alternative is to refuse LOWER while anything is off.
+- **May a penalty fall once it's been incurred?** It can in two ways. LIMIT and PENALTY can be changed until checkout and apply to the whole stop, so that a typo can be mended. And the stop's clock follows the machine's, even when that's set back. The alternatives are to fix both figures at check-in, and to ignore resets of the clock while the server runs.
 - **What is the penalty?** The spec gives no rate. It's 10 seconds for each minute begun after the limit, and the chief can set another. There's no maximum lateness, though real rallies retire a car that is very late.
 - **What is a job's importance?** It's either `safety`, or the time that the car would lose on the stages without the job. That lets a plan weigh a dropped job against a penalty.
 - **Can a safety job ever be taken off the list?** "Never dropped" is read strictly: not even before check-in, or if the car retires. Its details can be corrected, but it has to be reported done.
@@ -13,23 +19,22 @@
 3. A safety job is never dropped, and the car doesn't leave until it's done.
 4. The car doesn't leave while anything that was removed is still off.
 5. A plan that I'm offered keeps rules 1 to 3, and gives each job to a mechanic who has its skills.
-6. The penalty that I'm shown is the one that I'd get for leaving at that time.
+6. The penalty that I'm shown is the one that I'd get for leaving at that time, and a plan is revised as soon as a delay raises it.
 7. Whatever the server has confirmed is still there after a crash, and the clock keeps running.
 
 ## Other rules
 - The limit is 30 minutes and moving the car takes 20 seconds, until the chief sets others. NEXT keeps these, the penalty and the crew, and carries no job over.
-- LIMIT and PENALTY can be changed until checkout, and then apply to the whole stop, even if the car is already late.
 - A job takes one mechanic, who has to have all of its skills. Moving the car takes none, and `either` jobs carry on meanwhile.
 - The positions are a fixed list, and none includes another. A job that fills the whole front lists `front,front-left,front-right`.
 - A job that has overrun is expected to end at its next whole minute over, until ETA says otherwise.
-- A plan never drops a job that's under way. The chief can, once its parts are fitted.
+- A plan finishes any move of the car that has begun, though the chief can reverse it at once. A move that's overdue is expected to end at any second.
 - AMEND doesn't undo DROP or KEEP, but a dropped job that becomes a safety job is waiting again.
 - A job's duration includes refitting its parts. Each job has its own parts, even if two use the same name.
 - JOB, AMEND and REMOVE refuse a list that names a part twice, so two wheels need two names.
 - Where plans cost the same, the one with fewer drops wins, then the earlier finish, then the one with its important jobs first. Failing that, the last plan stands.
 - A bare START follows the latest plan, which may have been revised a moment before, so its reply says what started.
-- Jobs that were never started don't hold the car, even if they were kept, unless they're safety jobs. Checkout lists them.
-- The stop's clock follows the machine's in whole seconds, even when that's reset, but never reads less than 00:00.
+- Jobs that were never started don't hold the car, even if they were kept, unless they're safety jobs. Checkout lists them, and the crew has to keep someone who could do each until NEXT.
+- The stop's clock counts whole seconds, and never reads less than 00:00.
 - If the disk is full, changes are refused and no revised plan is sent until it has room. STATUS still works.
 - Case doesn't matter. A name has up to 32 letters, digits and hyphens, a time is from 1s to 1440m, a line has up to 1,024 bytes, and a job has up to 1,000 parts off.
 - A connection is closed if its first line doesn't begin with a command word, or if it's silent for a minute before then. After that it may be idle for any time, except for a minute partway through a line. Blank lines are ignored.

@@ -80,8 +80,9 @@ It's proved that passing the check means all of that, that the planner can't ski
 
 **Only tested:**
 - That a plan is always found, and how good it is, including that the one "with no drops" drops nothing. The search matches an exhaustive one on 60 stops of six jobs, but may miss the very best plan.
-- Reading commands, and all that's displayed. One test types random commands, reads each printed plan and penalty, and holds them to the rules above.
+- Reading commands, including that no part is lost from a list, and all that's displayed. One test types random commands, reads each printed plan and penalty, and holds them to the rules above.
 - That STATUS, plans and CHECKOUT all go by the machine's clock, even when that's reset.
+- That the plan on show is revised whenever a delay changes what it would cost.
 - The sending of plans, consoles acting at once, and that confirmed changes survive a crash.
 - That the largest stop, of 20 mechanics and 100 jobs, is planned in time. It takes under a second, and the test allows five.
 
