@@ -2,16 +2,8 @@
 
 ## Open questions
 - **Should a plan advise abandoning a job that's under way?** It never does, since the server can't know whether the car can be driven with that job half done, or how long refitting takes. So if a wash worth 5s will end 15 minutes late, the plan shows a penalty of 2m30s and drops other jobs. The chief can DROP it once its parts are fitted. The alternative is to show what that would save.
-- **Can a job under way be paused or handed over?** Only by DROP and then KEEP, which a safety job or a part that's off rules out. So if its mechanic is hurt, or it turns out to need the car the other way up, the chief has to report it done and list the rest as a new job. The alternative is a command that puts it back to waiting, with its parts still off.
 - **Can a part come off outside a job?** REMOVE is refused unless its job is under way, even just after DONE, and a refused part doesn't hold the car. The chief has to list and start a job for it. The alternative is for REMOVE to reopen the job.
 - **Is a second REMOVE of the same name a second part?** It's taken as the same one, so it's safe to repeat, and one FIT clears it. The alternative is to refuse it.
-- **May the car be lowered with a wheel off?** It may if that job was listed as `either`, since the server doesn't know what a part is. The alternative is to refuse LOWER while anything is off.
-- **May a penalty fall once it's been incurred?** It can in two ways. LIMIT and PENALTY can be changed until checkout and apply to the whole stop, so that a typo can be mended. And the stop's clock follows the machine's, even when that's set back. The alternatives are to fix both figures at check-in, and to ignore resets of the clock while the server runs.
-- **What is the penalty?** The spec gives no rate. It's 10 seconds for each minute begun after the limit, and the chief can set another. There's no maximum lateness, though real rallies retire a car that is very late.
-- **What is a job's importance?** It's either `safety`, or the time that the car would lose on the stages without the job. That lets a plan weigh a dropped job against a penalty.
-- **Can a safety job ever be taken off the list?** "Never dropped" is read strictly: not even before check-in, or if the car retires. Its details can be corrected, but it has to be reported done.
-- **What if nobody in the crew can do a job?** It's refused, even if it's a safety job, so the chief has to add the mechanic first. Nor can the crew lose the last mechanic who could do a waiting job, or a mechanic lose a skill that their job under way takes.
-- **Who may use the console?** The spec names no sign-in, so anyone who can reach the port acts as the chief.
 
 ## Rules that must always hold
 1. No mechanic is on two jobs at once, and no two jobs share a position at once.
@@ -21,8 +13,18 @@
 5. A plan that I'm offered keeps rules 1 to 3, and gives each job to a mechanic who has its skills.
 6. The penalty that I'm shown is the one that I'd get for leaving at that time, and a plan is revised as soon as a delay raises it.
 7. Whatever the server has confirmed is still there after a crash, and the clock keeps running.
+8. After a hand-over, nobody is on two jobs, or on one that they lack the skills for.
 
 ## Other rules
+- A job can't be paused. HAND gives one that's under way to another mechanic, with its due time, its positions and the parts that it has off, and frees the first at once.
+- HAND refuses, in this order: an unknown job or mechanic (`missing`), a job that isn't under way (`progress`), a mechanic who lacks one of its skills (`unskilled`), and one who's on any job, even this one (`busy`).
+- The car may be lowered while an `either` job has parts off.
+- LIMIT and PENALTY may change until checkout, and apply to the whole stop. The stop's clock follows the machine's, even when that's set back. Either can lower a penalty.
+- The penalty is 10s for each minute begun after the limit, until the chief sets another. There's no maximum lateness.
+- A job's importance is either `safety`, or the time that the car would lose on the stages without it.
+- A safety job never comes off the list, even before check-in. Its details can be corrected, but it has to be reported done.
+- A job that nobody in the crew can do is refused, even a safety job. Nor can the crew lose the last mechanic who could do a waiting job, or a mechanic lose a skill that their job under way takes.
+- There's no sign-in, so anyone who can reach the port acts as the chief.
 - The limit is 30 minutes and moving the car takes 20 seconds, until the chief sets others. NEXT keeps these, the penalty and the crew, and carries no job over.
 - A job takes one mechanic, who has to have all of its skills. Moving the car takes none, and `either` jobs carry on meanwhile.
 - The positions are a fixed list, and none includes another. A job that fills the whole front lists `front,front-left,front-right`.
