@@ -288,6 +288,30 @@ test "two wheels can't be listed under one name, since one FIT would count for b
     == "ERR twice: wheel is named twice. Give each part its own name, such as wheel-2"
 }
 
+// Aino has the disc and one wheel off.
+fn stripped_stop() -> Stop {
+  stop_after([
+    "LIMIT 15m",
+    "MECHANIC aino",
+    "JOB pads 5m safety front either parts=disc",
+    "CHECKIN",
+    "START pads",
+    "REMOVE pads wheel",
+  ])
+}
+
+test "a part that's off can't come off again until it has been fitted" {
+  var stop = stripped_stop()
+  for (parts, repeated) in [("wheel", "wheel"), ("disc", "disc"), ("guard,WHEEL", "wheel")] {
+    expect send(edit stop, "REMOVE pads {parts}")
+      == "ERR twice: pads already has {repeated} off the car, so nothing was recorded. Give a second part its own name, such as wheel-2"
+  }
+
+  expect display.status(stop, arrival).has("off the car for pads: disc, wheel")
+  expect send(edit stop, "FIT pads wheel") == "OK pads has disc off the car"
+  expect send(edit stop, "REMOVE pads wheel") == "OK pads has disc, wheel off the car"
+}
+
 type Part = wheel | pad | guard | bolt
 
 test "however parts are reported off, the car is held until as many are fitted" (
