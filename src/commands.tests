@@ -340,6 +340,28 @@ test "however parts are reported off, the car is held until as many are fitted" 
   for line in ["DONE a", "CHECKOUT"] { expect send(edit stop, line).starts_with("OK") }
 }
 
+data Report { is_fit: Bool, part: Part, second: Part? }
+
+test "over any run of reports, a job can end just when as many parts are fitted as came off" (
+  reports: List<Report>,
+) {
+  var stop = stripped_stop(), off = 1
+  expect send(edit stop, "FIT pads disc") == "OK pads has wheel off the car"
+  for report in reports {
+    var names: List<Str> = [report.part.name]
+    if report.second is some(part) { names.push(part.name) }
+    verb = if report.is_fit { "FIT" } else { "REMOVE" }
+    if send(edit stop, "{verb} pads {names.join(",")}").starts_with("OK") {
+      off += if report.is_fit { -Set.of(names).size } else { names.size }
+    }
+
+    var ended = copy stop
+    for line in ["DONE pads", "CHECKOUT"] {
+      expect send(edit ended, line).starts_with("OK") == (off == 0)
+    }
+  }
+}
+
 test "while the car is on the move, no job that needs it either way can start" {
   var stop = listed_stop()
   for (line, reply) in [

@@ -139,8 +139,8 @@ spec fn job_obeys(name: Str, was: Job, command: Command, at: Int, job: Job) -> B
       == Job { ..was, progress: job.progress }
     :eta(named, _) if named == name =>
       job == Job { ..was, progress: job.progress } and has_same_mechanic(was, job)
-    :remove(named, _) if named == name => job == Job { ..was, parts_off: job.parts_off }
-      and every part in was.parts_off { job.parts_off.has(part) }
+    :remove(named, parts) if named == name =>
+      job == Job { ..was, parts_off: job.parts_off } and counts_each_part(was, parts, job)
     :fit(named, parts) if named == name => job == Job { ..was, parts_off: job.parts_off }
       and every part in was.parts_off { parts.has(part) or job.parts_off.has(part) }
     :start(named) if named == name => was_started(was, at, job)
@@ -153,6 +153,11 @@ spec fn job_obeys(name: Str, was: Job, command: Command, at: Int, job: Job) -> B
 spec fn keeps_choice(was: Job, job: Job) -> Bool {
   job.progress == was.progress
     or (was.progress is :dropped and job.details.importance is :safety and job.progress is :waiting)
+}
+
+// Each part that comes off adds to those that were, and fitting one of those can't count for it.
+spec fn counts_each_part(was: Job, parts: [Text], job: Job) -> Bool {
+  job.parts_off == was.parts_off + parts and every part in parts { not was.parts_off.has(part) }
 }
 
 spec fn has_same_mechanic(was: Job, job: Job) -> Bool {
