@@ -80,7 +80,8 @@ pub spec fn Stop.has_at_work(self, name: Str, mechanic: Str) -> Bool {
 pub spec fn Stop.may_remove(self, name: Str, parts: [Text]) -> Bool {
   @jobs.get(name) is some(job)
     and job.progress is :running(_, _)
-    and job.parts_off.size + parts.count(part => not job.parts_off.has(part)) <= 1_000
+    and job.parts_off.size + parts.size <= 1_000
+    and every part in parts { not job.parts_off.has(part) }
 }
 
 pub spec fn Stop.may_fit(self, name: Str, parts: [Text]) -> Bool {

@@ -243,7 +243,7 @@ test "while a part is off, its job can't end, and the car can't come down or lea
   expect display.status(stop, arrival).has("off the car for damper: wheel, damper")
   for (line, reply) in [
     ("CHECKOUT", "ERR unfitted: damper still has wheel, damper off the car"),
-    ("REMOVE damper wheel,caliper", "OK damper has wheel, damper, caliper off the car"),
+    ("REMOVE damper caliper", "OK damper has wheel, damper, caliper off the car"),
     ("FIT damper damper,whel", "ERR missing: damper has no part called whel off the car"),
     ("FIT damper damper,caliper", "OK damper has wheel off the car"),
     ("DONE damper", "ERR unfitted: damper still has wheel off the car"),

@@ -6,6 +6,7 @@ pub type Refusal =
   | usage(form: Text)
   | bad(word: Text, expected: Text)
   | twice(part: Text)
+  | already_off(job: Text, part: Text)
   | full(limit: Int, things: Text)
   | missing(kind: Text, name: Text)
   | exists(job: Text)
@@ -35,6 +36,7 @@ pub fn Refusal.reply(self) -> Text {
     :usage(form) => "ERR usage: {form}"
     :bad(word, expected) => "ERR bad: \"{word}\" isn't {expected}"
     :twice(part) => "ERR twice: {part} is named twice. Give each part its own name, such as wheel-2"
+    :already_off(job, part) => "ERR twice: {job} already has {part} off the car, so nothing was recorded. Give a second part its own name, such as wheel-2"
     :full(limit, things) => "ERR full: there's room for {limit} {things}"
     :missing(kind, name) => "ERR missing: there's no {kind} called {name}"
     :exists(job) => "ERR exists: {job} is already listed. AMEND changes a job"

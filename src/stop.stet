@@ -438,7 +438,11 @@ pub fn Stop.remove_parts(edit self, name: Str, parts: [Text]) {
   }
 
   job = @running_job(name)
-  parts_off = job.parts_off + parts.filter(part => not job.parts_off.has(part))
+  for part in parts {
+    if job.parts_off.has(part) { fail Refusal.already_off(name, part) }
+  }
+
+  parts_off = job.parts_off + parts
   if parts_off.size > max_parts_off { fail Refusal.full(max_parts_off, "parts off for one job") }
   @jobs[name] = Job { ..job, parts_off }
 }
