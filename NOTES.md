@@ -2,7 +2,6 @@
 
 ## Open questions
 - **Should a plan advise abandoning a job that's under way?** It never does, since the server can't know whether the car can be driven with that job half done, or how long refitting takes. So if a wash worth 5s will end 15 minutes late, the plan shows a penalty of 2m30s and drops other jobs. The chief can DROP it once its parts are fitted. The alternative is to show what that would save.
-- **Can a part come off outside a job?** REMOVE is refused unless its job is under way, even just after DONE, and a refused part doesn't hold the car. The chief has to list and start a job for it. The alternative is for REMOVE to reopen the job.
 
 ## Rules that must always hold
 1. No mechanic is on two jobs at once, and no two jobs share a position at once.
@@ -32,6 +31,7 @@
 - AMEND doesn't undo DROP or KEEP, but a dropped job that becomes a safety job is waiting again.
 - A job's duration includes refitting its parts. Each job has its own parts, even if two use the same name.
 - JOB, AMEND and REMOVE refuse a list that names a part twice, so two wheels need two names. REMOVE also refuses a part that its job already has off, and records nothing from that line. A part that has been fitted may come off again.
+- REMOVE is refused unless its job is under way. The refusal says that the part wasn't recorded, and to list a safety job to refit it.
 - Where plans cost the same, the one with fewer drops wins, then the earlier finish, then the one with its important jobs first. Failing that, the last plan stands.
 - A bare START follows the latest plan, which may have been revised a moment before, so its reply says what started.
 - Jobs that were never started don't hold the car, even if they were kept, unless they're safety jobs. Checkout lists them, and the crew has to keep someone who could do each until NEXT.

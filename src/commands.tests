@@ -252,7 +252,10 @@ test "while a part is off, its job can't end, and the car can't come down or lea
     ("CHECKOUT", "ERR unfitted: damper still has wheel off the car"),
     ("FIT damper wheel", "OK damper has nothing off the car"),
     ("DONE damper", "OK damper is done"),
-    ("REMOVE damper wheel", "ERR progress: damper is not under way"),
+    (
+      "REMOVE damper wheel",
+      "ERR progress: damper is not under way, so wheel wasn't recorded. List a safety job to refit it",
+    ),
     ("LOWER", "OK go ahead, and type LOWERED when it's done"),
     ("CHECKOUT", "ERR car: checkout needs the car lowered"),
     ("LOWERED", "OK the car is lowered"),
@@ -310,6 +313,27 @@ test "a part that's off can't come off again until it has been fitted" {
   expect display.status(stop, arrival).has("off the car for pads: disc, wheel")
   expect send(edit stop, "FIT pads wheel") == "OK pads has disc off the car"
   expect send(edit stop, "REMOVE pads wheel") == "OK pads has disc, wheel off the car"
+}
+
+test "a part that comes off outside a job isn't recorded, and the chief is told what to do" {
+  var stop = stripped_stop()
+  for (line, reply) in [
+    ("FIT pads disc,wheel", "OK pads has nothing off the car"),
+    ("DONE pads", "OK pads is done"),
+    (
+      "REMOVE pads guard",
+      "ERR progress: pads is not under way, so guard wasn't recorded. List a safety job to refit it",
+    ),
+    ("JOB refit 1m safety under either", "OK refit is listed"),
+    (
+      "REMOVE refit guard,bolt",
+      "ERR progress: refit is not under way, so guard, bolt weren't recorded. List a safety job to refit them",
+    ),
+    ("REMOVE oil guard", "ERR missing: there's no job called oil"),
+    ("CHECKOUT", "ERR safety: still to be done: refit"),
+  ] {
+    expect send(edit stop, line) == reply
+  }
 }
 
 type Part = wheel | pad | guard | bolt

@@ -19,6 +19,7 @@ pub type Refusal =
   | checked_out
   | unsafe(jobs: List<Text>)
   | progress(job: Text, state: Text)
+  | unrecorded(job: Text, parts: List<Text>)
   | busy(mechanic: Text)
   | nobody_free(job: Text)
   | nothing_due
@@ -49,6 +50,8 @@ pub fn Refusal.reply(self) -> Text {
     :checked_out => "ERR phase: the car has checked out. NEXT begins another stop"
     :unsafe(jobs) => "ERR safety: still to be done: {jobs.join(", ")}"
     :progress(job, state) => "ERR progress: {job} is {state}"
+    :unrecorded(job, [part]) => "ERR progress: {job} is not under way, so {part} wasn't recorded. List a safety job to refit it"
+    :unrecorded(job, parts) => "ERR progress: {job} is not under way, so {parts.join(", ")} weren't recorded. List a safety job to refit them"
     :busy(mechanic) => "ERR busy: {mechanic} is on a job"
     :nobody_free(job) => "ERR busy: everyone who could do {job} is on another job"
     :nothing_due => "ERR plan: the plan has no job to start now"

@@ -437,7 +437,8 @@ pub fn Stop.remove_parts(edit self, name: Str, parts: [Text]) {
     @jobs.get(name) is some(job) and every part in parts { job.parts_off.has(part) }
   }
 
-  job = @running_job(name)
+  job = @job(name)
+  if not job.is_running() { fail Refusal.unrecorded(name, parts) }
   for part in parts {
     if job.parts_off.has(part) { fail Refusal.already_off(name, part) }
   }
