@@ -1,6 +1,7 @@
 # Notes
 
 ## Open questions
+- **Should HAND refuse anyone for a job that names no skills?** The hand-over ticket's case 7 expects `HAND pads ilo` to get `ERR unskilled`, but lists pads without `skills=brakes`, so Ilo lacks none of its skills. That's taken as a slip in the case: as it's written the hand-over is accepted, and with `skills=brakes` the whole case holds. The alternative is for a safety job to need all the skills of the mechanic who had it.
 - **Should a plan advise abandoning a job that's under way?** It never does, since the server can't know whether the car can be driven with that job half done, or how long refitting takes. So if a wash worth 5s will end 15 minutes late, the plan shows a penalty of 2m30s and drops other jobs. The chief can DROP it once its parts are fitted. The alternative is to show what that would save.
 
 ## Rules that must always hold

@@ -43,13 +43,17 @@ The lines with `>` are typed, and most replies are left out.
 
 A job has a name, a duration, an importance, its positions, and whether it needs the car `raised`, `lowered` or `either`. It may also name the skills that it takes and the parts that come off for it. Its importance is `safety`, or its *worth*: the time that the car would lose on the stages without it.
 
+**List any job that takes a wheel off as `raised`.** The server doesn't know what a part is, so it lets the car be lowered while an `either` job has parts off. Give each of a job's parts its own name, such as `wheel` and `wheel-2`.
+
+A job can't be paused, but `HAND pads eero` gives one that's under way to a free mechanic who has its skills. It keeps its due time, its positions and the parts that it has off. The first mechanic is free at once, so if they're hurt, DISMISS them, or the plan may give them another job.
+
 A plan aims for the least time lost, counting the penalty and the worth of what's dropped. Its drops are advice: START passes those jobs over, and they come back if time is regained.
 
 | When | Commands (HELP explains each) |
 |-|-|
 | Setting up, or later | `MECHANIC` `DISMISS` `JOB` `AMEND` `LIMIT` `PENALTY` `JACK` |
 | The clock | `CHECKIN` `CHECKOUT` `NEXT` |
-| The work | `START` `ETA` `REMOVE` `FIT` `DONE` |
+| The work | `START` `ETA` `HAND` `REMOVE` `FIT` `DONE` |
 | The car | `RAISE` or `LOWER` before touching the jack, then `RAISED` or `LOWERED` |
 | Overruling the plan | `KEEP` `DROP` `MAYBE` `START job` |
 | Looking | `PLAN` `STATUS` `WATCH` `QUIET` |
@@ -59,14 +63,15 @@ A reply ends with a line that begins `OK` or `ERR code:`, and any lines before t
 ## What's proved
 These are about the server's record of a stop, which knows only what it's told. They hold for every change that the server saves.
 - Two jobs that are under way never have the same mechanic or share a position.
-- A job starts only with a mechanic who has its skills, and they keep those until it ends. The crew always has someone who could do each waiting job. (An earlier version let a mechanic lose a skill during a job. A stop that was saved like that still loads.)
+- A job is started by or handed to only a mechanic who has its skills, and they keep those while they're on it. The crew always has someone who could do each waiting job. (An earlier version let a mechanic lose a skill during a job. A stop that was saved like that still loads.)
 - While a job is under way, the car stands as the job needs it to, so raised and lowered jobs never overlap. The car moves only by RAISE, LOWER, RAISED and LOWERED.
 - A safety job is never dropped or made less important, and counts as done only once DONE names it. It stays on the list until NEXT, which is refused before checkout.
-- A job's parts count as off from its start or from REMOVE, until FIT names each, and the job can't end before then.
+- A job's parts count as off from its start or from REMOVE, until FIT names each, and the job can't end before then. REMOVE adds every part that it names, and is refused if the job already has one of them off.
 - Checkout succeeds exactly when the car is checked in and on its wheels, every safety job is done, and no job is under way, which means that no part is off.
 - The clock reads the whole seconds from CHECKIN to the time that it's given, until CHECKOUT stops it, and no command restarts it during a stop.
 - The penalty for a given leaving time is nothing within the limit, and the set amount for each minute begun after it. Only LIMIT and PENALTY change those figures, and not once the car has left.
 - A valid command is accepted and recorded, and an invalid one is refused. A bare START starts exactly what the plan has due, with the plan's mechanics. A job falls due its listed time after it starts.
+- HAND changes only who is on the job, and frees the mechanic who had it.
 
 **Checked on every plan,** before it's offered:
 - It has every unfinished safety job, and every job that's kept or under way, so none of those is among its drops.

@@ -77,6 +77,10 @@ pub spec fn Stop.has_at_work(self, name: Str, mechanic: Str) -> Bool {
   @jobs.get(name) is some(job) and job.progress is :running(worker, _) and worker == mechanic
 }
 
+pub spec fn Stop.may_hand(self, name: Str, mechanic: Str) -> Bool {
+  @is_under_way(name) and @may_assign(name, mechanic)
+}
+
 pub spec fn Stop.may_remove(self, name: Str, parts: [Text]) -> Bool {
   @jobs.get(name) is some(job)
     and job.progress is :running(_, _)

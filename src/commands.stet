@@ -61,6 +61,10 @@ pub fn run(edit stop: Stop, plan: Plan?, command: Command, now: Moment) -> Text 
       stop.set_time_left(job, left, now)
       "{job} needs {span_text(left)} more"
     }
+    :hand(job, mechanic) => {
+      relieved = stop.hand_job(job, mechanic)
+      "{mechanic} takes over {job} from {relieved}"
+    }
     :remove(job, parts) => {
       stop.remove_parts(job, parts)
       parts_report(stop, job)

@@ -189,6 +189,51 @@ test "a mechanic keeps the skills for the job that they're on" {
   expect send(edit stop, "MECHANIC aino suspension").starts_with("OK")
 }
 
+test "a job is handed only to a free mechanic with its skills, and only while it's under way" {
+  var stop = stop_after([
+    "LIMIT 15m",
+    "MECHANIC aino brakes",
+    "JOB pads 5m safety front either skills=brakes parts=disc",
+    "CHECKIN",
+    "START pads",
+    "MECHANIC eero brakes",
+    "JOB tape 2m 5s rear either",
+    "START tape",
+    "MECHANIC ilo",
+    "JOB wash 2m 5s cabin either",
+    "JOB bleed 2m 5s under either skills=brakes",
+  ])
+  for (line, reply) in [
+    ("HAND oil ilo", "ERR missing: there's no job called oil"),
+    ("HAND pads otto", "ERR missing: there's no mechanic called otto"),
+    ("HAND wash otto", "ERR missing: there's no mechanic called otto"),
+    ("HAND wash ilo", "ERR progress: wash is not under way"),
+    ("HAND bleed ilo", "ERR progress: bleed is not under way"),
+    ("HAND pads ilo", "ERR unskilled: ilo lacks a skill that pads takes"),
+    ("HAND pads eero", "ERR busy: eero is on a job"),
+    ("HAND pads aino", "ERR busy: aino is on a job"),
+    ("HAND pads", "ERR usage: HAND job mechanic"),
+    ("HAND tape ilo", "OK ilo takes over tape from eero"),
+    ("HAND pads ilo", "ERR unskilled: ilo lacks a skill that pads takes"),
+    ("HAND pads eero", "OK eero takes over pads from aino"),
+  ] {
+    expect send(edit stop, line, at: 1m) == reply
+  }
+
+  expect stop.job("pads").progress == :running("eero", 300)
+}
+
+test "a job that names no skills can be handed to anyone, whatever its first mechanic's were" {
+  var stop = stop_after([
+    "MECHANIC aino brakes",
+    "JOB pads 5m safety front either parts=disc",
+    "CHECKIN",
+    "START pads",
+    "MECHANIC ilo",
+  ])
+  expect send(edit stop, "HAND pads ilo") == "OK ilo takes over pads from aino"
+}
+
 test "a job starts once, and only one that's under way can finish" {
   var stop = busy_stop()
   for line in ["START pads", "KEEP pads", "AMEND pads 1m safety rear either"] {

@@ -21,6 +21,7 @@ data Options is cli.Cli {
 claim never uses State.apply except [talk.Session.carry_out]
 claim never uses commands.run except [State.apply]
 claim never uses Stop.start_job except [commands.run]
+claim never uses Stop.hand_job except [commands.run]
 claim never uses Stop.fit_parts except [commands.run]
 claim never uses Stop.finish_job except [commands.run]
 claim never uses Stop.begin_move except [commands.run]

@@ -143,6 +143,54 @@ test "when one console lowers the car as another starts a job under it, only one
   })
 }
 
+test "when two consoles give one mechanic a job at once, they get only one" {
+  rival = each("HAND b ilo", "START c")
+  with_server(() => {
+    send_all("chief", [
+      "MECHANIC aino",
+      "MECHANIC eero",
+      "JOB a 1m 5s front either",
+      "JOB b 1m 5s rear either",
+      "CHECKIN",
+      "START",
+      "MECHANIC ilo wiring",
+      "JOB c 1m 5s cabin either skills=wiring",
+    ])
+    replies = simulate(only: [], () => tasks.map(["HAND a ilo", rival], line => send(line, line)))
+    expect replies.count(reply => reply.starts_with("OK")) == 1
+    expect replies.count(reply => reply.starts_with("ERR busy")) == 1
+  })
+}
+
+test "a hand-over frees the first mechanic, revises the plan and survives a power failure" {
+  with_server(() => {
+    send_all("chief", [
+      "LIMIT 15m",
+      "MECHANIC aino brakes",
+      "JOB pads 5m safety front either parts=disc",
+      "CHECKIN",
+      "START pads",
+      "MECHANIC eero brakes",
+    ])
+    expect send("chief", "HELP").contains("HAND job mechanic")
+    expect exchange("chief", "HAND pads eero") == """
+      OK eero takes over pads from aino
+      * 00:00 gone, 15:00 left, car lowered
+      * 00:00-05:00  pads  eero  front  safety  under way
+      * off the car for pads: disc
+      * ready at 05:00, 10m to spare
+      """
+    expect send("chief", "DISMISS aino") == "OK aino has left the crew"
+
+    power_loss()
+    start([])
+    status = send("later", "STATUS")
+    expect status.contains("job  pads  eero, due 05:00 ")
+    expect status.contains("off the car for pads: disc\n")
+    expect send("later", "DONE pads") == "ERR unfitted: pads still has disc off the car"
+  })
+}
+
 // This runs many times, with a crash, a power loss or a bad disk at each step of the REMOVE.
 test "whatever fails, a part that was confirmed as off holds the car" {
   with_server(() => {

@@ -20,6 +20,7 @@ pub spec fn verdict(stop: Stop, command: Command) -> Bool? {
     :start(job) => stop.is_ready_for(job)
       and any name, _ in stop.crew { stop.may_assign(job, name) }
     :eta(job, _) => stop.is_under_way(job)
+    :hand(job, mechanic) => stop.may_hand(job, mechanic)
     :remove(job, parts) => stop.may_remove(job, parts)
     :fit(job, parts) => stop.may_fit(job, parts)
     :done(job) => stop.may_finish(job)
@@ -110,6 +111,7 @@ spec fn was_recorded(command: Command, at: Int, after: Stop) -> Bool {
     :start(name) => after.is_under_way(name)
     :eta(name, left) =>
       after.jobs.get(name) is some(job) and job.progress is :running(_, due) and due == at + left
+    :hand(name, mechanic) => after.has_at_work(name, mechanic)
     :remove(name, parts) => after.jobs.get(name) is some(job)
       and every part in parts { job.parts_off.has(part) }
     :fit(name, parts) => after.jobs.get(name) is some(job)
@@ -139,6 +141,8 @@ spec fn job_obeys(name: Str, was: Job, command: Command, at: Int, job: Job) -> B
       == Job { ..was, progress: job.progress }
     :eta(named, _) if named == name =>
       job == Job { ..was, progress: job.progress } and has_same_mechanic(was, job)
+    :hand(named, _) if named == name =>
+      job == Job { ..was, progress: job.progress } and has_same_due_time(was, job)
     :remove(named, parts) if named == name =>
       job == Job { ..was, parts_off: job.parts_off } and counts_each_part(was, parts, job)
     :fit(named, parts) if named == name => job == Job { ..was, parts_off: job.parts_off }
@@ -162,6 +166,10 @@ spec fn counts_each_part(was: Job, parts: [Text], job: Job) -> Bool {
 
 spec fn has_same_mechanic(was: Job, job: Job) -> Bool {
   was.progress is :running(before, _) and job.progress is :running(after, _) and before == after
+}
+
+spec fn has_same_due_time(was: Job, job: Job) -> Bool {
+  was.progress is :running(_, before) and job.progress is :running(_, after) and before == after
 }
 
 spec fn was_started(was: Job, at: Int, job: Job) -> Bool {

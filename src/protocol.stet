@@ -26,6 +26,7 @@ pub type Command =
   | start_due
   | start(job: Text)
   | eta(job: Text, left: Span)
+  | hand(job: Text, mechanic: Text)
   | remove(job: Text, parts: List<Text>)
   | fit(job: Text, parts: List<Text>)
   | done(job: Text)
@@ -48,6 +49,7 @@ pub table Verb | form: Str                   | purpose: Str {
   checkin      | "CHECKIN"                   | "start the clock"
   start        | "START [job]"               | "start what the plan has next, or a job of your choice"
   eta          | "ETA job time"              | "say how much longer a job will take"
+  hand         | "HAND job mechanic"         | "give a job that's under way to another mechanic"
   remove       | "REMOVE job part,..."       | "report that more parts have come off"
   fit          | "FIT job part,..."          | "report that parts are back on"
   done         | "DONE job"                  | "report a job finished"
@@ -97,6 +99,7 @@ fn parse_command(verb: Verb, arguments: [Str]) -> Command {
     (:start, []) => :start_due
     (:start, [job]) => :start(parse_name(job))
     (:eta, [job, time]) => :eta(parse_name(job), parse_span(time))
+    (:hand, [job, mechanic]) => :hand(parse_name(job), parse_name(mechanic))
     (:remove, [job, parts]) => :remove(parse_name(job), parse_parts_off(parts))
     (:fit, [job, parts]) => :fit(parse_name(job), parse_names(parts))
     (:done, [job]) => :done(parse_name(job))

@@ -12,6 +12,7 @@ pub type Refusal =
   | exists(job: Text)
   | unskilled(job: Text)
   | needs_skills(mechanic: Text, job: Text)
+  | lacks_skill(mechanic: Text, job: Text)
   | safety(job: Text)
   | not_checked_in
   | checked_in
@@ -43,6 +44,7 @@ pub fn Refusal.reply(self) -> Text {
     :exists(job) => "ERR exists: {job} is already listed. AMEND changes a job"
     :unskilled(job) => "ERR unskilled: nobody in the crew could do {job}"
     :needs_skills(mechanic, job) => "ERR unskilled: {mechanic} is on {job}, and needs its skills"
+    :lacks_skill(mechanic, job) => "ERR unskilled: {mechanic} lacks a skill that {job} takes"
     :safety(job) => "ERR safety: {job} is a safety job, and has to be done"
     :not_checked_in => "ERR phase: the car hasn't checked in"
     :checked_in => "ERR phase: the car has already checked in"

@@ -113,7 +113,12 @@ fn Bystander.see(edit self, line: Str, reply: Str, at: Int) {
       [mechanic, "starts", job] = each.words().list() else panic("an odd reply to START")
       @see_start(job, mechanic)
     }
-    ["remove", job, part] => _ = @off.add((job, part))
+    ["hand", job, mechanic] => {
+      expect reply == "OK {mechanic} takes over {job} from {@working[job]}"
+      expect @working.all((_, worker) => worker != mechanic)
+      @working[job] = mechanic
+    }
+    ["remove", job, part] => expect @off.add((job, part))
     ["fit", job, part] => _ = @off.swap_remove((job, part))
     ["done", job] => {
       @working.swap_remove(job)
@@ -242,7 +247,7 @@ fn pick(edit rng: random.Rng, choices: Str) -> Text {
 fn random_line(edit rng: random.Rng) -> Text {
   job = pick(edit rng, "a|b|c")
   time = pick(edit rng, "1s|45s|4m|1440m")
-  match rng.below(10) {
+  match rng.below(11) {
     0 => {
       var line = "{pick(edit rng, "job|job|amend")} {job} {time}"
       for choices in [
@@ -258,6 +263,7 @@ fn random_line(edit rng: random.Rng) -> Text {
     3 => "{pick(edit rng, "fit|fit|fit|remove")} {job} wheel"
     4 | 5 => "{pick(edit rng, "start|done|done|drop|keep|maybe")} {job}"
     6 | 7 => pick(edit rng, "raise|raised|lower|lowered|lowered")
+    8 => "hand {job} {pick(edit rng, "aino|eero")}"
     else => pick(edit rng, "checkin|start|start|checkout|next")
   }
 }

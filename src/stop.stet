@@ -59,9 +59,15 @@ pub type Stop {
   claim every pub method {
     if (old self).is_staffed() { @is_staffed() }
   }
-  // **No short cuts.** A job gets its mechanic only by being started, and counts as done only by
-  // being reported done. Once it has started, its details can't be changed to suit the rules above.
+  // **No short cuts.** A job gets under way only by being started, changes its mechanic only by
+  // being handed over, and counts as done only by being reported done. Once it has started, its
+  // details can't be changed to suit the rules above.
   claim every method except [start_job] {
+    every name, job in @jobs {
+      if job.progress is :running(_, _) { (old self).is_under_way(name) }
+    }
+  }
+  claim every method except [start_job, hand_job] {
     every name, job in @jobs {
       if job.progress is :running(mechanic, _) {
         (old self).jobs.get(name) is some(before)
@@ -385,6 +391,22 @@ pub fn Stop.set_time_left(edit self, name: Str, left: Span, now: Moment) {
   job = @job(name)
   :running(mechanic, _) = job.progress else fail Refusal.progress(name, "not under way")
   @jobs[name] = Job { ..job, progress: :running(mechanic, @clock(now) + left) }
+}
+
+// Returns the mechanic who had the job.
+pub fn Stop.hand_job(edit self, name: Str, mechanic: Str) -> Text {
+  claim succeeds == (old self).may_hand(name, mechanic)
+  claim if succeeds {
+    (old self).has_at_work(name, result) and @has_at_work(name, mechanic) and @is_free(result)
+  }
+
+  job = @job(name)
+  member = @crew.get(mechanic) else fail Refusal.missing("mechanic", mechanic)
+  :running(relieved, due) = job.progress else fail Refusal.progress(name, "not under way")
+  if not member.can_do(job.details) { fail Refusal.lacks_skill(mechanic, name) }
+  @check_free(mechanic)
+  @jobs[name] = Job { ..job, progress: :running(mechanic, due) }
+  relieved
 }
 
 pub fn Stop.finish_job(edit self, name: Str) {
