@@ -247,6 +247,34 @@ test "when a repair runs long, the chief is told what to drop without asking" {
   })
 }
 
+test "when the repair that runs long isn't worth finishing, the chief is told what DROP would save" {
+  ending = """
+    DROP align, worth 40s
+    ready at 19:30, 4m30s late, penalty 50s
+    with no drops: ready at 24:30, 9m30s late, penalty 1m40s
+    if you DROP wash now: ready at 05:00, 10m to spare, saves 1m25s
+    """
+  with_server(() => {
+    send_all("wall", ["WATCH"])
+    send_all("chief", [
+      "LIMIT 15m",
+      "MECHANIC aino",
+      "JOB wash 2m 5s front either",
+      "JOB align 5m 40s front lowered",
+      "CHECKIN",
+      "START wash",
+    ])
+    expect send("chief", "PLAN").ends_with("  ready at 07:00, 8m to spare\nOK")
+
+    send_all("chief", ["ETA wash 19m30s"])
+    expect receive("wall").ends_with("under way\n* {ending.replace("\n", "\n* ")}")
+    expect send("chief", "PLAN").ends_with("under way\n  {ending.replace("\n", "\n  ")}\nOK")
+    expect send("chief", "START") == "ERR plan: the plan has no job to start now"
+    expect exchange("chief", "DROP wash")
+      .ends_with("* ready at 05:00, 10m to spare\n* next: START (align)")
+  })
+}
+
 test "when a slow start or a stuck jack uses up the spare time, the chief is told what to drop" {
   (lines, spare) = each((1, 10s), (2, 29s), (3, 30s))
   with_server(() => {
