@@ -3,6 +3,7 @@ import random
 import ./display
 import ./helpers { arrival, random_stop, stop_after }
 import ./plan { Plan }
+import ./timing { span_text }
 
 // Returns "OK" and the reply, or the refusal.
 fn State.send(edit self, line: Str, at: Int = 0) -> Text {
@@ -302,6 +303,58 @@ test "however time passes, the plan on show costs what PLAN would say now" (seed
     if state.is_stale(arrival + at * 1s) { state.revise(arrival + at * 1s) }
     expect state.cost(state.plan()) == fresh.cost(fresh.plan())
     expect state.cost(state.whole_plan()) == fresh.cost(fresh.whole_plan())
+  }
+}
+
+fn State.lines_starting(self, prefix: Str) -> List<Text> {
+  display.news(@stop, @offer).filter(line => line.starts_with(prefix))
+}
+
+// Finds the advice that a plan owes the chief, by really refitting and dropping each job in turn.
+fn State.advice_by_trial(self) -> List<Text> {
+  at = @plan().made_at
+  var advice = List<Text>(), largest = 0
+  for name, job in @stop.jobs {
+    if job.progress is not :running(_, _) { continue }
+    var trial = copy self
+    for part in job.parts_off { expect trial.send("FIT {name} {part}", at).starts_with("OK") }
+    trial.offer = @offer  // The search would otherwise have had an extra turn at each FIT.
+    if trial.send("DROP {name}", at).starts_with("ERR safety") { continue }
+
+    saving = @cost(@plan()) - trial.cost(trial.plan()) - cost_of([name], @stop, 0)
+    if saving <= largest { continue }
+    var line =
+      "if you DROP {name} now: {trial.lines_starting("ready at")[0]}, saves {span_text(saving)}"
+    if not job.parts_off.is_empty() {
+      line.add(", less the time to refit {job.parts_off.join(", ")}")
+    }
+
+    advice = [line]
+    largest = saving
+  }
+
+  advice
+}
+
+test "whichever jobs run long, the chief is told of the DROP that saves most, and just what it gives" (
+  seed: u64,
+) {
+  set_time_limit(120s)
+  var rng = random.new(seed), at = 0
+  var state = State {
+    stop: random_stop(seed, mechanics: rng.between(1, 4), job_count: rng.between(1, 8)),
+  }
+
+  expect state.send("CHECKIN").starts_with("OK")
+  for _ in 0..20 {
+    job = rng.choice(state.stop.jobs_where(each => each.is_running())) else "j0"
+    line = pick(
+      edit rng,
+      "start|start j{rng.below(8)}|raise|raised|eta {job} {rng.between(1, 20)}m|remove {job} p{at}|keep j1",
+    )
+    at += rng.between(0, 60)
+    if not state.send(line, at).starts_with("OK") { continue }
+    expect state.lines_starting("if you DROP") == state.advice_by_trial()
   }
 }
 
