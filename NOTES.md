@@ -2,7 +2,6 @@
 
 ## Open questions
 - **Should HAND refuse anyone for a job that names no skills?** The hand-over ticket's case 7 expects `HAND pads ilo` to get `ERR unskilled`, but lists pads without `skills=brakes`, so Ilo lacks none of its skills. That's taken as a slip in the case: as it's written the hand-over is accepted, and with `skills=brakes` the whole case holds. The alternative is for a safety job to need all the skills of the mechanic who had it.
-- **Should a plan advise abandoning a job that's under way?** It never does, since the server can't know whether the car can be driven with that job half done, or how long refitting takes. So if a wash worth 5s will end 15 minutes late, the plan shows a penalty of 2m30s and drops other jobs. The chief can DROP it once its parts are fitted. The alternative is to show what that would save.
 
 ## Rules that must always hold
 1. No mechanic is on two jobs at once, and no two jobs share a position at once.
@@ -13,6 +12,7 @@
 6. The penalty that I'm shown is the one that I'd get for leaving at that time, and a plan is revised as soon as a delay raises it.
 7. Whatever the server has confirmed is still there after a crash, and the clock keeps running.
 8. After a hand-over, nobody is on two jobs, or on one that they lack the skills for.
+9. The advice to drop a job that's under way never names a safety job, and by itself stops nothing and starts nothing.
 
 ## Other rules
 - A job can't be paused. HAND gives one that's under way to another mechanic, with its due time, its positions and the parts that it has off, and frees the first at once.
@@ -34,6 +34,7 @@
 - JOB, AMEND and REMOVE refuse a list that names a part twice, so two wheels need two names. REMOVE also refuses a part that its job already has off, and records nothing from that line. A part that has been fitted may come off again.
 - REMOVE is refused unless its job is under way. The refusal says that the part wasn't recorded, and to list a safety job to refit it.
 - Where plans cost the same, the one with fewer drops wins, then the earlier finish, then the one with its important jobs first. Failing that, the last plan stands.
+- The `if you DROP` line weighs a job even if it was kept, and a tie goes to the job that was listed first. It's in PLAN and every revised plan, last but for `next:`.
 - A bare START follows the latest plan, which may have been revised a moment before, so its reply says what started.
 - Jobs that were never started don't hold the car, even if they were kept, unless they're safety jobs. Checkout lists them, and the crew has to keep someone who could do each until NEXT.
 - The stop's clock counts whole seconds, and never reads less than 00:00.

@@ -49,6 +49,14 @@ A job can't be paused, but `HAND pads eero` gives one that's under way to a free
 
 A plan aims for the least time lost, counting the penalty and the worth of what's dropped. Its drops are advice: START passes those jobs over, and they come back if time is regained.
 
+The timetable keeps every job that's under way. But if dropping one would save time, even counting its worth, the plan names the one that would save most. It's never a safety job, and it carries on until you type DROP.
+
+    * if you DROP wash now: ready at 05:00, 10m to spare, saves 1m25s, less the time to refit grille, lamp
+
+- Only one job is weighed at a time. If two run equally long, and only dropping both would help, you aren't told.
+- Refitting isn't counted in the figures, and DROP is refused until the job's parts are fitted.
+- You must judge whether the car can be driven with the job half done.
+
 | When | Commands (HELP explains each) |
 |-|-|
 | Setting up, or later | `MECHANIC` `DISMISS` `JOB` `AMEND` `LIMIT` `PENALTY` `JACK` |

@@ -2,7 +2,7 @@
 import unicode
 import ./jobs { Details, Job, Position, Stance }
 import ./plan { Plan, Slot }
-import ./planner { Offer }
+import ./planner { Advice, Offer }
 import ./protocol { Verb }
 import ./stop { Stop }
 import ./timing { clock_text, Elapsed, span_text, Terms }
@@ -60,11 +60,20 @@ pub fn offer(stop: Stop, offer: Offer) -> List<Text> {
     lines.push("with no drops: {outcome(stop.terms, whole)}")
   }
 
+  if offer.advice is some(advice) { lines.push(advice_text(stop, advice)) }
   if stop.phase is :in_service(_) and next_actions(stop, plan) is some(actions) {
     lines.push("next: {actions}")
   }
 
   lines
+}
+
+fn advice_text(stop: Stop, advice: Advice) -> Text {
+  var text = "if you DROP {advice.job} now: {outcome(stop.terms, advice.plan)}"
+  text.add(", saves {span_text(advice.saving)}")
+  parts = stop.jobs[advice.job].parts_off
+  if not parts.is_empty() { text.add(", less the time to refit {parts.join(", ")}") }
+  text
 }
 
 // What the plan has the chief do at once, if anything.

@@ -66,3 +66,85 @@ test "once the car is in, a plan says what to do next" {
     expect offer(stop, planner.make_offer(stop, 0)).last() == next
   }
 }
+
+fn advice_in(stop: Stop) -> Text {
+  offer(stop, planner.make_offer(stop, 0)).filter(line => line.starts_with("if you")).join("\n")
+}
+
+// The wash will end 4m30s late, which costs 1m30s with the alignment that it crowds out.
+fn long_wash(details: Str, choice: Str = "MAYBE") -> Stop {
+  stop_after([
+    "LIMIT 15m",
+    "MECHANIC aino",
+    "JOB wash 2m {details}",
+    "JOB align 5m 40s front lowered",
+    "{choice} wash",
+    "CHECKIN",
+    "START wash",
+    "ETA wash 19m30s",
+  ])
+}
+
+test "a job under way, kept or not, is named only if dropping it saves more than its worth" {
+  (importance, advice) = each(
+    ("1m29s", "if you DROP wash now: ready at 05:00, 10m to spare, saves 1s"),
+    ("1m30s", ""),
+    ("safety", ""),
+  )
+  expect advice_in(long_wash("{importance} front either", each("MAYBE", "KEEP"))) == advice
+}
+
+test "the advice names the parts that have to be fitted before the job can be dropped" {
+  advice = "if you DROP wash now: ready at 05:00, 10m to spare, saves 1m25s"
+  var stop = long_wash("5s front either parts=grille,lamp")
+  for (off, part) in [("grille, lamp", "grille"), ("lamp", "lamp")] {
+    expect advice_in(stop) == "{advice}, less the time to refit {off}"
+    expect send(edit stop, "DROP wash").starts_with("ERR unfitted")
+    expect send(edit stop, "FIT wash {part}").starts_with("OK")
+  }
+
+  expect advice_in(stop) == advice
+  expect send(edit stop, "DROP wash") == "OK wash is dropped"
+}
+
+test "the advice comes last, but for what to do next" {
+  var stop = long_wash("5s front either")
+  for line in ["MECHANIC eero", "JOB lamp 1m 5s rear either"] {
+    expect send(edit stop, line).starts_with("OK")
+  }
+
+  expect offer(stop, planner.make_offer(stop, 0)).last_items(2)
+    == ["if you DROP wash now: ready at 05:00, 10m to spare, saves 1m25s", "next: START (lamp)"]
+}
+
+fn two_under_way() -> Stop {
+  stop_after([
+    "LIMIT 15m",
+    "MECHANIC aino",
+    "MECHANIC eero",
+    "JOB tape 2m 5s rear either",
+    "JOB wash 2m 5s front either",
+    "CHECKIN",
+    "START wash",
+    "START tape",
+  ])
+}
+
+test "jobs are weighed one at a time" {
+  var stop = two_under_way()
+  for (line, advice) in [
+    ("ETA wash 19m30s", "if you DROP wash now: ready at 02:00, 13m to spare, saves 45s"),
+    ("ETA tape 19m30s", ""),
+    ("ETA tape 16m30s", "if you DROP wash now: ready at 16:30, 1m30s late, penalty 20s, saves 25s"),
+    ("DROP wash", "if you DROP tape now: ready at 00:00, 15m to spare, saves 15s"),
+  ] {
+    expect send(edit stop, line).starts_with("OK")
+    expect advice_in(stop) == advice
+  }
+}
+
+test "when two drops would save the same, the job that was listed first is named" {
+  var stop = two_under_way()
+  expect send(edit stop, "JOB pump 15m safety under either").starts_with("OK")
+  expect advice_in(stop) == "if you DROP tape now: ready at 15:00, 0s to spare, saves 15s"
+}

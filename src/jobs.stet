@@ -47,6 +47,11 @@ pub data Mechanic { skills: List<Text> }
 
 pub fn Job.is_safety(self) -> Bool { @details.importance is :safety }
 
+// This is none for a safety job.
+pub fn Job.worth(self) -> Span? {
+  if @details.importance is :worth(seconds) { seconds } else { none }
+}
+
 // Whether it has yet to start, and the chief hasn't dropped it.
 pub fn Job.is_pending(self) -> Bool { @progress is :waiting | :kept }
 

@@ -37,6 +37,12 @@ pub fn Plan.drops(self, stop: Stop) -> List<Text> {
   stop.jobs.keys().filter(name => stop.jobs[name].is_pending() and not @has_job(name))
 }
 
+// The time that the car loses by this plan: its penalty, and the worth of its drops.
+pub fn Plan.cost(self, stop: Stop) -> Int {
+  stop.terms.penalty(@ready_at)
+    + @drops(stop).sum(name => stop.jobs[name].worth() else panic("a plan drops no safety job"))
+}
+
 // The jobs that the plan has starting at once.
 pub fn Plan.due_now(self, stop: Stop) -> List<Slot> {
   // Each can start, and none is in another's way.

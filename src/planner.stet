@@ -6,14 +6,54 @@ import ./stop { Stop }
 import ./timing { Elapsed }
 
 // If the plan drops anything, `without_drops` is what the chief would get by refusing to.
-pub data Offer { plan: Plan, without_drops: Plan? }
+pub data Offer { plan: Plan, without_drops: Plan?, advice: Advice? = none }
+
+// What the chief would save by dropping a job that's under way, and the plan that they'd then get.
+pub data Advice { job: Text, plan: Plan, saving: Int }
+
+// It names a job that's under way and isn't a safety job, and dropping that would save something.
+pub spec fn Advice.is_safe(self, stop: Stop) -> Bool {
+  stop.jobs.get(@job) is some(job)
+    and job.progress is :running(_, _)
+    and job.details.importance is not :safety
+    and @saving > 0
+}
 
 // `earlier` has the slots of the plan that this one replaces.
 pub fn make_offer(stop: Stop, now: Elapsed, earlier: [Slot] = []) -> Offer {
   claim result.plan.is_sound(stop) and result.plan.is_safe(stop)
   claim if result.without_drops is some(plan) { plan.is_sound(stop) and plan.is_safe(stop) }
+  claim if result.advice is some(advice) { advice.is_safe(stop) }
   claim result.plan.made_at == now
 
+  var offer = checked_plans(stop, now, earlier)
+  offer.advice = best_advice(stop, offer.plan)
+  offer
+}
+
+// Each job is weighed by the very search that would follow its DROP, so that the chief gets the
+// plan that they were promised. A tie goes to the job that was listed first.
+fn best_advice(stop: Stop, current: Plan) -> Advice? {
+  claim if result is some(advice) { advice.is_safe(stop) }
+
+  cost = current.cost(stop)
+  var best: Advice? = none
+  for name, job in stop.jobs {
+    if not job.is_running() { continue }
+    worth = job.worth() else continue
+    to_beat = best?.saving else 0
+    if cost - worth <= to_beat { continue }  // Not even a plan that cost nothing would do.
+
+    supposed = stop.supposing_dropped(name)
+    plan = checked_plans(supposed, current.made_at, current.slots).plan
+    saving = cost - plan.cost(supposed) - worth
+    if saving > to_beat { best = Advice { job: name, plan, saving } }
+  }
+
+  best
+}
+
+fn checked_plans(stop: Stop, now: Elapsed, earlier: [Slot]) -> Offer {
   offer = propose(Problem(stop, now), earlier)
   is_sound = offer.plan.is_sound(stop) and (offer.without_drops?.is_sound(stop) else true)
   if not is_sound { panic("the planner proposed an unsound plan") }

@@ -78,6 +78,7 @@ spec fn State.has_safe_plans(self) -> Bool {
   match @offer {
     some(offer) => offer.plan.is_safe(@stop)
       and if offer.without_drops is some(plan) { plan.is_safe(@stop) }
+      and if offer.advice is some(advice) { advice.is_safe(@stop) }
     none => @stop.phase is not :in_service(_)
   }
 }

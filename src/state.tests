@@ -195,6 +195,10 @@ fn Bystander.read_plan(self, lines: [Text]) {
       }
       ["with", "no", "drops:", "ready", "at", time, ..] =>
         expect penalty_in(line) == @penalty(clock_in(time))
+      ["if", "you", "DROP", job, "now:", "ready", "at", time, ..] => {
+        expect @working.has(job) and not @unsafe.has(job)
+        expect penalty_in(line) == @penalty(clock_in(time))
+      }
       ["DROP", job, ..] => expect not @unsafe.has(job.trim_suffix(","))
       ["off" | "next:", ..] => {}
       [period, "RAISE" | "LOWER"] => {

@@ -322,6 +322,16 @@ pub fn Stop.drop_job(edit self, name: Str) {
   @jobs[name] = Job { ..job, progress: :dropped }
 }
 
+// The stop as it would be with this job's parts fitted and the job dropped. It's only for planning,
+// and the store refuses one that forgets a part.
+pub fn Stop.supposing_dropped(self, name: Str) -> Stop {
+  require @jobs.get(name) is some(job) and not job.is_safety()
+
+  var jobs = copy @jobs
+  jobs[name] = Job { details: @jobs[name].details, progress: :dropped }
+  Stop { ..self, jobs }
+}
+
 // Undoes an earlier choice to drop or keep a job. If `is_kept` is set, no plan may leave it out.
 pub fn Stop.queue_job(edit self, name: Str, is_kept: Bool) {
   @check_not_over()
