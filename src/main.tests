@@ -275,6 +275,25 @@ test "when the repair that runs long isn't worth finishing, the chief is told wh
   })
 }
 
+test "when hesitating over a DROP brings a penalty, its advice is revised at once" {
+  with_server(() => {
+    send_all("chief", [
+      "LIMIT 5m",
+      "MECHANIC aino",
+      "JOB wash 10m 5s front either",
+      "JOB align 4m50s 40s front lowered",
+      "CHECKIN",
+      "START wash",
+    ])
+    expect send("chief", "PLAN").contains("wash now: ready at 04:50, 10s to spare, saves 1m25s\n")
+    wait(8s)
+    expect receive("chief") == ""
+
+    wait(3s)
+    expect receive("chief").ends_with("wash now: ready at 05:01, 1s late, penalty 10s, saves 1m15s")
+  })
+}
+
 test "when a slow start or a stuck jack uses up the spare time, the chief is told what to drop" {
   (lines, spare) = each((1, 10s), (2, 29s), (3, 30s))
   with_server(() => {

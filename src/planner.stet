@@ -65,6 +65,8 @@ pub fn Offer.has_slipped(self, stop: Stop, now: Elapsed) -> Bool {
   problem = Problem(stop, now)
   costs_more_now(@plan, problem)
     or (@without_drops is some(whole) and costs_more_now(whole, problem))
+    or (@advice is some(advice)
+      and costs_more_now(advice.plan, Problem(stop.supposing_dropped(advice.job), now)))
 }
 
 fn costs_more_now(plan: Plan, problem: Problem) -> Bool {

@@ -307,6 +307,7 @@ test "however time passes, the plan on show costs what PLAN would say now" (seed
     if state.is_stale(arrival + at * 1s) { state.revise(arrival + at * 1s) }
     expect state.cost(state.plan()) == fresh.cost(fresh.plan())
     expect state.cost(state.whole_plan()) == fresh.cost(fresh.whole_plan())
+    expect state.offer?.advice?.saving == fresh.offer?.advice?.saving
   }
 }
 
