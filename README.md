@@ -97,7 +97,7 @@ It's proved that passing the check means all of that, that the planner can't ski
 - That STATUS, plans and CHECKOUT all go by the machine's clock, even when that's reset.
 - That the plan on show is revised whenever a delay changes what it would cost.
 - The sending of plans, consoles acting at once, and that confirmed changes survive a crash.
-- That the largest stop, of 20 mechanics and 100 jobs, is planned in time. It takes under a second, and the test allows five.
+- That the largest stop, of 20 mechanics and 100 jobs, is planned in time, even with ten jobs under way. It takes under a second, and the test allows five.
 
 ## The code
 - **stop.stet** has the rules and their claims, using the types in **jobs.stet** and **timing.stet**.

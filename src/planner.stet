@@ -23,16 +23,25 @@ pub spec fn Advice.is_safe(self, stop: Stop) -> Bool {
 pub fn make_offer(stop: Stop, now: Elapsed, earlier: [Slot] = []) -> Offer {
   claim result.plan.is_sound(stop) and result.plan.is_safe(stop)
   claim if result.without_drops is some(plan) { plan.is_sound(stop) and plan.is_safe(stop) }
-  claim if result.advice is some(advice) { advice.is_safe(stop) }
   claim result.plan.made_at == now
+  claim if result.advice is some(advice) {
+    advice.is_safe(stop) and advice.plan.is_safe(stop.supposing_dropped(advice.job))
+  }
 
-  var offer = checked_plans(stop, now, earlier)
+  var offer = propose(Problem(stop, now), earlier)
+  check_sound(offer.plan, stop)
+  if offer.without_drops is some(whole) { check_sound(whole, stop) }
   offer.advice = best_advice(stop, offer.plan)
+  if offer.advice is some(advice) { check_sound(advice.plan, stop.supposing_dropped(advice.job)) }
   offer
 }
 
-// Each job is weighed by the very search that would follow its DROP, so that the chief gets the
-// plan that they were promised. A tie goes to the job that was listed first.
+fn check_sound(plan: Plan, stop: Stop) {
+  if not plan.is_sound(stop) { panic("the planner proposed an unsound plan") }
+}
+
+// Each job is weighed by the very search that would follow its DROP at this second, so that the two
+// agree. A tie goes to the job that was listed first.
 fn best_advice(stop: Stop, current: Plan) -> Advice? {
   claim if result is some(advice) { advice.is_safe(stop) }
 
@@ -45,19 +54,12 @@ fn best_advice(stop: Stop, current: Plan) -> Advice? {
     if cost - worth <= to_beat { continue }  // Not even a plan that cost nothing would do.
 
     supposed = stop.supposing_dropped(name)
-    plan = checked_plans(supposed, current.made_at, current.slots).plan
+    plan = propose(Problem(supposed, current.made_at), current.slots).plan
     saving = cost - plan.cost(supposed) - worth
     if saving > to_beat { best = Advice { job: name, plan, saving } }
   }
 
   best
-}
-
-fn checked_plans(stop: Stop, now: Elapsed, earlier: [Slot]) -> Offer {
-  offer = propose(Problem(stop, now), earlier)
-  is_sound = offer.plan.is_sound(stop) and (offer.without_drops?.is_sound(stop) else true)
-  if not is_sound { panic("the planner proposed an unsound plan") }
-  offer
 }
 
 // Whether the work is so far behind one of the plans that following it now brings a higher penalty.

@@ -122,12 +122,17 @@ pub fn Bay.place(edit self, problem: Problem, step: Step) -> Placement {
   }
 
   for position in task.positions { earliest = max(earliest, @positions[position]) }
-  mechanic = step.mechanic
-    else task.mechanics.min_by(each => max(earliest, @mechanics[each]))
-    else panic("a stop has a mechanic for each job that's waiting")
+  mechanic = step.mechanic else @first_to_start(task, earliest)
   start = max(earliest, @mechanics[mechanic])
   @occupy(task, mechanic, start + task.duration)
   Placement { mechanic, start, end: start + task.duration }
+}
+
+// Most of a search's time goes here, so it stops at the first mechanic who is free in time.
+fn Bay.first_to_start(self, task: Task, earliest: Elapsed) -> Size {
+  task.mechanics.first_where(each => @mechanics[each] <= earliest)
+    else task.mechanics.min_by(each => @mechanics[each])
+    else panic("a stop has a mechanic for each job that's waiting")
 }
 
 fn Bay.occupy(edit self, task: Task, mechanic: Size, end: Elapsed) {

@@ -5,6 +5,9 @@ import net
 import settings
 import unix
 
+const all_positions =
+  "front front-left front-right left right rear-left rear-right rear under cabin"
+
 // Types a line, and returns all that arrives up to the end of its reply.
 fn ask(console: net.Conn, line: Str) -> Text {
   console.add("{line}\n".bytes)
@@ -25,12 +28,12 @@ fn wait_for(console: net.Conn, wanted: Str) {
   }
 }
 
-// Lists as many mechanics and jobs as there's room for, each with a line that's nearly full.
-fn list_largest_stop(chief: net.Conn) {
+// Lists as many mechanics as there's room for, and jobs whose lines are nearly full.
+fn list_large_stop(chief: net.Conn, job_count: Size) {
   names = List.filled_by(14, i => "{"x".repeat(30)}{i}").join(",")
   positions = ["front", "rear", "left", "right", "under", "cabin", "front-left", "rear-right"]
   for i in 0..20 { _ = ask(chief, "MECHANIC m{i} {names}") }
-  for i in 0..100 {
+  for i in 0..job_count {
     importance: Text = if i % 10 == 0 { "safety" } else { "{1 + i * 7 % 40}s" }
     stance = ["raised", "lowered", "either"][i % 3]
     _ = ask(
@@ -43,7 +46,7 @@ fn list_largest_stop(chief: net.Conn) {
 fn run_largest_stop(port: net.Port) {
   chief = net.connect("127.0.0.1", port)
   _ = ask(chief, "QUIET")
-  list_largest_stop(chief)
+  list_large_stop(chief, job_count: 100)
 
   var watchers = List<net.Conn>()
   for _ in 0..100 { watchers.push(net.connect("127.0.0.1", port)) }
@@ -52,11 +55,27 @@ fn run_largest_stop(port: net.Port) {
   for line in ["CHECKIN", "START j2", "STATUS", "ETA j2 1s"] { _ = ask(chief, line) }
   for watcher in watchers { wait_for(watcher, "OVERRUN") }
 
+  check_plan_time(chief, "with no drops")
+}
+
+fn check_plan_time(chief: net.Conn, wanted: Str) {
   began = Clock.monotonic()
-  if not ask(chief, "PLAN").contains("with no drops") { panic("the plan drops nothing") }
+  if not ask(chief, "PLAN").contains(wanted) { panic("the plan doesn't say \"{wanted}\"") }
   elapsed = Clock.monotonic() - began
-  Console.print("the largest plan took {elapsed}")
+  Console.print("the plan that says \"{wanted}\" took {elapsed}")
   if elapsed > 5s { panic("that's too slow for a service stop") }
+}
+
+// Planning is slowest when the car will be late, and each position has a job under way to weigh.
+fn run_busiest_stop(port: net.Port) {
+  chief = net.connect("127.0.0.1", port)
+  _ = ask(chief, "QUIET")
+  list_large_stop(chief, job_count: 90)
+  for name in all_positions.words() { _ = ask(chief, "JOB {name} 10m 1s {name} either") }
+  for line in ["LIMIT 1440m", "CHECKIN"] { _ = ask(chief, line) }
+  for name in all_positions.words() { _ = ask(chief, "START {name}") }
+  for line in ["ETA cabin 60m", "LIMIT 30m"] { _ = ask(chief, line) }
+  check_plan_time(chief, "if you DROP cabin")
 }
 
 // The longest replies come when a job is under way at every position, each with as many parts off
@@ -64,9 +83,8 @@ fn run_largest_stop(port: net.Port) {
 fn run_stripped_car(port: net.Port) {
   chief = net.connect("127.0.0.1", port)
   for line in ["QUIET", "CHECKIN"] { _ = ask(chief, line) }
-  positions = "front front-left front-right left right rear-left rear-right rear under cabin"
   parts = List.filled_by(1_000, i => "{"\u{20000}".repeat(29)}{i.zero_pad(3)}")
-  for name in positions.words() {
+  for name in all_positions.words() {
     _ = ask(chief, "MECHANIC {name}")
     _ = ask(chief, "JOB {name} 20m safety {name} either")
     _ = ask(chief, "START {name}")
@@ -75,7 +93,7 @@ fn run_stripped_car(port: net.Port) {
 
   for line in ["STATUS", "PLAN"] {
     reply = ask(chief, line)
-    for name in positions.words() {
+    for name in all_positions.words() {
       if not reply.contains("off the car for {name}: {parts.join(", ")}\n") {
         panic("{line} doesn't list all the parts for {name}")
       }
@@ -102,5 +120,6 @@ fn with_server<E>(folder: Str, scenario: fn(net.Port) fails E) {
 
 fn main() {
   with_server("largest", port => run_largest_stop(port))
+  with_server("busiest", port => run_busiest_stop(port))
   with_server("stripped", port => run_stripped_car(port))
 }
