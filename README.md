@@ -80,6 +80,7 @@ These are about the server's record of a stop, which knows only what it's told. 
 - The penalty for a given leaving time is nothing within the limit, and the set amount for each minute begun after it. Only LIMIT and PENALTY change those figures, and not once the car has left.
 - A valid command is accepted and recorded, and an invalid one is refused. A bare START starts exactly what the plan has due, with the plan's mechanics. A job falls due its listed time after it starts.
 - HAND changes only who is on the job, and frees the mechanic who had it.
+- The advice to drop a job that's under way never names a safety job. Making a plan, with or without that advice, stops no job and starts none.
 
 **Checked on every plan,** before it's offered:
 - It has every unfinished safety job, and every job that's kept or under way, so none of those is among its drops.
@@ -87,15 +88,16 @@ These are about the server's record of a stop, which knows only what it's told. 
 - It assigns no mechanic or position twice at once.
 - The car stands as each job needs throughout that job, has time for each move, and ends on its wheels.
 
-It's proved that passing the check means all of that, that the planner can't skip it, and that the saved plan is never one that was left over from before a change.
+It's proved that passing the check means all of that, that the planner can't skip it, and that the saved plan is never one that was left over from before a change. The plan behind an `if you DROP` line gets the same check, as if its job had been dropped.
 
 **Where the proofs stop.** They begin with a command that has been read and a time, and end with what's handed to Stet's store, which they trust. It's proved that a command's OK waits for the store to report it saved. They don't cover a panic, which saves nothing, and is what happens to a plan that fails its check.
 
 **Only tested:**
 - That a plan is always found, and how good it is, including that the one "with no drops" drops nothing. The search matches an exhaustive one on 60 stops of six jobs, but may miss the very best plan.
-- Reading commands, including that no part is lost from a list, and all that's displayed. One test types random commands, reads each printed plan and penalty, and holds them to the rules above.
+- Which job the `if you DROP` line names, and its figures. A test compares them with really dropping each job at that second. They come from the same search, so on a large stop a small saving may only be a better order that the plan had missed, and a later DROP may give a slightly different plan.
+- Reading commands, including that no part is lost from a list or named twice in it, and all that's displayed. One test types random commands, reads each printed plan and penalty, and holds them to the rules above.
 - That STATUS, plans and CHECKOUT all go by the machine's clock, even when that's reset.
-- That the plan on show is revised whenever a delay changes what it would cost.
+- That the plan on show is revised whenever a delay changes what it would cost, or what its advice would save.
 - The sending of plans, consoles acting at once, and that confirmed changes survive a crash.
 - That the largest stop, of 20 mechanics and 100 jobs, is planned in time, even with ten jobs under way. It takes under a second, and the test allows five.
 
