@@ -1,7 +1,7 @@
 # Notes
 
 ## Open questions
-- **Should HAND refuse anyone for a job that names no skills?** The hand-over ticket's case 7 expects `HAND pads ilo` to get `ERR unskilled`, but lists pads without `skills=brakes`, so Ilo lacks none of its skills. That's taken as a slip in the case: as it's written the hand-over is accepted, and with `skills=brakes` the whole case holds. The alternative is for a safety job to need all the skills of the mechanic who had it.
+None.
 
 ## Rules that must always hold
 1. No mechanic is on two jobs at once, and no two jobs share a position at once.
@@ -13,10 +13,13 @@
 7. Whatever the server has confirmed is still there after a crash, and the clock keeps running.
 8. After a hand-over, nobody is on two jobs, or on one that they lack the skills for.
 9. The advice to drop a job that's under way never names a safety job, and by itself stops nothing and starts nothing.
+10. While a job is under way or done, each job that it follows is done or dropped, and each that it needs is done.
+11. Every plan that I'm offered keeps that order. One that leaves a job out also leaves out those that need it.
+12. Nothing that a safety job needs is ever dropped, and no advice says to drop it.
 
 ## Other rules
 - A job can't be paused. HAND gives one that's under way to another mechanic, with its due time, its positions and the parts that it has off, and frees the first at once.
-- HAND refuses, in this order: an unknown job or mechanic (`missing`), a job that isn't under way (`progress`), a mechanic who lacks one of its skills (`unskilled`), and one who's on any job, even this one (`busy`).
+- HAND refuses, in this order: an unknown job or mechanic (`missing`), a job that isn't under way (`progress`), a mechanic who lacks one of its skills (`unskilled`), and one who's on any job, even this one (`busy`). A job that names no skills can be handed to anyone.
 - The car may be lowered while an `either` job has parts off.
 - LIMIT and PENALTY may change until checkout, and apply to the whole stop. The stop's clock follows the machine's, even when that's set back. Either can lower a penalty.
 - The penalty is 10s for each minute begun after the limit, until the chief sets another. There's no maximum lateness.
@@ -30,11 +33,17 @@
 - A job that has overrun is expected to end at its next whole minute over, until ETA says otherwise.
 - A plan finishes any move of the car that has begun, though the chief can reverse it at once. A move that's overdue is expected to end at any second.
 - AMEND doesn't undo DROP or KEEP, but a dropped job that becomes a safety job is waiting again.
+- After their other refusals, JOB, AMEND, KEEP and MAYBE refuse, in this order: a list that names an unlisted job (`missing`), a job that would follow itself (`loop`), a job that isn't dropped but would need one that is (`order`), and a job that would be waiting or under way though one that follows it has started (`order`, which says to list the work as a new job). A new job isn't listed yet, so one that names itself gets `missing`.
+- STATUS shows `needs=` and then `after=` as they were typed, even if both name a job. A name that's twice in one list counts once.
+- `START job` gives `order` after `phase`, `missing` and `progress`, and ahead of `car`, `occupied` and `busy`. It names each job that this one follows, however indirectly, that isn't done or dropped.
+- DROP of a job that safety jobs need names them all, and gives `safety` ahead of `unfitted`, so that nobody refits parts for nothing. DROP doesn't name a job that was dropped already.
+- Jobs that are dropped together or named in a refusal come in the order that they were listed. The jobs that a bare START starts come in the plan's order, in its reply and in `next:`.
+- If the car is to move as well, `next:` gives that last, as in `next: START (torque), which drops pads and RAISE`.
 - A job's duration includes refitting its parts. Each job has its own parts, even if two use the same name.
 - JOB, AMEND and REMOVE refuse a list that names a part twice, so two wheels need two names. REMOVE also refuses a part that its job already has off, and records nothing from that line. A part that has been fitted may come off again.
 - REMOVE is refused unless its job is under way. The refusal says that the part wasn't recorded, and to list a safety job to refit it.
 - Where plans cost the same, the one with fewer drops wins, then the earlier finish, then the one with its important jobs first. Failing that, the last plan stands.
-- The `if you DROP` line weighs a job even if it was kept, and a tie goes to the job that was listed first. It's in PLAN and every revised plan, last but for `next:`.
+- The `if you DROP` line weighs a job even if it or one that needs it was kept, and a tie goes to the job that was listed first. It's in PLAN and every revised plan, last but for `next:`.
 - A bare START follows the latest plan, which may have been revised a moment before, so its reply says what started.
 - Jobs that were never started don't hold the car, even if they were kept, unless they're safety jobs. Checkout lists them, and the crew has to keep someone who could do each until NEXT.
 - The stop's clock counts whole seconds, and never reads less than 00:00.
