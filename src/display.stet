@@ -11,6 +11,8 @@ pub fn help() -> List<Text> {
   columns(Verb.all.map(verb => row([verb.form, verb.purpose]))) + [
     "A job's details: {protocol.details_form}",
     "A job's worth is the time that the car would lose without it. Times look like 4m30s.",
+    "after=a,b: the job waits for those jobs, but still goes ahead if they're dropped.",
+    "needs=a,b: the job waits for those jobs, and is dropped if one of them is.",
     "Positions: {Position.all.map(position => position.label).join(" ")}",
   ]
 }
@@ -178,6 +180,8 @@ fn details_text(details: Details) -> Text {
   var text = "{span_text(details.duration)} {importance} {positions_text(details)} {details.stance?.name else "either"}"
   if not details.skills.is_empty() { text.add(" skills={details.skills.join(",")}") }
   if not details.parts.is_empty() { text.add(" parts={details.parts.join(",")}") }
+  if not details.needs.is_empty() { text.add(" needs={details.needs.join(",")}") }
+  if not details.after.is_empty() { text.add(" after={details.after.join(",")}") }
   text
 }
 

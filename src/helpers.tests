@@ -30,6 +30,12 @@ pub fn stop_after(lines: [Str]) -> Stop {
   stop
 }
 
+// The same, for a stop of 15 minutes with two mechanics.
+pub fn crew_after(lines: [Str]) -> Stop {
+  setup: List<Str> = ["LIMIT 15m", "MECHANIC aino", "MECHANIC eero"]
+  stop_after(setup + lines)
+}
+
 // A stop with more work than time, and few enough skills and positions that its jobs compete.
 pub fn random_stop(seed: u64, mechanics: Size, job_count: Size) -> Stop {
   var rng = random.new(seed), stop = Stop.new()

@@ -32,6 +32,8 @@ pub data Details {
   stance: Stance? = none,  // This is none if the job can be done either way.
   skills: List<Text> = [],
   parts: List<Text> = [],  // What comes off the car when the job starts.
+  needs: List<Text> = [],  // The jobs that have to be done before it.
+  after: List<Text> = [],  // The jobs that have to be done before it, unless they're dropped.
 }
 
 pub type Progress =

@@ -6,8 +6,7 @@ import ./timing { Span }
 
 const max_name_length = 32
 
-pub const details_form =
-  "time safety|worth position,... raised|lowered|either [skills=a,b] [parts=a,b]"
+pub const details_form = "time safety|worth position,... raised|lowered|either [skills=a,b] [parts=a,b] [needs=a,b] [after=a,b]"
 
 pub type Request = help | status | plan | watch | quiet | change(Command)
 
@@ -127,7 +126,9 @@ fn parse_details(words: [Str]) -> Details {
     match word.cut('=') {
       ("skills", some(names)) if details.skills.is_empty() => details.skills = parse_names(names)
       ("parts", some(names)) if details.parts.is_empty() => details.parts = parse_parts_off(names)
-      else => fail bad(word, "skills=... or parts=..., each given once")
+      ("needs", some(names)) if details.needs.is_empty() => details.needs = parse_names(names)
+      ("after", some(names)) if details.after.is_empty() => details.after = parse_names(names)
+      else => fail bad(word, "skills=..., parts=..., needs=... or after=..., each given once")
     }
   }
 

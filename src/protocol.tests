@@ -32,6 +32,10 @@ test "every name in a list reaches its command, however many fit on the line" {
     == :add_job("a", Details { ..plain, parts: names })
   expect command("AMEND a 1m safety front either skills={list}")
     == :amend_job("a", Details { ..plain, skills: names })
+  expect command("JOB a 1m safety front either needs={list},n0")
+    == :add_job("a", Details { ..plain, needs: names })
+  expect command("AMEND a 1m safety front either after={list},n0")
+    == :amend_job("a", Details { ..plain, after: names })
 }
 
 test "a job's details are read as they were typed" (duration: Span, worth: Span?, stance: Stance?) {

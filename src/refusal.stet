@@ -10,6 +10,7 @@ pub type Refusal =
   | full(limit: Int, things: Text)
   | missing(kind: Text, name: Text)
   | exists(job: Text)
+  | follows_itself(job: Text)
   | unskilled(job: Text)
   | needs_skills(mechanic: Text, job: Text)
   | lacks_skill(mechanic: Text, job: Text)
@@ -42,6 +43,7 @@ pub fn Refusal.reply(self) -> Text {
     :full(limit, things) => "ERR full: there's room for {limit} {things}"
     :missing(kind, name) => "ERR missing: there's no {kind} called {name}"
     :exists(job) => "ERR exists: {job} is already listed. AMEND changes a job"
+    :follows_itself(job) => "ERR loop: {job} would follow itself"
     :unskilled(job) => "ERR unskilled: nobody in the crew could do {job}"
     :needs_skills(mechanic, job) => "ERR unskilled: {mechanic} is on {job}, and needs its skills"
     :lacks_skill(mechanic, job) => "ERR unskilled: {mechanic} lacks a skill that {job} takes"

@@ -3,6 +3,7 @@ part allowed
 
 import bytes { Bytes }
 import ./jobs { Car, Details, Job, Mechanic, Stance }
+import ./links { linked }
 import ./refusal { Refusal }
 import ./timing { Elapsed, Span, Terms }
 
@@ -296,7 +297,7 @@ pub fn Stop.add_job(edit self, name: Str, take details: Details) {
   if @jobs.has(name) { fail Refusal.exists(name) }
   if @jobs.size >= max_jobs { fail Refusal.full(max_jobs, "jobs") }
   check_skills(@crew, name, details)
-  @jobs[name] = Job { details }
+  @set_job(name, Job { details })
 }
 
 // A dropped job stays dropped, unless it becomes a safety job.
@@ -306,7 +307,19 @@ pub fn Stop.amend_job(edit self, name: Str, take details: Details) {
   if job.is_safety() and details.importance is not :safety { fail Refusal.safety(name) }
   check_skills(@crew, name, details)
   comes_back = job.progress is :dropped and details.importance is :safety
-  @jobs[name] = Job { details, progress: if comes_back { :waiting } else { job.progress } }
+  @set_job(name, Job { details, progress: if comes_back { :waiting } else { job.progress } })
+}
+
+// Lists or replaces a job that hasn't started, unless that would break the order of the jobs.
+fn Stop.set_job(edit self, name: Str, take job: Job) {
+  for other in job.details.needs + job.details.after {
+    if not @jobs.has(other) { fail Refusal.missing("job", other) }
+  }
+
+  var jobs = copy @jobs
+  jobs[name] = job
+  if linked(jobs, :follows, name).has(name) { fail Refusal.follows_itself(name) }
+  @jobs = jobs
 }
 
 // A job that's under way can be dropped too, which frees its mechanic.
