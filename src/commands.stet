@@ -36,8 +36,8 @@ pub fn run(edit stop: Stop, plan: Plan?, command: Command, now: Moment) -> Text 
       "{name} is amended"
     }
     :drop(job) => {
-      stop.drop_job(job)
-      "{job} is dropped"
+      dependents = stop.drop_job(job)
+      "{job} is dropped{display.and_with_it(dependents)}"
     }
     :keep(job) => {
       stop.queue_job(job, is_kept: true)

@@ -71,11 +71,16 @@ pub fn offer(stop: Stop, offer: Offer) -> List<Text> {
 }
 
 fn advice_text(stop: Stop, advice: Advice) -> Text {
-  var text = "if you DROP {advice.job} now: {outcome(stop.terms, advice.plan)}"
-  text.add(", saves {span_text(advice.saving)}")
+  var text = "if you DROP {advice.job} now{and_with_it(stop.dependents(advice.job))}"
+  text.add(": {outcome(stop.terms, advice.plan)}, saves {span_text(advice.saving)}")
   parts = stop.jobs[advice.job].parts_off
   if not parts.is_empty() { text.add(", less the time to refit {parts.join(", ")}") }
   text
+}
+
+// Names the jobs that go with one that's dropped, if there are any.
+pub fn and_with_it(dependents: [Text]) -> Text {
+  if dependents.is_empty() { "" } else { ", and with it {dependents.join(", ")}" }
 }
 
 // What the plan has the chief do at once, if anything.

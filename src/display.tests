@@ -1,4 +1,4 @@
-import ./helpers { send, stop_after }
+import ./helpers { crew_after, send, stop_after }
 
 test "a plan shows who does what, when the car moves, and when it can leave" {
   stop = stop_after([
@@ -147,4 +147,22 @@ test "when two drops would save the same, the job that was listed first is named
   var stop = two_under_way()
   expect send(edit stop, "JOB pump 15m safety under either").starts_with("OK")
   expect advice_in(stop) == "if you DROP tape now: ready at 15:00, 0s to spare, saves 15s"
+}
+
+test "the advice names the jobs that would go too, counts their worth, and spares a safety job's needs" {
+  var stop = crew_after([
+    "JOB guard 2m 5s under either",
+    "JOB shaft 3m 20s under either needs=guard",
+    "CHECKIN",
+    "START guard",
+  ])
+  advice = "if you DROP guard now, and with it shaft: ready at 00:00, 15m to spare"
+  for (line, shown) in [
+    ("ETA guard 19m30s", "{advice}, saves 45s"),
+    ("KEEP shaft", "{advice}, saves 55s"),
+    ("JOB oil 1m safety front either needs=shaft", ""),
+  ] {
+    expect send(edit stop, line).starts_with("OK")
+    expect advice_in(stop) == shown
+  }
 }

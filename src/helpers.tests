@@ -36,6 +36,11 @@ pub fn crew_after(lines: [Str]) -> Stop {
   stop_after(setup + lines)
 }
 
+// Types each line, and expects exactly its reply.
+pub fn expect_replies(edit stop: Stop, exchanges: [(Str, Str)]) {
+  for (line, reply) in exchanges { expect send(edit stop, line) == reply }
+}
+
 // A stop with more work than time, and few enough skills and positions that its jobs compete.
 pub fn random_stop(seed: u64, mechanics: Size, job_count: Size) -> Stop {
   var rng = random.new(seed), stop = Stop.new()

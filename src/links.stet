@@ -21,3 +21,14 @@ pub fn linked(jobs: Map<Text, Job>, link: Link, name: Str) -> Set<Text> {
 
   found
 }
+
+// Those of them that pass a test, in the order that they were listed.
+pub fn linked_where(
+  jobs: Map<Text, Job>,
+  link: Link,
+  name: Str,
+  test: pure fn(Job) -> Bool,
+) -> List<Text> {
+  found = linked(jobs, link, name)
+  jobs.keys().filter(other => found.has(other) and test(jobs[other]))
+}

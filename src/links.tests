@@ -1,6 +1,6 @@
 // These tests type commands about jobs that follow others, at a Stop with no server around it.
 import ./display
-import ./helpers { arrival, crew_after, send }
+import ./helpers { arrival, crew_after, expect_replies, send }
 import ./stop { Stop }
 
 fn chain_of_three() -> Stop {
@@ -44,4 +44,71 @@ test "a list can't be empty, come twice, name a job that isn't listed or make a 
   ] {
     expect send(edit stop, line).starts_with(refusal)
   }
+}
+
+test "DROP takes the jobs that need that one, and not those that only come after it" {
+  var stop = chain_of_three()
+  expect_replies(edit stop, [
+    ("DROP a", "OK a is dropped"),
+    ("DROP b", "OK b is dropped, and with it c"),
+    ("DROP b", "OK b is dropped"),
+  ])
+}
+
+test "DROP reaches through other jobs, takes kept ones, and names them as they were listed" {
+  var stop = crew_after([
+    "JOB oil 1m 1s front either",
+    "JOB guard 8m 1s under either",
+    "JOB shaft 9m 1s under either after=guard needs=guard",
+    "JOB wash 1m 1s rear either after=shaft",
+    "JOB wax 1m 1s rear either needs=wash",
+    "AMEND oil 1m 1s front either needs=shaft",
+    "KEEP oil",
+  ])
+  expect send(edit stop, "DROP guard") == "OK guard is dropped, and with it oil, shaft"
+  expect stop.jobs_where(job => job.progress is :dropped) == ["oil", "guard", "shaft"]
+}
+
+test "nothing that a safety job needs can be dropped, so there's no point in refitting its parts" {
+  var stop = crew_after([
+    "JOB guard 8m 1s under either parts=bolt",
+    "JOB shaft 9m 1s under either needs=guard",
+    "JOB oil 1m safety front either needs=shaft",
+    "CHECKIN",
+  ])
+  expect_replies(edit stop, [
+    ("DROP guard", "ERR safety: guard is needed by oil, which is a safety job"),
+    ("DROP shaft", "ERR safety: shaft is needed by oil, which is a safety job"),
+    ("START guard", "OK aino starts guard"),
+    ("JOB clip 1m safety rear either needs=guard", "OK clip is listed"),
+    ("DROP guard", "ERR safety: guard is needed by oil, clip, which are safety jobs"),
+  ])
+}
+
+test "a job comes back by itself, and only after those that it needs" {
+  var stop = crew_after([
+    "JOB guard 2m 5s under either",
+    "JOB shaft 3m 20s under either needs=guard",
+    "JOB wash 1m 1s rear either",
+    "CHECKIN",
+    "START guard",
+    "KEEP shaft",
+  ])
+  refusal = "ERR order: shaft needs guard, which is dropped"
+  expect_replies(edit stop, [
+    ("DROP guard", "OK guard is dropped, and with it shaft"),
+    ("MAYBE shaft", refusal),
+    ("KEEP shaft", refusal),
+    ("AMEND shaft 3m safety under either needs=guard", refusal),
+    ("AMEND wash 1m 1s rear either needs=guard", "ERR order: wash needs guard, which is dropped"),
+    (
+      "JOB oil 1m safety front either needs=shaft",
+      "ERR order: oil needs guard, shaft, which are dropped",
+    ),
+    ("AMEND guard 2m safety under either needs=shaft", "ERR loop: guard would follow itself"),
+    ("AMEND shaft 4m 20s under either needs=guard", "OK shaft is amended"),
+    ("MAYBE guard", "OK guard is up to the plan"),
+  ])
+  expect stop.job("shaft").progress == :dropped
+  expect send(edit stop, "MAYBE shaft") == "OK shaft is up to the plan"
 }

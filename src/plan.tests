@@ -77,7 +77,7 @@ test "a slot has to suit its job, the car and the other slots" {
 
 test "a plan can't bring back a job that the chief has dropped" {
   var stop = sample_stop()
-  stop.drop_job("bleed")
+  _ = stop.drop_job("bleed")
   expect not sample_plan().is_sound(stop)
 }
 

@@ -49,7 +49,7 @@ fn best_advice(stop: Stop, current: Plan) -> Advice? {
   var best: Advice? = none
   for name, job in stop.jobs {
     if not job.is_running() { continue }
-    worth = job.worth() else continue
+    worth = worth_with_dependents(stop, name) else continue
     to_beat = best?.saving else 0
     if cost - worth <= to_beat { continue }  // Not even a plan that cost nothing would do.
 
@@ -60,6 +60,13 @@ fn best_advice(stop: Stop, current: Plan) -> Advice? {
   }
 
   best
+}
+
+// What the car would lose by a DROP of this job. It's none if that would take a safety job.
+fn worth_with_dependents(stop: Stop, name: Str) -> Int? {
+  var total: Int = try stop.jobs[name].worth()
+  for other in stop.dependents(name) { total += try stop.jobs[other].worth() }
+  total
 }
 
 // Whether the work is so far behind one of the plans that following it now brings a higher penalty.

@@ -15,6 +15,8 @@ pub type Refusal =
   | needs_skills(mechanic: Text, job: Text)
   | lacks_skill(mechanic: Text, job: Text)
   | safety(job: Text)
+  | needed(job: Text, safety_jobs: List<Text>)
+  | needs_dropped(job: Text, dropped: List<Text>)
   | not_checked_in
   | checked_in
   | not_checked_out
@@ -48,6 +50,11 @@ pub fn Refusal.reply(self) -> Text {
     :needs_skills(mechanic, job) => "ERR unskilled: {mechanic} is on {job}, and needs its skills"
     :lacks_skill(mechanic, job) => "ERR unskilled: {mechanic} lacks a skill that {job} takes"
     :safety(job) => "ERR safety: {job} is a safety job, and has to be done"
+    :needed(job, [other]) => "ERR safety: {job} is needed by {other}, which is a safety job"
+    :needed(job, others) =>
+      "ERR safety: {job} is needed by {others.join(", ")}, which are safety jobs"
+    :needs_dropped(job, [other]) => "ERR order: {job} needs {other}, which is dropped"
+    :needs_dropped(job, others) => "ERR order: {job} needs {others.join(", ")}, which are dropped"
     :not_checked_in => "ERR phase: the car hasn't checked in"
     :checked_in => "ERR phase: the car has already checked in"
     :not_checked_out => "ERR phase: the car hasn't checked out"

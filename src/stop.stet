@@ -3,7 +3,7 @@ part allowed
 
 import bytes { Bytes }
 import ./jobs { Car, Details, Job, Mechanic, Stance }
-import ./links { linked }
+import ./links { linked, linked_where }
 import ./refusal { Refusal }
 import ./timing { Elapsed, Span, Terms }
 
@@ -319,11 +319,22 @@ fn Stop.set_job(edit self, name: Str, take job: Job) {
   var jobs = copy @jobs
   jobs[name] = job
   if linked(jobs, :follows, name).has(name) { fail Refusal.follows_itself(name) }
+  if jobs[name].progress is not :dropped {
+    dropped = linked_where(jobs, :needs, name, other => other.progress is :dropped)
+    if not dropped.is_empty() { fail Refusal.needs_dropped(name, dropped) }
+  }
+
   @jobs = jobs
 }
 
-// A job that's under way can be dropped too, which frees its mechanic.
-pub fn Stop.drop_job(edit self, name: Str) {
+// The waiting jobs that need this one, in the order that they were listed.
+pub fn Stop.dependents(self, name: Str) -> List<Text> {
+  @jobs.keys().filter(other => @jobs[other].is_pending() and linked(@jobs, :needs, other).has(name))
+}
+
+// A job that's under way can be dropped too, which frees its mechanic. Returns the jobs that were
+// dropped with it.
+pub fn Stop.drop_job(edit self, name: Str) -> List<Text> {
   claim succeeds == (old self).may_drop(name)
   claim if succeeds { @jobs.get(name) is some(job) and job.progress is :dropped }
 
@@ -331,18 +342,28 @@ pub fn Stop.drop_job(edit self, name: Str) {
   job = @job(name)
   if job.progress is :done { fail Refusal.progress(name, "done") }
   if job.is_safety() { fail Refusal.safety(name) }
+  dependents = @dependents(name)
+  safety_jobs = dependents.filter(other => @jobs[other].is_safety())
+  if not safety_jobs.is_empty() { fail Refusal.needed(name, safety_jobs) }
   check_fitted(name, job)
-  @jobs[name] = Job { ..job, progress: :dropped }
+  @jobs = @jobs_after_drop(name)
+  dependents
 }
 
 // The stop as it would be with this job's parts fitted and the job dropped. It's only for planning,
 // and the store refuses one that forgets a part.
 pub fn Stop.supposing_dropped(self, name: Str) -> Stop {
   require @jobs.get(name) is some(job) and not job.is_safety()
+  require @dependents(name).all(other => not @jobs[other].is_safety())
 
+  Stop { ..self, jobs: @jobs_after_drop(name) }
+}
+
+fn Stop.jobs_after_drop(self, name: Str) -> Map<Text, Job> {
   var jobs = copy @jobs
   jobs[name] = Job { details: @jobs[name].details, progress: :dropped }
-  Stop { ..self, jobs }
+  for other in @dependents(name) { jobs[other].progress = :dropped }
+  jobs
 }
 
 // Undoes an earlier choice to drop or keep a job. If `is_kept` is set, no plan may leave it out.
@@ -350,7 +371,7 @@ pub fn Stop.queue_job(edit self, name: Str, is_kept: Bool) {
   @check_not_over()
   job = @unstarted_job(name)
   check_skills(@crew, name, job.details)
-  @jobs[name] = Job { ..job, progress: if is_kept { :kept } else { :waiting } }
+  @set_job(name, Job { ..job, progress: if is_kept { :kept } else { :waiting } })
 }
 
 // ## The work
