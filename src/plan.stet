@@ -1,6 +1,7 @@
 // What a plan is, and the check that each one has to pass before it's offered. The check shares no
 // code with the search that proposes plans. All times are on the stop's clock.
 import ./jobs { Job, Stance }
+import ./links { linked }
 import ./stop { has_skills, Stop }
 import ./timing { Elapsed }
 
@@ -177,6 +178,7 @@ pub fn Plan.is_sound(self, stop: Stop) -> Bool {
   @has_required_jobs(stop)
     and @has_no_clashes(stop)
     and @moves_car_properly(stop)
+    and @slots.all(slot => @comes_in_turn(slot, stop))
     and @slots.all(slot => stop.jobs.get(slot.job) is some(job) and @suits_job(slot, job, stop))
 }
 
@@ -216,6 +218,11 @@ fn clash(a: Slot, b: Slot, stop: Stop) -> Bool {
   a.mechanic == b.mechanic
     or one.details.shares_position(other.details)
     or (one.details.stance is some(needed) and not other.details.allows(needed))
+}
+
+fn Plan.comes_in_turn(self, slot: Slot, stop: Stop) -> Bool {
+  followed = linked(stop.jobs, :follows, slot.job)
+  @slots.all(other => not followed.has(other.job) or other.end <= slot.start)
 }
 
 // The car begins as it is now, has time for each move, and ends on its wheels.

@@ -1,5 +1,5 @@
 // These tests break a sound plan in each way that the check has to notice.
-import ./helpers { stop_after }
+import ./helpers { send, stop_after }
 
 // Aino has just started on the pads.
 fn sample_stop() -> Stop {
@@ -99,4 +99,25 @@ test "the car has to have time to move, and end on its wheels" {
     plan.spells[1].end = 200
     plan.spells.push(Spell { stance: :raised, start: 210, end: 300 })
   })
+}
+
+// The sample stop, with one more line typed.
+fn sample_stop_after(line: Str) -> Stop {
+  var stop = sample_stop()
+  expect send(edit stop, line).starts_with("OK")
+  stop
+}
+
+test "a job can't start before the end of one that it follows, even through one that's left out" {
+  var stop = sample_stop_after("AMEND lamp 50s safety front either after=wash")
+  expect sample_plan().is_sound(stop)
+  expect send(edit stop, "AMEND wash 10s 1s cabin either after=pads").starts_with("OK")
+  expect not sample_plan().is_sound(stop)
+
+  var plan = sample_plan()
+  (start, is_sound) = each((149, false), (150, true))
+  plan.slots[1] = slot("lamp", "eero", start, start + 50)
+  plan.slots[3] = slot("align", "eero", 250, 290)
+  expect plan.is_sound(sample_stop_after("AMEND lamp 50s safety front either after=bleed"))
+    == is_sound
 }

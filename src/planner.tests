@@ -1,4 +1,4 @@
-import ./helpers { random_stop, stop_after }
+import ./helpers { crew_after, random_stop, send, stop_after }
 import ./jobs { Details }
 
 fn first_plan(stop: Stop) -> Plan { make_offer(stop, 0).plan }
@@ -157,4 +157,78 @@ test "when the first search misses that it's best to drop nothing, the plan stil
   offer = make_offer(stop, 0)
   expect offer.plan.drops(stop).is_empty() and offer.without_drops is none
   expect cost(offer.plan, stop) < cost(missed, stop)
+}
+
+fn times_of(plan: Plan, job: Str) -> Text {
+  slot = plan.slots.first_where(each => each.job == job) else return "left out"
+  "{timing.clock_text(slot.start)}-{timing.clock_text(slot.end)}"
+}
+
+test "a job waits for those that it follows, and an overrun moves it" {
+  var stop = crew_after([
+    "JOB pads 6m 20s front raised",
+    "JOB bleed 4m safety cabin either after=pads",
+    "JOB torque 2m safety rear lowered after=pads",
+  ])
+  plan = first_plan(stop)
+  expect ["pads", "bleed", "torque"].map(job => times_of(plan, job))
+    == ["00:20-06:20", "06:20-10:20", "06:40-08:40"]
+  expect plan.ready_at == 620
+
+  for line in ["CHECKIN", "RAISE", "RAISED", "START pads", "ETA pads 8m"] {
+    expect send(edit stop, line).starts_with("OK")
+  }
+
+  expect times_of(first_plan(stop), "bleed") == "08:00-12:00"
+  expect times_of(make_offer(stop, 490).plan, "bleed") == "09:00-13:00"
+}
+
+test "a job follows through one that's dropped, and a revised plan goes by the latest lists" {
+  var stop = crew_after([
+    "JOB damper 5m safety front either",
+    "JOB pads 3m 20s rear either after=damper",
+    "JOB torque 2m safety cabin either after=pads",
+    "DROP pads",
+  ])
+  var plan = Plan { made_at: 0, slots: [], spells: [], ready_at: 0 }
+  for (line, times) in [
+    ("CHECKIN", "05:00-07:00"),
+    ("AMEND torque 2m safety cabin either", "00:00-02:00"),
+    ("AMEND torque 2m safety cabin either after=damper", "05:00-07:00"),
+    ("AMEND torque 2m safety cabin either", "00:00-02:00"),
+    ("AMEND damper 5m safety front either after=torque", "00:00-02:00"),
+  ] {
+    expect send(edit stop, line).starts_with("OK")
+    plan = make_offer(stop, 0, plan.slots).plan
+    expect times_of(plan, "torque") == times
+  }
+}
+
+test "the ten-job service keeps every order, drops nothing and is ready at 25:40" {
+  stop = stop_after([
+    "LIMIT 30m",
+    "MECHANIC aino suspension,brakes",
+    "MECHANIC eero brakes,engine",
+    "MECHANIC ilo gearbox,suspension",
+    "MECHANIC otto gearbox",
+    "JOB gearbox 14m safety under,front raised skills=gearbox parts=guard,shafts",
+    "JOB gear-oil 3m safety under raised needs=gearbox",
+    "JOB damper 7m safety front-left raised skills=suspension parts=wheel,damper",
+    "JOB pads-f 6m safety front-right raised skills=brakes parts=wheel",
+    "JOB pads-r 6m 20s rear-left,rear-right raised skills=brakes parts=wheel,wheel-2",
+    "JOB bleed 4m safety cabin either skills=brakes after=pads-f,pads-r",
+    "JOB torque 2m safety front-left,front-right,rear-left,rear-right lowered after=damper,pads-f,pads-r",
+    "JOB align 6m 25s front-left,front-right lowered skills=suspension after=torque",
+    "JOB screen 2m 5s front either",
+    "JOB filter 3m 8s front either skills=engine",
+  ])
+  plan = first_plan(stop)
+  expect plan.drops(stop).is_empty() and plan.ready_at == 25 * 60 + 40
+
+  slots = Map.of(plan.slots, slot => (slot.job, slot))
+  for name, job in stop.jobs {
+    for earlier in job.details.needs + job.details.after {
+      expect slots[earlier].end <= slots[name].start
+    }
+  }
 }

@@ -1,6 +1,7 @@
 // Turns an order of jobs into times, by starting each as early as those before it allow. The search
 // does this many thousands of times, so jobs, mechanics and positions are numbers here.
 import ./jobs { Car, Job, Position, Stance }
+import ./links { linked }
 import ./plan { Plan, Slot, Spell }
 import ./stop { Stop }
 import ./timing { Elapsed, Span, Terms }
@@ -12,7 +13,9 @@ pub data Task {
   worth: Span?,  // This is none if a plan may not leave it out.
   positions: List<Size>,
   stance: Stance?,
-  mechanics: List<Size>,  // Those who can do it, with the least skilled first.
+  mechanics: List<Size>,     // Those who can do it, with the least skilled first.
+  not_before: Elapsed = 0,   // When the jobs under way that it follows will have ended.
+  follows: List<Size> = [],  // This includes the tasks that it follows through others.
 }
 
 // One place in an order. With no mechanic, the task goes to whoever can start it first.
@@ -22,6 +25,7 @@ pub data Step { task: Size, mechanic: Size? = none }
 pub type Bay {
   mechanics: [Elapsed; stop.max_mechanics],
   positions: [Elapsed; Position.all.size],
+  ends: [Elapsed; stop.max_jobs],  // A task that hasn't been placed holds up nothing.
   stance: Stance,
   stance_since: Elapsed,
   stance_needed_until: Elapsed,
@@ -52,7 +56,19 @@ pub fn Problem.new(stop: Stop, now: Elapsed) -> Problem {
     }
   }
 
+  link_tasks(edit tasks, stop, running)
   Problem { tasks, mechanics, terms: stop.terms, now, bay, running }
+}
+
+fn link_tasks(edit tasks: List<Task>, stop: Stop, running: [Slot]) {
+  numbers = Map.of(List.filled_by(tasks.size, task => task), task => (tasks[task].name, task))
+  for edit task in tasks {
+    followed = linked(stop.jobs, :follows, task.name)
+    task.follows = followed.filter_map(name => numbers.get(name))
+    for slot in running {
+      if followed.has(slot.job) { task.not_before = max(task.not_before, slot.end) }
+    }
+  }
 }
 
 // The same problem, for a chief who won't drop anything.
@@ -60,11 +76,12 @@ pub fn Problem.without_drops(self) -> Problem {
   Problem { ..self, tasks: @tasks.map(task => Task { ..task, worth: none }) }
 }
 
-// The steps that repeat an earlier plan, as far as its jobs and mechanics still allow.
+// The steps that repeat an earlier plan, as far as its jobs, their order and the crew still allow.
 pub fn Problem.steps_of(self, slots: [Slot]) -> List<Step> {
   var steps = List<Step>()
   for slot in slots {
     task = @tasks.find_where(each => each.name == slot.job) else continue
+    if steps.any(step => @tasks[step.task].follows.has(task)) { continue }
     mechanic = @tasks[task].mechanics.first_where(each => @mechanics[each] == slot.mechanic)
     steps.push(Step { task, mechanic })
   }
@@ -104,6 +121,7 @@ fn Bay.empty(car: Car, now: Elapsed) -> Bay {
   Bay {
     mechanics: [now; stop.max_mechanics],
     positions: [now; Position.all.size],
+    ends: [now; stop.max_jobs],
     stance,
     stance_since: since,
     stance_needed_until: since,
@@ -115,16 +133,18 @@ pub data Placement { mechanic: Size, start: Elapsed, end: Elapsed }
 
 pub fn Bay.place(edit self, problem: Problem, step: Step) -> Placement {
   task = problem.tasks[step.task]
-  var earliest = problem.now
+  var earliest = max(problem.now, task.not_before)
   if task.stance is some(needed) {
     @move_car(needed, problem.terms)
-    earliest = @stance_since
+    earliest = max(earliest, @stance_since)
   }
 
+  for earlier in task.follows { earliest = max(earliest, @ends[earlier]) }
   for position in task.positions { earliest = max(earliest, @positions[position]) }
   mechanic = step.mechanic else @first_to_start(task, earliest)
   start = max(earliest, @mechanics[mechanic])
   @occupy(task, mechanic, start + task.duration)
+  @ends[step.task] = start + task.duration
   Placement { mechanic, start, end: start + task.duration }
 }
 

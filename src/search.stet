@@ -63,10 +63,20 @@ fn Tally.rank_after(self, problem: Problem, steps: [Step]) -> Rank {
 
 fn weight(task: Task) -> Int { task.worth else (timing.max_span + 1) }
 
+// The first and last places that are after each step that the task follows, and before each that
+// follows it.
+fn Order.places_for(self, problem: Problem, task: Size) -> (Size, Size) {
+  followed = @steps.find_last_where(step => problem.tasks[task].follows.has(step.task))
+  follower = @steps.find_where(step => problem.tasks[step.task].follows.has(task))
+  (followed.map(at => at + 1) else 0, follower else @steps.size)
+}
+
 // Returns the order with one more step, in the place where it ranks best.
 fn Order.adding(self, problem: Problem, step: Step) -> Order {
+  (first, last) = @places_for(problem, step.task)
   var before = Tally(problem), best: (Rank, Size)? = none
-  for at in 0..=@steps.size {
+  for earlier in @steps[..first] { before.add(problem, earlier) }
+  for at in first..=last {
     var tally = copy before
     tally.add(problem, step)
     rank = tally.rank_after(problem, @steps[at..])
