@@ -62,3 +62,21 @@ pub fn random_stop(seed: u64, mechanics: Size, job_count: Size) -> Stop {
 
   stop
 }
+
+// The same, where a job names about `percent` in 100 of those that come before it in some order.
+pub fn linked_stop(seed: u64, mechanics: Size, job_count: Size, percent: Int) -> Stop {
+  var rng = random.new(seed), stop = random_stop(seed, mechanics, job_count)
+  var names = stop.jobs.keys()
+  rng.shuffle(edit names)
+  for at, name in names {
+    var details = copy stop.jobs[name].details
+    for earlier in names[..at] {
+      if rng.below(100) >= percent { continue }
+      if rng.chance(0.6) { details.needs.push(earlier) } else { details.after.push(earlier) }
+    }
+
+    stop.amend_job(name, details)
+  }
+
+  stop
+}

@@ -178,7 +178,7 @@ pub fn Plan.is_sound(self, stop: Stop) -> Bool {
   @has_required_jobs(stop)
     and @has_no_clashes(stop)
     and @moves_car_properly(stop)
-    and @slots.all(slot => @comes_in_turn(slot, stop))
+    and @slots.all(slot => @comes_in_turn(slot, stop) and @has_needs_of(slot, stop))
     and @slots.all(slot => stop.jobs.get(slot.job) is some(job) and @suits_job(slot, job, stop))
 }
 
@@ -223,6 +223,11 @@ fn clash(a: Slot, b: Slot, stop: Stop) -> Bool {
 fn Plan.comes_in_turn(self, slot: Slot, stop: Stop) -> Bool {
   followed = linked(stop.jobs, :follows, slot.job)
   @slots.all(other => not followed.has(other.job) or other.end <= slot.start)
+}
+
+fn Plan.has_needs_of(self, slot: Slot, stop: Stop) -> Bool {
+  linked(stop.jobs, :needs, slot.job)
+    .all(name => @has_job(name) or stop.jobs.get(name)?.progress == :done)
 }
 
 // The car begins as it is now, has time for each move, and ends on its wheels.

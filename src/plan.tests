@@ -121,3 +121,9 @@ test "a job can't start before the end of one that it follows, even through one 
   expect plan.is_sound(sample_stop_after("AMEND lamp 50s safety front either after=bleed"))
     == is_sound
 }
+
+test "a plan can't leave out a job that one of its jobs needs" {
+  (list, is_sound) = each(("after", true), ("needs", false))
+  stop = sample_stop_after("AMEND bleed 50s 20s front-left either skills=brakes {list}=wash")
+  expect sample_plan().is_sound(stop) == is_sound
+}

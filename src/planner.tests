@@ -1,4 +1,4 @@
-import ./helpers { crew_after, random_stop, send, stop_after }
+import ./helpers { crew_after, linked_stop, random_stop, send, stop_after }
 import ./jobs { Details }
 
 fn first_plan(stop: Stop) -> Plan { make_offer(stop, 0).plan }
@@ -67,9 +67,14 @@ fn least_cost(stop: Stop, booked: [Booking]) -> Int {
   for job, listed in stop.jobs {
     if booked.any(other => other.job == job) { continue }
     details = listed.details
+    if not details.needs.all(needed => booked.any(other => other.job == needed)) { continue }
+    if booked.any(other => comes_after(stop, other.job, job)) { continue }
+    followed =
+      booked.filter_map(other => if comes_after(stop, job, other.job) { other.end } else { none })
     for mechanic, member in stop.crew {
       if not details.skills.all(skill => member.skills.has(skill)) { continue }
       var start = if details.stance is :raised { stop.terms.jack } else { 0 }
+      for end in followed { start = max(start, end) }
       for other in booked {
         if details.stance is some(mine)
             and other.details.stance is some(theirs)
@@ -87,6 +92,12 @@ fn least_cost(stop: Stop, booked: [Booking]) -> Int {
   }
 
   least
+}
+
+fn comes_after(stop: Stop, job: Str, earlier: Str) -> Bool {
+  details = stop.jobs[job].details
+  details.needs.any(named => named == earlier or comes_after(stop, named, earlier))
+    or details.after.any(named => named == earlier or comes_after(stop, named, earlier))
 }
 
 fn cost_of_leaving(stop: Stop, booked: [Booking]) -> Int? {
@@ -112,6 +123,14 @@ test "on these small stops, the plan costs as little as the best that there is" 
   set_time_limit(120s)
   for seed in 0..60 {
     stop = random_stop(u64(seed), mechanics: 2 + seed % 2, job_count: 6)
+    expect cost(first_plan(stop), stop) == least_cost(stop, [])
+  }
+}
+
+test "it does so too when their jobs follow and need others" {
+  set_time_limit(120s)
+  for seed in 0..60 {
+    stop = linked_stop(u64(seed), mechanics: 2 + seed % 2, job_count: 6, percent: 30)
     expect cost(first_plan(stop), stop) == least_cost(stop, [])
   }
 }
@@ -231,4 +250,34 @@ test "the ten-job service keeps every order, drops nothing and is ready at 25:40
       expect slots[earlier].end <= slots[name].start
     }
   }
+}
+
+test "a job that's worth little stays if one that needs it pays for both" {
+  var stop = crew_after(["JOB guard 8m 1s under either"])
+  none_dropped = List<Text>()
+  for (line, drops, ready_at) in [
+    ("JOB shaft 9m 1m under either needs=guard", none_dropped, 17 * 60),
+    ("AMEND shaft 9m 15s under either needs=guard", ["shaft"], 8 * 60),
+    ("KEEP shaft", none_dropped, 17 * 60),
+    ("AMEND shaft 9m 15s under either after=guard", ["guard"], 9 * 60),
+  ] {
+    expect send(edit stop, line).starts_with("OK")
+    plan = first_plan(stop)
+    expect plan.drops(stop) == drops and plan.ready_at == ready_at
+  }
+}
+
+test "whatever a safety job needs is in every plan, however late that makes the car" {
+  var stop = crew_after([
+    "JOB guard 8m 1s under either",
+    "JOB shaft 9m 1s under either needs=guard",
+    "JOB oil 1m safety front either needs=shaft",
+  ])
+  expect first_plan(stop).drops(stop).is_empty() and first_plan(stop).ready_at == 18 * 60
+  for line in ["CHECKIN", "START guard", "ETA guard 30m"] {
+    expect send(edit stop, line).starts_with("OK")
+  }
+
+  offer = make_offer(stop, 0)
+  expect offer.plan.ready_at == 40 * 60 and offer.advice is none
 }

@@ -16,6 +16,7 @@ pub data Task {
   mechanics: List<Size>,     // Those who can do it, with the least skilled first.
   not_before: Elapsed = 0,   // When the jobs under way that it follows will have ended.
   follows: List<Size> = [],  // This includes the tasks that it follows through others.
+  needs: List<Size> = [],    // So does this, which has each after those that it follows.
 }
 
 // One place in an order. With no mechanic, the task goes to whoever can start it first.
@@ -65,10 +66,18 @@ fn link_tasks(edit tasks: List<Task>, stop: Stop, running: [Slot]) {
   for edit task in tasks {
     followed = linked(stop.jobs, :follows, task.name)
     task.follows = followed.filter_map(name => numbers.get(name))
+    task.needs = linked(stop.jobs, :needs, task.name).filter_map(name => numbers.get(name))
     for slot in running {
       if followed.has(slot.job) { task.not_before = max(task.not_before, slot.end) }
     }
   }
+
+  // A task follows more tasks than any that it follows does.
+  depths = tasks.map(task => task.follows.size)
+  for edit task in tasks { task.needs.sort_by(needed => depths[needed]) }
+
+  required = tasks.filter(task => task.worth is none).flat_map(task => task.needs)
+  for needed in required { tasks[needed].worth = none }
 }
 
 // The same problem, for a chief who won't drop anything.
@@ -81,7 +90,9 @@ pub fn Problem.steps_of(self, slots: [Slot]) -> List<Step> {
   var steps = List<Step>()
   for slot in slots {
     task = @tasks.find_where(each => each.name == slot.job) else continue
-    if steps.any(step => @tasks[step.task].follows.has(task)) { continue }
+    is_too_late = steps.any(step => @tasks[step.task].follows.has(task))
+    has_needs = @tasks[task].needs.all(needed => steps.any(step => step.task == needed))
+    if is_too_late or not has_needs { continue }
     mechanic = @tasks[task].mechanics.first_where(each => @mechanics[each] == slot.mechanic)
     steps.push(Step { task, mechanic })
   }

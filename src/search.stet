@@ -88,9 +88,18 @@ fn Order.adding(self, problem: Problem, step: Step) -> Order {
   Order { steps: @steps[..at] + [step] + @steps[at..], rank }
 }
 
-// Adds the step if it's required or forced, or if it pays for itself.
+// Adds the step and the tasks that it needs, if it's required or forced, or if they pay for
+// themselves. Otherwise the tasks that need it have to go too.
 fn Order.consider(edit self, problem: Problem, step: Step, is_forced: Bool = false) {
-  longer = @adding(problem, step)
+  if @has(step.task) { return }
+  var longer = copy self
+  for task in problem.tasks[step.task].needs {
+    if not longer.has(task) { longer = longer.adding(problem, Step { task }) }
+  }
+
+  longer = longer.adding(problem, step)
+  others = @steps.filter(other => not problem.tasks[other.task].needs.has(step.task))
+  if others.size < @steps.size { self = Order(problem, others) }
   if is_forced or problem.tasks[step.task].worth is none or longer.beats(self) { self = longer }
 }
 
@@ -98,7 +107,7 @@ fn Order.consider(edit self, problem: Problem, step: Step, is_forced: Bool = fal
 fn Order.fill(edit self, problem: Problem) {
   tasks = List.filled_by(problem.tasks.size, task => task)
   for task in tasks.sorted_by(each => -weight(problem.tasks[each])) {
-    if not @has(task) { @consider(problem, Step { task }) }
+    @consider(problem, Step { task })
   }
 }
 
