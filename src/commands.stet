@@ -110,6 +110,8 @@ fn start_due(edit stop: Stop, plan: Plan?, now: Moment) -> Text {
   stop.check_in_service()
   due = plan?.due_now(stop) else []
   if due.is_empty() { fail Refusal.nothing_due }
+  dropped = plan?.drops_on_start(stop) else []
+  for job in dropped { _ = stop.drop_job(job) }
   var started = List<Text>()
   spec is_safe = plan is some(offered) and offered.is_safe(stop)
   for at, slot in due {
@@ -129,7 +131,8 @@ fn start_due(edit stop: Stop, plan: Plan?, now: Moment) -> Text {
     started.push(start(edit stop, slot.job, slot.mechanic, now))
   }
 
-  started.join(", ")
+  summary = started.join(", ")
+  if dropped.is_empty() { summary } else { "{summary}. Dropped: {dropped.join(", ")}" }
 }
 
 // The job goes to its mechanic in the plan, if they're free. Otherwise it goes to the free one with

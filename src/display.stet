@@ -88,7 +88,9 @@ fn next_actions(stop: Stop, plan: Plan) -> Text? {
   if plan.ready_at == plan.made_at { return "CHECKOUT" }
   var actions = List<Text>()
   due = plan.due_now(stop).map(slot => slot.job)
-  if not due.is_empty() { actions.push("START ({due.join(", ")})") }
+  dropped = plan.drops_on_start(stop)
+  warning: Text = if dropped.is_empty() { "" } else { ", which drops {dropped.join(", ")}" }
+  if not due.is_empty() { actions.push("START ({due.join(", ")}){warning}") }
   if stop.car is :moving(to, _) { actions.push(to.name.upper_ascii()) }
   if plan.spells.get(1) is some(spell) and plan.spells[0].end == plan.made_at {
     actions.push(move_command(spell.stance))

@@ -59,6 +59,11 @@ pub fn Job.is_pending(self) -> Bool { @progress is :waiting | :kept }
 
 pub fn Job.is_running(self) -> Bool { @progress is :running(_, _) }
 
+pub fn Job.has_started(self) -> Bool { @progress is :running(_, _) | :done }
+
+// Whether the jobs that follow it are free to start.
+pub fn Job.is_settled(self) -> Bool { @progress is :done | :dropped }
+
 pub fn Job.is_worked_by(self, name: Str) -> Bool {
   @progress is :running(mechanic, _) and mechanic == name
 }

@@ -32,3 +32,8 @@ pub fn linked_where(
   found = linked(jobs, link, name)
   jobs.keys().filter(other => found.has(other) and test(jobs[other]))
 }
+
+// The jobs that this one still has to wait for.
+pub fn awaited(jobs: Map<Text, Job>, name: Str) -> List<Text> {
+  linked_where(jobs, :follows, name, other => not other.is_settled())
+}

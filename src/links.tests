@@ -112,3 +112,56 @@ test "a job comes back by itself, and only after those that it needs" {
   expect stop.job("shaft").progress == :dropped
   expect send(edit stop, "MAYBE shaft") == "OK shaft is up to the plan"
 }
+
+test "a job can't start until each that it follows is done or dropped, whatever else is in its way" {
+  var stop = crew_after([
+    "JOB damper 5m safety front either",
+    "JOB wash 5m 5s rear either",
+    "JOB pads 3m 20s rear either after=damper",
+    "JOB torque 2m safety front raised after=wash,pads",
+    "CHECKIN",
+    "START damper",
+    "START wash",
+  ])
+  expect_replies(edit stop, [
+    ("START torque", "ERR order: torque has to wait for damper, wash, pads"),
+    ("DROP pads", "OK pads is dropped"),
+    ("START pads", "ERR progress: pads is dropped"),
+    ("DONE wash", "OK wash is done"),
+    ("START torque", "ERR order: torque has to wait for damper"),
+    ("DONE damper", "OK damper is done"),
+    ("START torque", "ERR car: torque needs the car raised"),
+  ])
+}
+
+test "once a job has started, nothing can come back or be put ahead of it, even indirectly" {
+  var stop = crew_after([
+    "JOB disc 1m 5s front either",
+    "JOB pads 1m 5s front either after=disc",
+    "JOB torque 4m safety rear either after=pads",
+    "JOB wash 1m 5s cabin either",
+    "DROP disc",
+    "DROP pads",
+    "CHECKIN",
+    "START torque",
+  ])
+  expect send(edit stop, each("ETA torque 1m", "DONE torque")).starts_with("OK")
+  for (line, late) in [
+    ("MAYBE pads", "pads"),
+    ("KEEP disc", "disc"),
+    ("AMEND pads 1m safety front either", "pads"),
+    ("AMEND pads 1m 5s front either after=wash", "wash"),
+  ] {
+    expect send(edit stop, line)
+      == "ERR order: torque has started, so {late} can't come before it. List the work as a new job"
+  }
+
+  expect_replies(edit stop, [
+    (
+      "AMEND pads 1m safety front either needs=disc",
+      "ERR order: pads needs disc, which is dropped",
+    ),
+    ("AMEND pads 2m 5s front either", "OK pads is amended"),
+    ("MAYBE disc", "OK disc is up to the plan"),
+  ])
+}

@@ -191,6 +191,83 @@ test "a hand-over frees the first mechanic, revises the plan and survives a powe
   })
 }
 
+const two_mechanics: List<Str> = ["LIMIT 15m", "MECHANIC aino", "MECHANIC eero"]
+
+test "the order of jobs survives a power failure" {
+  with_server(() => {
+    send_all(
+      "chief",
+      two_mechanics + [
+        "JOB pads 6m 20s front raised",
+        "JOB bleed 4m safety cabin either after=pads",
+        "JOB torque 2m safety rear lowered after=pads",
+        "CHECKIN",
+        "RAISE",
+        "RAISED",
+        "START",
+      ],
+    )
+    expect exchange("chief", "ETA pads 8m").contains("* 08:00-12:00  bleed ")
+
+    power_loss()
+    start([])
+    expect send("later", "STATUS").contains(" 4m safety cabin either after=pads\n")
+    for job in ["bleed", "torque"] {
+      expect send("later", "START {job}") == "ERR order: {job} has to wait for pads"
+    }
+
+    send_all("later", ["DONE pads", "START bleed"])
+    expect send("later", "START torque").starts_with("ERR car")
+  })
+}
+
+fn list_pads_that_cost_too_much() {
+  send_all(
+    "chief",
+    two_mechanics + [
+      "JOB pads 14m 5s front either",
+      "JOB torque 4m safety rear either after=pads",
+      "JOB bed-in 1m 3s cabin either needs=pads",
+      "CHECKIN",
+    ],
+  )
+}
+
+test "the chief is warned of what a bare START drops, and can then only list that work anew" {
+  with_server(() => {
+    list_pads_that_cost_too_much()
+    expect send("chief", "PLAN").lines().last_items(6) == [
+      "  DROP pads, worth 5s",
+      "  DROP bed-in, worth 3s",
+      "  ready at 04:00, 11m to spare",
+      "  with no drops: ready at 18:00, 3m late, penalty 30s",
+      "  next: START (torque), which drops pads, bed-in",
+      "OK",
+    ]
+    expect send("chief", "START torque").starts_with("ERR order")
+    expect send("chief", "START").ends_with("starts torque. Dropped: pads, bed-in")
+
+    status = send("chief", "STATUS")
+    expect status.contains("job  pads    dropped ") and status.contains("job  bed-in  dropped ")
+    for line in ["MAYBE pads", "KEEP pads", "AMEND pads 14m safety front either"] {
+      expect send("chief", line).starts_with("ERR order")
+    }
+
+    send_all("chief", ["JOB pads-2 14m safety front either"])
+  })
+}
+
+test "when one console insists on a job as another types START, the job starts or it's too late" {
+  rival = each("KEEP pads", "KEEP bed-in", "JOB test 1m safety left either needs=bed-in")
+  with_server(() => {
+    list_pads_that_cost_too_much()
+    replies = simulate(only: [], () => tasks.map(["START", rival], line => send(line, line)))
+    was_saved = replies[0].ends_with("starts pads") and replies[1].starts_with("OK")
+    was_lost = replies[0].ends_with("Dropped: pads, bed-in") and replies[1].starts_with("ERR order")
+    expect was_saved or was_lost
+  })
+}
+
 // This runs many times, with a crash, a power loss or a bad disk at each step of the REMOVE.
 test "whatever fails, a part that was confirmed as off holds the car" {
   with_server(() => {

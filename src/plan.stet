@@ -1,7 +1,7 @@
 // What a plan is, and the check that each one has to pass before it's offered. The check shares no
 // code with the search that proposes plans. All times are on the stop's clock.
 import ./jobs { Job, Stance }
-import ./links { linked }
+import ./links { awaited, linked }
 import ./stop { has_skills, Stop }
 import ./timing { Elapsed }
 
@@ -62,6 +62,15 @@ pub fn Plan.due_now(self, stop: Stop) -> List<Slot> {
   }
 
   @slots.filter(slot => slot.start == @made_at and stop.jobs[slot.job].is_pending())
+}
+
+// Starting what's due makes it too late for the jobs that it follows and the plan leaves out. These
+// are those jobs and their dependents, in the order that they were listed.
+pub fn Plan.drops_on_start(self, stop: Stop) -> List<Text> {
+  skipped = @due_now(stop).flat_map(slot => awaited(stop.jobs, slot.job))
+  @drops(stop).filter(
+    name => skipped.has(name) or linked(stop.jobs, :needs, name).any(other => skipped.has(other))
+  )
 }
 
 fn Plan.has_job(self, name: Str) -> Bool { @slots.any(slot => slot.job == name) }

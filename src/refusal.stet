@@ -17,6 +17,8 @@ pub type Refusal =
   | safety(job: Text)
   | needed(job: Text, safety_jobs: List<Text>)
   | needs_dropped(job: Text, dropped: List<Text>)
+  | too_early(job: Text, awaited: List<Text>)
+  | too_late(jobs: List<Text>, follower: Text)
   | not_checked_in
   | checked_in
   | not_checked_out
@@ -55,6 +57,8 @@ pub fn Refusal.reply(self) -> Text {
       "ERR safety: {job} is needed by {others.join(", ")}, which are safety jobs"
     :needs_dropped(job, [other]) => "ERR order: {job} needs {other}, which is dropped"
     :needs_dropped(job, others) => "ERR order: {job} needs {others.join(", ")}, which are dropped"
+    :too_early(job, awaited) => "ERR order: {job} has to wait for {awaited.join(", ")}"
+    :too_late(jobs, follower) => "ERR order: {follower} has started, so {jobs.join(", ")} can't come before it. List the work as a new job"
     :not_checked_in => "ERR phase: the car hasn't checked in"
     :checked_in => "ERR phase: the car has already checked in"
     :not_checked_out => "ERR phase: the car hasn't checked out"

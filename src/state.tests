@@ -1,7 +1,7 @@
 // These tests play whole stops, with a plan made after each command.
 import random
 import ./display
-import ./helpers { arrival, random_stop, stop_after }
+import ./helpers { arrival, crew_after, random_stop, stop_after }
 import ./plan { Plan }
 import ./timing { span_text }
 
@@ -29,6 +29,27 @@ test "START starts what the plan has next, with the plan's mechanics" {
   expect state.send("START pads") == "OK eero starts pads"
   expect state.send("START") == "OK aino starts gearbox"
   expect state.send("START") == "ERR plan: the plan has no job to start now"
+}
+
+test "a bare START drops only what it's then too late for, and what needs that" {
+  var state = State {
+    stop: crew_after([
+      "JOB bed-in 1m 3s cabin either",
+      "JOB disc 20m 1s left either",
+      "JOB pads 14m 5s front either after=disc",
+      "JOB wash 20m 1s right either after=pads",
+      "JOB torque 4m safety rear either after=pads",
+      "JOB sump 4m safety under raised",
+      "AMEND bed-in 1m 3s cabin either needs=pads",
+    ]),
+  }
+
+  expect state.send("CHECKIN").starts_with("OK")
+  expect state.lines_starting("next:")
+    == ["next: START (torque), which drops bed-in, disc, pads and RAISE"]
+  expect state.send("START").ends_with(" starts torque. Dropped: bed-in, disc, pads")
+  expect state.stop.jobs_where(job => job.progress is :dropped) == ["bed-in", "disc", "pads"]
+  expect state.plan().drops(state.stop) == ["wash"]
 }
 
 // Plays a crew that does as the plans say, and takes up to `max_overrun` longer over each job.

@@ -3,7 +3,7 @@ part allowed
 
 import bytes { Bytes }
 import ./jobs { Car, Details, Job, Mechanic, Stance }
-import ./links { linked, linked_where }
+import ./links { awaited, linked, linked_where }
 import ./refusal { Refusal }
 import ./timing { Elapsed, Span, Terms }
 
@@ -324,7 +324,17 @@ fn Stop.set_job(edit self, name: Str, take job: Job) {
     if not dropped.is_empty() { fail Refusal.needs_dropped(name, dropped) }
   }
 
+  check_started_in_turn(jobs)
   @jobs = jobs
+}
+
+// A job that has started can follow another through a dropped one, so each of them is looked at.
+fn check_started_in_turn(jobs: Map<Text, Job>) {
+  for name, job in jobs {
+    if not job.has_started() { continue }
+    late = awaited(jobs, name)
+    if not late.is_empty() { fail Refusal.too_late(late, name) }
+  }
 }
 
 // The waiting jobs that need this one, in the order that they were listed.
@@ -391,6 +401,8 @@ pub fn Stop.check_ready(self, name: Str) {
   @check_in_service()
   job = @unstarted_job(name)
   if job.progress is :dropped { fail Refusal.progress(name, "dropped") }
+  earlier = awaited(@jobs, name)
+  if not earlier.is_empty() { fail Refusal.too_early(name, earlier) }
   if job.details.stance is some(needed) and @car != :standing(needed) {
     fail Refusal.wrong_stance(name, needed)
   }
