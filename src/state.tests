@@ -1,7 +1,7 @@
 // These tests play whole stops, with a plan made after each command.
 import random
 import ./display
-import ./helpers { arrival, crew_after, random_stop, stop_after }
+import ./helpers { arrival, crew_after, linked_stop, stop_after }
 import ./plan { Plan }
 import ./timing { span_text }
 
@@ -92,16 +92,21 @@ fn cost_of(drops: [Text], stop: Stop, leaving_at: Int) -> Int {
 }
 
 test "a crew that follows the plans always gets the car out, however its jobs overrun" {
+  percent = each(0, 25)
   for seed in 0..20 {
-    var state = State { stop: random_stop(u64(seed), mechanics: 3, job_count: 8) }
+    var state = State { stop: linked_stop(u64(seed), mechanics: 3, job_count: 8, percent) }
     expect state.send("CHECKIN").starts_with("OK")
     _ = follow_plans(edit state, max_overrun: 200)
   }
 }
 
 test "with no overruns, a stop costs no more than its first plan said" {
+  percent = each(0, 25)
   for seed in 0..20 {
-    var state = State { stop: random_stop(u64(seed), mechanics: 1 + seed % 3, job_count: 7) }
+    var state = State {
+      stop: linked_stop(u64(seed), mechanics: 1 + seed % 3, job_count: 7, percent),
+    }
+
     expect state.send("CHECKIN").starts_with("OK")
     promised = cost_of(state.plan().drops(state.stop), state.stop, state.plan().ready_at)
     expect follow_plans(edit state, max_overrun: 0) <= promised
@@ -115,6 +120,9 @@ type Bystander {
   working: Map<Text, Text> = Map(),       // Each job's mechanic.
   off: Set<(Text, Text)> = Set(),         // Jobs and parts.
   unsafe: Set<Text> = Set(),
+  done: Set<Text> = Set(),
+  dropped: Set<Text> = Set(),
+  warned_of: Text = "",                // What the last plan said that a bare START drops.
   has_gears: Map<Text, Bool> = Map(),  // Whether each mechanic has the one skill.
   terms: Map<Text, Int> = Map.of_pairs([("limit", 1_800), ("penalty", 10), ("jack", 20)]),
   checked_in: Int? = none,
@@ -129,11 +137,20 @@ fn Bystander.see(edit self, line: Str, reply: Str, at: Int) {
     ["checkin"] => @checked_in = at
     ["job" | "amend", job, _, worth, ..] => {
       @listed[job] = copy words[2..]
-      if worth == "safety" { @unsafe.add(job) }
+      if worth == "safety" {
+        @unsafe.add(job)
+        @dropped.swap_remove(job)
+      }
     }
-    ["start", ..] => for each in reply.trim_prefix("OK ").split(',') {
-      [mechanic, "starts", job] = each.words().list() else panic("an odd reply to START")
-      @see_start(job, mechanic)
+    ["keep" | "maybe", job] => _ = @dropped.swap_remove(job)
+    ["start", ..] => {
+      (started, dropped) = reply.trim_prefix("OK ").cut_text(". Dropped: ")
+      expect (dropped else "") == if line == "start" { @warned_of } else { "" }
+      @dropped.extend(names_in(dropped else ""))
+      for each in started.split(',') {
+        [mechanic, "starts", job] = each.words().list() else panic("an odd reply to START")
+        @see_start(job, mechanic)
+      }
     }
     ["hand", job, mechanic] => {
       expect reply == "OK {mechanic} takes over {job} from {@working[job]}"
@@ -145,16 +162,26 @@ fn Bystander.see(edit self, line: Str, reply: Str, at: Int) {
     ["done", job] => {
       @working.swap_remove(job)
       @unsafe.swap_remove(job)
+      @done.add(job)
     }
     ["drop", job] => {
       expect not @unsafe.has(job)
       @working.swap_remove(job)
+      @dropped.add(job)
+      for other in names_in(reply.cut_text("and with it ").1 else "") {
+        expect @reaches(other, job, "needs") and @dropped.add(other)
+      }
     }
     ["raise" | "lower" | "raised" | "lowered"] => @car = line
     ["checkout"] => {
       expect @off.is_empty() and @unsafe.is_empty() and @working.is_empty() and @car == "lowered"
       expect penalty_in(reply) == @penalty(@gone(at))
       @checked_in = none
+    }
+    ["next"] => {
+      @listed.clear()
+      @done.clear()
+      @dropped.clear()
     }
     else => {}
   }
@@ -163,7 +190,34 @@ fn Bystander.see(edit self, line: Str, reply: Str, at: Int) {
     expect @listed[job][3] == "either" or @listed[job][3] == @car
     expect @is_able(mechanic, job)
   }
+
+  @check_order()
 }
+
+fn Bystander.check_order(self) {
+  for job, _ in @listed {
+    has_started = @working.has(job) or @done.has(job)
+    expect not (@unsafe.has(job) and @dropped.has(job))
+    for other, _ in @listed {
+      if has_started and @reaches(job, other, "needs after") {
+        expect @done.has(other) or @dropped.has(other)
+      }
+
+      if @reaches(job, other, "needs") { expect @dropped.has(job) or not @dropped.has(other) }
+    }
+  }
+}
+
+// Whether these lists lead from the job to the other, directly or not.
+fn Bystander.reaches(self, job: Str, other: Str, lists: Str) -> Bool {
+  @listed[job].any(word => match word.cut('=') {
+    (list, some(names)) if lists.words().has(list) =>
+      names_in(names).any(named => named == other or @reaches(named, other, lists))
+    else => false
+  })
+}
+
+fn names_in(list: Str) -> List<Text> { list.replace(",", " ").words().map(name => Text(name)) }
 
 fn Bystander.is_able(self, mechanic: Str, job: Str) -> Bool {
   @has_gears.get(mechanic) is some(has_gears)
@@ -204,9 +258,10 @@ fn penalty_in(line: Str) -> Int {
 data Row { start: Int, end: Int, job: Text, mechanic: Text }
 
 // Holds a printed plan to the rules, taking the car's moves from its RAISE and LOWER lines.
-fn Bystander.read_plan(self, lines: [Text]) {
+fn Bystander.read_plan(edit self, lines: [Text]) {
   var rows = List<Row>(), car = @car, since = 0
   expect penalty_in(lines[0]) == @penalty(clock_in(lines[0].words().first() else ""))
+  @warned_of = ""
   for line in lines[1..] {
     match line.words().list() {
       ["ready", "at", time, ..] => {
@@ -216,12 +271,15 @@ fn Bystander.read_plan(self, lines: [Text]) {
       }
       ["with", "no", "drops:", "ready", "at", time, ..] =>
         expect penalty_in(line) == @penalty(clock_in(time))
-      ["if", "you", "DROP", job, "now:", "ready", "at", time, ..] => {
+      ["if", "you", "DROP", job, ..] => {
         expect @working.has(job) and not @unsafe.has(job)
+        expect @unsafe.all(other => not @reaches(other, job, "needs"))
+        time = (line.cut_text(": ready at ").1 else "").cut(',').0
         expect penalty_in(line) == @penalty(clock_in(time))
       }
       ["DROP", job, ..] => expect not @unsafe.has(job.trim_suffix(","))
-      ["off" | "next:", ..] => {}
+      ["off", ..] => {}
+      ["next:", ..] => @warned_of = (line.cut_text("which drops ").1 else "").cut_text(" and ").0
       [period, "RAISE" | "LOWER"] => {
         (start, end) = period_in(period)
         expect rows.all(row => row.end <= start or @listed[row.job][3] == "either")
@@ -250,6 +308,17 @@ fn Bystander.read_plan(self, lines: [Text]) {
   }
 
   for job in @unsafe.keys() + @working.keys() { expect rows.any(row => row.job == job) }
+  for row in rows {
+    for other in rows {
+      if @reaches(row.job, other.job, "needs after") { expect other.end <= row.start }
+    }
+
+    for job, _ in @listed {
+      if @reaches(row.job, job, "needs") {
+        expect @done.has(job) or rows.any(other => other.job == job)
+      }
+    }
+  }
 }
 
 fn period_in(word: Str) -> (Int, Int) {
@@ -270,7 +339,7 @@ fn pick(edit rng: random.Rng, choices: Str) -> Text {
   rng.choice(choices.split('|').list()) else panic("there's always a choice")
 }
 
-fn random_line(edit rng: random.Rng) -> Text {
+fn random_line(edit rng: random.Rng, has_lists: Bool) -> Text {
   job = pick(edit rng, "a|b|c")
   time = pick(edit rng, "1s|45s|4m|1440m")
   match rng.below(11) {
@@ -280,6 +349,11 @@ fn random_line(edit rng: random.Rng) -> Text {
         "safety|1s|1m", "front|rear", "raised|lowered|either", "|skills=gears", "|parts=wheel",
       ] {
         line.add(" {pick(edit rng, choices)}")
+      }
+
+      if has_lists {
+        line.add(pick(edit rng, "|| needs=a| needs=b| needs=c"))
+        line.add(pick(edit rng, "|| after=a| after=b| after=c| after=a,b"))
       }
 
       line
@@ -295,9 +369,10 @@ fn random_line(edit rng: random.Rng) -> Text {
 }
 
 test "whatever is typed, and however the clock jumps, a bystander sees no rule broken" (seed: u64) {
+  has_lists = each(false, true)
   var rng = random.new(seed), state = State.new(), bystander = Bystander {}, at = 0
   for _ in 0..300 {
-    line = random_line(edit rng)
+    line = random_line(edit rng, has_lists)
     at += rng.between(-20, 60)
     reply = state.send(line, at)
     if reply.starts_with("OK") { bystander.see(line, reply, at) }
@@ -317,9 +392,10 @@ fn State.whole_plan(self) -> Plan { @offer?.without_drops else @plan() }
 
 // The countdown revises a plan only when it's stale, so this is what a silent chief is left to see.
 test "however time passes, the plan on show costs what PLAN would say now" (seed: u64) {
+  has_lists = each(false, true)
   var rng = random.new(seed), state = State.new(), at = 0
   for _ in 0..300 {
-    _ = state.send(random_line(edit rng), at)
+    _ = state.send(random_line(edit rng, has_lists), at)
     at += rng.between(-20, 60)
     if state.stop.phase is not :in_service(_) { continue }
 
@@ -345,12 +421,14 @@ fn State.advice_by_trial(self) -> List<Text> {
     var trial = copy self
     for part in job.parts_off { expect trial.send("FIT {name} {part}", at).starts_with("OK") }
     trial.offer = @offer  // The search would otherwise have had an extra turn at each FIT.
-    if trial.send("DROP {name}", at).starts_with("ERR safety") { continue }
+    reply = trial.send("DROP {name}", at)
+    if reply.starts_with("ERR safety") { continue }
 
-    saving = @cost(@plan()) - trial.cost(trial.plan()) - cost_of([name], @stop, 0)
+    lost = @stop.jobs.keys().filter(each => trial.stop.jobs[each] != @stop.jobs[each])
+    saving = @cost(@plan()) - trial.cost(trial.plan()) - cost_of(lost, @stop, 0)
     if saving <= largest { continue }
-    var line =
-      "if you DROP {name} now: {trial.lines_starting("ready at")[0]}, saves {span_text(saving)}"
+    var line = "if you DROP {name} now{reply.trim_prefix("OK {name} is dropped")}"
+    line.add(": {trial.lines_starting("ready at")[0]}, saves {span_text(saving)}")
     if not job.parts_off.is_empty() {
       line.add(", less the time to refit {job.parts_off.join(", ")}")
     }
@@ -368,7 +446,7 @@ test "whichever jobs run long, the chief is told of the DROP that saves most, an
   set_time_limit(120s)
   var rng = random.new(seed), at = 0
   var state = State {
-    stop: random_stop(seed, mechanics: rng.between(1, 4), job_count: rng.between(1, 8)),
+    stop: linked_stop(seed, rng.between(1, 4), job_count: rng.between(1, 8), percent: each(0, 25)),
   }
 
   expect state.send("CHECKIN").starts_with("OK")
@@ -431,4 +509,33 @@ test "the store refuses a change in which the car jumps" {
   expect is_saved("CHECKIN; RAISE", each("CHECKIN; RAISE; RAISED", "CHECKIN; RAISE; LOWER"))
   expect not is_saved("CHECKIN", "CHECKIN; RAISE; RAISED")
   expect not is_saved("CHECKIN; RAISE", "CHECKIN")
+}
+
+test "however a stop's jobs are linked, dropped and brought back, a bystander sees them in order" (
+  seed: u64,
+) {
+  var rng = random.new(seed), state = State.new(), bystander = Bystander {}
+  var lines: List<Text> = ["mechanic aino", "mechanic eero", "limit 5m", "checkin"]
+  names = "a|b|c|d|e"
+  for turn in 0..60 {
+    job = pick(edit rng, names)
+    details = "{job} {pick(edit rng, "1m|4m")} {pick(edit rng, "safety|1s|1s|5s|1m")} {pick(edit rng, "front|rear")} either"
+    lists = pick(edit rng, "|needs={pick(edit rng, names)} ")
+      + pick(edit rng, "|after={pick(edit rng, names)}")
+    lines.push(match rng.below(if turn < 20 { 1 } else { 4 }) {
+      0 => "{pick(edit rng, "job|amend")} {details} {lists}"
+      1 => pick(edit rng, "start|start {job}|eta {job} 20m")
+      else => "{pick(edit rng, "done|done|drop|keep|maybe")} {job}"
+    })
+  }
+
+  for line in lines {
+    reply = state.send(line)
+    if not reply.starts_with("OK") { continue }
+    bystander.see(line, reply, 0)
+    expect Set.of(state.stop.jobs_where(job => job.progress is :dropped)) == bystander.dropped
+    if bystander.checked_in is not none {
+      bystander.read_plan(display.news(state.stop, state.offer))
+    }
+  }
 }
