@@ -29,17 +29,28 @@ fn wait_for(console: net.Conn, wanted: Str) {
 }
 
 // Lists as many mechanics as there's room for, and jobs whose lines are nearly full.
-fn list_large_stop(chief: net.Conn, job_count: Size) {
+fn list_large_stop(chief: net.Conn, job_count: Size, has_lists: Bool = false) {
   names = List.filled_by(14, i => "{"x".repeat(30)}{i}").join(",")
   positions = ["front", "rear", "left", "right", "under", "cabin", "front-left", "rear-right"]
   for i in 0..20 { _ = ask(chief, "MECHANIC m{i} {names}") }
   for i in 0..job_count {
     importance: Text = if i % 10 == 0 { "safety" } else { "{1 + i * 7 % 40}s" }
     stance = ["raised", "lowered", "either"][i % 3]
+    lists = if has_lists { lists_for(i) } else { "" }
     _ = ask(
       chief,
-      "JOB j{i} {60 + i * 37 % 400}s {importance} {positions[i % 8]} {stance} skills={names} parts={names}",
+      "JOB j{i} {60 + i * 37 % 400}s {importance} {positions[i % 8]} {stance} skills={names} parts={names} {lists}",
     )
+  }
+}
+
+// This gives 90 jobs 200 names, in layers that each follow the one before.
+fn lists_for(job: Int) -> Text {
+  match job {
+    10..=39 => "needs=j{job % 10} after=j{(job + 3) % 10}"
+    40..=79 => "needs=j{job % 30 + 10} after=j{(job + 7) % 30 + 10},j{job % 10}"
+    80..=89 => "needs=j{job - 40},j{job - 29}"
+    else => ""
   }
 }
 
@@ -58,24 +69,27 @@ fn run_largest_stop(port: net.Port) {
   check_plan_time(chief, "with no drops")
 }
 
-fn check_plan_time(chief: net.Conn, wanted: Str) {
+fn check_plan_time(chief: net.Conn, wanted: Str, limit: Duration = 5s) {
   began = Clock.monotonic()
   if not ask(chief, "PLAN").contains(wanted) { panic("the plan doesn't say \"{wanted}\"") }
   elapsed = Clock.monotonic() - began
   Console.print("the plan that says \"{wanted}\" took {elapsed}")
-  if elapsed > 5s { panic("that's too slow for a service stop") }
+  if elapsed > limit { panic("that's too slow for a service stop") }
 }
 
 // Planning is slowest when the car will be late, and each position has a job under way to weigh.
-fn run_busiest_stop(port: net.Port) {
+fn run_busiest_stop(port: net.Port, has_lists: Bool) {
   chief = net.connect("127.0.0.1", port)
   _ = ask(chief, "QUIET")
-  list_large_stop(chief, job_count: 90)
+  list_large_stop(chief, job_count: 90, has_lists)
   for name in all_positions.words() { _ = ask(chief, "JOB {name} 10m 1s {name} either") }
   for line in ["LIMIT 1440m", "CHECKIN"] { _ = ask(chief, line) }
   for name in all_positions.words() { _ = ask(chief, "START {name}") }
-  for line in ["ETA cabin 60m", "LIMIT 30m"] { _ = ask(chief, line) }
-  check_plan_time(chief, "if you DROP cabin")
+  for line in ["ETA cabin {if has_lists { 120 } else { 60 }}m", "LIMIT 30m"] {
+    _ = ask(chief, line)
+  }
+
+  check_plan_time(chief, "if you DROP cabin", limit: if has_lists { 2s } else { 5s })
 }
 
 // The longest replies come when a job is under way at every position, each with as many parts off
@@ -120,6 +134,7 @@ fn with_server<E>(folder: Str, scenario: fn(net.Port) fails E) {
 
 fn main() {
   with_server("largest", port => run_largest_stop(port))
-  with_server("busiest", port => run_busiest_stop(port))
+  with_server("busiest", port => run_busiest_stop(port, has_lists: false))
+  with_server("linked", port => run_busiest_stop(port, has_lists: true))
   with_server("stripped", port => run_stripped_car(port))
 }
