@@ -36,9 +36,23 @@ pub spec fn Stop.may_list(self, name: Str, details: Details) -> Bool {
     and not @jobs.has(name)
     and @jobs.size < 100
     and @has_mechanic_for(details)
+    and @may_order(name, Job { details })
 }
 
 pub spec fn Stop.may_amend(self, name: Str, details: Details) -> Bool {
+  @may_revise(name, details) and match (@jobs[name].progress, details.importance) {
+    (:dropped, :safety) => @may_order(name, Job { details })
+    (progress, _) => @may_order(name, Job { details, progress })
+  }
+}
+
+pub spec fn Stop.may_queue(self, name: Str, is_kept: Bool) -> Bool {
+  @jobs.get(name) is some(job)
+    and @may_revise(name, job.details)
+    and @may_order(name, Job { ..job, progress: if is_kept { :kept } else { :waiting } })
+}
+
+spec fn Stop.may_revise(self, name: Str, details: Details) -> Bool {
   @phase is not :checked_out(_)
     and @jobs.get(name) is some(job)
     and job.progress is :waiting | :kept | :dropped
@@ -46,8 +60,42 @@ pub spec fn Stop.may_amend(self, name: Str, details: Details) -> Bool {
     and @has_mechanic_for(details)
 }
 
-// The job is waiting, the car stands as it needs to, and its positions are free.
+// The job names only listed jobs. With it in the list, it doesn't follow itself, it needs nothing
+// that's dropped unless it's dropped too, and no job has started out of turn.
+spec fn Stop.may_order(self, name: Str, job: Job) -> Bool {
+  every other in job.details.needs { @jobs.has(other) }
+    and every other in job.details.after { @jobs.has(other) }
+    and every jobs: Map<Text, Job> {
+      if @would_have(jobs, name, job) { has_place(jobs, name, job) and is_in_order(jobs) }
+    }
+}
+
+spec fn Stop.would_have(self, jobs: Map<Text, Job>, name: Str, job: Job) -> Bool {
+  every other: Text {
+    jobs.get(other) == if other == name { job } else { @jobs.get(other) }
+  }
+}
+
+spec fn has_place(jobs: Map<Text, Job>, name: Str, job: Job) -> Bool {
+  not is_linked(jobs, :follows, name, name)
+    and (job.progress is :dropped or every other, needed in jobs {
+      if is_linked(jobs, :needs, name, other) { needed.progress is not :dropped }
+    })
+}
+
+// While a job is under way or done, each job that it follows is done or dropped.
+pub spec fn is_in_order(jobs: Map<Text, Job>) -> Bool {
+  every name, job in jobs {
+    if job.progress is :running(_, _) | :done { has_its_turn(jobs, name) }
+  }
+}
+
 pub spec fn Stop.is_ready_for(self, name: Str) -> Bool {
+  @has_room_for(name) and has_its_turn(@jobs, name)
+}
+
+// The job is waiting, the car stands as it needs to, and its positions are free.
+pub spec fn Stop.has_room_for(self, name: Str) -> Bool {
   @phase is :in_service(_)
     and @jobs.get(name) is some(job)
     and job.progress is :waiting | :kept
@@ -102,6 +150,32 @@ pub spec fn Stop.may_drop(self, name: Str) -> Bool {
     and job.details.importance is not :safety
     and job.progress is not :done
     and job.parts_off.is_empty()
+    and not @is_needed_for_safety(name)
+}
+
+pub spec fn Stop.is_needed_for_safety(self, name: Str) -> Bool {
+  any other, job in @jobs {
+    job.details.importance is :safety and is_linked(@jobs, :needs, other, name)
+  }
+}
+
+// The job is waiting or kept, and needs the one that's to be dropped.
+pub spec fn Stop.goes_with(self, name: Str, dropped: Str) -> Bool {
+  @jobs.get(name) is some(job)
+    and job.progress is :waiting | :kept
+    and is_linked(@jobs, :needs, name, dropped)
+}
+
+// These are the stop's jobs with that one dropped, and those that go with it, and no others.
+pub spec fn Stop.is_dropped_in(self, dropped: Str, jobs: Map<Text, Job>) -> Bool {
+  every name, _ in jobs { @jobs.has(name) } and every name, was in @jobs {
+    jobs.get(name)
+      == if name == dropped or @goes_with(name, dropped) {
+        Job { details: was.details, progress: :dropped }
+      } else {
+        was
+      }
+  }
 }
 
 // The car isn't there or on its way already, and no job under way needs it to stand still.

@@ -1,8 +1,9 @@
 // What each command has to come to, for the claims on carrying it out. These only read a stop.
 import ./jobs { Job }
+import ./links { is_linked }
 import ./plan { Plan, Slot }
 import ./protocol { Command }
-import ./stop { Stop }
+import ./stop { is_in_order, Stop }
 import ./timing { Terms }
 
 // Whether the command has to be accepted or refused. It's none for a bare START, which depends on
@@ -13,7 +14,8 @@ pub spec fn verdict(stop: Stop, command: Command) -> Bool? {
     :dismiss(name) => stop.may_dismiss(name)
     :add_job(job, details) => stop.may_list(job, details)
     :amend_job(job, details) => stop.may_amend(job, details)
-    :keep(job) | :maybe(job) => stop.jobs.has(job) and stop.may_amend(job, stop.jobs[job].details)
+    :keep(job) => stop.may_queue(job, is_kept: true)
+    :maybe(job) => stop.may_queue(job, is_kept: false)
     :drop(job) => stop.may_drop(job)
     :set_limit(_) | :set_penalty(_) | :set_jack(_) => stop.phase is not :checked_out(_)
     :check_in => stop.phase is :expected
@@ -38,14 +40,18 @@ pub spec fn has_work_due(stop: Stop, plan: Plan) -> Bool {
 }
 
 // It then starts each such job, with the plan's mechanic, and none that the plan drops or has
-// later.
+// later. It drops the jobs that it passes over, and no others.
 pub spec fn was_followed(before: Stop, plan: Plan, after: Stop) -> Bool {
   every slot in plan.slots {
     if is_due(before, plan, slot) { after.has_at_work(slot.job, slot.mechanic) }
   }
     and every name, job in after.jobs {
-      before.jobs.get(name) == job
-        or any slot in plan.slots { slot.job == name and is_due(before, plan, slot) }
+      if is_passed_over(before, plan, name) {
+        job.progress is :dropped
+      } else {
+        before.jobs.get(name) == job
+          or any slot in plan.slots { slot.job == name and is_due(before, plan, slot) }
+      }
     }
 }
 
@@ -53,6 +59,20 @@ pub spec fn is_due(stop: Stop, plan: Plan, slot: Slot) -> Bool {
   slot.start == plan.made_at
     and stop.jobs.get(slot.job) is some(job)
     and job.progress is :waiting | :kept
+}
+
+// The job has yet to start, though one that follows it is due.
+pub spec fn is_skipped(stop: Stop, plan: Plan, name: Str) -> Bool {
+  stop.jobs.get(name) is some(job) and job.progress is :waiting | :kept and any slot in plan.slots {
+    is_due(stop, plan, slot) and is_linked(stop.jobs, :follows, slot.job, name)
+  }
+}
+
+// It's skipped, or it needs one that is.
+pub spec fn is_passed_over(stop: Stop, plan: Plan, name: Str) -> Bool {
+  is_skipped(stop, plan, name) or any other, _ in stop.jobs {
+    is_skipped(stop, plan, other) and stop.goes_with(name, other)
+  }
 }
 
 // A command that was accepted did what it says, and nothing happened that wasn't reported.
@@ -122,10 +142,10 @@ spec fn was_recorded(command: Command, at: Int, after: Stop) -> Bool {
 }
 
 // No job leaves the list, and one joins it only by JOB. A job changes only by a command that names
-// it, or by a bare START.
+// it, by the DROP of one that it needs, or by a bare START.
 spec fn jobs_obey(before: Stop, command: Command, at: Int, after: Stop) -> Bool {
   every name, was in before.jobs {
-    after.jobs.get(name) is some(job) and job_obeys(name, was, command, at, job)
+    after.jobs.get(name) is some(job) and job_obeys(before, name, was, command, at, job)
   }
     and every name, job in after.jobs {
       before.jobs.has(name)
@@ -133,7 +153,7 @@ spec fn jobs_obey(before: Stop, command: Command, at: Int, after: Stop) -> Bool 
     }
 }
 
-spec fn job_obeys(name: Str, was: Job, command: Command, at: Int, job: Job) -> Bool {
+spec fn job_obeys(before: Stop, name: Str, was: Job, command: Command, at: Int, job: Job) -> Bool {
   match command {
     :amend_job(named, _) if named == name =>
       job.parts_off == was.parts_off and keeps_choice(was, job)
@@ -148,7 +168,8 @@ spec fn job_obeys(name: Str, was: Job, command: Command, at: Int, job: Job) -> B
     :fit(named, parts) if named == name => job == Job { ..was, parts_off: job.parts_off }
       and every part in was.parts_off { parts.has(part) or job.parts_off.has(part) }
     :start(named) if named == name => was_started(was, at, job)
-    :start_due => job == was or was_started(was, at, job)
+    :drop(named) if before.goes_with(name, named) => was_dropped(was, job)
+    :start_due => job == was or was_started(was, at, job) or was_dropped(was, job)
     else => job == was
   }
 }
@@ -172,10 +193,38 @@ spec fn has_same_due_time(was: Job, job: Job) -> Bool {
   was.progress is :running(_, before) and job.progress is :running(_, after) and before == after
 }
 
+spec fn was_dropped(was: Job, job: Job) -> Bool {
+  was.progress is :waiting | :kept and job == Job { ..was, progress: :dropped }
+}
+
 spec fn was_started(was: Job, at: Int, job: Job) -> Bool {
   was.progress is :waiting | :kept
     and job.progress is :running(_, due)
     and due == at + was.details.duration
     and job.details == was.details
     and job.parts_off == job.details.parts
+}
+
+// ## The two halves of a bare START
+
+pub spec fn has_only_dropped(before: Stop, after: Stop) -> Bool {
+  keeps_the_rest(before, after) and every name, was in before.jobs {
+    after.jobs.get(name) is some(job) and (job == was or was_dropped(was, job))
+  }
+}
+
+pub spec fn has_only_started(before: Stop, now: Moment, after: Stop) -> Bool {
+  keeps_the_rest(before, after) and every name, was in before.jobs {
+    after.jobs.get(name) is some(job) and (job == was or was_started(was, before.clock(now), job))
+  }
+}
+
+spec fn keeps_the_rest(before: Stop, after: Stop) -> Bool {
+  after.phase == before.phase
+    and after.terms == before.terms
+    and after.car == before.car
+    and identical(after.crew, before.crew)
+    and every name, _ in after.jobs { before.jobs.has(name) }
+    and if before.is_staffed() { after.is_staffed() }
+    and if is_in_order(before.jobs) { is_in_order(after.jobs) }
 }

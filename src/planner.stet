@@ -2,7 +2,7 @@
 import ./plan { Plan, Slot }
 import ./schedule { Problem }
 import ./search { Order }
-import ./stop { Stop }
+import ./stop { needs_are_met, Stop }
 import ./timing { Elapsed }
 
 // If the plan drops anything, `without_drops` is what the chief would get by refusing to.
@@ -11,11 +11,13 @@ pub data Offer { plan: Plan, without_drops: Plan?, advice: Advice? = none }
 // What the chief would save by dropping a job that's under way, and the plan that they'd then get.
 pub data Advice { job: Text, plan: Plan, saving: Int }
 
-// It names a job that's under way and isn't a safety job, and dropping that would save something.
+// It names a job that's under way, and neither is a safety job nor is needed by one. Dropping that
+// would save something.
 pub spec fn Advice.is_safe(self, stop: Stop) -> Bool {
   stop.jobs.get(@job) is some(job)
     and job.progress is :running(_, _)
     and job.details.importance is not :safety
+    and not stop.is_needed_for_safety(@job)
     and @saving > 0
 }
 
@@ -64,6 +66,11 @@ fn best_advice(stop: Stop, current: Plan) -> Advice? {
 
 // What the car would lose by a DROP of this job. It's none if that would take a safety job.
 fn worth_with_dependents(stop: Stop, name: Str) -> Int? {
+  claim if result is not none and stop.is_under_way(name) {
+    stop.jobs[name].details.importance is not :safety and not stop.is_needed_for_safety(name)
+  }
+
+  proof needs_are_met(stop)
   var total: Int = try stop.jobs[name].worth()
   for other in stop.dependents(name) { total += try stop.jobs[other].worth() }
   total

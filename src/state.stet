@@ -6,7 +6,7 @@ import ./jobs { Car }
 import ./outcomes { has_work_due, verdict, was_followed, was_obeyed }
 import ./planner { Offer }
 import ./protocol { Command }
-import ./stop { Stop }
+import ./stop { is_in_order, Stop }
 
 pub type State {
   pub readonly stop: Stop = Stop.new(),
@@ -34,6 +34,7 @@ pub State is saved_state.Stored {
     if not tx.skips_proof {
       proved require after.has_safe_plans()
       proved require if before.stop.is_staffed() { after.stop.is_staffed() }
+      proved require if is_in_order(before.stop.jobs) { is_in_order(after.stop.jobs) }
     }
   }
 }
@@ -85,6 +86,16 @@ spec fn State.has_safe_plans(self) -> Bool {
 
 pub proof fn new_state_is_valid() {
   claim State.new().has_safe_plans() and State.new().stop.is_staffed()
+  claim is_in_order(State.new().stop.jobs)
+}
+
+// Nor is a stop out of order that was saved before jobs could follow others.
+pub proof fn older_stop_is_in_order(stop: Stop) {
+  require every _, job in stop.jobs {
+    job.details.needs.is_empty() and job.details.after.is_empty()
+  }
+
+  claim is_in_order(stop.jobs)
 }
 
 // A change takes its time from `Clock.now()`, as STATUS and the countdown do. `tx.now` stands still

@@ -3,7 +3,7 @@ part allowed
 
 import bytes { Bytes }
 import ./jobs { Car, Details, Job, Mechanic, Stance }
-import ./links { awaited, linked, linked_where }
+import ./links { awaited, has_its_turn, is_linked, linked, linked_where, links_are_kept }
 import ./refusal { Refusal }
 import ./timing { Elapsed, Span, Terms }
 
@@ -54,6 +54,20 @@ pub type Stop {
         @jobs.get(name) is some(now) and now.details.importance is :safety
       }
     }
+  }
+  // **Needs.** A job that isn't dropped needs none that is, and one that has started needs only
+  // jobs that are done. `needs_are_met` carries this through any number of jobs.
+  claim every _, job in @jobs {
+    every name in job.details.needs {
+      job.progress is :dropped
+        or (@jobs.get(name) is some(needed)
+          and needed.progress is not :dropped
+          and (job.progress is :waiting | :kept or needed.progress is :done))
+    }
+  }
+  // **Order.** No change leaves a job under way or done while one that it follows is unfinished.
+  claim every pub method {
+    if is_in_order((old self).jobs) { is_in_order(@jobs) }
   }
   // **Skills.** No change leaves a job without a mechanic for it. This isn't claimed of every
   // Stop, since an earlier version could save one whose mechanic had lost a skill during a job.
@@ -293,43 +307,68 @@ pub fn Stop.jobs_where(self, test: pure fn(Job) -> Bool) -> List<Text> {
 }
 
 pub fn Stop.add_job(edit self, name: Str, take details: Details) {
+  claim succeeds == (old self).may_list(name, old details)
+
   @check_not_over()
   if @jobs.has(name) { fail Refusal.exists(name) }
   if @jobs.size >= max_jobs { fail Refusal.full(max_jobs, "jobs") }
   check_skills(@crew, name, details)
-  @set_job(name, Job { details })
+  @check_order(name, Job { details })
+  @jobs[name] = Job { details }
+  prove (old self).would_have(@jobs, name, @jobs[name])
+  proof links.named_jobs_are_linked(@jobs, name)
 }
 
 // A dropped job stays dropped, unless it becomes a safety job.
 pub fn Stop.amend_job(edit self, name: Str, take details: Details) {
+  claim succeeds == (old self).may_amend(name, old details)
+
   @check_not_over()
   job = @unstarted_job(name)
   if job.is_safety() and details.importance is not :safety { fail Refusal.safety(name) }
   check_skills(@crew, name, details)
   comes_back = job.progress is :dropped and details.importance is :safety
-  @set_job(name, Job { details, progress: if comes_back { :waiting } else { job.progress } })
+  amended = Job { details, progress: if comes_back { :waiting } else { job.progress } }
+  @check_order(name, amended)
+  @jobs[name] = amended
+  prove (old self).would_have(@jobs, name, @jobs[name])
+  proof links.named_jobs_are_linked(@jobs, name)
 }
 
-// Lists or replaces a job that hasn't started, unless that would break the order of the jobs.
-fn Stop.set_job(edit self, name: Str, take job: Job) {
+// Fails if listing this job, or putting it in place of the one with its name, would break the
+// order.
+fn Stop.check_order(self, name: Str, job: Job) {
+  claim succeeds == @may_order(name, job)
+
   for other in job.details.needs + job.details.after {
     if not @jobs.has(other) { fail Refusal.missing("job", other) }
   }
 
   var jobs = copy @jobs
   jobs[name] = job
+  prove @would_have(jobs, name, job)
+  prove every other: Map<Text, Job> {
+    if @would_have(other, name, job) {
+      has_place(other, name, job) == has_place(jobs, name, job)
+        and is_in_order(other) == is_in_order(jobs)
+    }
+  } by {
+    links_are_kept(jobs, other)
+  }
+
   if linked(jobs, :follows, name).has(name) { fail Refusal.follows_itself(name) }
-  if jobs[name].progress is not :dropped {
+  if job.progress is not :dropped {
     dropped = linked_where(jobs, :needs, name, other => other.progress is :dropped)
     if not dropped.is_empty() { fail Refusal.needs_dropped(name, dropped) }
   }
 
   check_started_in_turn(jobs)
-  @jobs = jobs
 }
 
 // A job that has started can follow another through a dropped one, so each of them is looked at.
 fn check_started_in_turn(jobs: Map<Text, Job>) {
+  claim succeeds == is_in_order(jobs)
+
   for name, job in jobs {
     if not job.has_started() { continue }
     late = awaited(jobs, name)
@@ -339,6 +378,8 @@ fn check_started_in_turn(jobs: Map<Text, Job>) {
 
 // The waiting jobs that need this one, in the order that they were listed.
 pub fn Stop.dependents(self, name: Str) -> List<Text> {
+  claim every other: Text { result.has(other) == @goes_with(other, name) }
+
   @jobs.keys().filter(other => @jobs[other].is_pending() and linked(@jobs, :needs, other).has(name))
 }
 
@@ -347,7 +388,12 @@ pub fn Stop.dependents(self, name: Str) -> List<Text> {
 pub fn Stop.drop_job(edit self, name: Str) -> List<Text> {
   claim succeeds == (old self).may_drop(name)
   claim if succeeds { @jobs.get(name) is some(job) and job.progress is :dropped }
+  claim if succeeds { (old self).is_dropped_in(name, @jobs) }
+  claim if succeeds {
+    every other: Text { result.has(other) == (old self).goes_with(other, name) }
+  }
 
+  proof needs_are_met(self)
   @check_not_over()
   job = @job(name)
   if job.progress is :done { fail Refusal.progress(name, "done") }
@@ -363,25 +409,104 @@ pub fn Stop.drop_job(edit self, name: Str) -> List<Text> {
 // The stop as it would be with this job's parts fitted and the job dropped. It's only for planning,
 // and the store refuses one that forgets a part.
 pub fn Stop.supposing_dropped(self, name: Str) -> Stop {
-  require @jobs.get(name) is some(job) and not job.is_safety()
-  require @dependents(name).all(other => not @jobs[other].is_safety())
+  require @jobs.get(name) is some(job) and not job.is_safety() and job.progress is not :done
+  claim @is_dropped_in(name, result.jobs)
 
+  if @dependents(name).any(other => @jobs[other].is_safety()) { panic("a safety job needs it") }
   Stop { ..self, jobs: @jobs_after_drop(name) }
 }
 
 fn Stop.jobs_after_drop(self, name: Str) -> Map<Text, Job> {
+  require @jobs.get(name) is some(job) and job.progress is not :done
+  claim @is_dropped_in(name, result)
+  claim if is_in_order(@jobs) { is_in_order(result) }
+  claim every _, job in result {
+    job.progress is :dropped
+      or every needed in job.details.needs { needed != name and not @goes_with(needed, name) }
+  }
+
   var jobs = copy @jobs
-  jobs[name] = Job { details: @jobs[name].details, progress: :dropped }
-  for other in @dependents(name) { jobs[other].progress = :dropped }
+  dropped = @dependents(name) + [name]
+  for at, other in dropped {
+    invariant every each, _ in jobs { @jobs.has(each) }
+    invariant every each, was in @jobs {
+      jobs.get(each)
+        == if dropped[..at].has(each) {
+          Job { details: was.details, progress: :dropped }
+        } else {
+          was
+        }
+    }
+
+    jobs[other] = Job { details: @jobs[other].details, progress: :dropped }
+  }
+
+  prove every each: Text {
+    dropped.has(each) == (each == name or @goes_with(each, name))
+  }
+
+  proof links_are_kept(@jobs, jobs)
+  proof links.chains_join(@jobs, :needs)
+  proof needs_are_met(self)
+  prove every each, job in @jobs {
+    every needed in job.details.needs {
+      if needed == name or @goes_with(needed, name) { is_linked(@jobs, :needs, each, name) }
+    }
+  } by {
+    links.named_jobs_are_linked(@jobs, each)
+  }
+
   jobs
 }
 
 // Undoes an earlier choice to drop or keep a job. If `is_kept` is set, no plan may leave it out.
 pub fn Stop.queue_job(edit self, name: Str, is_kept: Bool) {
+  claim succeeds == (old self).may_queue(name, is_kept)
+
   @check_not_over()
   job = @unstarted_job(name)
   check_skills(@crew, name, job.details)
-  @set_job(name, Job { ..job, progress: if is_kept { :kept } else { :waiting } })
+  queued = Job { ..job, progress: if is_kept { :kept } else { :waiting } }
+  @check_order(name, queued)
+  @jobs[name] = queued
+  prove (old self).would_have(@jobs, name, @jobs[name])
+  proof links.named_jobs_are_linked(@jobs, name)
+}
+
+// **Nothing that a safety job needs is ever dropped,** however many jobs lie between them, and all
+// that a job needs was done before it started.
+pub proof fn needs_are_met(stop: Stop) {
+  claim every name, job in stop.jobs {
+    every other: Text {
+      if is_linked(stop.jobs, :needs, name, other) and job.progress is not :dropped {
+        stop.jobs.get(other) is some(needed)
+          and needed.progress is not :dropped
+          and (job.progress is :waiting | :kept or needed.progress is :done)
+      }
+    }
+  }
+
+  claim every name, job in stop.jobs {
+    every other, needed in stop.jobs {
+      if job.details.importance is :safety and is_linked(stop.jobs, :needs, name, other) {
+        needed.progress is not :dropped
+      }
+    }
+  }
+
+  prove every name, job in stop.jobs {
+    every other: Text {
+      every chain: links.Chain {
+        if chain.leads(stop.jobs, :needs, name, other) and job.progress is not :dropped {
+          every i in 1..chain.names.size {
+            stop.jobs.get(chain.names[i]) is some(needed)
+              and needed.progress is not :dropped
+              and (job.progress is :waiting | :kept or needed.progress is :done)
+          }
+        }
+      }
+    }
+  }
 }
 
 // ## The work
@@ -431,11 +556,14 @@ pub fn Stop.start_job(edit self, name: Str, mechanic: Str, now: Moment) {
   member = @crew.get(mechanic) else fail Refusal.missing("mechanic", mechanic)
   if not member.can_do(job.details) { fail Refusal.unskilled(name) }
   @check_free(mechanic)
+  proof links.named_jobs_are_linked(@jobs, name)
   @jobs[name] = Job {
     ..job,
     progress: :running(mechanic, @clock(now) + job.details.duration),
     parts_off: job.details.parts,
   }
+
+  proof links_are_kept(old @jobs, @jobs)
 }
 
 pub fn Stop.set_time_left(edit self, name: Str, left: Span, now: Moment) {
@@ -447,6 +575,7 @@ pub fn Stop.set_time_left(edit self, name: Str, left: Span, now: Moment) {
   job = @job(name)
   :running(mechanic, _) = job.progress else fail Refusal.progress(name, "not under way")
   @jobs[name] = Job { ..job, progress: :running(mechanic, @clock(now) + left) }
+  proof links_are_kept(old @jobs, @jobs)
 }
 
 // Returns the mechanic who had the job.
@@ -462,6 +591,7 @@ pub fn Stop.hand_job(edit self, name: Str, mechanic: Str) -> Text {
   if not member.can_do(job.details) { fail Refusal.lacks_skill(mechanic, name) }
   @check_free(mechanic)
   @jobs[name] = Job { ..job, progress: :running(mechanic, due) }
+  proof links_are_kept(old @jobs, @jobs)
   relieved
 }
 
@@ -475,6 +605,7 @@ pub fn Stop.finish_job(edit self, name: Str) {
   job = @running_job(name)
   check_fitted(name, job)
   @jobs[name] = Job { ..job, progress: :done }
+  proof links_are_kept(old @jobs, @jobs)
 }
 
 // ## The car
@@ -524,6 +655,7 @@ pub fn Stop.remove_parts(edit self, name: Str, parts: [Text]) {
   parts_off = job.parts_off + parts
   if parts_off.size > max_parts_off { fail Refusal.full(max_parts_off, "parts off for one job") }
   @jobs[name] = Job { ..job, parts_off }
+  proof links_are_kept(old @jobs, @jobs)
 }
 
 pub fn Stop.fit_parts(edit self, name: Str, parts: [Text]) {
@@ -546,4 +678,5 @@ pub fn Stop.fit_parts(edit self, name: Str, parts: [Text]) {
   }
 
   @jobs[name] = Job { ..job, parts_off: job.parts_off.filter(part => not parts.has(part)) }
+  proof links_are_kept(old @jobs, @jobs)
 }
