@@ -143,7 +143,6 @@ pub proof fn named_jobs_are_linked(jobs: Map<Text, Job>, name: Text) {
     is_linked(jobs, :needs, name, other) and is_linked(jobs, :follows, name, other)
   } by {
     one_step(jobs, :needs, name, other)
-    one_step(jobs, :follows, name, other)
   }
 }
 

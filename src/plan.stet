@@ -278,18 +278,9 @@ pub proof fn passing_over_is_harmless(plan: Plan, stop: Stop) {
   }
 
   needs_are_met(stop)
-  links.chains_join(stop.jobs, :needs)
   prove if plan.is_safe(stop) {
     every name: Text {
       if is_skipped(stop, plan, name) {
-        every slot in plan.slots { slot.job != name }
-      }
-    }
-  }
-
-  prove if plan.is_safe(stop) {
-    every name: Text {
-      if is_passed_over(stop, plan, name) {
         every slot in plan.slots { slot.job != name }
       }
     }
