@@ -41,7 +41,7 @@ The lines with `>` are typed, and most replies are left out.
     > LOWERED
     > CHECKOUT
 
-A job has a name, a duration, an importance, its positions, and whether it needs the car `raised`, `lowered` or `either`. It may also name the skills that it takes and the parts that come off for it. Its importance is `safety`, or its *worth*: the time that the car would lose on the stages without it.
+A job has a name, a duration, an importance, its positions, and whether it needs the car `raised`, `lowered` or `either`. It may also name the skills that it takes, the parts that come off for it, and the jobs that it follows. Its importance is `safety`, or its *worth*: the time that the car would lose on the stages without it.
 
 **List any job that takes a wheel off as `raised`.** The server doesn't know what a part is, so it lets the car be lowered while an `either` job has parts off. Give each of a job's parts its own name, such as `wheel` and `wheel-2`.
 
@@ -49,7 +49,7 @@ A job can't be paused, but `HAND pads eero` gives one that's under way to a free
 
 A plan aims for the least time lost, counting the penalty and the worth of what's dropped. Its drops are advice: START passes those jobs over, and they come back if time is regained.
 
-The timetable keeps every job that's under way. But if dropping one would save time, even counting its worth, the plan names the one that would save most. It's never a safety job, and it carries on until you type DROP.
+The timetable keeps every job that's under way. But if dropping one would save time, even counting its worth, the plan names the one that would save most. It's never a safety job or one that a safety job needs, and it carries on until you type DROP.
 
     * if you DROP wash now: ready at 05:00, 10m to spare, saves 1m25s, less the time to refit grille, lamp
 
@@ -68,41 +68,71 @@ The timetable keeps every job that's under way. But if dropping one would save t
 
 A reply ends with a line that begins `OK` or `ERR code:`, and any lines before that are indented. Lines that begin `* ` are a revised plan. From check-in, one goes to every console that has sent a command, at each change, each overrun of a job and each minute of the countdown. One also goes as soon as any other delay, such as a late start or a stuck jack, raises the penalty that the last plan gave.
 
+## Jobs that follow others
+Two lists in JOB and AMEND put jobs in order. They can name only jobs that are already listed, and AMEND replaces both.
+
+    > JOB oil 3m safety under raised needs=gearbox
+    > JOB torque 2m safety front-left,front-right lowered after=damper,pads
+
+- `after=a,b` is order alone. If one of those is dropped, this job still goes ahead.
+- `needs=a,b` is the same order, but this job can't be done without them. It wins if both lists name a job.
+
+A job *follows* those that it names, and all that they follow, even through a dropped job. It also *needs* whatever the jobs that it needs do. No job may follow itself.
+
+**Plans** start a job only once each that it follows has ended or is left out. A plan that leaves a job out also leaves out those that need it, so whatever a safety job or a kept job needs is in every plan. A job that's worth little stays if one that needs it pays for both.
+
+**Starting.** `START job` is refused until each job that it follows is done or dropped. A bare START may start a job that follows some that the plan leaves out. It's then too late for those, so it really drops them, and those that need them. The plan warns you first, and KEEP prevents it.
+
+    * next: START (torque), which drops pads, bed-in
+    > START
+    OK aino starts torque. Dropped: pads, bed-in
+
+A dropped job can't come back while one that follows it is under way or done. List the work as a new job.
+
+**Dropping** a job also drops those that need it, even if they're kept, and is refused if one is a safety job. The `if you DROP` line names them and counts their worth. KEEP and MAYBE bring back only the job that they name, so bring back what it needs first.
+
+    > DROP guard
+    OK guard is dropped, and with it shaft, oil
+
 ## What's proved
 These are about the server's record of a stop, which knows only what it's told. They hold for every change that the server saves.
 - Two jobs that are under way never have the same mechanic or share a position.
 - A job is started by or handed to only a mechanic who has its skills, and they keep those while they're on it. The crew always has someone who could do each waiting job. (An earlier version let a mechanic lose a skill during a job. A stop that was saved like that still loads.)
 - While a job is under way, the car stands as the job needs it to, so raised and lowered jobs never overlap. The car moves only by RAISE, LOWER, RAISED and LOWERED.
 - A safety job is never dropped or made less important, and counts as done only once DONE names it. It stays on the list until NEXT, which is refused before checkout.
+- While a job is under way or done, each job that it follows is done or dropped, and each that it needs is done.
+- A job that isn't dropped never needs one that is, so nothing that a safety job needs is ever dropped. DROP takes exactly the waiting and kept jobs that need its job.
 - A job's parts count as off from its start or from REMOVE, until FIT names each, and the job can't end before then. REMOVE adds every part that it names, and is refused if the job already has one of them off.
 - Checkout succeeds exactly when the car is checked in and on its wheels, every safety job is done, and no job is under way, which means that no part is off.
 - The clock reads the whole seconds from CHECKIN to the time that it's given, until CHECKOUT stops it, and no command restarts it during a stop.
 - The penalty for a given leaving time is nothing within the limit, and the set amount for each minute begun after it. Only LIMIT and PENALTY change those figures, and not once the car has left.
-- A valid command is accepted and recorded, and an invalid one is refused. A bare START starts exactly what the plan has due, with the plan's mechanics. A job falls due its listed time after it starts.
+- A valid command is accepted and recorded, and an invalid one is refused. A bare START starts exactly what the plan has due, with the plan's mechanics. It drops exactly the waiting jobs that those follow, and the ones that need them, and none of these is kept or in the plan. A job falls due its listed time after it starts.
 - HAND changes only who is on the job, and frees the mechanic who had it.
-- The advice to drop a job that's under way never names a safety job. Making a plan, with or without that advice, stops no job and starts none.
+- The advice to drop a job that's under way never names a safety job, or one that a safety job needs. Making a plan, with or without that advice, stops no job and starts none.
 
 **Checked on every plan,** before it's offered:
 - It has every unfinished safety job, and every job that's kept or under way, so none of those is among its drops.
 - It gives each job its full time, and a mechanic with its skills. A job that's under way stays with its mechanic.
+- It starts no job before the end of one in the plan that it follows, and whatever its jobs need is done or in the plan too.
 - It assigns no mechanic or position twice at once.
 - The car stands as each job needs throughout that job, has time for each move, and ends on its wheels.
 
-It's proved that passing the check means all of that, that the planner can't skip it, and that the saved plan is never one that was left over from before a change. The plan behind an `if you DROP` line gets the same check, as if its job had been dropped.
+It's proved that passing the check means all of that, that the planner can't skip it, and that the saved plan is never one that was left over from before a change. The plan behind an `if you DROP` line gets the same check, as if its job and those that need it had been dropped.
 
 **Where the proofs stop.** They begin with a command that has been read and a time, and end with what's handed to Stet's store, which they trust. It's proved that a command's OK waits for the store to report it saved. They don't cover a panic, which saves nothing, and is what happens to a plan that fails its check.
 
 **Only tested:**
-- That a plan is always found, and how good it is, including that the one "with no drops" drops nothing. The search matches an exhaustive one on 60 stops of six jobs, but may miss the very best plan.
+- That a plan is always found, and how good it is, including that the one "with no drops" drops nothing. The search matches an exhaustive one on 120 stops of six jobs, half of them made with random `needs=` and `after=` lists, but may miss the very best plan. It misses by more on a stop of dozens of jobs, and more again if many follow others.
 - Which job the `if you DROP` line names, and its figures. A test compares them with really dropping each job at that second. They come from the same search, so on a large stop a small saving may only be a better order that the plan had missed, and a later DROP may give a slightly different plan.
+- Which refusal comes first, and which jobs a reply or the `which drops` warning names, in what order.
 - Reading commands, including that no part is lost from a list or named twice in it, and all that's displayed. One test types random commands, reads each printed plan and penalty, and holds them to the rules above.
 - That STATUS, plans and CHECKOUT all go by the machine's clock, even when that's reset.
 - That the plan on show is revised whenever a delay changes what it would cost, or what its advice would save.
 - The sending of plans, consoles acting at once, and that confirmed changes survive a crash.
-- That the largest stop, of 20 mechanics and 100 jobs, is planned in time, even with ten jobs under way. It takes under a second, and the test allows five.
+- That the largest stop, of 20 mechanics and 100 jobs, is planned in time, even with ten jobs under way. It takes under a second, and the test allows five. With 200 names in its jobs' lists it also takes under a second, and the test allows two.
 
 ## The code
-- **stop.stet** has the rules and their claims, using the types in **jobs.stet** and **timing.stet**.
+- **stop.stet** has the rules and their claims, using the types in **jobs.stet** and **timing.stet**. **links.stet** finds the jobs that a job follows or needs.
 - **allowed.stet** and **outcomes.stet** are only for claims. They say when each command is valid, and what it may change.
 - **planner.stet** makes a plan: **search.stet** picks an order, **schedule.stet** times it, and **plan.stet** checks it.
 - **talk.stet** serves a console, with **protocol.stet**, **commands.stet**, **display.stet** and **refusal.stet**.
