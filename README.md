@@ -129,7 +129,7 @@ It's proved that passing the check means all of that, that the planner can't ski
 - That STATUS, plans and CHECKOUT all go by the machine's clock, even when that's reset.
 - That the plan on show is revised whenever a delay changes what it would cost, or what its advice would save.
 - The sending of plans, consoles acting at once, and that confirmed changes survive a crash.
-- That the largest stop, of 20 mechanics and 100 jobs, is planned in time, even with ten jobs under way. It takes under a second, and the test allows five. With 200 names in its jobs' lists it also takes under a second, and the test allows two.
+- That the largest stop, of 20 mechanics and 100 jobs, is planned in time, even with ten jobs under way. It takes under a second, and the test allows five. With 200 names in its jobs' lists it takes about as long, and the test allows two. The slowest that was found, where many jobs each need dozens that aren't worth doing, takes about one second, and its test allows five.
 
 ## The code
 - **stop.stet** has the rules and their claims, using the types in **jobs.stet** and **timing.stet**. **links.stet** finds the jobs that a job follows or needs.

@@ -8,6 +8,7 @@ import ./timing
 const rounds_per_task = 60
 const max_effort = 600_000  // A round's effort is the square of the number of tasks.
 const max_tasks_per_round = 4
+const max_group_effort = 2_000_000  // This is for a whole search.
 
 // Lower is better, and each field only breaks a tie in those above it.
 data Rank {
@@ -90,29 +91,49 @@ fn Order.adding(self, problem: Problem, step: Step) -> Order {
 
 // Adds the step and the tasks that it needs, if it's required or forced, or if they pay for
 // themselves. Otherwise the tasks that need it have to go too.
-fn Order.consider(edit self, problem: Problem, step: Step, is_forced: Bool = false) {
+fn Order.consider(
+  edit self,
+  problem: Problem,
+  step: Step,
+  edit spare: Int,
+  is_forced: Bool = false,
+) {
   if @has(step.task) { return }
-  var longer = copy self
-  for task in problem.tasks[step.task].needs {
-    if not longer.has(task) { longer = longer.adding(problem, Step { task }) }
-  }
-
-  longer = longer.adding(problem, step)
+  longer = @adding_with_needs(problem, step, edit spare)
   others = @steps.filter(other => not problem.tasks[other.task].needs.has(step.task))
   if others.size < @steps.size { self = Order(problem, others) }
-  if is_forced or problem.tasks[step.task].worth is none or longer.beats(self) { self = longer }
+  if longer is some(order)
+      and (is_forced or problem.tasks[step.task].worth is none or order.beats(self)) {
+    self = order
+  }
+}
+
+// Dozens of tasks may each need dozens that are missing, which would take seconds to try. So such a
+// group uses up `spare` effort, and the result is none once that has run out.
+fn Order.adding_with_needs(self, problem: Problem, step: Step, edit spare: Int) -> Order? {
+  missing = problem.tasks[step.task].needs.filter(task => not @has(task))
+  is_rationed = missing.size > max_tasks_per_round and problem.tasks[step.task].worth is not none
+  if is_rationed and spare <= 0 { return none }
+
+  var longer = copy self
+  for task in missing {
+    if is_rationed { spare -= longer.steps.size * longer.steps.size }
+    longer = longer.adding(problem, Step { task })
+  }
+
+  longer.adding(problem, step)
 }
 
 // Considers each task that's missing, starting with the most important.
-fn Order.fill(edit self, problem: Problem) {
+fn Order.fill(edit self, problem: Problem, edit spare: Int) {
   tasks = List.filled_by(problem.tasks.size, task => task)
   for task in tasks.sorted_by(each => -weight(problem.tasks[each])) {
-    @consider(problem, Step { task })
+    @consider(problem, Step { task }, edit spare)
   }
 }
 
 // Takes a few tasks out, if they're in, and considers them again.
-fn Order.shaken(self, problem: Problem, edit rng: random.Rng) -> Order {
+fn Order.shaken(self, problem: Problem, edit rng: random.Rng, edit spare: Int) -> Order {
   var chosen = List<Size>()
   for _ in 0..rng.between(1, max_tasks_per_round) {
     chosen.push_unique(rng.below(problem.tasks.size))
@@ -124,7 +145,7 @@ fn Order.shaken(self, problem: Problem, edit rng: random.Rng) -> Order {
   var order = Order(problem, @steps.filter(step => not chosen.has(step.task)))
   for task in chosen {
     mechanic = if rng.chance(0.3) { rng.choice(problem.tasks[task].mechanics) } else { none }
-    order.consider(problem, Step { task, mechanic }, is_forced)
+    order.consider(problem, Step { task, mechanic }, edit spare, is_forced)
   }
 
   order
@@ -133,25 +154,25 @@ fn Order.shaken(self, problem: Problem, edit rng: random.Rng) -> Order {
 // The earlier steps stand unless something better is found, so that the crew isn't reshuffled for
 // nothing.
 pub fn best_order(problem: Problem, earlier: [Step]) -> Order {
-  var best = Order(problem, earlier)
+  var best = Order(problem, earlier), spare = max_group_effort
   size = problem.tasks.size
   if size == 0 { return best }
-  best.fill(problem)
+  best.fill(problem, edit spare)
 
   var current = Order(problem, best.steps.map(step => Step { task: step.task }))
   var fresh = Order(problem, []), rng = random.new(1)
-  fresh.fill(problem)
+  fresh.fill(problem, edit spare)
   if fresh.beats(current) { current = fresh }
   if current.beats(best) { best = current }
 
   for _ in 0..min(rounds_per_task * size, max_effort / (size * size)) {
-    candidate = current.shaken(problem, edit rng)
+    candidate = current.shaken(problem, edit rng, edit spare)
     if candidate.beats(best) { best = candidate }
 
     // Now and then a worse order is taken up, to get out of a dead end.
     if not current.beats(candidate) or rng.chance(0.1) { current = candidate }
   }
 
-  best.fill(problem)
+  best.fill(problem, edit spare)
   best
 }

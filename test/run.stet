@@ -115,6 +115,27 @@ fn run_stripped_car(port: net.Port) {
   }
 }
 
+// The search has most to try when many jobs each need many others, and none of them pays.
+fn run_tangled_stop(port: net.Port) {
+  chief = net.connect("127.0.0.1", port)
+  for line in ["QUIET", "LIMIT 1440m", "CHECKIN"] { _ = ask(chief, line) }
+  positions = all_positions.words().list()
+  for i in 0..20 { _ = ask(chief, "MECHANIC m{i}") }
+  for name in positions {
+    for line in ["JOB {name} 10m 1s {name} either", "START {name}"] { _ = ask(chief, line) }
+  }
+
+  needed = List.filled_by(70, i => "j{i}").join(",")
+  for i in 0..90 {
+    needs: Text = if i < 70 { "" } else if i == 70 { "needs={needed}" } else { "needs=j70" }
+    stance = ["raised", "lowered", "either"][i % 3]
+    _ = ask(chief, "JOB j{i} {60 + i * 37 % 400}s 2s {positions[i % 8]} {stance} {needs}")
+  }
+
+  _ = ask(chief, "LIMIT 5m")
+  check_plan_time(chief, "DROP j89")
+}
+
 fn with_server<E>(folder: Str, scenario: fn(net.Port) fails E) {
   program = Env.get("PROGRAM") else panic("PROGRAM isn't set")
   port = settings.port("PORT") else panic("PORT isn't set")
@@ -136,5 +157,6 @@ fn main() {
   with_server("largest", port => run_largest_stop(port))
   with_server("busiest", port => run_busiest_stop(port, has_lists: false))
   with_server("linked", port => run_busiest_stop(port, has_lists: true))
+  with_server("tangled", port => run_tangled_stop(port))
   with_server("stripped", port => run_stripped_car(port))
 }
