@@ -1,7 +1,8 @@
 # Notes
 
 ## Open questions
-None.
+- **Should REDO work once a job that follows that one is under way or done?** The ticket lists no refusal for it, but pads can't be waiting while bleed, which needs it, is done (rule 10), and REDO may not change bleed (rule 14). So it gets `ERR order`. The chief can send bleed back first, once it's done, or list the work as a new job. To allow it, one of those rules has to give.
+- **Should REDO work when nobody left in the crew could do the job?** The ticket lists no refusal for that either, but no plan could give it a mechanic (rule 5). So it gets `ERR unskilled`, as JOB and MAYBE do, until MECHANIC adds someone. After either refusal the job still counts as done, so even a safety job doesn't hold the car.
 
 ## Rules that must always hold
 1. No mechanic is on two jobs at once, and no two jobs share a position at once.
@@ -16,10 +17,13 @@ None.
 10. While a job is under way or done, each job that it follows is done or dropped, and each that it needs is done.
 11. Every plan that I'm offered keeps that order. One that leaves a job out also leaves out those that need it.
 12. Nothing that a safety job needs is ever dropped, and no advice says to drop it.
+13. A safety job that I send back holds the car until I report it done again.
+14. REDO changes no job but the one that it names.
 
 ## Other rules
 - A job can't be paused. HAND gives one that's under way to another mechanic, with its due time, its positions and the parts that it has off, and frees the first at once.
 - HAND refuses, in this order: an unknown job or mechanic (`missing`), a job that isn't under way (`progress`), a mechanic who lacks one of its skills (`unskilled`), and one who's on any job, even this one (`busy`). A job that names no skills can be handed to anyone.
+- REDO refuses, in this order: after checkout (`phase`), an unknown job (`missing`), one that isn't done (`progress`), one that nobody in the crew could do (`unskilled`), and one that's followed, however indirectly, by jobs that are under way or done (`order`, which names them all).
 - The car may be lowered while an `either` job has parts off.
 - LIMIT and PENALTY may change until checkout, and apply to the whole stop. The stop's clock follows the machine's, even when that's set back. Either can lower a penalty.
 - The penalty is 10s for each minute begun after the limit, until the chief sets another. There's no maximum lateness.
