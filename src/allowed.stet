@@ -144,6 +144,19 @@ pub spec fn Stop.may_finish(self, name: Str) -> Bool {
   @is_under_way(name) and @jobs[name].parts_off.is_empty()
 }
 
+// The job is done, someone could do it again, and no job that follows it has started.
+pub spec fn Stop.may_redo(self, name: Str) -> Bool {
+  @phase is not :checked_out(_)
+    and @jobs.get(name) is some(job)
+    and job.progress is :done
+    and @has_mechanic_for(job.details)
+    and every other, follower in @jobs {
+      if is_linked(@jobs, :follows, other, name) {
+        follower.progress is :waiting | :kept | :dropped
+      }
+    }
+}
+
 pub spec fn Stop.may_drop(self, name: Str) -> Bool {
   @phase is not :checked_out(_)
     and @jobs.get(name) is some(job)

@@ -83,6 +83,10 @@ pub fn run(edit stop: Stop, plan: Plan?, command: Command, now: Moment) -> Text 
       stop.finish_job(job)
       "{job} is done"
     }
+    :redo(job) => {
+      stop.redo_job(job)
+      "{job} is waiting again"
+    }
     :begin_move(stance) => {
       stop.begin_move(stance, now)
       "go ahead, and type {stance.name.upper_ascii()} when it's done"

@@ -1,5 +1,5 @@
 // These tests type commands at a Stop, with no server around it.
-import ./helpers { arrival, send, stop_after }
+import ./helpers { arrival, expect_replies, send, stop_after }
 import ./jobs
 
 fn listed_stop() -> Stop {
@@ -248,6 +248,49 @@ test "a job starts once, and only one that's under way can finish" {
   for line in ["START pads", "MAYBE pads", "DROP pads"] {
     expect send(edit stop, line) == "ERR progress: pads is done"
   }
+}
+
+test "only a job that's done can be sent back, and only until checkout" {
+  var stop = stop_after(["LIMIT 15m", "MECHANIC aino", "JOB wash 2m 5s front either"])
+  not_done = "ERR progress: wash is not done"
+  over = "ERR phase: the car has checked out. NEXT begins another stop"
+  expect_replies(edit stop, [
+    ("REDO wash", not_done),
+    ("REDO lamp", "ERR missing: there's no job called lamp"),
+    ("REDO", "ERR usage: REDO job"),
+    ("REDO wash now", "ERR usage: REDO job"),
+    ("CHECKIN", "OK checked in, with 15:00 to go"),
+    ("START wash", "OK aino starts wash"),
+    ("REDO wash", not_done),
+    ("DROP wash", "OK wash is dropped"),
+    ("REDO wash", not_done),
+    ("MAYBE wash", "OK wash is up to the plan"),
+    ("START wash", "OK aino starts wash"),
+    ("DONE wash", "OK wash is done"),
+    ("CHECKOUT", "OK checked out at 00:00, 15m to spare"),
+    ("REDO wash", over),
+    ("REDO lamp", over),
+  ])
+}
+
+test "a job can't be sent back until the crew has someone who could do it" {
+  var stop = busy_stop()
+  for line in ["DONE pads", each("DISMISS aino", "MECHANIC aino suspension")] {
+    expect send(edit stop, line).starts_with("OK")
+  }
+
+  expect_replies(edit stop, [
+    ("REDO pads", "ERR unskilled: nobody in the crew could do pads"),
+    ("MECHANIC eero brakes", "OK eero is in the crew"),
+    ("REDO pads", "OK pads is waiting again"),
+    ("START pads", "OK eero starts pads"),
+  ])
+}
+
+test "HELP has REDO after DONE" {
+  lines = display.help()
+  expect lines.find_where(line => line.starts_with("DONE job ")) is some(at)
+    and lines[at + 1].starts_with("REDO job ")
 }
 
 test "ETA counts from the time that it's typed" {

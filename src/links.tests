@@ -165,3 +165,54 @@ test "once a job has started, nothing can come back or be put ahead of it, even 
     ("MAYBE disc", "OK disc is up to the plan"),
   ])
 }
+
+test "a job can be sent back only after those that follow it and have started" {
+  list = each("needs", "after")
+  var stop = crew_after([
+    "JOB pads 5m safety front either",
+    "JOB bleed 4m safety cabin either {list}=pads",
+    "JOB bed-in 1m 3s rear either {list}=bleed",
+    "CHECKIN",
+    "START pads",
+    "DONE pads",
+    "START bleed",
+    "DONE bleed",
+    "START bed-in",
+  ])
+  expect_replies(edit stop, [
+    (
+      "REDO pads",
+      "ERR order: bleed, bed-in have started, so pads can't come before them. List the work as a new job, or first REDO them once they're done",
+    ),
+    (
+      "REDO bleed",
+      "ERR order: bed-in has started, so bleed can't come before it. List the work as a new job, or first REDO bed-in once it's done",
+    ),
+    ("DROP bed-in", "OK bed-in is dropped"),
+    (
+      "REDO pads",
+      "ERR order: bleed has started, so pads can't come before it. List the work as a new job, or first REDO bleed once it's done",
+    ),
+    ("REDO bleed", "OK bleed is waiting again"),
+    ("REDO pads", "OK pads is waiting again"),
+    ("START bleed", "ERR order: bleed has to wait for pads"),
+    ("START bed-in", "ERR progress: bed-in is dropped"),
+  ])
+}
+
+test "REDO looks through a dropped job for followers, and reports a lack of skills first" {
+  var stop = crew_after([
+    "MECHANIC ilo brakes",
+    "JOB disc 1m 5s front either skills=brakes",
+    "JOB pads 1m 5s front either after=disc",
+    "JOB torque 4m safety rear either after=pads",
+    "DROP pads",
+    "CHECKIN",
+    "START disc",
+    "DONE disc",
+    "START torque",
+  ])
+  expect send(edit stop, "REDO disc").starts_with("ERR order: torque has started")
+  expect send(edit stop, "DISMISS ilo").starts_with("OK")
+  expect send(edit stop, "REDO disc").starts_with("ERR unskilled")
+}

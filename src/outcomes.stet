@@ -26,6 +26,7 @@ pub spec fn verdict(stop: Stop, command: Command) -> Bool? {
     :remove(job, parts) => stop.may_remove(job, parts)
     :fit(job, parts) => stop.may_fit(job, parts)
     :done(job) => stop.may_finish(job)
+    :redo(job) => stop.may_redo(job)
     :begin_move(to) => stop.may_move(to)
     :end_move(stance) => stop.car is :moving(to, _) and to == stance
     :check_out => stop.may_leave()
@@ -127,7 +128,7 @@ spec fn was_recorded(command: Command, at: Int, after: Stop) -> Bool {
       after.jobs.get(name) is some(job) and job.details == details
     :drop(name) => after.jobs.get(name) is some(job) and job.progress is :dropped
     :keep(name) => after.jobs.get(name) is some(job) and job.progress is :kept
-    :maybe(name) => after.jobs.get(name) is some(job) and job.progress is :waiting
+    :maybe(name) | :redo(name) => after.jobs.get(name) is some(job) and job.progress is :waiting
     :start(name) => after.is_under_way(name)
     :eta(name, left) =>
       after.jobs.get(name) is some(job) and job.progress is :running(_, due) and due == at + left
@@ -157,8 +158,8 @@ spec fn job_obeys(before: Stop, name: Str, was: Job, command: Command, at: Int, 
   match command {
     :amend_job(named, _) if named == name =>
       job.parts_off == was.parts_off and keeps_choice(was, job)
-    :drop(named) | :keep(named) | :maybe(named) | :done(named) if named == name => job
-      == Job { ..was, progress: job.progress }
+    :drop(named) | :keep(named) | :maybe(named) | :done(named) | :redo(named)
+      if named == name => job == Job { ..was, progress: job.progress }
     :eta(named, _) if named == name =>
       job == Job { ..was, progress: job.progress } and has_same_mechanic(was, job)
     :hand(named, _) if named == name =>

@@ -29,6 +29,7 @@ pub type Command =
   | remove(job: Text, parts: List<Text>)
   | fit(job: Text, parts: List<Text>)
   | done(job: Text)
+  | redo(job: Text)
   | begin_move(Stance)
   | end_move(Stance)
   | check_out
@@ -52,6 +53,7 @@ pub table Verb | form: Str                   | purpose: Str {
   remove       | "REMOVE job part,..."       | "report that more parts have come off"
   fit          | "FIT job part,..."          | "report that parts are back on"
   done         | "DONE job"                  | "report a job finished"
+  redo         | "REDO job"                  | "send a finished job back, to be done again"
   raise        | "RAISE"                     | "ask to raise the car"
   raised       | "RAISED"                    | "report that it's up"
   lower        | "LOWER"                     | "ask to lower the car"
@@ -102,6 +104,7 @@ fn parse_command(verb: Verb, arguments: [Str]) -> Command {
     (:remove, [job, parts]) => :remove(parse_name(job), parse_parts_off(parts))
     (:fit, [job, parts]) => :fit(parse_name(job), parse_names(parts))
     (:done, [job]) => :done(parse_name(job))
+    (:redo, [job]) => :redo(parse_name(job))
     (:raise, []) => :begin_move(:raised)
     (:raised, []) => :end_move(:raised)
     (:lower, []) => :begin_move(:lowered)

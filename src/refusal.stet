@@ -19,6 +19,7 @@ pub type Refusal =
   | needs_dropped(job: Text, dropped: List<Text>)
   | too_early(job: Text, awaited: List<Text>)
   | too_late(jobs: List<Text>, follower: Text)
+  | followed(job: Text, started: List<Text>)
   | not_checked_in
   | checked_in
   | not_checked_out
@@ -59,6 +60,8 @@ pub fn Refusal.reply(self) -> Text {
     :needs_dropped(job, others) => "ERR order: {job} needs {others.join(", ")}, which are dropped"
     :too_early(job, awaited) => "ERR order: {job} has to wait for {awaited.join(", ")}"
     :too_late(jobs, follower) => "ERR order: {follower} has started, so {jobs.join(", ")} can't come before it. List the work as a new job"
+    :followed(job, [other]) => "ERR order: {other} has started, so {job} can't come before it. List the work as a new job, or first REDO {other} once it's done"
+    :followed(job, others) => "ERR order: {others.join(", ")} have started, so {job} can't come before them. List the work as a new job, or first REDO them once they're done"
     :not_checked_in => "ERR phase: the car hasn't checked in"
     :checked_in => "ERR phase: the car has already checked in"
     :not_checked_out => "ERR phase: the car hasn't checked out"

@@ -608,6 +608,33 @@ pub fn Stop.finish_job(edit self, name: Str) {
   proof links_are_kept(old @jobs, @jobs)
 }
 
+// Sends back a job that's done. It can't wait again while one that follows it has started, and only
+// the chief may send that one back too.
+pub fn Stop.redo_job(edit self, name: Str) {
+  claim succeeds == (old self).may_redo(name)
+  claim if succeeds {
+    @jobs.get(name)
+      == Job { details: (old self).jobs[name].details, progress: :waiting, parts_off: [] }
+  }
+
+  // No other job changes, and the list keeps its order.
+  claim every each, job in @jobs { each == name or (old self).jobs.get(each) == job }
+  claim @jobs.keys() == (old self).jobs.keys()
+
+  // A safety job holds the car again.
+  claim if succeeds and (old self).jobs[name].details.importance is :safety { not @may_leave() }
+
+  @check_not_over()
+  job = @job(name)
+  if job.progress is not :done { fail Refusal.progress(name, "not done") }
+  check_skills(@crew, name, job.details)
+  started = @jobs.keys()
+    .filter(other => @jobs[other].has_started() and linked(@jobs, :follows, other).has(name))
+  if not started.is_empty() { fail Refusal.followed(name, started) }
+  @jobs[name] = Job { ..job, progress: :waiting }
+  proof links_are_kept(old @jobs, @jobs)
+}
+
 // ## The car
 
 // This is asked before the jack is touched, so that a refusal comes in time.
