@@ -268,6 +268,155 @@ test "when one console insists on a job as another types START, the job starts o
   })
 }
 
+const one_mechanic: List<Str> = ["LIMIT 15m", "MECHANIC aino"]
+
+test "a safety job that's sent back is planned again, and holds the car until it's done again" {
+  with_server(() => {
+    send_all(
+      "chief",
+      one_mechanic + [
+        "JOB pads 5m safety front either parts=wheel",
+        "CHECKIN",
+        "START",
+        "FIT pads wheel",
+        "DONE pads",
+      ],
+    )
+    send_all("wall", ["WATCH"])
+    plan = """
+      * 00:00 gone, 15:00 left, car lowered
+      * 00:00-05:00  pads  aino  front  safety
+      * ready at 05:00, 10m to spare
+      * next: START (pads)
+      """
+    expect exchange("chief", "REDO pads") == "OK pads is waiting again\n{plan}"
+    expect receive("wall") == plan
+    status = send("chief", "STATUS")
+    expect status.contains("job  pads  waiting ") and not status.contains("off the car")
+    expect send("chief", "CHECKOUT") == "ERR safety: still to be done: pads"
+
+    send_all("chief", ["START"])
+    expect send("chief", "DONE pads") == "ERR unfitted: pads still has wheel off the car"
+    send_all("chief", ["FIT pads wheel", "DONE pads", "CHECKOUT"])
+  })
+}
+
+fn finish_pads_before_bleed() {
+  send_all(
+    "chief",
+    one_mechanic + [
+      "JOB pads 5m safety front either",
+      "JOB bleed 4m safety cabin either needs=pads",
+      "CHECKIN",
+      "START",
+      "DONE pads",
+    ],
+  )
+}
+
+test "a job that's sent back keeps its place in the list, and its followers wait for it again" {
+  with_server(() => {
+    finish_pads_before_bleed()
+    expect exchange("chief", "REDO pads").lines()[2..] == [
+      "* 00:00-05:00  pads   aino  front  safety",
+      "* 05:00-09:00  bleed  aino  cabin  safety",
+      "* ready at 09:00, 6m to spare",
+      "* next: START (pads)",
+    ]
+    expect send("chief", "STATUS").lines().filter(line => line.starts_with("  job ")) == [
+      "  job  pads   waiting  5m safety front either",
+      "  job  bleed  waiting  4m safety cabin either needs=pads",
+    ]
+  })
+}
+
+test "a job that's sent back is no longer kept, and can be amended" {
+  with_server(() => {
+    send_all(
+      "chief",
+      one_mechanic + [
+        "JOB wash 9m30s 5s front either",
+        "KEEP wash",
+        "CHECKIN",
+        "START",
+        "DONE wash",
+        "LIMIT 5m",
+      ],
+    )
+    plan = exchange("chief", "REDO wash").lines()
+    expect plan.has("* DROP wash, worth 5s")
+    expect plan.has("* with no drops: ready at 09:30, 4m30s late, penalty 50s")
+    expect exchange("chief", "AMEND wash 2m 5s front either").contains("* 00:00-02:00  wash ")
+    expect send("chief", "CHECKOUT").ends_with("Not done: wash")
+  })
+}
+
+test "a job that's sent back needs the car raised again, and takes off only its listed parts" {
+  with_server(() => {
+    send_all(
+      "chief",
+      one_mechanic + [
+        "JOB damper 7m safety front-left raised parts=wheel",
+        "CHECKIN",
+        "RAISE",
+        "RAISED",
+        "START",
+        "REMOVE damper link",
+        "FIT damper wheel,link",
+        "DONE damper",
+        "LOWER",
+        "LOWERED",
+      ],
+    )
+    expect exchange("chief", "REDO damper").lines()[2..5] == [
+      "* 00:00-00:20  RAISE",
+      "* 00:20-07:20  damper  aino  front-left  safety",
+      "* 07:20-07:40  LOWER",
+    ]
+    expect send("chief", "START damper") == "ERR car: damper needs the car raised"
+    send_all("chief", ["RAISE", "RAISED", "START"])
+    expect send("chief", "STATUS").contains("off the car for damper: wheel\n")
+  })
+}
+
+test "REDO survives a power failure, and a job can be sent back again" {
+  with_server(() => {
+    send_all(
+      "chief",
+      one_mechanic
+        + ["JOB pads 5m safety front either", "CHECKIN", "START", "DONE pads", "redo PADS"],
+    )
+    power_loss()
+    start([])
+    expect send("later", "STATUS").contains("job  pads  waiting ")
+    expect send("later", "REDO pads") == "ERR progress: pads is not done"
+    send_all("later", ["START", "DONE pads"])
+    expect send("later", "REDO pads") == "OK pads is waiting again"
+  })
+}
+
+test "when one console sends a job back as another starts its follower, only one succeeds" {
+  with_server(() => {
+    finish_pads_before_bleed()
+    replies =
+      simulate(only: [], () => tasks.map(["REDO pads", "START bleed"], line => send(line, line)))
+    expect replies.count(reply => reply.starts_with("OK")) == 1
+    expect replies.count(reply => reply.starts_with("ERR order")) == 1
+  })
+}
+
+test "when one console sends a safety job back as another checks out, only one succeeds" {
+  with_server(() => {
+    finish_pads_before_bleed()
+    send_all("chief", ["START", "DONE bleed"])
+    replies =
+      simulate(only: [], () => tasks.map(["REDO bleed", "CHECKOUT"], line => send(line, line)))
+    was_held = replies[0].starts_with("OK") and replies[1].starts_with("ERR safety")
+    had_left = replies[0].starts_with("ERR phase") and replies[1].starts_with("OK")
+    expect was_held or had_left
+  })
+}
+
 // This runs many times, with a crash, a power loss or a bad disk at each step of the REMOVE.
 test "whatever fails, a part that was confirmed as off holds the car" {
   with_server(() => {
