@@ -164,6 +164,10 @@ fn Bystander.see(edit self, line: Str, reply: Str, at: Int) {
       @unsafe.swap_remove(job)
       @done.add(job)
     }
+    ["redo", job] => {
+      expect @done.swap_remove(job)
+      if @listed[job][1] == "safety" { @unsafe.add(job) }
+    }
     ["drop", job] => {
       expect not @unsafe.has(job)
       @working.swap_remove(job)
@@ -342,7 +346,7 @@ fn pick(edit rng: random.Rng, choices: Str) -> Text {
 fn random_line(edit rng: random.Rng, has_lists: Bool) -> Text {
   job = pick(edit rng, "a|b|c")
   time = pick(edit rng, "1s|45s|4m|1440m")
-  match rng.below(11) {
+  match rng.below(12) {
     0 => {
       var line = "{pick(edit rng, "job|job|amend")} {job} {time}"
       for choices in [
@@ -364,6 +368,7 @@ fn random_line(edit rng: random.Rng, has_lists: Bool) -> Text {
     4 | 5 => "{pick(edit rng, "start|done|done|drop|keep|maybe")} {job}"
     6 | 7 => pick(edit rng, "raise|raised|lower|lowered|lowered")
     8 => "hand {job} {pick(edit rng, "aino|eero")}"
+    9 => "redo {job}"
     else => pick(edit rng, "checkin|start|start|checkout|next")
   }
 }
@@ -371,7 +376,7 @@ fn random_line(edit rng: random.Rng, has_lists: Bool) -> Text {
 test "whatever is typed, and however the clock jumps, a bystander sees no rule broken" (seed: u64) {
   has_lists = each(false, true)
   var rng = random.new(seed), state = State.new(), bystander = Bystander {}, at = 0
-  for _ in 0..300 {
+  for _ in 0..330 {
     line = random_line(edit rng, has_lists)
     at += rng.between(-20, 60)
     reply = state.send(line, at)
@@ -394,7 +399,7 @@ fn State.whole_plan(self) -> Plan { @offer?.without_drops else @plan() }
 test "however time passes, the plan on show costs what PLAN would say now" (seed: u64) {
   has_lists = each(false, true)
   var rng = random.new(seed), state = State.new(), at = 0
-  for _ in 0..300 {
+  for _ in 0..330 {
     _ = state.send(random_line(edit rng, has_lists), at)
     at += rng.between(-20, 60)
     if state.stop.phase is not :in_service(_) { continue }
@@ -517,14 +522,15 @@ test "however a stop's jobs are linked, dropped and brought back, a bystander se
   var rng = random.new(seed), state = State.new(), bystander = Bystander {}
   var lines: List<Text> = ["mechanic aino", "mechanic eero", "limit 5m", "checkin"]
   names = "a|b|c|d|e"
-  for turn in 0..60 {
+  for turn in 0..70 {
     job = pick(edit rng, names)
     details = "{job} {pick(edit rng, "1m|4m")} {pick(edit rng, "safety|1s|1s|5s|1m")} {pick(edit rng, "front|rear")} either"
     lists = pick(edit rng, "|needs={pick(edit rng, names)} ")
       + pick(edit rng, "|after={pick(edit rng, names)}")
-    lines.push(match rng.below(if turn < 20 { 1 } else { 4 }) {
+    lines.push(match rng.below(if turn < 20 { 1 } else { 5 }) {
       0 => "{pick(edit rng, "job|amend")} {details} {lists}"
       1 => pick(edit rng, "start|start {job}|eta {job} 20m")
+      2 => "redo {job}"
       else => "{pick(edit rng, "done|done|drop|keep|maybe")} {job}"
     })
   }
@@ -534,6 +540,7 @@ test "however a stop's jobs are linked, dropped and brought back, a bystander se
     if not reply.starts_with("OK") { continue }
     bystander.see(line, reply, 0)
     expect Set.of(state.stop.jobs_where(job => job.progress is :dropped)) == bystander.dropped
+    expect Set.of(state.stop.jobs_where(job => job.progress is :done)) == bystander.done
     if bystander.checked_in is not none {
       bystander.read_plan(display.news(state.stop, state.offer))
     }
