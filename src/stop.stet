@@ -75,8 +75,8 @@ pub type Stop {
     if (old self).is_staffed() { @is_staffed() }
   }
   // **No short cuts.** A job gets under way only by being started, changes its mechanic only by
-  // being handed over, and counts as done only by being reported done. Once it has started, its
-  // details can't be changed to suit the rules above.
+  // being handed over, and counts as done only by being reported done. While it's under way or
+  // done, its details can't be changed to suit the rules above.
   claim every method except [start_job] {
     every name, job in @jobs {
       if job.progress is :running(_, _) { (old self).is_under_way(name) }
@@ -103,6 +103,12 @@ pub type Stop {
       if job.progress is :running(_, _) | :done {
         @jobs.get(name) is some(now) and now.details == job.details
       }
+    }
+  }
+  // A job that's done stays done until it's sent back.
+  claim every method except [redo_job] {
+    every name, job in (old self).jobs {
+      if job.progress is :done { @jobs.get(name) is some(now) and now.progress is :done }
     }
   }
   // **Parts.** A part counts as off until it's fitted, and its job can't end before then. So the
@@ -631,6 +637,12 @@ pub fn Stop.redo_job(edit self, name: Str) {
   started = @jobs.keys()
     .filter(other => @jobs[other].has_started() and linked(@jobs, :follows, other).has(name))
   if not started.is_empty() { fail Refusal.followed(name, started) }
+  prove every other, follower in @jobs {
+    if follower.details.needs.has(name) { is_linked(@jobs, :follows, other, name) }
+  } by {
+    links.named_jobs_are_linked(@jobs, other)
+  }
+
   @jobs[name] = Job { ..job, progress: :waiting }
   proof links_are_kept(old @jobs, @jobs)
 }
