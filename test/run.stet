@@ -90,6 +90,20 @@ fn run_busiest_stop(port: net.Port, has_lists: Bool) {
   }
 
   check_plan_time(chief, "if you DROP cabin", limit: if has_lists { 2s } else { 5s })
+  check_redo(chief, "cabin")
+}
+
+// The reply waits for a revised plan, which either has the job or names it as a drop.
+fn check_redo(chief: net.Conn, job: Str) {
+  _ = ask(chief, "DONE {job}")
+  began = Clock.monotonic()
+  _ = ask(chief, "REDO {job}")
+  elapsed = Clock.monotonic() - began
+  plan = ask(chief, "PLAN")
+  [line] = plan.lines().filter(each => each.words().get(1)?.trim_suffix(",") == job)
+    else panic("the plan doesn't have one line for the job that was sent back")
+  Console.print("REDO took {elapsed}, and gave:{line}")
+  if elapsed > 5s { panic("that's too slow for a service stop") }
 }
 
 // The longest replies come when a job is under way at every position, each with as many parts off
