@@ -47,6 +47,10 @@ A job has a name, a duration, an importance, its positions, and whether it needs
 
 A job can't be paused, but `HAND pads eero` gives one that's under way to a free mechanic who has its skills. It keeps its due time, its positions and the parts that it has off. The first mechanic is free at once, so if they're hurt, DISMISS them, or the plan may give them another job.
 
+If a finished job turns out to be wrong, `REDO pads` makes it wait again, with its details and its place in the list. It's no longer kept, so the plan gives it its full time or may leave it out. AMEND it if the second go will be quicker. Its listed parts come off again when it starts, and a safety job holds the car until it's done again.
+
+REDO is refused if nobody left in the crew could do the job, or if a job that follows it is under way or done. **The job then still counts as done, and doesn't hold the car.**
+
 A plan aims for the least time lost, counting the penalty and the worth of what's dropped. Its drops are advice: START passes those jobs over, and they come back if time is regained.
 
 The timetable keeps every job that's under way. But if dropping one would save time, even counting its worth, the plan names the one that would save most. It's never a safety job or one that a safety job needs, and it carries on until you type DROP.
@@ -61,7 +65,7 @@ The timetable keeps every job that's under way. But if dropping one would save t
 |-|-|
 | Setting up, or later | `MECHANIC` `DISMISS` `JOB` `AMEND` `LIMIT` `PENALTY` `JACK` |
 | The clock | `CHECKIN` `CHECKOUT` `NEXT` |
-| The work | `START` `ETA` `HAND` `REMOVE` `FIT` `DONE` |
+| The work | `START` `ETA` `HAND` `REMOVE` `FIT` `DONE` `REDO` |
 | The car | `RAISE` or `LOWER` before touching the jack, then `RAISED` or `LOWERED` |
 | Overruling the plan | `KEEP` `DROP` `MAYBE` `START job` |
 | Looking | `PLAN` `STATUS` `WATCH` `QUIET` |
@@ -89,6 +93,14 @@ A job *follows* those that it names, and all that they follow, even through a dr
 
 A dropped job can't come back while one that follows it is under way or done. List the work as a new job.
 
+**Sending back.** After REDO, the jobs that follow that one wait for it again. If some have started, finish them and send them back first, beginning with the last. If they needn't be repeated, list the work as a new job instead.
+
+    > REDO pads
+    ERR order: bleed has started, so pads can't come before it. List the work as a new job, or first REDO bleed once it's done
+    > REDO bleed
+    > REDO pads
+    OK pads is waiting again
+
 **Dropping** a job also drops those that need it, even if they're kept, and is refused if one is a safety job. The `if you DROP` line names them and counts their worth. KEEP and MAYBE bring back only the job that they name, so bring back what it needs first.
 
     > DROP guard
@@ -108,6 +120,7 @@ These are about the server's record of a stop, which knows only what it's told. 
 - The penalty for a given leaving time is nothing within the limit, and the set amount for each minute begun after it. Only LIMIT and PENALTY change those figures, and not once the car has left.
 - A valid command is accepted and recorded, and an invalid one is refused. A bare START starts exactly what the plan has due, with the plan's mechanics. It drops exactly the waiting jobs that those follow, and the ones that need them, and none of these is kept or in the plan. A job falls due its listed time after it starts.
 - HAND changes only who is on the job, and frees the mechanic who had it.
+- REDO is accepted exactly when the car hasn't left, the job is done, someone in the crew could do it, and no job that follows it is under way or done. The job is then waiting, with the same details and place in the list and nothing off the car, and no other job changes. A safety job holds the car until DONE names it again. Nothing else takes DONE back during a stop.
 - The advice to drop a job that's under way never names a safety job, or one that a safety job needs. Making a plan, with or without that advice, stops no job and starts none.
 
 **Checked on every plan,** before it's offered:
