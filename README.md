@@ -113,12 +113,14 @@ These are about the server's record of a stop, which knows only what it's told. 
 - While a job is under way, the car stands as the job needs it to, so raised and lowered jobs never overlap. The car moves only by RAISE, LOWER, RAISED and LOWERED.
 - A safety job is never dropped or made less important, and counts as done only once DONE names it. It stays on the list until NEXT, which is refused before checkout.
 - While a job is under way or done, each job that it follows is done or dropped, and each that it needs is done.
-- A job that isn't dropped never needs one that is, so nothing that a safety job needs is ever dropped. DROP takes exactly the waiting and kept jobs that need its job.
-- A job's parts count as off from its start or from REMOVE, until FIT names each, and the job can't end before then. REMOVE adds every part that it names, and is refused if the job already has one of them off.
+- A job that isn't dropped never needs one that is, so nothing that a safety job needs is ever dropped. DROP drops its job and the waiting or kept jobs that need it, and no others.
+- A job's parts count as off from its start or from REMOVE, until FIT names each, and the job can't end before then. REMOVE records every part that it names, or none if it's refused, as when the job isn't under way or already has one of them off.
 - Checkout succeeds exactly when the car is checked in and on its wheels, every safety job is done, and no job is under way, which means that no part is off.
-- The clock reads the whole seconds from CHECKIN to the time that it's given, until CHECKOUT stops it, and no command restarts it during a stop.
+- The clock counts whole seconds from CHECKIN until CHECKOUT, and no command restarts it during a stop. Resetting the machine's clock does move it, and so can change the penalty.
 - The penalty for a given leaving time is nothing within the limit, and the set amount for each minute begun after it. Only LIMIT and PENALTY change those figures, and not once the car has left.
-- A valid command is accepted and recorded, and an invalid one is refused. A bare START starts exactly what the plan has due, with the plan's mechanics. It drops exactly the waiting jobs that those follow, and the ones that need them, and none of these is kept or in the plan. A job falls due its listed time after it starts.
+- A valid command is accepted and recorded, unless it can't be saved, and an invalid one is refused.
+- A bare START starts exactly the jobs that the latest plan begins at once, with that plan's mechanics. **That plan may be newer than the one you last read.** START drops exactly the waiting jobs that those follow, and the ones that need them. None of these is kept or in that plan.
+- When a job starts, it's due to end after its listed duration.
 - HAND changes only who is on the job, and frees the mechanic who had it.
 - REDO is accepted exactly when the car hasn't left, the job is done, someone in the crew could do it, and no job that follows it is under way or done. The job is then waiting, with the same details and place in the list and nothing off the car, and no other job changes. A safety job holds the car until DONE names it again. Nothing else takes DONE back during a stop.
 - The advice to drop a job that's under way never names a safety job, or one that a safety job needs. Making a plan, with or without that advice, stops no job and starts none.
@@ -130,17 +132,17 @@ These are about the server's record of a stop, which knows only what it's told. 
 - It assigns no mechanic or position twice at once.
 - The car stands as each job needs throughout that job, has time for each move, and ends on its wheels.
 
-It's proved that passing the check means all of that, that the planner can't skip it, and that the saved plan is never one that was left over from before a change. The plan behind an `if you DROP` line gets the same check, as if its job and those that need it had been dropped.
+It's proved that passing the check means all of that, that the planner can't skip it, and that the saved plan meets those rules after every change. The plan behind an `if you DROP` line gets the same check, as if its job and those that need it had been dropped.
 
-**Where the proofs stop.** They begin with a command that has been read and a time, and end with what's handed to Stet's store, which they trust. It's proved that a command's OK waits for the store to report it saved. They don't cover a panic, which saves nothing, and is what happens to a plan that fails its check.
+**Where the proofs stop.** They begin with a command that has been read and a time, and end with what's handed to Stet's store, which they trust. It's proved that a command succeeds only once the store reports it saved, but turning that into `OK` or `ERR` is only tested. The proofs don't rule out a panic, which saves nothing. A plan that fails its check causes one.
 
 **Only tested:**
 - That a plan is always found, and how good it is, including that the one "with no drops" drops nothing. The search matches an exhaustive one on 120 stops of six jobs, half of them made with random `needs=` and `after=` lists, but may miss the very best plan. It misses by more on a stop of dozens of jobs, and more again if many follow others.
-- Which job the `if you DROP` line names, and its figures. A test compares them with really dropping each job at that second. They come from the same search, so on a large stop a small saving may only be a better order that the plan had missed, and a later DROP may give a slightly different plan.
+- Which job the `if you DROP` line names, and its figures. A test compares them with really dropping each job at that second. **The saving may be false:** it can come from a better plan that the search had missed, which doesn't need the DROP. That's rare with ten jobs and common with thirty, and is listed as a bug in REVIEWS.md. A later DROP may also give a different plan.
 - Which refusal comes first, and which jobs a reply or the `which drops` warning names, in what order.
 - Reading commands, including that no part is lost from a list or named twice in it, and all that's displayed. One test types random commands, reads each printed plan and penalty, and holds them to the rules above.
 - That STATUS, plans and CHECKOUT all go by the machine's clock, even when that's reset.
-- That the plan on show is revised whenever a delay changes what it would cost, or what its advice would save.
+- That the plan on show is made afresh at each change, such as a new LIMIT, and whenever a delay changes what it would cost or what its advice would save.
 - The sending of plans, consoles acting at once, and that confirmed changes survive a crash.
 - That the largest stop, of 20 mechanics and 100 jobs, is planned in time, even with ten jobs under way. It takes under a second, and the test allows five. With 200 names in its jobs' lists it takes about as long, and the test allows two. The slowest that was found, where many jobs each need dozens that aren't worth doing, takes about one second, and its test allows five.
 
