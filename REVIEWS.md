@@ -10,7 +10,7 @@ All of it was on the built server, over TCP.
 - Overruns and the countdown in real time, idle and half-typed consoles, and 300 races of REDO against CHECKOUT.
 - A second server on the same data, and data that was linked to, replaced while in use, cut short or damaged. Each was refused or recovered. A cut in the journal's last record lost that change, and the log said so.
 - Five stops of 20 mechanics and 100 jobs, with chains, full lists or 310 skills. Each was planned in about 0.2s or less.
-- How good the plans are, on 291 random stops, and whether the advice is true, on about 4,300.
+- How good the plans are, on 291 random stops, and whether the advice is true, on 5,219.
 
 A full disk and a reset of the machine's clock weren't tried.
 
