@@ -1,8 +1,7 @@
 # Notes
 
 ## Open questions
-- **Should REDO work once a job that follows that one is under way or done?** The ticket lists no refusal for it, but pads can't be waiting while bleed, which needs it, is done (rule 10), and REDO may not change bleed (rule 14). So it gets `ERR order`. The chief can send bleed back first, once it's done, or list the work as a new job. To allow it, one of those rules has to give.
-- **Should REDO work when nobody left in the crew could do the job?** The ticket lists no refusal for that either, but no plan could give it a mechanic (rule 5). So it gets `ERR unskilled`, as JOB and MAYBE do, until MECHANIC adds someone. After either refusal the job still counts as done, so even a safety job doesn't hold the car.
+None.
 
 ## Rules that must always hold
 1. No mechanic is on two jobs at once, and no two jobs share a position at once.
@@ -24,6 +23,7 @@
 - A job can't be paused. HAND gives one that's under way to another mechanic, with its due time, its positions and the parts that it has off, and frees the first at once.
 - HAND refuses, in this order: an unknown job or mechanic (`missing`), a job that isn't under way (`progress`), a mechanic who lacks one of its skills (`unskilled`), and one who's on any job, even this one (`busy`). A job that names no skills can be handed to anyone.
 - REDO refuses, in this order: after checkout (`phase`), an unknown job (`missing`), one that isn't done (`progress`), one that nobody in the crew could do (`unskilled`), and one that's followed, however indirectly, by jobs that are under way or done (`order`, which names them all).
+- A refused safety job doesn't hold the car. So `ERR order` and `ERR unskilled` end with `. The car isn't held for pads` when they refuse a JOB that lists a safety job, an AMEND that makes a job one, or the REDO of one. They do so even if another safety job needs that job. No other refusal does.
 - The car may be lowered while an `either` job has parts off.
 - LIMIT and PENALTY may change until checkout, and apply to the whole stop. The stop's clock follows the machine's, even when that's set back. Either can lower a penalty.
 - The penalty is 10s for each minute begun after the limit, until the chief sets another. There's no maximum lateness.
