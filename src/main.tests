@@ -395,6 +395,29 @@ test "REDO survives a power failure, and a job can be sent back again" {
   })
 }
 
+test "a job that's shortened still takes its skills and its parts, even after a power failure" {
+  with_server(() => {
+    send_all("chief", [
+      "MECHANIC aino",
+      "MECHANIC eero brakes",
+      "JOB pads 5m safety front either skills=brakes parts=wheel",
+      "CHECKIN",
+      "START",
+      "FIT pads wheel",
+      "DONE pads",
+      "REDO pads",
+    ])
+    expect send("chief", "AMEND pads 2m safety front either") == "OK pads is amended"
+
+    power_loss()
+    start([])
+    expect send("later", "STATUS").contains(" 2m safety front either skills=brakes parts=wheel\n")
+    expect send("later", "START") == "OK eero starts pads"
+    expect send("later", "HAND pads aino").starts_with("ERR unskilled")
+    expect send("later", "DONE pads").starts_with("ERR unfitted")
+  })
+}
+
 test "when one console sends a job back as another starts its follower, only one succeeds" {
   with_server(() => {
     finish_pads_before_bleed()
