@@ -55,6 +55,39 @@ test "a safety job can be corrected, but not dropped or made less important" {
   expect stop.job("pads").details.duration == 300
 }
 
+type ListName = skills | parts | needs | after
+type Typed = left_out | emptied | a | b | both
+
+test "over any run of AMENDs, each list is as it was last typed" (
+  amendments: List<[Typed; ListName.all.size]>,
+) {
+  var stop = stop_after([
+    "MECHANIC aino a,b",
+    "JOB a 1m 5s front either",
+    "JOB b 1m 5s front either",
+    "JOB c 1m 5s front either skills=a parts=b needs=a after=b",
+  ])
+  var shown: List<Text> = [" skills=a", " parts=b", " needs=a", " after=b"]
+  for amendment in amendments {
+    var line = "AMEND c 2m 9s rear raised"
+    for at, list in ListName.all {
+      names = match amendment[at] {
+        :left_out => continue
+        :emptied => ""
+        :a | :b => amendment[at].name
+        :both => "b,a"
+      }
+
+      line.add(" {list}={names}")
+      shown[at] = if names.is_empty() { "" } else { " {list}={names}" }
+    }
+
+    expect send(edit stop, line) == "OK c is amended"
+    expect display.status(stop, arrival).last()
+      == "job  c  waiting  2m 9s rear raised{shown.join("")}"
+  }
+}
+
 test "a dropped job comes back by KEEP, by MAYBE or by becoming a safety job" {
   var stop = listed_stop()
   for (line, progress) in [
