@@ -45,6 +45,8 @@ A job has a name, a duration, an importance, its positions, and whether it needs
 
 **List any job that takes a wheel off as `raised`.** The server doesn't know what a part is, so it lets the car be lowered while an `either` job has parts off. Give each of a job's parts its own name, such as `wheel` and `wheel-2`.
 
+AMEND corrects a job that hasn't started. It keeps each of `skills=`, `parts=`, `needs=` and `after=` that you don't give, and one that you give replaces that list alone. To empty a list, put nothing after its `=`, as in `AMEND pads 2m safety front raised parts=`. Its refusals go by the job as it would then be, with the lists that it keeps.
+
 A job can't be paused, but `HAND pads eero` gives one that's under way to a free mechanic who has its skills. It keeps its due time, its positions and the parts that it has off. The first mechanic is free at once, so if they're hurt, DISMISS them, or the plan may give them another job.
 
 If a finished job turns out to be wrong, `REDO pads` makes it wait again, with its details and its place in the list. It's no longer kept, so the plan gives it its full time or may leave it out. AMEND it if the second go will be quicker. Its listed parts come off again when it starts, and a safety job holds the car until it's done again.
@@ -73,7 +75,7 @@ The timetable keeps every job that's under way. But if dropping one would save t
 A reply ends with a line that begins `OK` or `ERR code:`, and any lines before that are indented. Lines that begin `* ` are a revised plan. From check-in, one goes to every console that has sent a command, at each change, each overrun of a job and each minute of the countdown. One also goes as soon as any other delay, such as a late start or a stuck jack, raises the penalty that the last plan gave.
 
 ## Jobs that follow others
-Two lists in JOB and AMEND put jobs in order. They can name only jobs that are already listed, and AMEND replaces both.
+Two lists in JOB and AMEND put jobs in order. They can name only jobs that are already listed.
 
     > JOB oil 3m safety under raised needs=gearbox
     > JOB torque 2m safety front-left,front-right lowered after=damper,pads
@@ -121,6 +123,7 @@ These are about the server's record of a stop, which knows only what it's told. 
 - A valid command is accepted and recorded, unless it can't be saved, and an invalid one is refused.
 - A bare START starts exactly the jobs that the latest plan begins at once, with that plan's mechanics. **That plan may be newer than the one you last read.** START drops exactly the waiting jobs that those follow, and the ones that need them. None of these is kept or in that plan.
 - When a job starts, it's due to end after its listed duration.
+- AMEND gives a job all that was typed, and changes no list that wasn't.
 - HAND changes only who is on the job, and frees the mechanic who had it.
 - REDO is accepted exactly when the car hasn't left, the job is done, someone in the crew could do it, and no job that follows it is under way or done. The job is then waiting, with the same details and place in the list and nothing off the car, and no other job changes. A safety job holds the car until DONE names it again. Nothing else takes DONE back during a stop.
 - The advice to drop a job that's under way never names a safety job, or one that a safety job needs. Making a plan, with or without that advice, stops no job and starts none.

@@ -39,7 +39,12 @@ pub spec fn Stop.may_list(self, name: Str, details: Details) -> Bool {
     and @may_order(name, Job { details })
 }
 
-pub spec fn Stop.may_amend(self, name: Str, details: Details) -> Bool {
+// It goes by the job as it would then be. `was_amended`, in outcomes.stet, says what that is.
+pub spec fn Stop.may_amend(self, name: Str, typed: Typed) -> Bool {
+  @jobs.get(name) is some(job) and @may_replace(name, typed.details(earlier: job.details))
+}
+
+spec fn Stop.may_replace(self, name: Str, details: Details) -> Bool {
   @may_revise(name, details) and match (@jobs[name].progress, details.importance) {
     (:dropped, :safety) => @may_order(name, Job { details })
     (progress, _) => @may_order(name, Job { details, progress })

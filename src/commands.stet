@@ -37,8 +37,8 @@ pub fn run(edit stop: Stop, plan: Plan?, command: Command, now: Moment) -> Text 
       stop.add_job(name, details)
       "{name} is listed"
     }
-    :amend_job(name, details) => {
-      stop.amend_job(name, details)
+    :amend_job(name, typed) => {
+      stop.amend_job(name, typed)
       "{name} is amended"
     }
     :drop(job) => {

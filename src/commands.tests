@@ -56,10 +56,10 @@ test "a safety job can be corrected, but not dropped or made less important" {
 }
 
 type ListName = skills | parts | needs | after
-type Typed = left_out | emptied | a | b | both
+type Given = left_out | emptied | a | b | both
 
 test "over any run of AMENDs, each list is as it was last typed" (
-  amendments: List<[Typed; ListName.all.size]>,
+  amendments: List<[Given; ListName.all.size]>,
 ) {
   var stop = stop_after([
     "MECHANIC aino a,b",
@@ -86,6 +86,59 @@ test "over any run of AMENDs, each list is as it was last typed" (
     expect display.status(stop, arrival).last()
       == "job  c  waiting  2m 9s rear raised{shown.join("")}"
   }
+}
+
+test "AMEND replaces or empties just the lists that it gives, and can give each only once" {
+  var stop = stop_after([
+    "MECHANIC aino brakes",
+    "JOB pads 5m safety front either",
+    "JOB wash 2m 5s rear either",
+    "JOB bleed 4m safety cabin either skills=brakes parts=cap needs=pads after=wash",
+  ])
+  bleed = "3m safety cabin either"
+  for (lists, shown) in [
+    ("parts=nipple", "skills=brakes parts=nipple needs=pads after=wash"),
+    ("skills= after=", "parts=nipple needs=pads"),
+  ] {
+    expect send(edit stop, "AMEND bleed {bleed} {lists}") == "OK bleed is amended"
+    expect display.status(stop, arrival).last() == "job  bleed  waiting  {bleed} {shown}"
+  }
+
+  list = each(ListName.all)
+  for (line, reply) in [
+    ("AMEND bleed {bleed} {list}= {list}=cap", "ERR bad"),
+    ("AMEND bleed {bleed} {list}=cap {list}=", "ERR bad"),
+    ("AMEND bleed {bleed} {list}= {list}=", "ERR bad"),
+    ("JOB lamp 1m 5s front either {list}=", "ERR bad"),
+    ("CHECKIN", "OK"),
+    ("START bleed", "ERR order: bleed has to wait for pads"),
+    ("AMEND bleed {bleed} needs=", "OK"),
+    ("START bleed", "OK"),
+  ] {
+    expect send(edit stop, line).starts_with(reply)
+  }
+}
+
+test "AMEND is refused for a list that it would keep, until that list is emptied" {
+  var stop = stop_after([
+    "MECHANIC aino",
+    "MECHANIC eero brakes",
+    "JOB guard 3m 20s under either",
+    "JOB hose 1m 5s under either skills=brakes needs=guard",
+    "DROP guard",
+    "DISMISS eero",
+  ])
+  for (lists, reply) in [
+    ("", "ERR unskilled"),
+    ("skills=", "ERR order"),
+    ("skills= needs=", "OK"),
+  ] {
+    expect send(edit stop, "AMEND hose 1m safety under either {lists}").starts_with(reply)
+  }
+}
+
+test "HELP says that AMEND keeps lists" {
+  expect display.help().any(line => line.starts_with("AMEND keeps each list"))
 }
 
 test "a dropped job comes back by KEEP, by MAYBE or by becoming a safety job" {

@@ -13,6 +13,7 @@ pub fn help() -> List<Text> {
     "A job's worth is the time that the car would lose without it. Times look like 4m30s.",
     "after=a,b: the job waits for those jobs, but still goes ahead if they're dropped.",
     "needs=a,b: the job waits for those jobs, and is dropped if one of them is.",
+    "AMEND keeps each list that you don't give. To empty one, put nothing after its =, as in parts=",
     "Positions: {Position.all.map(position => position.label).join(" ")}",
   ]
 }

@@ -1,7 +1,7 @@
 // Lets a test type commands with no server.
 import random
 import ./commands
-import ./jobs { Details, Mechanic, Position, Stance }
+import ./jobs { Details, Mechanic, Position, Stance, Typed }
 import ./protocol
 import ./stop { Stop }
 import ./timing { Terms }
@@ -69,13 +69,14 @@ pub fn linked_stop(seed: u64, mechanics: Size, job_count: Size, percent: Int) ->
   var names = stop.jobs.keys()
   rng.shuffle(edit names)
   for at, name in names {
-    var details = copy stop.jobs[name].details
+    var needs = List<Text>(), after = List<Text>()
     for earlier in names[..at] {
       if rng.below(100) >= percent { continue }
-      if rng.chance(0.6) { details.needs.push(earlier) } else { details.after.push(earlier) }
+      if rng.chance(0.6) { needs.push(earlier) } else { after.push(earlier) }
     }
 
-    stop.amend_job(name, details)
+    Details { duration, importance, positions, stance, .. } = copy stop.jobs[name].details
+    stop.amend_job(name, Typed { duration, importance, positions, stance, needs, after })
   }
 
   stop

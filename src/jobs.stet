@@ -36,6 +36,32 @@ pub data Details {
   after: List<Text> = [],  // The jobs that have to be done before it, unless they're dropped.
 }
 
+// A job's details as one line gives them. A list is none if the line leaves it out.
+pub data Typed {
+  duration: Span,
+  importance: Importance,
+  positions: List<Position>,
+  stance: Stance? = none,
+  skills: List<Text>? = none,
+  parts: List<Text>? = none,
+  needs: List<Text>? = none,
+  after: List<Text>? = none,
+}
+
+// The details that a job then has. It keeps its earlier lists where the line gives none.
+pub fn Typed.details(self, earlier: Details? = none) -> Details {
+  Details {
+    duration: @duration,
+    importance: @importance,
+    positions: @positions,
+    stance: @stance,
+    skills: @skills else earlier?.skills else [],
+    parts: @parts else earlier?.parts else [],
+    needs: @needs else earlier?.needs else [],
+    after: @after else earlier?.after else [],
+  }
+}
+
 pub type Progress =
   | waiting  // A plan may leave it out, unless it's a safety job.
   | kept     // It's waiting, and the chief wants it in every plan.

@@ -11,12 +11,13 @@ fn chain_of_three() -> Stop {
   ])
 }
 
-test "STATUS shows both lists last, and AMEND replaces both" {
+test "STATUS shows both lists last, and AMEND replaces those that it gives" {
   var stop = chain_of_three()
   for (lists, shown) in [
     ("after=B,a needs=a parts=lamp", " parts=lamp needs=a after=b,a"),
-    ("after=a", " after=a"),
-    ("", ""),
+    ("after=a", " parts=lamp needs=a after=a"),
+    ("parts= needs=", " after=a"),
+    ("after=", ""),
   ] {
     expect send(edit stop, "AMEND c 1m 5s cabin either {lists}") == "OK c is amended"
     expect display.status(stop, arrival).has("job  c  waiting  1m 5s cabin either{shown}")
@@ -161,7 +162,7 @@ test "once a job has started, nothing can come back or be put ahead of it, even 
       "AMEND pads 1m safety front either needs=disc",
       "ERR order: pads needs disc, which is dropped",
     ),
-    ("AMEND pads 2m 5s front either", "OK pads is amended"),
+    ("AMEND pads 2m 5s front either after=", "OK pads is amended"),
     ("MAYBE disc", "OK disc is up to the plan"),
   ])
 }

@@ -1,5 +1,5 @@
 // What each command has to come to, for the claims on carrying it out. These only read a stop.
-import ./jobs { Job }
+import ./jobs { Details, Job, Typed }
 import ./links { is_linked }
 import ./plan { Plan, Slot }
 import ./protocol { Command }
@@ -13,7 +13,7 @@ pub spec fn verdict(stop: Stop, command: Command) -> Bool? {
     :set_mechanic(name, mechanic) => stop.may_set_mechanic(name, mechanic)
     :dismiss(name) => stop.may_dismiss(name)
     :add_job(job, details) => stop.may_list(job, details)
-    :amend_job(job, details) => stop.may_amend(job, details)
+    :amend_job(job, typed) => stop.may_amend(job, typed)
     :keep(job) => stop.may_queue(job, is_kept: true)
     :maybe(job) => stop.may_queue(job, is_kept: false)
     :drop(job) => stop.may_drop(job)
@@ -124,8 +124,7 @@ spec fn crew_obeys(before: Stop, command: Command, after: Stop) -> Bool {
 
 spec fn was_recorded(command: Command, at: Int, after: Stop) -> Bool {
   match command {
-    :add_job(name, details) | :amend_job(name, details) =>
-      after.jobs.get(name) is some(job) and job.details == details
+    :add_job(name, details) => after.jobs.get(name) is some(job) and job.details == details
     :drop(name) => after.jobs.get(name) is some(job) and job.progress is :dropped
     :keep(name) => after.jobs.get(name) is some(job) and job.progress is :kept
     :maybe(name) | :redo(name) => after.jobs.get(name) is some(job) and job.progress is :waiting
@@ -156,8 +155,9 @@ spec fn jobs_obey(before: Stop, command: Command, at: Int, after: Stop) -> Bool 
 
 spec fn job_obeys(before: Stop, name: Str, was: Job, command: Command, at: Int, job: Job) -> Bool {
   match command {
-    :amend_job(named, _) if named == name =>
-      job.parts_off == was.parts_off and keeps_choice(was, job)
+    :amend_job(named, typed) if named == name => was_amended(was.details, typed, job.details)
+      and job.parts_off == was.parts_off
+      and keeps_choice(was, job)
     :drop(named) | :keep(named) | :maybe(named) | :done(named) | :redo(named)
       if named == name => job == Job { ..was, progress: job.progress }
     :eta(named, _) if named == name =>
@@ -173,6 +173,22 @@ spec fn job_obeys(before: Stop, name: Str, was: Job, command: Command, at: Int, 
     :start_due => job == was or was_started(was, at, job) or was_dropped(was, job)
     else => job == was
   }
+}
+
+// The job has all that was typed, and no list that wasn't typed has changed.
+spec fn was_amended(was: Details, typed: Typed, details: Details) -> Bool {
+  details.duration == typed.duration
+    and details.importance == typed.importance
+    and details.positions == typed.positions
+    and details.stance == typed.stance
+    and list_obeys(was.skills, typed.skills, details.skills)
+    and list_obeys(was.parts, typed.parts, details.parts)
+    and list_obeys(was.needs, typed.needs, details.needs)
+    and list_obeys(was.after, typed.after, details.after)
+}
+
+spec fn list_obeys(before: [Text], typed: List<Text>?, after: [Text]) -> Bool {
+  if typed is some(names) { after == names } else { after == before }
 }
 
 // Only safety overrules the chief's choice to drop a job, keep it or leave it to the plan.

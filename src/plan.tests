@@ -83,7 +83,7 @@ test "a plan can't bring back a job that the chief has dropped" {
 
 test "two mechanics can't share a position" {
   var stop = sample_stop()
-  stop.amend_job("lamp", jobs.Details {
+  stop.amend_job("lamp", jobs.Typed {
     duration: 50,
     importance: :safety,
     positions: [:front, :front_left],

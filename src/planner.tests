@@ -212,9 +212,9 @@ test "a job follows through one that's dropped, and a revised plan goes by the l
   var plan = Plan { made_at: 0, slots: [], spells: [], ready_at: 0 }
   for (line, times) in [
     ("CHECKIN", "05:00-07:00"),
-    ("AMEND torque 2m safety cabin either", "00:00-02:00"),
+    ("AMEND torque 2m safety cabin either after=", "00:00-02:00"),
     ("AMEND torque 2m safety cabin either after=damper", "05:00-07:00"),
-    ("AMEND torque 2m safety cabin either", "00:00-02:00"),
+    ("AMEND torque 2m safety cabin either after=", "00:00-02:00"),
     ("AMEND damper 5m safety front either after=torque", "00:00-02:00"),
   ] {
     expect send(edit stop, line).starts_with("OK")
@@ -259,7 +259,7 @@ test "a job that's worth little stays if one that needs it pays for both" {
     ("JOB shaft 9m 1m under either needs=guard", none_dropped, 17 * 60),
     ("AMEND shaft 9m 15s under either needs=guard", ["shaft"], 8 * 60),
     ("KEEP shaft", none_dropped, 17 * 60),
-    ("AMEND shaft 9m 15s under either after=guard", ["guard"], 9 * 60),
+    ("AMEND shaft 9m 15s under either needs= after=guard", ["guard"], 9 * 60),
   ] {
     expect send(edit stop, line).starts_with("OK")
     plan = first_plan(stop)

@@ -1,6 +1,6 @@
 // Reads a line that was typed at a console. Case doesn't matter.
 import unicode
-import ./jobs { Details, Importance, Mechanic, Position, Stance }
+import ./jobs { Details, Importance, Mechanic, Position, Stance, Typed }
 import ./refusal { Refusal }
 import ./timing { Span }
 
@@ -14,7 +14,7 @@ pub type Command =
   | set_mechanic(name: Text, Mechanic)
   | dismiss(name: Text)
   | add_job(name: Text, Details)
-  | amend_job(name: Text, Details)
+  | amend_job(name: Text, Typed)
   | drop(job: Text)
   | keep(job: Text)
   | maybe(job: Text)
@@ -88,8 +88,8 @@ fn parse_command(verb: Verb, arguments: [Str]) -> Command {
     (:mechanic, [name, skills]) =>
       :set_mechanic(parse_name(name), Mechanic { skills: parse_names(skills) })
     (:dismiss, [name]) => :dismiss(parse_name(name))
-    (:job, [name, ..]) => :add_job(parse_name(name), parse_details(arguments[1..]))
-    (:amend, [name, ..]) => :amend_job(parse_name(name), parse_details(arguments[1..]))
+    (:job, [name, ..]) => :add_job(parse_name(name), parse_details(verb, arguments[1..]).details())
+    (:amend, [name, ..]) => :amend_job(parse_name(name), parse_details(verb, arguments[1..]))
     (:drop, [job]) => :drop(parse_name(job))
     (:keep, [job]) => :keep(parse_name(job))
     (:maybe, [job]) => :maybe(parse_name(job))
@@ -115,10 +115,10 @@ fn parse_command(verb: Verb, arguments: [Str]) -> Command {
   }
 }
 
-fn parse_details(words: [Str]) -> Details {
+fn parse_details(verb: Verb, words: [Str]) -> Typed {
   [duration, importance, positions, stance, ..] =
     words else fail Refusal.usage("a job's details are {details_form}")
-  var details = Details {
+  var typed = Typed {
     duration: parse_span(duration),
     importance: parse_importance(importance),
     positions: parse_positions(positions),
@@ -127,15 +127,24 @@ fn parse_details(words: [Str]) -> Details {
 
   for word in words[4..] {
     match word.cut('=') {
-      ("skills", some(names)) if details.skills.is_empty() => details.skills = parse_names(names)
-      ("parts", some(names)) if details.parts.is_empty() => details.parts = parse_parts_off(names)
-      ("needs", some(names)) if details.needs.is_empty() => details.needs = parse_names(names)
-      ("after", some(names)) if details.after.is_empty() => details.after = parse_names(names)
+      ("skills", some(names)) if typed.skills is none =>
+        typed.skills = parse_list(verb, names, parse_names)
+      ("parts", some(names)) if typed.parts is none =>
+        typed.parts = parse_list(verb, names, parse_parts_off)
+      ("needs", some(names)) if typed.needs is none =>
+        typed.needs = parse_list(verb, names, parse_names)
+      ("after", some(names)) if typed.after is none =>
+        typed.after = parse_list(verb, names, parse_names)
       else => fail bad(word, "skills=..., parts=..., needs=... or after=..., each given once")
     }
   }
 
-  details
+  typed
+}
+
+// Only AMEND may give a list with nothing after its `=`.
+fn parse_list(verb: Verb, word: Str, parse_all: fn(Str) -> List<Text> fails Refusal) -> List<Text> {
+  if verb is :amend and word.is_empty() { [] } else { parse_all(word) }
 }
 
 fn parse_span(word: Str) -> Span {

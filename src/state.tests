@@ -136,7 +136,9 @@ fn Bystander.see(edit self, line: Str, reply: Str, at: Int) {
     ["limit" | "penalty" | "jack", time] => @terms[words[0]] = seconds_in(time)
     ["checkin"] => @checked_in = at
     ["job" | "amend", job, _, worth, ..] => {
-      @listed[job] = copy words[2..]
+      earlier = (@listed.get(job) else []).filter(word => word.contains("="))
+      untyped = earlier.filter(list => not line.contains(" {list.cut('=').0}="))
+      @listed[job] = words[2..] + untyped
       if worth == "safety" {
         @unsafe.add(job)
         @dropped.swap_remove(job)
@@ -360,6 +362,10 @@ fn random_line(edit rng: random.Rng, has_lists: Bool) -> Text {
         line.add(pick(edit rng, "|| after=a| after=b| after=c| after=a,b"))
       }
 
+      if line.starts_with("amend") {
+        line.add(pick(edit rng, "|| skills=| parts=| needs=| after="))
+      }
+
       line
     }
     1 => "{pick(edit rng, "mechanic|mechanic|dismiss")} {pick(edit rng, "aino|eero|aino gears")}"
@@ -529,6 +535,7 @@ test "however a stop's jobs are linked, dropped and brought back, a bystander se
       + pick(edit rng, "|after={pick(edit rng, names)}")
     lines.push(match rng.below(if turn < 20 { 1 } else { 5 }) {
       0 => "{pick(edit rng, "job|amend")} {details} {lists}"
+      1 if rng.chance(0.2) => "amend {details} {pick(edit rng, "needs=|after=|needs= after=")}"
       1 => pick(edit rng, "start|start {job}|eta {job} 20m")
       2 => "redo {job}"
       else => "{pick(edit rng, "done|done|drop|keep|maybe")} {job}"
