@@ -51,7 +51,12 @@ A job can't be paused, but `HAND pads eero` gives one that's under way to a free
 
 If a finished job turns out to be wrong, `REDO pads` makes it wait again, with its details and its place in the list. It's no longer kept, so the plan gives it its full time or may leave it out. AMEND it if the second go will be quicker. Its listed parts come off again when it starts, and a safety job holds the car until it's done again.
 
-REDO is refused if nobody left in the crew could do the job, or if a job that follows it is under way or done. **The job then still counts as done, and doesn't hold the car.**
+REDO is refused if nobody left in the crew could do the job, or if a job that follows it is under way or done. The job then still counts as done.
+
+**A safety job that's refused doesn't hold the car.** When JOB, AMEND or REDO would have given you one, and gets `ERR order` or `ERR unskilled`, the reply says so.
+
+    > JOB arm 3m safety rear either skills=weld
+    ERR unskilled: nobody in the crew could do arm. The car isn't held for arm
 
 A plan aims for the least time lost, counting the penalty and the worth of what's dropped. Its drops are advice: START passes those jobs over, and they come back if time is regained.
 
@@ -98,7 +103,7 @@ A dropped job can't come back while one that follows it is under way or done. Li
 **Sending back.** After REDO, the jobs that follow that one wait for it again. If some have started, finish them and send them back first, beginning with the last. If they needn't be repeated, list the work as a new job instead.
 
     > REDO pads
-    ERR order: bleed has started, so pads can't come before it. List the work as a new job, or first REDO bleed once it's done
+    ERR order: bleed has started, so pads can't come before it. List the work as a new job, or first REDO bleed once it's done. The car isn't held for pads
     > REDO bleed
     > REDO pads
     OK pads is waiting again
@@ -142,7 +147,7 @@ It's proved that passing the check means all of that, that the planner can't ski
 **Only tested:**
 - That a plan is always found, and how good it is, including that the one "with no drops" drops nothing. The search matches an exhaustive one on 120 stops of six jobs, half of them made with random `needs=` and `after=` lists, but may miss the very best plan. It misses by more on a stop of dozens of jobs, and more again if many follow others.
 - Which job the `if you DROP` line names, and its figures. A test compares them with really dropping each job at that second. **The saving may be false:** it can come from a better plan that the search had missed, which doesn't need the DROP. That's rare with ten jobs and common with thirty, and is listed as a bug in REVIEWS.md. A later DROP may also give a different plan.
-- Which refusal comes first, and which jobs a reply or the `which drops` warning names, in what order.
+- Which refusal comes first, when it warns that the car isn't held, and which jobs a reply or the `which drops` warning names, in what order.
 - Reading commands, including that no part is lost from a list or named twice in it, and all that's displayed. One test types random commands, reads each printed plan and penalty, and holds them to the rules above.
 - That STATUS, plans and CHECKOUT all go by the machine's clock, even when that's reset.
 - That the plan on show is made afresh at each change, such as a new LIMIT, and whenever a delay changes what it would cost or what its advice would save.

@@ -34,11 +34,18 @@ pub fn run(edit stop: Stop, plan: Plan?, command: Command, now: Moment) -> Text 
       "{name} has left the crew"
     }
     :add_job(name, details) => {
-      stop.add_job(name, details)
+      stop.add_job(name, details) catch e {
+        fail if details.importance is :safety { e.leaving_unheld(name) } else { e }
+      }
+
       "{name} is listed"
     }
     :amend_job(name, typed) => {
-      stop.amend_job(name, typed)
+      stop.amend_job(name, typed) catch e {
+        is_new = typed.importance is :safety and not is_safety_job(stop, name)
+        fail if is_new { e.leaving_unheld(name) } else { e }
+      }
+
       "{name} is amended"
     }
     :drop(job) => {
@@ -84,7 +91,10 @@ pub fn run(edit stop: Stop, plan: Plan?, command: Command, now: Moment) -> Text 
       "{job} is done"
     }
     :redo(job) => {
-      stop.redo_job(job)
+      stop.redo_job(job) catch e {
+        fail if is_safety_job(stop, job) { e.leaving_unheld(job) } else { e }
+      }
+
       "{job} is waiting again"
     }
     :begin_move(stance) => {
@@ -101,6 +111,10 @@ pub fn run(edit stop: Stop, plan: Plan?, command: Command, now: Moment) -> Text 
       "ready for the next stop's jobs"
     }
   }
+}
+
+fn is_safety_job(stop: Stop, name: Str) -> Bool {
+  stop.jobs.get(name) is some(job) and job.is_safety()
 }
 
 fn set_terms(edit stop: Stop, terms: Terms) -> Text {

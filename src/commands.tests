@@ -366,11 +366,60 @@ test "a job can't be sent back until the crew has someone who could do it" {
   }
 
   expect_replies(edit stop, [
-    ("REDO pads", "ERR unskilled: nobody in the crew could do pads"),
+    ("REDO pads", "ERR unskilled: nobody in the crew could do pads. The car isn't held for pads"),
     ("MECHANIC eero brakes", "OK eero is in the crew"),
     ("REDO pads", "OK pads is waiting again"),
     ("START pads", "OK eero starts pads"),
   ])
+}
+
+test "when a safety job can't be sent back or listed, the chief is told that the car isn't held" {
+  var stop = stop_after([
+    "MECHANIC aino",
+    "JOB pads 5m safety front either",
+    "JOB bleed 4m safety cabin either needs=pads",
+    "CHECKIN",
+    "START pads",
+    "DONE pads",
+    "START bleed",
+    "DONE bleed",
+  ])
+  unskilled = "ERR unskilled: nobody in the crew could do arm"
+  expect_replies(edit stop, [
+    (
+      "REDO pads",
+      "ERR order: bleed has started, so pads can't come before it. List the work as a new job, or first REDO bleed once it's done. The car isn't held for pads",
+    ),
+    ("JOB arm 3m safety rear either skills=weld", "{unskilled}. The car isn't held for arm"),
+    ("JOB arm 3m 20s rear either skills=weld", unskilled),
+    ("JOB arm 3m safety rear either needs=hub", "ERR missing: there's no job called hub"),
+    ("CHECKOUT", "OK checked out at 00:00, 30m to spare"),
+  ])
+}
+
+test "that warning comes for a job that would have become a safety job, but not one that is" {
+  var stop = stop_after([
+    "MECHANIC aino",
+    "JOB guard 3m 20s under either",
+    "JOB hose 1m 5s under either needs=guard",
+    "JOB belt 1m safety front either",
+    "DROP guard",
+  ])
+  dropped = "needs guard, which is dropped"
+  expect_replies(edit stop, [
+    ("AMEND hose 1m safety under either", "ERR order: hose {dropped}. The car isn't held for hose"),
+    (
+      "JOB pipe 1m safety under either needs=guard",
+      "ERR order: pipe {dropped}. The car isn't held for pipe",
+    ),
+    (
+      "AMEND belt 1m safety front either skills=weld",
+      "ERR unskilled: nobody in the crew could do belt",
+    ),
+    ("AMEND belt 1m safety front either needs=guard", "ERR order: belt {dropped}"),
+    ("AMEND hose 1m safety under either needs=", "OK hose is amended"),
+  ])
+  expect stop.job("hose").progress == :waiting
 }
 
 test "HELP has REDO after DONE" {

@@ -100,11 +100,11 @@ test "a job comes back by itself, and only after those that it needs" {
     ("DROP guard", "OK guard is dropped, and with it shaft"),
     ("MAYBE shaft", refusal),
     ("KEEP shaft", refusal),
-    ("AMEND shaft 3m safety under either needs=guard", refusal),
+    ("AMEND shaft 3m safety under either needs=guard", "{refusal}. The car isn't held for shaft"),
     ("AMEND wash 1m 1s rear either needs=guard", "ERR order: wash needs guard, which is dropped"),
     (
       "JOB oil 1m safety front either needs=shaft",
-      "ERR order: oil needs guard, shaft, which are dropped",
+      "ERR order: oil needs guard, shaft, which are dropped. The car isn't held for oil",
     ),
     ("AMEND guard 2m safety under either needs=shaft", "ERR loop: guard would follow itself"),
     ("AMEND shaft 4m 20s under either needs=guard", "OK shaft is amended"),
@@ -147,20 +147,20 @@ test "once a job has started, nothing can come back or be put ahead of it, even 
     "START torque",
   ])
   expect send(edit stop, each("ETA torque 1m", "DONE torque")).starts_with("OK")
-  for (line, late) in [
-    ("MAYBE pads", "pads"),
-    ("KEEP disc", "disc"),
-    ("AMEND pads 1m safety front either", "pads"),
-    ("AMEND pads 1m 5s front either after=wash", "wash"),
+  for (line, late, warning) in [
+    ("MAYBE pads", "pads", ""),
+    ("KEEP disc", "disc", ""),
+    ("AMEND pads 1m safety front either", "pads", ". The car isn't held for pads"),
+    ("AMEND pads 1m 5s front either after=wash", "wash", ""),
   ] {
     expect send(edit stop, line)
-      == "ERR order: torque has started, so {late} can't come before it. List the work as a new job"
+      == "ERR order: torque has started, so {late} can't come before it. List the work as a new job{warning}"
   }
 
   expect_replies(edit stop, [
     (
       "AMEND pads 1m safety front either needs=disc",
-      "ERR order: pads needs disc, which is dropped",
+      "ERR order: pads needs disc, which is dropped. The car isn't held for pads",
     ),
     ("AMEND pads 2m 5s front either after=", "OK pads is amended"),
     ("MAYBE disc", "OK disc is up to the plan"),
@@ -183,16 +183,16 @@ test "a job can be sent back only after those that follow it and have started" {
   expect_replies(edit stop, [
     (
       "REDO pads",
-      "ERR order: bleed, bed-in have started, so pads can't come before them. List the work as a new job, or first REDO them once they're done",
+      "ERR order: bleed, bed-in have started, so pads can't come before them. List the work as a new job, or first REDO them once they're done. The car isn't held for pads",
     ),
     (
       "REDO bleed",
-      "ERR order: bed-in has started, so bleed can't come before it. List the work as a new job, or first REDO bed-in once it's done",
+      "ERR order: bed-in has started, so bleed can't come before it. List the work as a new job, or first REDO bed-in once it's done. The car isn't held for bleed",
     ),
     ("DROP bed-in", "OK bed-in is dropped"),
     (
       "REDO pads",
-      "ERR order: bleed has started, so pads can't come before it. List the work as a new job, or first REDO bleed once it's done",
+      "ERR order: bleed has started, so pads can't come before it. List the work as a new job, or first REDO bleed once it's done. The car isn't held for pads",
     ),
     ("REDO bleed", "OK bleed is waiting again"),
     ("REDO pads", "OK pads is waiting again"),

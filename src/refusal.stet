@@ -36,6 +36,16 @@ pub type Refusal =
   | wrong_stance(what: Text, needed: Stance)
   | unfitted(job: Text, parts: List<Text>)
   | not_off(job: Text, part: Text)
+  | not_held(job: Text, reason: Refusal)
+
+// The same refusal, of a command that would have had this safety job hold the car. If the crew or
+// the order of jobs is what's in the way, the chief is warned that it doesn't.
+pub fn Refusal.leaving_unheld(self, job: Str) -> Refusal {
+  match self {
+    :unskilled(_) | :needs_dropped(_, _) | :too_late(_, _) | :followed(_, _) => :not_held(job, self)
+    else => self
+  }
+}
 
 // The line that a console gets: a code for programs, and then a sentence for the chief.
 pub fn Refusal.reply(self) -> Text {
@@ -79,5 +89,6 @@ pub fn Refusal.reply(self) -> Text {
     :wrong_stance(what, needed) => "ERR car: {what} needs the car {needed.name}"
     :unfitted(job, parts) => "ERR unfitted: {job} still has {parts.join(", ")} off the car"
     :not_off(job, part) => "ERR missing: {job} has no part called {part} off the car"
+    :not_held(job, reason) => "{reason.reply()}. The car isn't held for {job}"
   }
 }

@@ -200,6 +200,18 @@ fn Bystander.see(edit self, line: Str, reply: Str, at: Int) {
   @check_order()
 }
 
+// The chief is warned just when the crew or the order has cost them a safety job.
+fn Bystander.see_refusal(self, line: Str, reply: Str) {
+  lost: Str? = match line.words().list() {
+    ["job" | "amend", job, _, "safety", ..] if not @unsafe.has(job) => job
+    ["redo", job] if @done.has(job) and @listed[job][1] == "safety" => job
+    else => none
+  }
+
+  is_owed = reply.starts_with("ERR order") or reply.starts_with("ERR unskilled")
+  expect reply.cut_text(". The car isn't held for ").1 == if is_owed { lost } else { none }
+}
+
 fn Bystander.check_order(self) {
   for job, _ in @listed {
     has_started = @working.has(job) or @done.has(job)
@@ -386,7 +398,12 @@ test "whatever is typed, and however the clock jumps, a bystander sees no rule b
     line = random_line(edit rng, has_lists)
     at += rng.between(-20, 60)
     reply = state.send(line, at)
-    if reply.starts_with("OK") { bystander.see(line, reply, at) }
+    if reply.starts_with("OK") {
+      bystander.see(line, reply, at)
+    } else {
+      bystander.see_refusal(line, reply)
+    }
+
     if state.is_stale(arrival + at * 1s) { state.revise(arrival + at * 1s) }
     expect not state.is_stale(arrival + at * 1s)
     news = display.news(state.stop, state.offer)
@@ -544,7 +561,11 @@ test "however a stop's jobs are linked, dropped and brought back, a bystander se
 
   for line in lines {
     reply = state.send(line)
-    if not reply.starts_with("OK") { continue }
+    if not reply.starts_with("OK") {
+      bystander.see_refusal(line, reply)
+      continue
+    }
+
     bystander.see(line, reply, 0)
     expect Set.of(state.stop.jobs_where(job => job.progress is :dropped)) == bystander.dropped
     expect Set.of(state.stop.jobs_where(job => job.progress is :done)) == bystander.done
