@@ -162,6 +162,19 @@ test "correcting a job doesn't undo the chief's choice to drop or keep it" {
   expect stop.job("wash").progress == progress
 }
 
+test "İ counts as i in a name" {
+  var stop = Stop.new()
+  expect_replies(edit stop, [
+    ("MECHANIC İlker", "OK ilker is in the crew"),
+    ("MECHANIC İLKER brakes", "OK ilker is in the crew"),
+  ])
+  expect display.status(stop, arrival)[2..] == ["mechanic  ilker  brakes"]
+  expect_replies(edit stop, [
+    ("DISMISS ilker", "OK ilker has left the crew"),
+    ("MECHANIC Väinö", "OK väinö is in the crew"),
+  ])
+}
+
 test "the crew can't lose the last mechanic who could do a job" {
   var stop = listed_stop()
   expect send(edit stop, "DISMISS aino") == "ERR unskilled: nobody in the crew could do pads"
