@@ -2,6 +2,30 @@ test "a name is the same in any case or Unicode form" {
   expect parse("mechanic VA\u{308}INÖ") == parse("MECHANIC  väinö")
 }
 
+test "every letter that has a case can be in a name, and stays one letter" {
+  for code in 0..0x20000 {
+    letter = Char.of(u32(code)) else continue
+    if not unicode.is_letter(letter) or unicode.lower_char(letter) == letter { continue }
+    name = unicode.nfc("{unicode.lower_char(letter)}a").repeat(16)
+    expect command("DISMISS {"{letter}a".repeat(16)}") == :dismiss(name)
+  }
+}
+
+test "wherever a name goes, İ is the same as i, as one character or two" {
+  line = each(
+    "MECHANIC # #,i",
+    "DISMISS #",
+    "HAND # #",
+    "FIT # #,i",
+    "REMOVE # #",
+    "JOB # 1m 5s front either skills=# parts=# needs=#,i after=i,#",
+    "AMEND # 1m 5s front either skills=# parts=# needs=#,i after=i,#",
+  )
+  letter = each("İ", "I\u{307}")
+  expect command(line.replace("#", letter)) == command(line.replace("#", "i"))
+  expect parse("REMOVE a i,{letter}") fails Refusal.twice("i")
+}
+
 test "a name can't hold a control character, and a refusal doesn't send one back" {
   expect parse("MECHANIC a\u{1b}[2J") fails Refusal.bad("a?[2j", _)
   expect parse("MECHANIC aino brakes,") fails Refusal.bad("", _)
