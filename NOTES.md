@@ -53,5 +53,5 @@ None.
 - Jobs that were never started don't hold the car, even if they were kept, unless they're safety jobs. Checkout lists them, and the crew has to keep someone who could do each until NEXT.
 - The stop's clock counts whole seconds, and never reads less than 00:00.
 - If the disk is full, changes are refused and no revised plan is sent until it has room. STATUS still works.
-- Case doesn't matter. A name has up to 32 letters, digits and hyphens, a time is from 1s to 1440m, a line has up to 1,024 bytes, and a job has up to 1,000 parts off.
+- Case doesn't matter, and in a name `İ` counts as `i`. A name has up to 32 letters, digits and hyphens, a time is from 1s to 1440m, a line has up to 1,024 bytes, and a job has up to 1,000 parts off.
 - A connection is closed if its first line doesn't begin with a command word, or if it's silent for a minute before then. After that it may be idle for any time, except for a minute partway through a line. Blank lines are ignored.

@@ -174,14 +174,15 @@ fn parse_stance(word: Str) -> Stance? {
 
 // Names are shown on every console, so they can't hold a control character.
 fn parse_name(word: Str) -> Text {
-  chars = word.char_list()
+  name = word.replace("i\u{307}", "i")  // İ gains this combining dot in lower case.
+  chars = name.char_list()
   is_name = 1 <= chars.size <= max_name_length
     and chars.all(c => unicode.is_letter(c) or c is '0'..='9' | '-')
   if not is_name {
     fail bad(word, "a name of up to {max_name_length} letters, digits and hyphens")
   }
 
-  word
+  name
 }
 
 fn parse_names(word: Str) -> List<Text> {
@@ -193,9 +194,10 @@ fn parse_names(word: Str) -> List<Text> {
 // Parts that come off each need their own name, or fitting one would count for another.
 fn parse_parts_off(word: Str) -> List<Text> {
   var parts = List<Text>()
-  for name in word.split(',') {
+  for typed in word.split(',') {
+    name = parse_name(typed)
     if parts.has(name) { fail Refusal.twice(name) }
-    parts.push(parse_name(name))
+    parts.push(name)
   }
 
   parts
