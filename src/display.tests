@@ -67,6 +67,25 @@ test "once the car is in, a plan says what to do next" {
   }
 }
 
+test "a move doesn't read as one of the things that START drops" {
+  var stop = stop_after([
+    "LIMIT 10m",
+    "MECHANIC aino",
+    "MECHANIC eero",
+    "JOB pads 12m 5s front either",
+    "JOB torque 9m safety rear either after=pads",
+    "JOB damper 7m safety front-left raised",
+  ])
+  for (line, next) in [
+    ("CHECKIN", "next: START (torque), which drops pads. Then RAISE"),
+    ("RAISE", "next: START (torque), which drops pads. Then RAISED"),
+    ("DROP pads", "next: START (torque) and RAISED"),
+  ] {
+    expect send(edit stop, line).starts_with("OK")
+    expect offer(stop, planner.make_offer(stop, 0)).last() == next
+  }
+}
+
 fn advice_in(stop: Stop) -> Text {
   offer(stop, planner.make_offer(stop, 0)).filter(line => line.starts_with("if you")).join("\n")
 }
