@@ -86,6 +86,24 @@ test "a move doesn't read as one of the things that START drops" {
   }
 }
 
+test "whichever move follows what START drops, it has a sentence of its own" {
+  (reports, stance, move) = each(
+    (0, "raised", "RAISE"),
+    (1, "raised", "RAISED"),
+    (2, "lowered", "LOWER"),
+    (3, "lowered", "LOWERED"),
+  )
+  lines: List<Str> = [
+    "JOB pads 20m 5s front either",
+    "JOB torque 14m safety rear either after=pads",
+    "JOB damper 14m safety front-left {stance}",
+    "CHECKIN",
+  ]
+  stop = crew_after(lines + ["RAISE", "RAISED", "LOWER"][..reports])
+  expect offer(stop, planner.make_offer(stop, 0)).last()
+    == "next: START (torque), which drops pads. Then {move}"
+}
+
 fn advice_in(stop: Stop) -> Text {
   offer(stop, planner.make_offer(stop, 0)).filter(line => line.starts_with("if you")).join("\n")
 }

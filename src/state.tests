@@ -46,7 +46,7 @@ test "a bare START drops only what it's then too late for, and what needs that" 
 
   expect state.send("CHECKIN").starts_with("OK")
   expect state.lines_starting("next:")
-    == ["next: START (torque), which drops bed-in, disc, pads and RAISE"]
+    == ["next: START (torque), which drops bed-in, disc, pads. Then RAISE"]
   expect state.send("START").ends_with(" starts torque. Dropped: bed-in, disc, pads")
   expect state.stop.jobs_where(job => job.progress is :dropped) == ["bed-in", "disc", "pads"]
   expect state.plan().drops(state.stop) == ["wash"]
@@ -297,7 +297,10 @@ fn Bystander.read_plan(edit self, lines: [Text]) {
       }
       ["DROP", job, ..] => expect not @unsafe.has(job.trim_suffix(","))
       ["off", ..] => {}
-      ["next:", ..] => @warned_of = (line.cut_text("which drops ").1 else "").cut_text(" and ").0
+      ["next:", ..] => {
+        @warned_of = (line.cut_text("which drops ").1 else "").cut_text(". Then ").0
+        expect names_in(@warned_of).all(job => @listed.has(job))
+      }
       [period, "RAISE" | "LOWER"] => {
         (start, end) = period_in(period)
         expect rows.all(row => row.end <= start or @listed[row.job][3] == "either")
