@@ -43,7 +43,7 @@ None.
 - `START job` gives `order` after `phase`, `missing` and `progress`, and ahead of `car`, `occupied` and `busy`. It names each job that this one follows, however indirectly, that isn't done or dropped.
 - DROP of a job that safety jobs need names them all, and gives `safety` ahead of `unfitted`, so that nobody refits parts for nothing. DROP doesn't name a job that was dropped already.
 - Jobs that are dropped together or named in a refusal come in the order that they were listed. The jobs that a bare START starts come in the plan's order, in its reply and in `next:`.
-- If the car is to move as well, `next:` gives that last, as in `next: START (torque), which drops pads and RAISE`.
+- If the car is to move as well, `next:` gives that last, as in `next: START (torque) and RAISE` or `next: START (torque), which drops pads. Then RAISE`.
 - A job's duration includes refitting its parts. Each job has its own parts, even if two use the same name.
 - JOB, AMEND and REMOVE refuse a list that names a part twice, so two wheels need two names. REMOVE also refuses a part that its job already has off, and records nothing from that line. A part that has been fitted may come off again.
 - REMOVE is refused unless its job is under way. The refusal says that the part wasn't recorded, and to list a safety job to refit it.

@@ -97,7 +97,11 @@ fn next_actions(stop: Stop, plan: Plan) -> Text? {
     actions.push(move_command(spell.stance))
   }
 
-  if actions.is_empty() { none } else { actions.join(" and ") }
+  if actions.is_empty() {
+    none
+  } else {
+    actions.join(if dropped.is_empty() { " and " } else { ". Then " })
+  }
 }
 
 fn move_command(to: Stance) -> Str {
