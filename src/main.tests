@@ -524,6 +524,41 @@ test "when the repair that runs long isn't worth finishing, the chief is told wh
   })
 }
 
+test "keeping the dropped jobs costs what was quoted, in either order and across a power failure" {
+  (first, second) = each(("j0", "j5"), ("j5", "j0"))
+  loses_power = each(false, true)
+  quote = "ready at 25:20, 10m20s late, penalty 1m50s"
+  with_server(() => {
+    send_all("chief", [
+      "LIMIT 15m",
+      "MECHANIC aino c",
+      "MECHANIC eero",
+      "JOB j0 5m 5s front-right,rear-right either skills=c",
+      "JOB j1 9m safety front-right lowered skills=c",
+      "JOB j2 3m 45s front raised",
+      "JOB j3 3m 30s front-right,under either",
+      "JOB j4 2m 5s rear either",
+      "JOB j5 4m 15s cabin lowered skills=c needs=j1",
+      "JOB j6 7m safety front raised needs=j3",
+      "JOB j7 8m 60s front-left raised",
+    ])
+    plan = send("chief", "PLAN").lines()
+    expect plan.filter(line => line.starts_with("  DROP "))
+      == ["  DROP j0, worth 5s", "  DROP j5, worth 15s"]
+    expect plan.has("  with no drops: {quote}")
+
+    send_all("chief", ["KEEP {first}"])
+    if loses_power {
+      power_loss()
+      start([])
+    }
+
+    send_all("later", ["KEEP {second}"])
+    kept = send("later", "PLAN")
+    expect kept.ends_with("\n  {quote}\nOK") and not kept.contains("DROP")
+  })
+}
+
 test "when hesitating over a DROP brings a penalty, its advice is revised at once" {
   with_server(() => {
     send_all("chief", [
