@@ -439,6 +439,26 @@ test "however time passes, the plan on show costs what PLAN would say now" (seed
   }
 }
 
+test "in whatever order the drops are refused, no plan on the way costs more than was quoted" {
+  set_time_limit(120s)
+  seed = each(0..24)
+  var rng = random.new(u64(seed))
+  var state = State {
+    stop: linked_stop(u64(seed), mechanics: 3, job_count: 20, percent: seed % 2 * 8),
+  }
+
+  // Half of the stops have work under way.
+  lines: List<Str> = ["LIMIT 12m", "CHECKIN", "START", "RAISE"]
+  for line in lines[..if seed < 12 { 1 } else { 4 }] { _ = state.send(line) }
+
+  // Keeping one job may push out another, and then that one is kept too.
+  while rng.choice(state.plan().drops(state.stop)) is some(job) {
+    quoted = state.cost(state.whole_plan())
+    expect state.send("KEEP {job}").starts_with("OK")
+    expect state.cost(state.plan()) <= quoted and state.cost(state.whole_plan()) <= quoted
+  }
+}
+
 fn State.lines_starting(self, prefix: Str) -> List<Text> {
   display.news(@stop, @offer).filter(line => line.starts_with(prefix))
 }
