@@ -19,6 +19,7 @@ None.
 13. A safety job that I send back holds the car until I report it done again.
 14. REDO changes no job but the one that it names.
 15. AMEND changes no list that I didn't type.
+16. With nothing else changed, refusing the drops never costs more than I was quoted.
 
 ## Other rules
 - A job can't be paused. HAND gives one that's under way to another mechanic, with its due time, its positions and the parts that it has off, and frees the first at once.

@@ -58,7 +58,7 @@ REDO is refused if nobody left in the crew could do the job, or if a job that fo
     > JOB arm 3m safety rear either skills=weld
     ERR unskilled: nobody in the crew could do arm. The car isn't held for arm
 
-A plan aims for the least time lost, counting the penalty and the worth of what's dropped. Its drops are advice: START passes those jobs over, and they come back if time is regained.
+A plan aims for the least time lost, counting the penalty and the worth of what's dropped. Its drops are advice: START passes those jobs over, and they come back if time is regained. If you KEEP them, in any order, and nothing else changes, the plan costs no more than its `with no drops` line said.
 
 The timetable keeps every job that's under way. But if dropping one would save time, even counting its worth, the plan names the one that would save most. It's never a safety job or one that a safety job needs, and it carries on until you type DROP.
 
@@ -146,6 +146,7 @@ It's proved that passing the check means all of that, that the planner can't ski
 
 **Only tested:**
 - That a plan is always found, and how good it is, including that the one "with no drops" drops nothing. The search matches an exhaustive one on 120 stops of six jobs, half of them made with random `needs=` and `after=` lists, but may miss the very best plan. It misses by more on a stop of dozens of jobs, and more again if many follow others.
+- That refusing the drops costs no more than was quoted. A test keeps them in a random order on 24 stops of 20 jobs.
 - Which job the `if you DROP` line names, and its figures. A test compares them with really dropping each job at that second. **The saving may be false:** it can come from a better plan that the search had missed, which doesn't need the DROP. That's rare with ten jobs and common with thirty, and is listed as a bug in REVIEWS.md. A later DROP may also give a different plan.
 - Which refusal comes first, when it warns that the car isn't held, and which jobs a reply or the `which drops` warning names, in what order.
 - Reading commands, including that no part is lost from a list or named twice in it, and all that's displayed. One test types random commands, reads each printed plan and penalty, and holds them to the rules above.

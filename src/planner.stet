@@ -1,5 +1,5 @@
 // Makes the plan that the chief is offered.
-import ./plan { Plan, Slot }
+import ./plan { Plan }
 import ./schedule { Problem }
 import ./search { Order }
 import ./stop { needs_are_met, Stop }
@@ -7,6 +7,9 @@ import ./timing { Elapsed }
 
 // If the plan drops anything, `without_drops` is what the chief would get by refusing to.
 pub data Offer { plan: Plan, without_drops: Plan?, advice: Advice? = none }
+
+// The timetable that has every job.
+pub fn Offer.whole_plan(self) -> Plan { @without_drops else @plan }
 
 // What the chief would save by dropping a job that's under way, and the plan that they'd then get.
 pub data Advice { job: Text, plan: Plan, saving: Int }
@@ -21,8 +24,8 @@ pub spec fn Advice.is_safe(self, stop: Stop) -> Bool {
     and @saving > 0
 }
 
-// `earlier` has the slots of the plan that this one replaces.
-pub fn make_offer(stop: Stop, now: Elapsed, earlier: [Slot] = []) -> Offer {
+// `earlier` is the offer that this one replaces.
+pub fn make_offer(stop: Stop, now: Elapsed, earlier: Offer? = none) -> Offer {
   claim result.plan.is_sound(stop) and result.plan.is_safe(stop)
   claim if result.without_drops is some(plan) { plan.is_sound(stop) and plan.is_safe(stop) }
   claim result.plan.made_at == now
@@ -33,7 +36,7 @@ pub fn make_offer(stop: Stop, now: Elapsed, earlier: [Slot] = []) -> Offer {
   var offer = propose(Problem(stop, now), earlier)
   check_sound(offer.plan, stop)
   if offer.without_drops is some(whole) { check_sound(whole, stop) }
-  offer.advice = best_advice(stop, offer.plan)
+  offer.advice = best_advice(stop, offer)
   if offer.advice is some(advice) { check_sound(advice.plan, stop.supposing_dropped(advice.job)) }
   offer
 }
@@ -44,10 +47,10 @@ fn check_sound(plan: Plan, stop: Stop) {
 
 // Each job is weighed by the very search that would follow its DROP at this second, so that the two
 // agree. A tie goes to the job that was listed first.
-fn best_advice(stop: Stop, current: Plan) -> Advice? {
+fn best_advice(stop: Stop, current: Offer) -> Advice? {
   claim if result is some(advice) { advice.is_safe(stop) }
 
-  cost = current.cost(stop)
+  cost = current.plan.cost(stop)
   var best: Advice? = none
   for name, job in stop.jobs {
     if not job.is_running() { continue }
@@ -56,7 +59,7 @@ fn best_advice(stop: Stop, current: Plan) -> Advice? {
     if cost - worth <= to_beat { continue }  // Not even a plan that cost nothing would do.
 
     supposed = stop.supposing_dropped(name)
-    plan = propose(Problem(supposed, current.made_at), current.slots).plan
+    plan = propose(Problem(supposed, current.plan.made_at), current).plan
     saving = cost - plan.cost(supposed) - worth
     if saving > to_beat { best = Advice { job: name, plan, saving } }
   }
@@ -90,15 +93,22 @@ fn costs_more_now(plan: Plan, problem: Problem) -> Bool {
   problem.terms.penalty(ready_at) > problem.terms.penalty(plan.ready_at)
 }
 
-fn propose(problem: Problem, earlier: [Slot]) -> Offer {
-  best = search.best_order(problem, problem.steps_of(earlier))
-  plan = problem.to_plan(best.steps)
-  if best.steps.size == problem.tasks.size { return Offer { plan, without_drops: none } }
+fn propose(problem: Problem, earlier: Offer?) -> Offer {
+  best = search.best_order(problem, problem.steps_of(earlier?.plan.slots else []))
+  has_drops = best.steps.size < problem.tasks.size
+  var whole = best
+  if has_drops {
+    whole = Order(problem, search.best_order(problem.without_drops(), best.steps).steps)
+  }
 
-  whole = Order(problem, search.best_order(problem.without_drops(), best.steps).steps)
-  whole_plan = problem.to_plan(whole.steps)
+  // A search may not find again what the chief was quoted for refusing the drops.
+  if earlier is some(offer) {
+    quoted = Order(problem, problem.steps_of(offer.whole_plan().slots))
+    if quoted.steps.size == problem.tasks.size and quoted.beats(whole) { whole = quoted }
+  }
 
   // The first search may have missed a way to do it all.
-  if whole.beats(best) { return Offer { plan: whole_plan, without_drops: none } }
-  Offer { plan, without_drops: whole_plan }
+  whole_plan = problem.to_plan(whole.steps)
+  if not has_drops or whole.beats(best) { return Offer { plan: whole_plan, without_drops: none } }
+  Offer { plan: problem.to_plan(best.steps), without_drops: whole_plan }
 }

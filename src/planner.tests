@@ -1,5 +1,6 @@
 import ./helpers { crew_after, linked_stop, random_stop, send, stop_after }
 import ./jobs { Details }
+import ./plan { Slot }
 
 fn first_plan(stop: Stop) -> Plan { make_offer(stop, 0).plan }
 
@@ -152,14 +153,15 @@ test "a plan stands when another is only as good" {
     Slot { job: "a", mechanic: first, start: 0, end: 60 },
     Slot { job: "b", mechanic: second, start: 0, end: 60 },
   ]
-  expect make_offer(stop, 0, earlier).plan.slots == earlier
+  offer = Offer { plan: Plan { ..first_plan(stop), slots: earlier }, without_drops: none }
+  expect make_offer(stop, 0, offer).plan.slots == earlier
 }
 
 test "revising a plan never makes it cost more, and a drop never costs more than keeping everything" {
   for seed in 0..20 {
     stop = random_stop(u64(seed), mechanics: 4, job_count: 14)
     offer = make_offer(stop, 0)
-    expect cost(make_offer(stop, 0, offer.plan.slots).plan, stop) <= cost(offer.plan, stop)
+    expect cost(make_offer(stop, 0, offer).plan, stop) <= cost(offer.plan, stop)
     whole = offer.without_drops else offer.plan
     expect whole.drops(stop).is_empty() and cost(offer.plan, stop) <= cost(whole, stop)
   }
@@ -209,7 +211,7 @@ test "a job follows through one that's dropped, and a revised plan goes by the l
     "JOB torque 2m safety cabin either after=pads",
     "DROP pads",
   ])
-  var plan = Plan { made_at: 0, slots: [], spells: [], ready_at: 0 }
+  var offer = make_offer(stop, 0)
   for (line, times) in [
     ("CHECKIN", "05:00-07:00"),
     ("AMEND torque 2m safety cabin either after=", "00:00-02:00"),
@@ -218,8 +220,8 @@ test "a job follows through one that's dropped, and a revised plan goes by the l
     ("AMEND damper 5m safety front either after=torque", "00:00-02:00"),
   ] {
     expect send(edit stop, line).starts_with("OK")
-    plan = make_offer(stop, 0, plan.slots).plan
-    expect times_of(plan, "torque") == times
+    offer = make_offer(stop, 0, offer)
+    expect times_of(offer.plan, "torque") == times
   }
 }
 

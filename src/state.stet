@@ -135,7 +135,7 @@ pub fn State.revise(edit self, now: Moment) {
     return
   }
 
-  @offer = planner.make_offer(@stop, @stop.clock(now), @offer?.plan.slots else [])
+  @offer = planner.make_offer(@stop, @stop.clock(now), @offer)
 }
 
 // A plan goes stale at each whole minute of the countdown, when a job outlasts its slot, when any
