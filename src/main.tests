@@ -524,6 +524,35 @@ test "when the repair that runs long isn't worth finishing, the chief is told wh
   })
 }
 
+test "a repair that's in nobody's way carries on, in the plan that dropping it would have given" {
+  with_server(() => {
+    send_all("chief", [
+      "LIMIT 15m",
+      "MECHANIC ville",
+      "MECHANIC m0 fix",
+      "MECHANIC m1 fix",
+      "MECHANIC m2 fix",
+      "JOB radio 5m 1s cabin either",
+      "JOB leak 5m safety under either skills=fix",
+      "JOB j0 11m safety front-left lowered skills=fix",
+      "JOB j1 1m 10s front-left either skills=fix",
+      "JOB j2 2m 45s right raised skills=fix needs=j1",
+      "JOB j3 5m 2m rear-right raised skills=fix",
+      "JOB j4 5m 20s front-right lowered skills=fix needs=j1",
+      "JOB j5 1m 15s under raised skills=fix needs=j1",
+      "JOB j6 3m 5s left either skills=fix",
+      "JOB j7 12m safety front either skills=fix",
+      "CHECKIN",
+      "START radio",
+      "START leak",
+    ])
+    plan = exchange("chief", "ETA leak 14m").lines()
+    expect plan.any(line => line.contains(" radio ") and line.ends_with("under way"))
+    expect plan.filter(line => line.contains("DROP")) == ["* DROP j6, worth 5s"]
+    expect plan.has("* ready at 18:00, 3m late, penalty 30s")
+  })
+}
+
 test "keeping the dropped jobs costs what was quoted, in either order and across a power failure" {
   (first, second) = each(("j0", "j5"), ("j5", "j0"))
   loses_power = each(false, true)
