@@ -283,3 +283,52 @@ test "whatever a safety job needs is in every plan, however late that makes the 
   offer = make_offer(stop, 0)
   expect offer.plan.ready_at == 40 * 60 and offer.advice is none
 }
+
+// Two dozen jobs, and a radio repair that has the cabin to itself and ends long before the leak.
+fn radio_stop(seed: Int, mechanics: Size, lines: [Str]) -> Stop {
+  var stop = linked_stop(u64(seed), mechanics, job_count: 22, percent: seed % 2 * 5)
+  start: List<Str> = [
+    "LIMIT 15m",
+    "MECHANIC ville radios",
+    "MECHANIC otto leaks",
+    "JOB radio 5m 1s cabin either skills=radios",
+    "JOB leak 14m safety under either skills=leaks",
+    "CHECKIN",
+    "START radio",
+    "START leak",
+  ]
+  for line in start + lines { expect send(edit stop, line).starts_with("OK") }
+  stop
+}
+
+test "a job is never advised to be dropped if its mechanic could do nothing else" {
+  set_time_limit(120s)
+  stop = radio_stop(each(0..16), mechanics: 3, [])
+  expect make_offer(stop, 0).advice is none
+}
+
+test "nor if others are always free to do what its mechanic could" {
+  set_time_limit(120s)
+  var stop = radio_stop(each(0..16), mechanics: 1, ["MECHANIC ville radios,s0,s1,s2"])
+
+  // The waiting jobs have only six positions between them.
+  for i in 1..6 {
+    expect send(edit stop, "MECHANIC m{i} s0,s1,s2,x,y").starts_with("OK")
+  }
+
+  expect make_offer(stop, 0).advice is none
+}
+
+test "nor for the sake of a kept job that needs it, unless that one is waiting for it" {
+  (lists, is_advised) = each(("needs=radio", true), ("needs=radio after=leak", false))
+  stop = crew_after([
+    "JOB radio 5m 1s cabin either",
+    "JOB leak 14m safety under either",
+    "JOB aerial 20m 1s rear either {lists}",
+    "KEEP aerial",
+    "CHECKIN",
+    "START radio",
+    "START leak",
+  ])
+  expect (make_offer(stop, 0).advice is not none) == is_advised
+}
