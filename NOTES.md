@@ -1,7 +1,7 @@
 # Notes
 
 ## Open questions
-None.
+- **Does a job hold up a kept job that needs it, if the kept one is what costs the time?** Radio ends at 05:00, and aerial, which is kept and takes 20m, starts then. `DROP aerial` would save as much as `DROP radio`, but no plan may leave aerial out. It does wait for radio, so `if you DROP radio now, and with it aerial` is still shown. It isn't if the plan starts aerial later anyway.
 
 ## Rules that must always hold
 1. No mechanic is on two jobs at once, and no two jobs share a position at once.
@@ -20,6 +20,7 @@ None.
 14. REDO changes no job but the one that it names.
 15. AMEND changes no list that I didn't type.
 16. With nothing else changed, refusing the drops never costs more than I was quoted.
+17. I'm never advised to drop a job that holds up neither another job nor the car.
 
 ## Other rules
 - A job can't be paused. HAND gives one that's under way to another mechanic, with its due time, its positions and the parts that it has off, and frees the first at once.

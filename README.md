@@ -60,10 +60,11 @@ REDO is refused if nobody left in the crew could do the job, or if a job that fo
 
 A plan aims for the least time lost, counting the penalty and the worth of what's dropped. Its drops are advice: START passes those jobs over, and they come back if time is regained. If you KEEP them, in any order, and nothing else changes, the plan costs no more than its `with no drops` line said.
 
-The timetable keeps every job that's under way. But if dropping one would save time, even counting its worth, the plan names the one that would save most. It's never a safety job or one that a safety job needs, and it carries on until you type DROP.
+The timetable keeps every job that's under way. But if dropping one would save time, even counting its worth, the plan names the one that would save most. It's never a safety job, one that a safety job needs, or one that holds up neither another job nor the car, and it carries on until you type DROP.
 
     * if you DROP wash now: ready at 05:00, 10m to spare, saves 1m25s, less the time to refit grille, lamp
 
+- If the timetable behind that line works as well with the job carrying on, you're offered that plan or a better one. Any saving counts from the plan that you're offered.
 - Only one job is weighed at a time. If two run equally long, and only dropping both would help, you aren't told.
 - Refitting isn't counted in the figures, and DROP is refused until the job's parts are fitted.
 - You must judge whether the car can be driven with the job half done.
@@ -142,12 +143,14 @@ These are about the server's record of a stop, which knows only what it's told. 
 
 It's proved that passing the check means all of that, that the planner can't skip it, and that the saved plan meets those rules after every change. The plan behind an `if you DROP` line gets the same check, as if its job and those that need it had been dropped.
 
+That line also has to pass a check that its job holds something up. Before the job ends, the timetable without it must use its mechanic or one of its positions, start a job that follows it, move a car that it needs to stand still, or have the car ready. Or else the plan on offer must start a job that needs it just as it ends. It's proved that this check can't be skipped, but what it catches is only tested.
+
 **Where the proofs stop.** They begin with a command that has been read and a time, and end with what's handed to Stet's store, which they trust. It's proved that a command succeeds only once the store reports it saved, but turning that into `OK` or `ERR` is only tested. The proofs don't rule out a panic, which saves nothing. A plan that fails its check causes one.
 
 **Only tested:**
 - That a plan is always found, and how good it is, including that the one "with no drops" drops nothing. The search matches an exhaustive one on 120 stops of six jobs, half of them made with random `needs=` and `after=` lists, but may miss the very best plan. It misses by more on a stop of dozens of jobs, and more again if many follow others.
 - That refusing the drops costs no more than was quoted. A test keeps them in a random order on 24 stops of 20 jobs.
-- Which job the `if you DROP` line names, and its figures. A test compares them with really dropping each job at that second. **The saving may be false:** it can come from a better plan that the search had missed, which doesn't need the DROP. That's rare with ten jobs and common with thirty, and is listed as a bug in REVIEWS.md. A later DROP may also give a different plan.
+- Which job the `if you DROP` line names, and its figures. A test compares them with really dropping each job at that second. Others put a job that's in nobody's way among two dozen random ones, and expect no line. On a large stop, part of a saving can still come from a plan that the search had missed, and DROP may give a better plan than the line said. A later DROP may give a different one.
 - Which refusal comes first, when it warns that the car isn't held, and which jobs a reply or the `which drops` warning names, in what order.
 - Reading commands, including that no part is lost from a list or named twice in it, and all that's displayed. One test types random commands, reads each printed plan and penalty, and holds them to the rules above.
 - That STATUS, plans and CHECKOUT all go by the machine's clock, even when that's reset.

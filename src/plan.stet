@@ -123,6 +123,21 @@ fn needs_any(stop: Stop, name: Str, others: Set<Text>) -> Bool {
   linked(stop.jobs, :needs, name).has_any(others)
 }
 
+// Whether a job that's under way in this plan holds up the car or another job. `without` is the
+// timetable that dropping it would give.
+pub fn Plan.holds_up(self, name: Str, without: Plan, stop: Stop) -> Bool {
+  own = @slots.first_where(slot => slot.job == name) else panic("a plan has each job under way")
+  has_stance = stop.jobs[name].details.stance is not none
+  car_is_needed_at = if has_stance { without.spells[0].end } else { without.ready_at }
+  car_is_needed_at < own.end
+    or without.slots.any(
+      slot => clash(own, slot, stop)
+        or (slot.start < own.end and linked(stop.jobs, :follows, slot.job).has(name))
+    )
+    // A job that needs it isn't in that timetable, but may be waiting for it in this one.
+    or @slots.any(slot => slot.start == own.end and linked(stop.jobs, :needs, slot.job).has(name))
+}
+
 fn Plan.has_job(self, name: Str) -> Bool { @slots.any(slot => slot.job == name) }
 
 // The rules as the crew would put them, with no helper of the check's.

@@ -5,6 +5,9 @@ import ./search { Order }
 import ./stop { needs_are_met, Stop }
 import ./timing { Elapsed }
 
+// A stop can have this many jobs under way, and there's time to weigh each of them once.
+const max_trials = 10
+
 // If the plan drops anything, `without_drops` is what the chief would get by refusing to.
 pub data Offer { plan: Plan, without_drops: Plan?, advice: Advice? = none }
 
@@ -30,13 +33,26 @@ pub fn make_offer(stop: Stop, now: Elapsed, earlier: Offer? = none) -> Offer {
   claim if result.without_drops is some(plan) { plan.is_sound(stop) and plan.is_safe(stop) }
   claim result.plan.made_at == now
   claim if result.advice is some(advice) {
-    advice.is_safe(stop) and advice.plan.is_safe(stop.supposing_dropped(advice.job))
+    advice.is_safe(stop)
+      and advice.plan.is_safe(stop.supposing_dropped(advice.job))
+      and result.plan.holds_up(advice.job, advice.plan, stop)
   }
 
   var offer = propose(Problem(stop, now), earlier)
+
+  // A chief who has just taken the advice gets the plan that it promised, or a better one.
+  if earlier?.advice is some(advice) { offer.consider(advice.plan, stop) }
+
+  // Weighing the jobs may turn up a cheaper plan, and then they're weighed again if there's time.
+  under_way = stop.jobs.count((_, job) => job.is_running())
+  for _ in 0..max_trials / max(under_way, 1) {
+    cost = offer.plan.cost(stop)
+    offer.advise(stop)
+    if offer.plan.cost(stop) == cost { break }
+  }
+
   check_sound(offer.plan, stop)
   if offer.without_drops is some(whole) { check_sound(whole, stop) }
-  offer.advice = best_advice(stop, offer)
   if offer.advice is some(advice) { check_sound(advice.plan, stop.supposing_dropped(advice.job)) }
   offer
 }
@@ -45,26 +61,58 @@ fn check_sound(plan: Plan, stop: Stop) {
   if not plan.is_sound(stop) { panic("the planner proposed an unsound plan") }
 }
 
-// Each job is weighed by the very search that would follow its DROP at this second, so that the two
-// agree. A tie goes to the job that was listed first.
-fn best_advice(stop: Stop, current: Offer) -> Advice? {
-  claim if result is some(advice) { advice.is_safe(stop) }
-
-  cost = current.plan.cost(stop)
-  var best: Advice? = none
-  for name, job in stop.jobs {
-    if not job.is_running() { continue }
-    worth = worth_with_dependents(stop, name) else continue
-    to_beat = best?.saving else 0
-    if cost - worth <= to_beat { continue }  // Not even a plan that cost nothing would do.
-
-    supposed = stop.supposing_dropped(name)
-    plan = propose(Problem(supposed, current.plan.made_at), current).plan
-    saving = cost - plan.cost(supposed) - worth
-    if saving > to_beat { best = Advice { job: name, plan, saving } }
+// Names the job whose DROP would save most. A tie goes to the job that was listed first.
+fn Offer.advise(edit self, stop: Stop) {
+  claim @plan.made_at == old @plan.made_at
+  claim if @advice is some(advice) {
+    advice.is_safe(stop) and @plan.holds_up(advice.job, advice.plan, stop)
   }
 
-  best
+  cost = @plan.cost(stop)
+  trials = stop.jobs.keys().filter_map(name => @weigh(name, stop))
+  @advice = none
+  for trial in trials.sorted_by(each => -each.saving) {
+    // Its search may just have been luckier, and found a plan that doesn't need the DROP.
+    plan = trial.sparing_its_mechanic(stop)
+    @consider(plan, stop)
+    saving = trial.saving - (cost - @plan.cost(stop))
+    if saving <= 0 { return }
+    if @plan.holds_up(trial.job, plan, stop) {
+      @advice = Advice { job: trial.job, plan, saving }
+      return
+    }
+  }
+}
+
+// A job is weighed by the very search that would follow its DROP at this second.
+fn Offer.weigh(self, name: Str, stop: Stop) -> Advice? {
+  claim if result is some(advice) { advice.is_safe(stop) }
+
+  if not stop.jobs[name].is_running() { return none }
+  at_most = @plan.cost(stop) - try worth_with_dependents(stop, name)
+  if at_most <= 0 { return none }  // Not even a plan that cost nothing would do.
+
+  supposed = stop.supposing_dropped(name)
+  plan = propose(Problem(supposed, @plan.made_at), self).plan
+  saving = at_most - plan.cost(supposed)
+  if saving > 0 { Advice { job: name, plan, saving } } else { none }
+}
+
+// The same timetable, with others standing in for the job's mechanic if they're free to.
+fn Advice.sparing_its_mechanic(self, stop: Stop) -> Plan {
+  restaffed = Plan { ..@plan, slots: Problem(stop, @plan.made_at).restaffed(@plan.slots) }
+  if restaffed.is_sound(stop.supposing_dropped(@job)) { restaffed } else { @plan }
+}
+
+// Fits a timetable to the stop as it is, and makes that the plan if it costs less.
+fn Offer.consider(edit self, timetable: Plan, stop: Stop) {
+  claim @plan.made_at == old @plan.made_at and @advice == old @advice
+
+  problem = Problem(stop, @plan.made_at)
+  plan = problem.to_plan(search.filled_order(problem, problem.steps_of(timetable.slots)).steps)
+  if plan.cost(stop) >= @plan.cost(stop) { return }
+  @without_drops = if plan.drops(stop).is_empty() { none } else { @whole_plan() }
+  @plan = plan
 }
 
 // What the car would lose by a DROP of this job. It's none if that would take a safety job.
@@ -94,6 +142,8 @@ fn costs_more_now(plan: Plan, problem: Problem) -> Bool {
 }
 
 fn propose(problem: Problem, earlier: Offer?) -> Offer {
+  claim result.plan.made_at == problem.now and result.advice is none
+
   best = search.best_order(problem, problem.steps_of(earlier?.plan.slots else []))
   has_drops = best.steps.size < problem.tasks.size
   var whole = best

@@ -319,6 +319,16 @@ test "nor if others are always free to do what its mechanic could" {
   expect make_offer(stop, 0).advice is none
 }
 
+test "nor if a spare mechanic could stand in, while the others' skills decide who does what" {
+  set_time_limit(120s)
+  stop = radio_stop(each(44..60), mechanics: 4, [
+    "MECHANIC ilo radios",
+    "JOB horn 7m 2m rear either skills=radios",
+    "JOB lamp 7m 2m rear either skills=radios",
+  ])
+  expect make_offer(stop, 0).advice is none
+}
+
 test "nor for the sake of a kept job that needs it, unless that one is waiting for it" {
   (lists, is_advised) = each(("needs=radio", true), ("needs=radio after=leak", false))
   stop = crew_after([
@@ -329,6 +339,15 @@ test "nor for the sake of a kept job that needs it, unless that one is waiting f
     "CHECKIN",
     "START radio",
     "START leak",
+    "MECHANIC ilo",
+    "JOB lamp 2m 5s front either",
   ])
   expect (make_offer(stop, 0).advice is not none) == is_advised
+}
+
+test "once a lucky search has improved the plan, the jobs are weighed again from that" {
+  set_time_limit(120s)
+  stop = radio_stop(each(40..50), mechanics: 3, ["JOB wash 3m 2s front either", "START wash"])
+  offer = make_offer(stop, 0)
+  expect offer.advice?.saving == offer.weigh("wash", stop)?.saving
 }

@@ -100,6 +100,25 @@ pub fn Problem.steps_of(self, slots: [Slot]) -> List<Step> {
   steps
 }
 
+// The same slots, except that a job whose mechanic is busy when it starts goes to one who is free,
+// if anyone is. It goes to whoever's next slot is furthest off, and that slot may then move too.
+pub fn Problem.restaffed(self, slots: [Slot]) -> List<Slot> {
+  var staffed = copy slots, free_at = @bay.mechanics
+  for at, slot in slots {
+    task = @tasks.first_where(each => each.name == slot.job) else continue
+    free = task.mechanics.filter(each => free_at[each] <= slot.start)
+    mechanic = free.first_where(each => @mechanics[each] == slot.mechanic)
+      else free.max_by(
+        each => slots[at..].find_where(later => later.mechanic == @mechanics[each]) else slots.size
+      )
+      else continue
+    staffed[at].mechanic = @mechanics[mechanic]
+    free_at[mechanic] = slot.end
+  }
+
+  staffed
+}
+
 // `skills` has each mechanic's. They're sets because the countdown asks several times a second, and
 // a job may name hundreds.
 fn to_task(name: Str, job: Job, skills: [Set<Text>]) -> Task {

@@ -151,6 +151,13 @@ fn Order.shaken(self, problem: Problem, edit rng: random.Rng, edit spare: Int) -
   order
 }
 
+// The steps, with each missing task that's required or pays for itself. It doesn't search.
+pub fn filled_order(problem: Problem, steps: [Step]) -> Order {
+  var order = Order(problem, steps), spare = max_group_effort
+  order.fill(problem, edit spare)
+  order
+}
+
 // The earlier steps stand unless something better is found, so that the crew isn't reshuffled for
 // nothing.
 pub fn best_order(problem: Problem, earlier: [Step]) -> Order {

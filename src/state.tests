@@ -597,3 +597,29 @@ test "however a stop's jobs are linked, dropped and brought back, a bystander se
     }
   }
 }
+
+test "on large stops, a saving counts from the plan on show, and DROP gives at least that much" {
+  set_time_limit(120s)
+
+  // Few stops have a DROP that's worth advising once its timetable has improved the plan. The last
+  // two do. If a better search no longer misses on them, find other seeds.
+  seed = each(0, 1, 2, 8, 73)
+  var state = State { stop: linked_stop(u64(seed), mechanics: 7, job_count: 40, percent: 0) }
+  for line in ["LIMIT 12m", "CHECKIN"] {
+    expect helpers.send(edit state.stop, line).starts_with("OK")
+  }
+
+  // With this many under way, there's no time to weigh them twice.
+  for position in ["front", "left", "right", "rear", "under", "cabin"] {
+    for line in ["JOB {position} 4m 2s {position} either", "START {position}"] {
+      expect helpers.send(edit state.stop, line).starts_with("OK")
+    }
+  }
+
+  state.revise(arrival)
+  advice = state.offer?.advice else return
+  promised = advice.plan.cost(state.stop.supposing_dropped(advice.job))
+  expect advice.saving == state.cost(state.plan()) - promised - 2
+  expect state.send("DROP {advice.job}").starts_with("OK")
+  expect state.cost(state.plan()) <= promised
+}
