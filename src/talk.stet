@@ -15,7 +15,7 @@ pub const options: listener.Options = listener.Options {
   request_read_timeout: 60s,
   shutdown_timeout: 4s,
   files_per_connection: 0,
-  memory_per_connection: 8 << 20,  // The longest STATUS is 1.4 MB, and is copied as it's laid out.
+  memory_per_connection: 8 << 20,  // STATUS stays under 2 MB, and is copied as it's laid out.
 }
 
 type Session {
