@@ -47,6 +47,44 @@ test "a badly listed job is refused, with the reason" {
   }
 }
 
+test "a time is read back in minutes and seconds, and can be up to a day" {
+  var stop = Stop.new()
+  expect_replies(edit stop, [
+    ("LIMIT 0m90s", "OK limit 1m30s, penalty 10s a minute, jack 20s"),
+    ("PENALTY 60s", "OK limit 1m30s, penalty 1m a minute, jack 20s"),
+    ("JACK 1440m", "OK limit 1m30s, penalty 1m a minute, jack 1440m"),
+    ("JACK 1440m1s", "ERR bad: \"1440m1s\" isn't a time from 1s to 1440m, such as 4m30s"),
+  ])
+}
+
+test "a skill or a position that's typed twice counts once" {
+  stop = stop_after([
+    "MECHANIC aino brakes,Brakes",
+    "JOB lamp 90s 120s front,rear,front either parts=bulb skills=brakes,brakes",
+  ])
+  expect display.status(stop, arrival)[2..] == [
+    "mechanic  aino  brakes",
+    "job  lamp  waiting  1m30s 2m front,rear either skills=brakes parts=bulb",
+  ]
+}
+
+test "a line is refused for its first bad list, and an empty one is bad only in JOB" {
+  var stop = stop_after(["MECHANIC aino", "JOB lamp 1m 5s front either parts=bulb"])
+  no_name = "ERR bad: \"\" isn't a name of up to 32 letters, digits and hyphens"
+  no_list =
+    "ERR bad: \"colour=red\" isn't skills=..., parts=..., needs=... or after=..., each given once"
+  expect_replies(edit stop, [
+    ("JOB horn 1m 5s front either parts= colour=red", no_name),
+    ("JOB horn 1m 5s front either colour=red parts=", no_list),
+    ("AMEND lamp 1m 5s front either parts= colour=red", no_list),
+    ("AMEND lamp 1m 5s front either parts=,", no_name),
+    (
+      "AMEND lamp 1m 5s front either parts=a,a",
+      "ERR twice: a is named twice. Give each part its own name, such as wheel-2",
+    ),
+  ])
+}
+
 test "a safety job can be corrected, but not dropped or made less important" {
   var stop = listed_stop()
   expect send(edit stop, "DROP pads").starts_with("ERR safety")
@@ -242,6 +280,22 @@ test "a stop that's over can't be changed, and the next one keeps its crew and t
 
   expect send(edit stop, "NEXT").starts_with("OK")
   expect stop == stop_after(["JACK 5s", "MECHANIC eero"])
+}
+
+test "a kept job doesn't hold the car, but the crew has to have someone for it until NEXT" {
+  var stop = stop_after(["MECHANIC aino", "JOB align 5m 2m front lowered", "KEEP align", "CHECKIN"])
+  expect_replies(edit stop, [
+    ("CHECKOUT", "OK checked out at 00:00, 30m to spare. Not done: align"),
+    (
+      "JOB arm 1m safety rear either skills=weld",
+      "ERR phase: the car has checked out. NEXT begins another stop",
+    ),
+    ("MECHANIC eero", "OK eero is in the crew"),
+    ("DISMISS aino", "OK aino has left the crew"),
+    ("DISMISS eero", "ERR unskilled: nobody in the crew could do align"),
+    ("NEXT", "OK ready for the next stop's jobs"),
+    ("DISMISS eero", "OK eero has left the crew"),
+  ])
 }
 
 // Aino is changing the pads, with the car raised.

@@ -46,6 +46,18 @@ test "a caller that doesn't open with a command is cut off, but a chief's typo i
   })
 }
 
+test "a line that isn't UTF-8 is no command, so it ends the connection if it comes first" {
+  is_first = each(true, false)
+  latin_1 = concat(["MECHANIC V", [0xE4], "in", [0xF6], "\n"])
+  with_server(() => {
+    if not is_first { expect send("chief", "STATUS").ends_with("OK") }
+    reply = write_bytes("chief", latin_1, 1s)
+    expect reply.bytes() == "ERR unknown: that isn't a command. Try HELP\n"
+    expect reply.is_closed() == is_first
+    expect not send("tablet", "STATUS").contains("mechanic")
+  })
+}
+
 test "a chief who gets the first command's details wrong keeps the connection" {
   with_server(() => {
     expect send("chief", "LIMIT 15").starts_with("ERR bad")
@@ -550,6 +562,25 @@ test "a repair that's in nobody's way carries on, in the plan that dropping it w
     expect plan.any(line => line.contains(" radio ") and line.ends_with("under way"))
     expect plan.filter(line => line.contains("DROP")) == ["* DROP j6, worth 5s"]
     expect plan.has("* ready at 18:00, 3m late, penalty 30s")
+  })
+}
+
+test "a job holds up a kept job that's waiting for it, so the chief is told what DROP would save" {
+  with_server(() => {
+    send_all(
+      "chief",
+      one_mechanic + [
+        "JOB radio 5m 1s cabin either",
+        "JOB aerial 20m 1s rear either needs=radio",
+        "KEEP aerial",
+        "CHECKIN",
+      ],
+    )
+    plan = exchange("chief", "START radio").lines()
+    expect plan.has("* 05:00-25:00  aerial  aino  rear   worth 1s  kept")
+    expect plan.last()
+      == "* if you DROP radio now, and with it aerial: ready at 00:00, 15m to spare, saves 1m38s"
+    expect exchange("chief", "DROP aerial").ends_with("* ready at 05:00, 10m to spare")
   })
 }
 

@@ -32,6 +32,8 @@ test "a name can't hold a control character, and a refusal doesn't send one back
   expect parse("MECHANIC {"ä".repeat(33)}") fails Refusal.bad(_, _)
 }
 
+test "a query takes no more words" { expect parse("PLAN now") fails Refusal.usage("PLAN") }
+
 test "any line is either read, or refused in one line" (verb: Verb, rest: List<u8>) {
   _ = parse(concat(["{verb.name} ", rest])) catch refusal {
     expect refusal.reply().lines().size == 1

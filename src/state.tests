@@ -13,6 +13,9 @@ fn State.send(edit self, line: Str, at: Int = 0) -> Text {
 
 fn State.plan(self) -> Plan { @offer?.plan else panic("there's no plan") }
 
+// The plan as a console is sent it.
+fn State.shown(self) -> List<Text> { display.news(@stop, @offer) }
+
 test "START starts what the plan has next, with the plan's mechanics" {
   var state = State {
     stop: stop_after([
@@ -29,6 +32,24 @@ test "START starts what the plan has next, with the plan's mechanics" {
   expect state.send("START pads") == "OK eero starts pads"
   expect state.send("START") == "OK aino starts gearbox"
   expect state.send("START") == "ERR plan: the plan has no job to start now"
+}
+
+test "a job that the plan leaves out is started by the free mechanic with the fewest skills" {
+  var state = State {
+    stop: stop_after([
+      "LIMIT 1m",
+      "MECHANIC aino brakes,gears",
+      "MECHANIC eero brakes",
+      "MECHANIC ilo gears",
+      "JOB wash 9m 1s front either",
+      "JOB horn 9m 1s rear either",
+    ]),
+  }
+
+  expect state.send("CHECKIN").starts_with("OK")
+  expect state.plan().drops(state.stop) == ["wash", "horn"]
+  expect state.send("START wash") == "OK eero starts wash"
+  expect state.send("START horn") == "OK ilo starts horn"
 }
 
 test "a bare START drops only what it's then too late for, and what needs that" {
@@ -50,6 +71,42 @@ test "a bare START drops only what it's then too late for, and what needs that" 
   expect state.send("START").ends_with(" starts torque. Dropped: bed-in, disc, pads")
   expect state.stop.jobs_where(job => job.progress is :dropped) == ["bed-in", "disc", "pads"]
   expect state.plan().drops(state.stop) == ["wash"]
+}
+
+test "a plan finishes a move that has begun, in the time that it had, unless the chief reverses it" {
+  var state = State {
+    stop: stop_after([
+      "LIMIT 9m",
+      "JACK 1m",
+      "MECHANIC aino",
+      "JOB damper 7m safety front-left raised",
+    ]),
+  }
+
+  for line in ["CHECKIN", "RAISE", "RAISED", "START", "DONE damper", "LOWER", "REDO damper"] {
+    expect state.send(line).starts_with("OK")
+  }
+
+  expect state.shown()[0] == "00:00 gone, 09:00 left, car being lowered"
+  expect state.shown().last_items(2) == ["ready at 10:00, 1m late, penalty 10s", "next: LOWERED"]
+
+  expect state.send("JACK 5s").starts_with("OK")
+  expect state.shown()[1] == "00:00-01:00  LOWER"
+  expect state.shown().has("ready at 08:10, 50s to spare")
+
+  expect state.send("RAISE").starts_with("OK")
+  expect state.shown().last_items(2) == ["ready at 07:10, 1m50s to spare", "next: RAISED"]
+}
+
+test "a plan may lower the car while an either job has a part off, but the car can't leave" {
+  var state = State {
+    stop: stop_after(["MECHANIC aino", "JOB tyre 1m safety front either parts=wheel"]),
+  }
+
+  for line in ["CHECKIN", "RAISE", "RAISED", "START"] { expect state.send(line).starts_with("OK") }
+  expect state.shown().has("off the car for tyre: wheel") and state.shown().last() == "next: LOWER"
+  for line in ["LOWER", "LOWERED"] { expect state.send(line).starts_with("OK") }
+  expect state.send("CHECKOUT") == "ERR unfitted: tyre still has wheel off the car"
 }
 
 // Plays a crew that does as the plans say, and takes up to `max_overrun` longer over each job.
@@ -409,7 +466,7 @@ test "whatever is typed, and however the clock jumps, a bystander sees no rule b
 
     if state.is_stale(arrival + at * 1s) { state.revise(arrival + at * 1s) }
     expect not state.is_stale(arrival + at * 1s)
-    news = display.news(state.stop, state.offer)
+    news = state.shown()
     if bystander.checked_in is none { continue }
     bystander.read_plan(news)
     heading = display.status(state.stop, arrival + at * 1s)[0]
@@ -460,7 +517,7 @@ test "in whatever order the drops are refused, no plan on the way costs more tha
 }
 
 fn State.lines_starting(self, prefix: Str) -> List<Text> {
-  display.news(@stop, @offer).filter(line => line.starts_with(prefix))
+  @shown().filter(line => line.starts_with(prefix))
 }
 
 // Finds the advice that a plan owes the chief, by really refitting and dropping each job in turn.
@@ -592,9 +649,7 @@ test "however a stop's jobs are linked, dropped and brought back, a bystander se
     bystander.see(line, reply, 0)
     expect Set.of(state.stop.jobs_where(job => job.progress is :dropped)) == bystander.dropped
     expect Set.of(state.stop.jobs_where(job => job.progress is :done)) == bystander.done
-    if bystander.checked_in is not none {
-      bystander.read_plan(display.news(state.stop, state.offer))
-    }
+    if bystander.checked_in is not none { bystander.read_plan(state.shown()) }
   }
 }
 
