@@ -1,12 +1,9 @@
 // Makes the plan that the chief is offered.
 import ./plan { Plan }
-import ./schedule { Problem }
+import ./schedule { Problem, Step }
 import ./search { Order }
 import ./stop { needs_are_met, Stop }
 import ./timing { Elapsed }
-
-// A stop can have this many jobs under way, and there's time to weigh each of them once.
-const max_trials = 10
 
 // If the plan drops anything, `without_drops` is what the chief would get by refusing to.
 pub data Offer { plan: Plan, without_drops: Plan?, advice: Advice? = none }
@@ -17,40 +14,35 @@ pub fn Offer.whole_plan(self) -> Plan { @without_drops else @plan }
 // What the chief would save by dropping a job that's under way, and the plan that they'd then get.
 pub data Advice { job: Text, plan: Plan, saving: Int }
 
-// It names a job that's under way, and neither is a safety job nor is needed by one. Dropping that
-// would save something.
 pub spec fn Advice.is_safe(self, stop: Stop) -> Bool {
-  stop.jobs.get(@job) is some(job)
+  may_advise_dropping(stop, @job) and @saving > 0
+}
+
+// The job is under way, and neither is a safety job nor is needed by one.
+spec fn may_advise_dropping(stop: Stop, name: Str) -> Bool {
+  stop.jobs.get(name) is some(job)
     and job.progress is :running(_, _)
     and job.details.importance is not :safety
-    and not stop.is_needed_for_safety(@job)
-    and @saving > 0
+    and not stop.is_needed_for_safety(name)
 }
 
 // `earlier` is the offer that this one replaces.
 pub fn make_offer(stop: Stop, now: Elapsed, earlier: Offer? = none) -> Offer {
-  claim result.plan.is_sound(stop) and result.plan.is_safe(stop)
-  claim if result.without_drops is some(plan) { plan.is_sound(stop) and plan.is_safe(stop) }
-  claim result.plan.made_at == now
+  claim result.plan.is_sound(stop) and result.plan.made_at == now
+  claim if result.without_drops is some(plan) { plan.is_sound(stop) }
   claim if result.advice is some(advice) {
     advice.is_safe(stop)
-      and advice.plan.is_safe(stop.supposing_dropped(advice.job))
+      and advice.plan.is_sound(stop.supposing_dropped(advice.job))
       and result.plan.holds_up(advice.job, advice.plan, stop)
   }
 
-  var offer = propose(Problem(stop, now), earlier)
+  // First plan the waiting jobs around those that are under way.
+  proposal = propose(stop, now, earlier)
 
-  // A chief who has just taken the advice gets the plan that it promised, or a better one.
-  if earlier?.advice is some(advice) { offer.consider(advice.plan, stop) }
+  // Then see whether one that's under way costs more time than it's worth.
+  offer = with_advice(proposal, stop)
 
-  // Weighing the jobs may turn up a cheaper plan, and then they're weighed again if there's time.
-  under_way = stop.jobs.count((_, job) => job.is_running())
-  for _ in 0..max_trials / max(under_way, 1) {
-    cost = offer.plan.cost(stop)
-    offer.advise(stop)
-    if offer.plan.cost(stop) == cost { break }
-  }
-
+  // Nothing is proved of the search, so each timetable is checked before anyone sees it.
   check_sound(offer.plan, stop)
   if offer.without_drops is some(whole) { check_sound(whole, stop) }
   if offer.advice is some(advice) { check_sound(advice.plan, stop.supposing_dropped(advice.job)) }
@@ -61,58 +53,142 @@ fn check_sound(plan: Plan, stop: Stop) {
   if not plan.is_sound(stop) { panic("the planner proposed an unsound plan") }
 }
 
-// Names the job whose DROP would save most. A tie goes to the job that was listed first.
-fn Offer.advise(edit self, stop: Stop) {
-  claim @plan.made_at == old @plan.made_at
-  claim if @advice is some(advice) {
-    advice.is_safe(stop) and @plan.holds_up(advice.job, advice.plan, stop)
-  }
+// ## Planning the waiting jobs
 
-  cost = @plan.cost(stop)
-  trials = stop.jobs.keys().filter_map(name => @weigh(name, stop))
-  @advice = none
-  for trial in trials.sorted_by(each => -each.saving) {
-    // Its search may just have been luckier, and found a plan that doesn't need the DROP.
-    plan = trial.sparing_its_mechanic(stop)
-    @consider(plan, stop)
-    saving = trial.saving - (cost - @plan.cost(stop))
-    if saving <= 0 { return }
-    if @plan.holds_up(trial.job, plan, stop) {
-      @advice = Advice { job: trial.job, plan, saving }
-      return
-    }
+// The timetables of an earlier offer, as far as they still fit the stop. A search may not find them
+// again, and the chief has been told what they give.
+data Carryover {
+  plan: List<Step> = [],  // The search starts here, so the crew isn't reshuffled for nothing.
+  quoted: List<Step>? = none,  // A chief who refuses the drops gets this, or better.
+  promised: List<Step>? = none,  // A chief who takes the advice gets this, or better.
+}
+
+fn carry_over(earlier: Offer?, problem: Problem) -> Carryover {
+  offer = earlier else return Carryover {}
+  whole = problem.steps_of(offer.whole_plan().slots)
+  Carryover {
+    plan: problem.steps_of(offer.plan.slots),
+    quoted: if whole.size == problem.tasks.size { whole } else { none },  // It must have every job.
+    promised: offer.advice.map(advice => problem.steps_of(advice.plan.slots)),
   }
 }
 
-// A job is weighed by the very search that would follow its DROP at this second.
-fn Offer.weigh(self, name: Str, stop: Stop) -> Advice? {
-  claim if result is some(advice) { advice.is_safe(stop) }
+fn propose(stop: Stop, now: Elapsed, earlier: Offer?) -> Offer {
+  claim result.plan.made_at == now and result.advice is none
 
-  if not stop.jobs[name].is_running() { return none }
-  at_most = @plan.cost(stop) - try worth_with_dependents(stop, name)
-  if at_most <= 0 { return none }  // Not even a plan that cost nothing would do.
+  problem = Problem(stop, now)
+  carried = carry_over(earlier, problem)
+  best = search.best_order(problem, carried.plan)
+  whole = best_whole_order(problem, best, carried.quoted)
 
-  supposed = stop.supposing_dropped(name)
-  plan = propose(Problem(supposed, @plan.made_at), self).plan
-  saving = at_most - plan.cost(supposed)
-  if saving > 0 { Advice { job: name, plan, saving } } else { none }
+  // The first search may have missed a way to do it all.
+  whole_plan = problem.to_plan(whole.steps)
+  var offer = if best.has_drops() and not whole.beats(best) {
+    Offer { plan: problem.to_plan(best.steps), without_drops: whole_plan }
+  } else {
+    Offer { plan: whole_plan, without_drops: none }
+  }
+
+  if carried.promised is some(steps) { offer.adopt_if_cheaper(problem, steps, stop) }
+  offer
 }
 
-// The same timetable, with others standing in for the job's mechanic if they're free to.
-fn Advice.sparing_its_mechanic(self, stop: Stop) -> Plan {
-  restaffed = Plan { ..@plan, slots: Problem(stop, @plan.made_at).restaffed(@plan.slots) }
-  if restaffed.is_sound(stop.supposing_dropped(@job)) { restaffed } else { @plan }
+// The best order that has every job. If `best` drops some, that takes a second search.
+fn best_whole_order(problem: Problem, best: Order, quoted: List<Step>?) -> Order {
+  found = if best.has_drops() {
+    Order(problem, search.best_order(problem.without_drops(), best.steps).steps)
+  } else {
+    best
+  }
+
+  earlier = Order(problem, quoted else return found)
+  if earlier.beats(found) { earlier } else { found }
 }
 
-// Fits a timetable to the stop as it is, and makes that the plan if it costs less.
-fn Offer.consider(edit self, timetable: Plan, stop: Stop) {
+// Adds the jobs that these steps lack and ought to have, and makes that the plan if it costs less.
+fn Offer.adopt_if_cheaper(edit self, problem: Problem, steps: [Step], stop: Stop) {
+  require problem.now == @plan.made_at
   claim @plan.made_at == old @plan.made_at and @advice == old @advice
 
-  problem = Problem(stop, @plan.made_at)
-  plan = problem.to_plan(search.filled_order(problem, problem.steps_of(timetable.slots)).steps)
+  plan = problem.to_plan(search.filled_order(problem, steps).steps)
   if plan.cost(stop) >= @plan.cost(stop) { return }
   @without_drops = if plan.drops(stop).is_empty() { none } else { @whole_plan() }
   @plan = plan
+}
+
+// ## Weighing the jobs that are under way
+
+// What would come of dropping a job that's under way. `cost` is all the time that the car would
+// then lose: by this plan, and for want of the job and those that need it.
+data Trial { job: Text, plan: Plan, cost: Int }
+
+// The time budget for one offer. Each trial is a whole search, and there's time for this many. It's
+// also the most jobs that can be under way, one at each position, so each is weighed at least once.
+const max_trials = 10
+
+// A round takes a trial for each job that's under way.
+fn affordable_rounds(stop: Stop) -> Int {
+  under_way = stop.jobs.count((_, job) => job.is_running())
+  if under_way == 0 { 0 } else { max_trials / under_way }
+}
+
+// Adds the advice, if there is any. A round of trials may also turn up a cheaper plan, and then the
+// jobs are weighed again from that one, if there's time.
+fn with_advice(proposal: Offer, stop: Stop) -> Offer {
+  claim result.plan.made_at == proposal.plan.made_at
+  claim if result.advice is some(advice) {
+    advice.is_safe(stop) and result.plan.holds_up(advice.job, advice.plan, stop)
+  }
+
+  var offer = copy proposal, advice: Advice? = none
+  for _ in 0..affordable_rounds(stop) {
+    cost = offer.plan.cost(stop)
+    advice = offer.improve_and_advise(stop)
+    if offer.plan.cost(stop) == cost { break }
+  }
+
+  Offer { ..offer, advice }
+}
+
+// One round. It goes through the trials from the cheapest, and advises the first DROP that's still
+// worth making once the plan has had the use of its timetable. A tie goes to the job listed first.
+fn Offer.improve_and_advise(edit self, stop: Stop) -> Advice? {
+  claim @plan.made_at == old @plan.made_at
+  claim if result is some(advice) {
+    advice.is_safe(stop) and @plan.holds_up(advice.job, advice.plan, stop)
+  }
+
+  trials = stop.jobs.keys().filter_map(name => @try_dropping(name, stop))
+  for trial in trials.sorted_by(each => each.cost) {
+    // Its search may just have been luckier, and found a timetable that doesn't need the DROP.
+    problem = Problem(stop, @plan.made_at)
+    timetable = trial.sparing_its_mechanic(problem, stop)
+    @adopt_if_cheaper(problem, problem.steps_of(timetable.slots), stop)
+
+    saving = @plan.cost(stop) - trial.cost
+    if saving <= 0 { return none }  // The other trials cost at least as much.
+    if @plan.holds_up(trial.job, timetable, stop) {
+      return Advice { job: trial.job, plan: timetable, saving }
+    }
+  }
+
+  none
+}
+
+// Runs the very search that would follow a DROP of the job at this second. It's none unless the job
+// is under way, may be dropped, and would then cost less than the plan does.
+fn Offer.try_dropping(self, name: Str, stop: Stop) -> Trial? {
+  claim if result is some(trial) { may_advise_dropping(stop, trial.job) }
+
+  if not stop.jobs[name].is_running() { return none }
+  worth = try worth_with_dependents(stop, name)
+  to_beat = @plan.cost(stop)
+  if worth >= to_beat { return none }  // Not even a plan that cost nothing would do.
+
+  supposed = stop.supposing_dropped(name)
+  plan = propose(supposed, @plan.made_at, self).plan
+  cost = worth + plan.cost(supposed)
+  if cost < to_beat { Trial { job: name, plan, cost } } else { none }
 }
 
 // What the car would lose by a DROP of this job. It's none if that would take a safety job.
@@ -127,6 +203,14 @@ fn worth_with_dependents(stop: Stop, name: Str) -> Int? {
   total
 }
 
+// The trial's timetable, with others standing in for the job's mechanic if they're free to.
+fn Trial.sparing_its_mechanic(self, problem: Problem, stop: Stop) -> Plan {
+  restaffed = Plan { ..@plan, slots: problem.restaffed(@plan.slots) }
+  if restaffed.is_sound(stop.supposing_dropped(@job)) { restaffed } else { @plan }
+}
+
+// ## When an offer is out of date
+
 // Whether the work is so far behind one of the plans that following it now brings a higher penalty.
 pub fn Offer.has_slipped(self, stop: Stop, now: Elapsed) -> Bool {
   problem = Problem(stop, now)
@@ -139,26 +223,4 @@ pub fn Offer.has_slipped(self, stop: Stop, now: Elapsed) -> Bool {
 fn costs_more_now(plan: Plan, problem: Problem) -> Bool {
   ready_at = problem.to_plan(problem.steps_of(plan.slots)).ready_at
   problem.terms.penalty(ready_at) > problem.terms.penalty(plan.ready_at)
-}
-
-fn propose(problem: Problem, earlier: Offer?) -> Offer {
-  claim result.plan.made_at == problem.now and result.advice is none
-
-  best = search.best_order(problem, problem.steps_of(earlier?.plan.slots else []))
-  has_drops = best.steps.size < problem.tasks.size
-  var whole = best
-  if has_drops {
-    whole = Order(problem, search.best_order(problem.without_drops(), best.steps).steps)
-  }
-
-  // A search may not find again what the chief was quoted for refusing the drops.
-  if earlier is some(offer) {
-    quoted = Order(problem, problem.steps_of(offer.whole_plan().slots))
-    if quoted.steps.size == problem.tasks.size and quoted.beats(whole) { whole = quoted }
-  }
-
-  // The first search may have missed a way to do it all.
-  whole_plan = problem.to_plan(whole.steps)
-  if not has_drops or whole.beats(best) { return Offer { plan: whole_plan, without_drops: none } }
-  Offer { plan: problem.to_plan(best.steps), without_drops: whole_plan }
 }

@@ -349,5 +349,6 @@ test "once a lucky search has improved the plan, the jobs are weighed again from
   set_time_limit(120s)
   stop = radio_stop(each(40..50), mechanics: 3, ["JOB wash 3m 2s front either", "START wash"])
   offer = make_offer(stop, 0)
-  expect offer.advice?.saving == offer.weigh("wash", stop)?.saving
+  trial = Offer { ..offer, advice: none }.try_dropping("wash", stop)
+  expect offer.advice?.saving == trial.map(each => cost(offer.plan, stop) - each.cost)
 }

@@ -29,6 +29,8 @@ pub fn Order.new(problem: Problem, take steps: List<Step>) -> Order {
 
 pub fn Order.beats(self, other: Order) -> Bool { @rank < other.rank }
 
+pub fn Order.has_drops(self) -> Bool { @rank.drops > 0 }
+
 fn Order.has(self, task: Size) -> Bool { @steps.any(step => step.task == task) }
 
 // Where an order stands after its first few steps.
