@@ -1,5 +1,6 @@
 // Lays out what a console shows. Each function returns lines, with no prefixes or line ends.
 import unicode
+import ./bare_start
 import ./jobs { Details, Job, Position, Stance }
 import ./plan { Plan, Slot }
 import ./planner { Advice, Offer }
@@ -21,6 +22,8 @@ pub fn help() -> List<Text> {
 pub fn terms_text(terms: Terms) -> Text {
   "limit {span_text(terms.limit)}, penalty {span_text(terms.penalty_per_minute)} a minute, jack {span_text(terms.jack)}"
 }
+
+pub fn start_text(job: Str, mechanic: Str) -> Text { "{mechanic} starts {job}" }
 
 pub fn clock(stop: Stop, at: Elapsed) -> Text {
   match stop.phase {
@@ -88,8 +91,8 @@ pub fn and_with_it(dependents: [Text]) -> Text {
 fn next_actions(stop: Stop, plan: Plan) -> Text? {
   if plan.ready_at == plan.made_at { return "CHECKOUT" }
   var actions = List<Text>()
-  due = plan.due_now(stop).map(slot => slot.job)
-  dropped = plan.drops_on_start(stop)
+  due = bare_start.due_now(plan, stop).map(slot => slot.job)
+  dropped = bare_start.passed_over(plan, stop)
   warning: Text = if dropped.is_empty() { "" } else { ", which drops {dropped.join(", ")}" }
   if not due.is_empty() { actions.push("START ({due.join(", ")}){warning}") }
   if stop.car is :moving(to, _) { actions.push(to.name.upper_ascii()) }

@@ -35,47 +35,6 @@ pub spec fn verdict(stop: Stop, command: Command) -> Bool? {
   }
 }
 
-// A bare START has to be accepted if the plan has a job to start at once.
-pub spec fn has_work_due(stop: Stop, plan: Plan) -> Bool {
-  stop.phase is :in_service(_) and any slot in plan.slots { is_due(stop, plan, slot) }
-}
-
-// It then starts each such job, with the plan's mechanic, and none that the plan drops or has
-// later. It drops the jobs that it passes over, and no others.
-pub spec fn was_followed(before: Stop, plan: Plan, after: Stop) -> Bool {
-  every slot in plan.slots {
-    if is_due(before, plan, slot) { after.has_at_work(slot.job, slot.mechanic) }
-  }
-    and every name, job in after.jobs {
-      if is_passed_over(before, plan, name) {
-        job.progress is :dropped
-      } else {
-        before.jobs.get(name) == job
-          or any slot in plan.slots { slot.job == name and is_due(before, plan, slot) }
-      }
-    }
-}
-
-pub spec fn is_due(stop: Stop, plan: Plan, slot: Slot) -> Bool {
-  slot.start == plan.made_at
-    and stop.jobs.get(slot.job) is some(job)
-    and job.progress is :waiting | :kept
-}
-
-// The job has yet to start, though one that follows it is due.
-pub spec fn is_skipped(stop: Stop, plan: Plan, name: Str) -> Bool {
-  stop.jobs.get(name) is some(job) and job.progress is :waiting | :kept and any slot in plan.slots {
-    is_due(stop, plan, slot) and is_linked(stop.jobs, :follows, slot.job, name)
-  }
-}
-
-// It's skipped, or it needs one that is.
-pub spec fn is_passed_over(stop: Stop, plan: Plan, name: Str) -> Bool {
-  is_skipped(stop, plan, name) or any other, _ in stop.jobs {
-    is_skipped(stop, plan, other) and stop.goes_with(name, other)
-  }
-}
-
 // A command that was accepted did what it says, and nothing happened that wasn't reported.
 pub spec fn was_obeyed(before: Stop, command: Command, now: Moment, after: Stop) -> Bool {
   clock_obeys(before, command, now, after)
@@ -222,8 +181,50 @@ spec fn was_started(was: Job, at: Int, job: Job) -> Bool {
     and job.parts_off == job.details.parts
 }
 
-// ## The two halves of a bare START
+// ## A bare START
 
+// It has to be accepted if the plan has a job to start at once.
+pub spec fn has_work_due(stop: Stop, plan: Plan) -> Bool {
+  stop.phase is :in_service(_) and any slot in plan.slots { is_due(stop, plan, slot) }
+}
+
+// It then starts each such job, with the plan's mechanic, and none that the plan drops or has
+// later. It drops the jobs that it passes over, and no others.
+pub spec fn was_followed(before: Stop, plan: Plan, after: Stop) -> Bool {
+  every slot in plan.slots {
+    if is_due(before, plan, slot) { after.has_at_work(slot.job, slot.mechanic) }
+  }
+    and every name, job in after.jobs {
+      if is_passed_over(before, plan, name) {
+        job.progress is :dropped
+      } else {
+        before.jobs.get(name) == job
+          or any slot in plan.slots { slot.job == name and is_due(before, plan, slot) }
+      }
+    }
+}
+
+pub spec fn is_due(stop: Stop, plan: Plan, slot: Slot) -> Bool {
+  slot.start == plan.made_at
+    and stop.jobs.get(slot.job) is some(job)
+    and job.progress is :waiting | :kept
+}
+
+// The job has yet to start, though one that follows it is due.
+pub spec fn is_skipped(stop: Stop, plan: Plan, name: Str) -> Bool {
+  stop.jobs.get(name) is some(job) and job.progress is :waiting | :kept and any slot in plan.slots {
+    is_due(stop, plan, slot) and is_linked(stop.jobs, :follows, slot.job, name)
+  }
+}
+
+// It's skipped, or it needs one that is.
+pub spec fn is_passed_over(stop: Stop, plan: Plan, name: Str) -> Bool {
+  is_skipped(stop, plan, name) or any other, _ in stop.jobs {
+    is_skipped(stop, plan, other) and stop.goes_with(name, other)
+  }
+}
+
+// It drops first and then starts, and these say all that each half may change.
 pub spec fn has_only_dropped(before: Stop, after: Stop) -> Bool {
   keeps_the_rest(before, after) and every name, was in before.jobs {
     after.jobs.get(name) is some(job) and (job == was or was_dropped(was, job))

@@ -1,9 +1,8 @@
 // What a plan is, and the check that each one has to pass before it's offered. The check shares no
 // code with the search that proposes plans. All times are on the stop's clock.
 import ./jobs { Job, Stance }
-import ./links { awaited, is_linked, linked }
-import ./outcomes { is_due, is_passed_over, is_skipped }
-import ./stop { has_skills, needs_are_met, Stop }
+import ./links { is_linked, linked }
+import ./stop { has_skills, Stop }
 import ./timing { Elapsed }
 
 // A job's place in a plan. If the job is under way, its slot starts when the plan was made.
@@ -43,84 +42,6 @@ pub fn Plan.drops(self, stop: Stop) -> List<Text> {
 pub fn Plan.cost(self, stop: Stop) -> Int {
   stop.terms.penalty(@ready_at)
     + @drops(stop).sum(name => stop.jobs[name].worth() else panic("a plan drops no safety job"))
-}
-
-// The jobs that the plan has starting at once.
-pub fn Plan.due_now(self, stop: Stop) -> List<Slot> {
-  claim every slot in result { @slots.has(slot) and is_due(stop, self, slot) }
-  claim every slot in @slots {
-    if is_due(stop, self, slot) { result.has(slot) }
-  }
-
-  // Each has room to start, and none is in another's way.
-  claim if @is_safe(stop) and stop.phase is :in_service(_) {
-    every slot in result {
-      stop.has_room_for(slot.job) and stop.may_assign(slot.job, slot.mechanic)
-    }
-  }
-
-  claim if @is_safe(stop) {
-    every i, a in result {
-      every j, b in result {
-        if i != j { a.job != b.job and can_work_together(a, b, stop) }
-      }
-    }
-  }
-
-  @slots.filter(slot => slot.start == @made_at and stop.jobs[slot.job].is_pending())
-}
-
-// Starting what's due makes it too late for the jobs that it follows and the plan leaves out. These
-// are those jobs and their dependents, in the order that they were listed.
-pub fn Plan.drops_on_start(self, stop: Stop) -> List<Text> {
-  claim every name in result {
-    stop.jobs.get(name) is some(job) and job.progress is :waiting | :kept
-  }
-
-  claim if @is_safe(stop) {
-    every name: Text { result.has(name) == is_passed_over(stop, self, name) }
-  }
-
-  due = @due_now(stop)
-  var skipped = Set<Text>()
-  for at, slot in due {
-    invariant every name: Text {
-      skipped.has(name)
-        == (stop.jobs.get(name) is some(job)
-          and job.progress is not :done | :dropped
-          and any i in 0..at { is_linked(stop.jobs, :follows, due[i].job, name) })
-    }
-
-    skipped.extend(awaited(stop.jobs, slot.job))
-  }
-
-  proof passing_over_is_harmless(self, stop)
-  prove if @is_safe(stop) {
-    every name: Text { skipped.has(name) == is_skipped(stop, self, name) }
-  }
-
-  left_out = @drops(stop)
-  var dropped = List<Text>()
-  for at, name in left_out {
-    invariant every each in dropped { left_out.has(each) }
-    invariant if @is_safe(stop) {
-      every each: Text {
-        dropped.has(each) == (left_out[..at].has(each) and is_passed_over(stop, self, each))
-      }
-    }
-
-    is_lost = skipped.has(name) or needs_any(stop, name, skipped)
-    prove if @is_safe(stop) { is_lost == is_passed_over(stop, self, name) }
-    if is_lost { dropped.push(name) }
-  }
-
-  dropped
-}
-
-fn needs_any(stop: Stop, name: Str, others: Set<Text>) -> Bool {
-  claim result == any other in others { is_linked(stop.jobs, :needs, name, other) }
-
-  linked(stop.jobs, :needs, name).has_any(others)
 }
 
 // Whether a job that's under way in this plan holds up the car or another job. `without` is the
@@ -266,52 +187,6 @@ pub proof fn every_mechanic_is_able(plan: Plan, stop: Stop) {
       and stop.crew.get(slot.mechanic) is some(member)
       and has_skills(member, job.details)
   }
-}
-
-// A bare START drops only jobs that the plan leaves out, so never one that's kept, a safety job or
-// one that a safety job needs. Nothing else holds up the jobs that it starts.
-pub proof fn passing_over_is_harmless(plan: Plan, stop: Stop) {
-  claim if plan.is_safe(stop) {
-    every name, job in stop.jobs {
-      if is_passed_over(stop, plan, name) {
-        job.progress is :waiting
-          and job.details.importance is not :safety
-          and not stop.is_needed_for_safety(name)
-          and every slot in plan.slots { slot.job != name }
-      }
-    }
-  }
-
-  claim if plan.is_safe(stop) {
-    every slot in plan.slots {
-      every name, job in stop.jobs {
-        if is_due(stop, plan, slot) and is_linked(stop.jobs, :follows, slot.job, name) {
-          job.progress is :done | :dropped or is_skipped(stop, plan, name)
-        }
-      }
-    }
-  }
-
-  needs_are_met(stop)
-  prove if plan.is_safe(stop) {
-    every name: Text {
-      if is_skipped(stop, plan, name) {
-        every slot in plan.slots { slot.job != name }
-      }
-    }
-  }
-}
-
-pub proof fn passing_over_takes_dependents(plan: Plan, stop: Stop) {
-  claim every name: Text {
-    every other: Text {
-      if is_passed_over(stop, plan, name) and stop.goes_with(other, name) {
-        is_passed_over(stop, plan, other)
-      }
-    }
-  }
-
-  links.chains_join(stop.jobs, :needs)
 }
 
 pub fn Plan.is_sound(self, stop: Stop) -> Bool {

@@ -1,5 +1,6 @@
 // These tests play whole stops, with a plan made after each command.
 import random
+import ./bare_start
 import ./display
 import ./helpers { arrival, crew_after, linked_stop, stop_after }
 import ./plan { Plan }
@@ -129,8 +130,9 @@ fn follow_plans(edit state: State, max_overrun: Int) -> Int {
       return cost_of(state.stop.jobs_where(job => job.progress is not :done), state.stop, at)
     }
 
-    for slot in plan.due_now(state.stop) { ends[slot.job] = slot.end + rng.between(0, max_overrun) }
-    if not plan.due_now(state.stop).is_empty() { expect state.send("START", at).starts_with("OK") }
+    starting = bare_start.due_now(plan, state.stop)
+    for slot in starting { ends[slot.job] = slot.end + rng.between(0, max_overrun) }
+    if not starting.is_empty() { expect state.send("START", at).starts_with("OK") }
     spells = state.plan().spells
     if spells.size > 1 and spells[0].end == at {
       expect state.send(if spells[1].stance is :raised { "RAISE" } else { "LOWER" }, at)
