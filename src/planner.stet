@@ -1,5 +1,6 @@
 // Makes the plan that the chief is offered.
-import ./plan { Plan }
+import ./links { linked }
+import ./plan { clash, Plan }
 import ./schedule { Problem, Step }
 import ./search { Order }
 import ./stop { needs_are_met, Stop }
@@ -33,7 +34,7 @@ pub fn make_offer(stop: Stop, now: Elapsed, earlier: Offer? = none) -> Offer {
   claim if result.advice is some(advice) {
     advice.is_safe(stop)
       and advice.plan.is_sound(stop.supposing_dropped(advice.job))
-      and result.plan.holds_up(advice.job, advice.plan, stop)
+      and holds_something_up(advice.job, result.plan, advice.plan, stop)
   }
 
   // First plan the waiting jobs around those that are under way.
@@ -137,7 +138,7 @@ fn affordable_rounds(stop: Stop) -> Int {
 fn with_advice(proposal: Offer, stop: Stop) -> Offer {
   claim result.plan.made_at == proposal.plan.made_at
   claim if result.advice is some(advice) {
-    advice.is_safe(stop) and result.plan.holds_up(advice.job, advice.plan, stop)
+    advice.is_safe(stop) and holds_something_up(advice.job, result.plan, advice.plan, stop)
   }
 
   var offer = copy proposal, advice: Advice? = none
@@ -155,7 +156,7 @@ fn with_advice(proposal: Offer, stop: Stop) -> Offer {
 fn Offer.improve_and_advise(edit self, stop: Stop) -> Advice? {
   claim @plan.made_at == old @plan.made_at
   claim if result is some(advice) {
-    advice.is_safe(stop) and @plan.holds_up(advice.job, advice.plan, stop)
+    advice.is_safe(stop) and holds_something_up(advice.job, @plan, advice.plan, stop)
   }
 
   trials = stop.jobs.keys().filter_map(name => @try_dropping(name, stop))
@@ -167,7 +168,7 @@ fn Offer.improve_and_advise(edit self, stop: Stop) -> Advice? {
 
     saving = @plan.cost(stop) - trial.cost
     if saving <= 0 { return none }  // The other trials cost at least as much.
-    if @plan.holds_up(trial.job, timetable, stop) {
+    if holds_something_up(trial.job, @plan, timetable, stop) {
       return Advice { job: trial.job, plan: timetable, saving }
     }
   }
@@ -207,6 +208,23 @@ fn worth_with_dependents(stop: Stop, name: Str) -> Int? {
 fn Trial.sparing_its_mechanic(self, problem: Problem, stop: Stop) -> Plan {
   restaffed = Plan { ..@plan, slots: problem.restaffed(@plan.slots) }
   if restaffed.is_sound(stop.supposing_dropped(@job)) { restaffed } else { @plan }
+}
+
+// Whether a job that's under way in the plan holds up the car or another job. `without` is the
+// timetable that dropping it would give.
+fn holds_something_up(name: Str, plan: Plan, without: Plan, stop: Stop) -> Bool {
+  own = plan.slots.first_where(slot => slot.job == name) else panic("a plan has each job under way")
+  has_stance = stop.jobs[name].details.stance is not none
+  car_is_needed_at = if has_stance { without.spells[0].end } else { without.ready_at }
+  car_is_needed_at < own.end
+    or without.slots.any(
+      slot => clash(own, slot, stop)
+        or (slot.start < own.end and linked(stop.jobs, :follows, slot.job).has(name))
+    )
+    // A job that needs it isn't in that timetable, but may be waiting for it in the plan.
+    or plan.slots.any(
+      slot => slot.start == own.end and linked(stop.jobs, :needs, slot.job).has(name)
+    )
 }
 
 // ## When an offer is out of date
