@@ -1,5 +1,7 @@
 // These tests type commands at a Stop, with no server around it.
-import ./helpers { arrival, expect_replies, send, stop_after }
+import ./helpers {
+  arrival, expect_replies, expect_reply_starts, send, send_all, send_ok, stop_after,
+}
 import ./jobs
 
 fn listed_stop() -> Stop {
@@ -24,14 +26,14 @@ test "STATUS tells a job that's under way from one that's done or dropped" {
     ("ETA pads 2m", "job  pads  aino, due 02:00 "),
     ("DONE pads", "job  pads  done "),
   ] {
-    expect send(edit stop, line).starts_with("OK")
+    send_ok(edit stop, line)
     expect display.status(stop, arrival).any(each => each.starts_with(shown))
   }
 }
 
 test "a badly listed job is refused, with the reason" {
   var stop = listed_stop()
-  for (line, refusal) in [
+  expect_reply_starts(edit stop, [
     ("JOB", "ERR usage: JOB name details"),
     ("JOB lamp 1m 5s front", "ERR usage: a job's details are"),
     ("JOB lamp 1 5s front either", "ERR bad: \"1\" isn't a time"),
@@ -42,9 +44,7 @@ test "a badly listed job is refused, with the reason" {
     ("JOB lamp 1m 5s front either skills=brakes,wiring", "ERR unskilled"),
     ("JOB pads 1m safety rear either", "ERR exists"),
     ("AMEND lamp 1m 5s front either", "ERR missing"),
-  ] {
-    expect send(edit stop, line).starts_with(refusal)
-  }
+  ])
 }
 
 test "a time is read back in minutes and seconds, and can be up to a day" {
@@ -143,7 +143,7 @@ test "AMEND replaces or empties just the lists that it gives, and can give each 
   }
 
   list = each(ListName.all)
-  for (line, reply) in [
+  expect_reply_starts(edit stop, [
     ("AMEND bleed {bleed} {list}= {list}=cap", "ERR bad"),
     ("AMEND bleed {bleed} {list}=cap {list}=", "ERR bad"),
     ("AMEND bleed {bleed} {list}= {list}=", "ERR bad"),
@@ -152,9 +152,7 @@ test "AMEND replaces or empties just the lists that it gives, and can give each 
     ("START bleed", "ERR order: bleed has to wait for pads"),
     ("AMEND bleed {bleed} needs=", "OK"),
     ("START bleed", "OK"),
-  ] {
-    expect send(edit stop, line).starts_with(reply)
-  }
+  ])
 }
 
 test "AMEND is refused for a list that it would keep, until that list is emptied" {
@@ -187,7 +185,7 @@ test "a dropped job comes back by KEEP, by MAYBE or by becoming a safety job" {
     ("AMEND wash 1m safety front either", "waiting"),
   ] {
     expect send(edit stop, "DROP wash") == "OK wash is dropped"
-    expect send(edit stop, line).starts_with("OK")
+    send_ok(edit stop, line)
     expect display.status(stop, arrival).any(each => each.starts_with("job  wash  {progress} "))
   }
 }
@@ -195,7 +193,7 @@ test "a dropped job comes back by KEEP, by MAYBE or by becoming a safety job" {
 test "correcting a job doesn't undo the chief's choice to drop or keep it" {
   (choice, progress) = each(("DROP", jobs.Progress.dropped), ("KEEP", jobs.Progress.kept))
   var stop = listed_stop()
-  expect send(edit stop, "{choice} wash").starts_with("OK")
+  send_ok(edit stop, "{choice} wash")
   expect send(edit stop, "AMEND wash 9m 5s front either") == "OK wash is amended"
   expect stop.job("wash").progress == progress
 }
@@ -217,7 +215,7 @@ test "the crew can't lose the last mechanic who could do a job" {
   var stop = listed_stop()
   expect send(edit stop, "DISMISS aino") == "ERR unskilled: nobody in the crew could do pads"
   expect send(edit stop, "MECHANIC aino suspension").starts_with("ERR unskilled")
-  expect send(edit stop, "MECHANIC eero brakes").starts_with("OK")
+  send_ok(edit stop, "MECHANIC eero brakes")
   expect send(edit stop, "DISMISS aino") == "OK aino has left the crew"
   expect send(edit stop, "DISMISS aino").starts_with("ERR missing")
 }
@@ -230,13 +228,11 @@ test "a dropped job can't come back once its mechanic has left" {
 
 test "there's room for 20 mechanics and 100 jobs" {
   var stop = Stop.new()
-  for i in 0..20 { expect send(edit stop, "MECHANIC m{i}").starts_with("OK") }
-  for i in 0..100 {
-    expect send(edit stop, "JOB j{i} 1m 1s front either").starts_with("OK")
-  }
+  for i in 0..20 { send_ok(edit stop, "MECHANIC m{i}") }
+  for i in 0..100 { send_ok(edit stop, "JOB j{i} 1m 1s front either") }
 
   expect send(edit stop, "MECHANIC extra") == "ERR full: there's room for 20 mechanics"
-  expect send(edit stop, "MECHANIC m0 brakes").starts_with("OK")
+  send_ok(edit stop, "MECHANIC m0 brakes")
   expect send(edit stop, "JOB extra 1m 1s front either") == "ERR full: there's room for 100 jobs"
 }
 
@@ -266,7 +262,7 @@ test "checking out stops the clock, and gives the penalty" {
 test "a safety job holds the car, and can't be lost by starting another stop" {
   var stop = listed_stop()
   expect send(edit stop, "NEXT") == "ERR phase: the car hasn't checked out"
-  expect send(edit stop, "CHECKIN").starts_with("OK")
+  send_ok(edit stop, "CHECKIN")
   expect send(edit stop, "CHECKOUT") == "ERR safety: still to be done: pads"
   expect send(edit stop, "NEXT").starts_with("ERR phase")
 }
@@ -278,7 +274,7 @@ test "a stop that's over can't be changed, and the next one keeps its crew and t
     expect send(edit stop, line).starts_with("ERR phase: the car has checked out")
   }
 
-  expect send(edit stop, "NEXT").starts_with("OK")
+  send_ok(edit stop, "NEXT")
   expect stop == stop_after(["JACK 5s", "MECHANIC eero"])
 }
 
@@ -301,7 +297,7 @@ test "a kept job doesn't hold the car, but the crew has to have someone for it u
 // Aino is changing the pads, with the car raised.
 fn busy_stop() -> Stop {
   var stop = listed_stop()
-  for line in ["CHECKIN", "RAISE", "RAISED"] { expect send(edit stop, line).starts_with("OK") }
+  send_all(edit stop, ["CHECKIN", "RAISE", "RAISED"])
   expect send(edit stop, "START pads") == "OK aino starts pads"
   stop
 }
@@ -312,10 +308,10 @@ test "no work starts before check-in, or with the car standing the wrong way" {
     expect send(edit stop, line) == "ERR phase: the car hasn't checked in"
   }
 
-  expect send(edit stop, "CHECKIN").starts_with("OK")
+  send_ok(edit stop, "CHECKIN")
   expect send(edit stop, "START pads") == "ERR car: pads needs the car raised"
   expect send(edit stop, "START wash") == "OK eero starts wash"
-  expect send(edit stop, "RAISE").starts_with("OK")
+  send_ok(edit stop, "RAISE")
 }
 
 test "a job holds its mechanic, its positions and the car until it's done" {
@@ -324,22 +320,22 @@ test "a job holds its mechanic, its positions and the car until it's done" {
     ("cabin,front-right either", "ERR occupied: the position is taken by pads"),
   )
   var stop = busy_stop()
-  expect send(edit stop, "JOB other 1m 5s {details}").starts_with("OK")
+  send_ok(edit stop, "JOB other 1m 5s {details}")
   expect send(edit stop, "START other") == refusal
   expect send(edit stop, "LOWER") == "ERR working: still under way: pads"
   expect send(edit stop, "DISMISS aino") == "ERR busy: aino is on a job"
   expect send(edit stop, "DONE pads") == "OK pads is done"
-  expect send(edit stop, "START other").starts_with("OK")
+  send_ok(edit stop, "START other")
 }
 
 test "a mechanic keeps the skills for the job that they're on" {
   var stop = busy_stop()
-  expect send(edit stop, "MECHANIC eero brakes").starts_with("OK")
+  send_ok(edit stop, "MECHANIC eero brakes")
   expect send(edit stop, "MECHANIC aino suspension")
     == "ERR unskilled: aino is on pads, and needs its skills"
-  expect send(edit stop, "MECHANIC aino brakes,wiring").starts_with("OK")
-  expect send(edit stop, "DONE pads").starts_with("OK")
-  expect send(edit stop, "MECHANIC aino suspension").starts_with("OK")
+  send_ok(edit stop, "MECHANIC aino brakes,wiring")
+  send_ok(edit stop, "DONE pads")
+  send_ok(edit stop, "MECHANIC aino suspension")
 }
 
 test "a job is handed only to a free mechanic with its skills, and only while it's under way" {
@@ -356,22 +352,24 @@ test "a job is handed only to a free mechanic with its skills, and only while it
     "JOB wash 2m 5s cabin either",
     "JOB bleed 2m 5s under either skills=brakes",
   ])
-  for (line, reply) in [
-    ("HAND oil ilo", "ERR missing: there's no job called oil"),
-    ("HAND pads otto", "ERR missing: there's no mechanic called otto"),
-    ("HAND wash otto", "ERR missing: there's no mechanic called otto"),
-    ("HAND wash ilo", "ERR progress: wash is not under way"),
-    ("HAND bleed ilo", "ERR progress: bleed is not under way"),
-    ("HAND pads ilo", "ERR unskilled: ilo lacks a skill that pads takes"),
-    ("HAND pads eero", "ERR busy: eero is on a job"),
-    ("HAND pads aino", "ERR busy: aino is on a job"),
-    ("HAND pads", "ERR usage: HAND job mechanic"),
-    ("HAND tape ilo", "OK ilo takes over tape from eero"),
-    ("HAND pads ilo", "ERR unskilled: ilo lacks a skill that pads takes"),
-    ("HAND pads eero", "OK eero takes over pads from aino"),
-  ] {
-    expect send(edit stop, line, at: 1m) == reply
-  }
+  expect_replies(
+    edit stop,
+    [
+      ("HAND oil ilo", "ERR missing: there's no job called oil"),
+      ("HAND pads otto", "ERR missing: there's no mechanic called otto"),
+      ("HAND wash otto", "ERR missing: there's no mechanic called otto"),
+      ("HAND wash ilo", "ERR progress: wash is not under way"),
+      ("HAND bleed ilo", "ERR progress: bleed is not under way"),
+      ("HAND pads ilo", "ERR unskilled: ilo lacks a skill that pads takes"),
+      ("HAND pads eero", "ERR busy: eero is on a job"),
+      ("HAND pads aino", "ERR busy: aino is on a job"),
+      ("HAND pads", "ERR usage: HAND job mechanic"),
+      ("HAND tape ilo", "OK ilo takes over tape from eero"),
+      ("HAND pads ilo", "ERR unskilled: ilo lacks a skill that pads takes"),
+      ("HAND pads eero", "OK eero takes over pads from aino"),
+    ],
+    at: 1m,
+  )
 
   expect stop.job("pads").progress == :running("eero", 300)
 }
@@ -397,7 +395,7 @@ test "a job starts once, and only one that's under way can finish" {
     expect send(edit stop, line) == "ERR progress: wash is not under way"
   }
 
-  expect send(edit stop, "DONE pads").starts_with("OK")
+  send_ok(edit stop, "DONE pads")
   for line in ["START pads", "MAYBE pads", "DROP pads"] {
     expect send(edit stop, line) == "ERR progress: pads is done"
   }
@@ -428,9 +426,7 @@ test "only a job that's done can be sent back, and only until checkout" {
 
 test "a job can't be sent back until the crew has someone who could do it" {
   var stop = busy_stop()
-  for line in ["DONE pads", each("DISMISS aino", "MECHANIC aino suspension")] {
-    expect send(edit stop, line).starts_with("OK")
-  }
+  send_all(edit stop, ["DONE pads", each("DISMISS aino", "MECHANIC aino suspension")])
 
   expect_replies(edit stop, [
     ("REDO pads", "ERR unskilled: nobody in the crew could do pads. The car isn't held for pads"),
@@ -503,22 +499,24 @@ test "ETA counts from the time that it's typed" {
 
 test "the car leaves once its safety jobs are done, the work has stopped and it's on its wheels" {
   var stop = busy_stop()
-  for (line, reply) in [
-    ("START wash", "OK eero starts wash"),
-    ("DROP pads", "ERR safety: pads is a safety job, and has to be done"),
-    ("CHECKOUT", "ERR safety: still to be done: pads"),
-    ("DONE pads", "OK pads is done"),
-    ("CHECKOUT", "ERR working: still under way: wash"),
-    ("DROP wash", "OK wash is dropped"),
-    ("START wash", "ERR progress: wash is dropped"),
-    ("CHECKOUT", "ERR car: checkout needs the car lowered"),
-    ("LOWER", "OK go ahead, and type LOWERED when it's done"),
-    ("CHECKOUT", "ERR car: checkout needs the car lowered"),
-    ("LOWERED", "OK the car is lowered"),
-    ("CHECKOUT", "OK checked out at 05:00, 25m to spare. Not done: wash"),
-  ] {
-    expect send(edit stop, line, at: 5m) == reply
-  }
+  expect_replies(
+    edit stop,
+    [
+      ("START wash", "OK eero starts wash"),
+      ("DROP pads", "ERR safety: pads is a safety job, and has to be done"),
+      ("CHECKOUT", "ERR safety: still to be done: pads"),
+      ("DONE pads", "OK pads is done"),
+      ("CHECKOUT", "ERR working: still under way: wash"),
+      ("DROP wash", "OK wash is dropped"),
+      ("START wash", "ERR progress: wash is dropped"),
+      ("CHECKOUT", "ERR car: checkout needs the car lowered"),
+      ("LOWER", "OK go ahead, and type LOWERED when it's done"),
+      ("CHECKOUT", "ERR car: checkout needs the car lowered"),
+      ("LOWERED", "OK the car is lowered"),
+      ("CHECKOUT", "OK checked out at 05:00, 25m to spare. Not done: wash"),
+    ],
+    at: 5m,
+  )
 }
 
 test "while a part is off, its job can't end, and the car can't come down or leave" {
@@ -531,7 +529,7 @@ test "while a part is off, its job can't end, and the car can't come down or lea
     "START damper",
   ])
   expect display.status(stop, arrival).has("off the car for damper: wheel, damper")
-  for (line, reply) in [
+  expect_replies(edit stop, [
     ("CHECKOUT", "ERR unfitted: damper still has wheel, damper off the car"),
     ("REMOVE damper caliper", "OK damper has wheel, damper, caliper off the car"),
     ("FIT damper damper,whel", "ERR missing: damper has no part called whel off the car"),
@@ -550,9 +548,7 @@ test "while a part is off, its job can't end, and the car can't come down or lea
     ("CHECKOUT", "ERR car: checkout needs the car lowered"),
     ("LOWERED", "OK the car is lowered"),
     ("CHECKOUT", "OK checked out at 00:00, 30m to spare"),
-  ] {
-    expect send(edit stop, line) == reply
-  }
+  ])
 }
 
 test "fitting one job's wheel doesn't count for another's" {
@@ -607,7 +603,7 @@ test "a part that's off can't come off again until it has been fitted" {
 
 test "a part that comes off outside a job isn't recorded, and the chief is told what to do" {
   var stop = stripped_stop()
-  for (line, reply) in [
+  expect_replies(edit stop, [
     ("FIT pads disc,wheel", "OK pads has nothing off the car"),
     ("DONE pads", "OK pads is done"),
     (
@@ -621,9 +617,7 @@ test "a part that comes off outside a job isn't recorded, and the chief is told 
     ),
     ("REMOVE oil guard", "ERR missing: there's no job called oil"),
     ("CHECKOUT", "ERR safety: still to be done: refit"),
-  ] {
-    expect send(edit stop, line) == reply
-  }
+  ])
 }
 
 type Part = wheel | pad | guard | bolt
@@ -648,10 +642,10 @@ test "however parts are reported off, the car is held until as many are fitted" 
 
   for part in parts {
     expect send(edit stop, "CHECKOUT").starts_with("ERR unfitted")
-    expect send(edit stop, "FIT a {part}").starts_with("OK")
+    send_ok(edit stop, "FIT a {part}")
   }
 
-  for line in ["DONE a", "CHECKOUT"] { expect send(edit stop, line).starts_with("OK") }
+  send_all(edit stop, ["DONE a", "CHECKOUT"])
 }
 
 data Report { is_fit: Bool, part: Part, second: Part? }
@@ -678,7 +672,7 @@ test "over any run of reports, a job can end just when as many parts are fitted 
 
 test "while the car is on the move, no job that needs it either way can start" {
   var stop = listed_stop()
-  for (line, reply) in [
+  expect_replies(edit stop, [
     ("JOB align 1m 5s rear lowered", "OK align is listed"),
     ("CHECKIN", "OK checked in, with 30:00 to go"),
     ("LOWER", "ERR car: the car is lowered"),
@@ -692,16 +686,14 @@ test "while the car is on the move, no job that needs it either way can start" {
     ("LOWERED", "OK the car is lowered"),
     ("START align", "OK aino starts align"),
     ("RAISE", "ERR working: still under way: align"),
-  ] {
-    expect send(edit stop, line) == reply
-  }
+  ])
 }
 
 test "one job can have 1,000 parts off" {
   var stop = busy_stop()
   for i in 0..10 {
     parts = List.filled_by(100, part => "p{100 * i + part}").join(",")
-    expect send(edit stop, "REMOVE pads {parts}").starts_with("OK")
+    send_ok(edit stop, "REMOVE pads {parts}")
   }
 
   expect send(edit stop, "REMOVE pads extra").starts_with("ERR full")

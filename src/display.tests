@@ -1,4 +1,8 @@
-import ./helpers { crew_after, send, stop_after }
+import ./helpers { crew_after, send, send_all, send_ok, stop_after }
+
+fn plan_lines(stop: Stop, at: Elapsed = 0) -> List<Text> {
+  offer(stop, planner.make_offer(stop, at))
+}
 
 test "a plan shows who does what, when the car moves, and when it can leave" {
   stop = stop_after([
@@ -9,7 +13,7 @@ test "a plan shows who does what, when the car moves, and when it can leave" {
     "JOB lamp 2m 20s front either",
     "JOB align 3m safety front-left,front-right lowered",
   ])
-  expect offer(stop, planner.make_offer(stop, 0)).join("\n") == """
+  expect plan_lines(stop).join("\n") == """
     not checked in, car lowered
     00:00-02:00  lamp   eero   front                   worth 20s
     00:00-03:00  align  väinö  front-left,front-right  safety
@@ -27,7 +31,7 @@ test "a job that's past its time is given until its next whole minute over" {
     (190, "03:10-04:00  lamp  eero  front  safety  OVERRUN, was due 02:00"),
   )
   stop = stop_after(["MECHANIC eero", "JOB lamp 2m safety front either", "CHECKIN", "START lamp"])
-  expect offer(stop, planner.make_offer(stop, at))[1] == line
+  expect plan_lines(stop, at)[1] == line
 }
 
 test "a plan that drops a job also shows the penalty for keeping it" {
@@ -37,7 +41,7 @@ test "a plan that drops a job also shows the penalty for keeping it" {
     "JOB lamp 4m safety front either",
     "JOB wash 3m 5s rear either",
   ])
-  expect offer(stop, planner.make_offer(stop, 0))[2..] == [
+  expect plan_lines(stop)[2..] == [
     "DROP wash, worth 5s",
     "ready at 04:00, 1m to spare",
     "with no drops: ready at 07:00, 2m late, penalty 20s",
@@ -62,8 +66,8 @@ test "once the car is in, a plan says what to do next" {
     ("LOWERED", "ready at 09:00, 21m to spare"),
     ("DONE lamp", "next: CHECKOUT"),
   ] {
-    expect send(edit stop, line).starts_with("OK")
-    expect offer(stop, planner.make_offer(stop, 0)).last() == next
+    send_ok(edit stop, line)
+    expect plan_lines(stop).last() == next
   }
 }
 
@@ -81,8 +85,8 @@ test "a move doesn't read as one of the things that START drops" {
     ("RAISE", "next: START (torque), which drops pads. Then RAISED"),
     ("DROP pads", "next: START (torque) and RAISED"),
   ] {
-    expect send(edit stop, line).starts_with("OK")
-    expect offer(stop, planner.make_offer(stop, 0)).last() == next
+    send_ok(edit stop, line)
+    expect plan_lines(stop).last() == next
   }
 }
 
@@ -100,12 +104,11 @@ test "whichever move follows what START drops, it has a sentence of its own" {
     "CHECKIN",
   ]
   stop = crew_after(lines + ["RAISE", "RAISED", "LOWER"][..reports])
-  expect offer(stop, planner.make_offer(stop, 0)).last()
-    == "next: START (torque), which drops pads. Then {move}"
+  expect plan_lines(stop).last() == "next: START (torque), which drops pads. Then {move}"
 }
 
 fn advice_in(stop: Stop) -> Text {
-  offer(stop, planner.make_offer(stop, 0)).filter(line => line.starts_with("if you")).join("\n")
+  plan_lines(stop).filter(line => line.starts_with("if you")).join("\n")
 }
 
 // The wash will end 4m30s late, which costs 1m30s with the alignment that it crowds out.
@@ -137,7 +140,7 @@ test "the advice names the parts that have to be fitted before the job can be dr
   for (off, part) in [("grille, lamp", "grille"), ("lamp", "lamp")] {
     expect advice_in(stop) == "{advice}, less the time to refit {off}"
     expect send(edit stop, "DROP wash").starts_with("ERR unfitted")
-    expect send(edit stop, "FIT wash {part}").starts_with("OK")
+    send_ok(edit stop, "FIT wash {part}")
   }
 
   expect advice_in(stop) == advice
@@ -146,11 +149,9 @@ test "the advice names the parts that have to be fitted before the job can be dr
 
 test "the advice comes last, but for what to do next" {
   var stop = long_wash("5s front either")
-  for line in ["MECHANIC eero", "JOB lamp 1m 5s rear either"] {
-    expect send(edit stop, line).starts_with("OK")
-  }
+  send_all(edit stop, ["MECHANIC eero", "JOB lamp 1m 5s rear either"])
 
-  expect offer(stop, planner.make_offer(stop, 0)).last_items(2)
+  expect plan_lines(stop).last_items(2)
     == ["if you DROP wash now: ready at 05:00, 10m to spare, saves 1m25s", "next: START (lamp)"]
 }
 
@@ -175,14 +176,14 @@ test "jobs are weighed one at a time" {
     ("ETA tape 16m30s", "if you DROP wash now: ready at 16:30, 1m30s late, penalty 20s, saves 25s"),
     ("DROP wash", "if you DROP tape now: ready at 00:00, 15m to spare, saves 15s"),
   ] {
-    expect send(edit stop, line).starts_with("OK")
+    send_ok(edit stop, line)
     expect advice_in(stop) == advice
   }
 }
 
 test "when two drops would save the same, the job that was listed first is named" {
   var stop = two_under_way()
-  expect send(edit stop, "JOB pump 15m safety under either").starts_with("OK")
+  send_ok(edit stop, "JOB pump 15m safety under either")
   expect advice_in(stop) == "if you DROP tape now: ready at 15:00, 0s to spare, saves 15s"
 }
 
@@ -199,7 +200,7 @@ test "the advice names the jobs that would go too, counts their worth, and spare
     ("KEEP shaft", "{advice}, saves 55s"),
     ("JOB oil 1m safety front either needs=shaft", ""),
   ] {
-    expect send(edit stop, line).starts_with("OK")
+    send_ok(edit stop, line)
     expect advice_in(stop) == shown
   }
 }

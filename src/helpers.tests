@@ -24,9 +24,16 @@ fn run_line(edit stop: Stop, line: Str, now: Moment) -> Text {
   commands.run(edit stop, none, command, now)
 }
 
+// Types a line, and expects it to be accepted.
+pub fn send_ok(edit stop: Stop, line: Str) { expect send(edit stop, line).starts_with("OK") }
+
+pub fn send_all(edit stop: Stop, lines: [Str]) {
+  for line in lines { send_ok(edit stop, line) }
+}
+
 pub fn stop_after(lines: [Str]) -> Stop {
   var stop = Stop.new()
-  for line in lines { expect send(edit stop, line).starts_with("OK") }
+  send_all(edit stop, lines)
   stop
 }
 
@@ -37,8 +44,13 @@ pub fn crew_after(lines: [Str]) -> Stop {
 }
 
 // Types each line, and expects exactly its reply.
-pub fn expect_replies(edit stop: Stop, exchanges: [(Str, Str)]) {
-  for (line, reply) in exchanges { expect send(edit stop, line) == reply }
+pub fn expect_replies(edit stop: Stop, exchanges: [(Str, Str)], at: Duration = 0s) {
+  for (line, reply) in exchanges { expect send(edit stop, line, at) == reply }
+}
+
+// The same, given only how each reply starts.
+pub fn expect_reply_starts(edit stop: Stop, exchanges: [(Str, Str)]) {
+  for (line, start) in exchanges { expect send(edit stop, line).starts_with(start) }
 }
 
 // A stop with more work than time, and few enough skills and positions that its jobs compete.

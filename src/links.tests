@@ -1,6 +1,6 @@
 // These tests type commands about jobs that follow others, at a Stop with no server around it.
 import ./display
-import ./helpers { arrival, crew_after, expect_replies, send }
+import ./helpers { arrival, crew_after, expect_replies, expect_reply_starts, send, send_ok }
 import ./stop { Stop }
 
 fn chain_of_three() -> Stop {
@@ -31,7 +31,7 @@ test "HELP explains both lists" {
 
 test "a list can't be empty, come twice, name a job that isn't listed or make a loop" {
   var stop = chain_of_three()
-  for (line, refusal) in [
+  expect_reply_starts(edit stop, [
     ("JOB d 1m 5s under either after=a,x", "ERR missing: there's no job called x"),
     ("JOB d 1m 5s under either needs=d", "ERR missing: there's no job called d"),
     ("AMEND a 1m 5s front either after=c", "ERR loop: a would follow itself"),
@@ -42,9 +42,7 @@ test "a list can't be empty, come twice, name a job that isn't listed or make a 
     ("AMEND a 1m 5s front either needs=c after=x", "ERR missing"),
     ("AMEND a 1m 5s front either after=x skills=gears", "ERR unskilled"),
     ("JOB a 1m 5s front either after=x", "ERR exists"),
-  ] {
-    expect send(edit stop, line).starts_with(refusal)
-  }
+  ])
 }
 
 test "DROP takes the jobs that need that one, and not those that only come after it" {
@@ -146,7 +144,7 @@ test "once a job has started, nothing can come back or be put ahead of it, even 
     "CHECKIN",
     "START torque",
   ])
-  expect send(edit stop, each("ETA torque 1m", "DONE torque")).starts_with("OK")
+  send_ok(edit stop, each("ETA torque 1m", "DONE torque"))
   for (line, late, warning) in [
     ("MAYBE pads", "pads", ""),
     ("KEEP disc", "disc", ""),
@@ -214,6 +212,6 @@ test "REDO looks through a dropped job for followers, and reports a lack of skil
     "START torque",
   ])
   expect send(edit stop, "REDO disc").starts_with("ERR order: torque has started")
-  expect send(edit stop, "DISMISS ilo").starts_with("OK")
+  send_ok(edit stop, "DISMISS ilo")
   expect send(edit stop, "REDO disc").starts_with("ERR unskilled")
 }

@@ -1,5 +1,5 @@
 // These tests break a sound plan in each way that the check has to notice.
-import ./helpers { send, stop_after }
+import ./helpers { send_ok, stop_after }
 
 // Aino has just started on the pads.
 fn sample_stop() -> Stop {
@@ -104,14 +104,14 @@ test "the car has to have time to move, and end on its wheels" {
 // The sample stop, with one more line typed.
 fn sample_stop_after(line: Str) -> Stop {
   var stop = sample_stop()
-  expect send(edit stop, line).starts_with("OK")
+  send_ok(edit stop, line)
   stop
 }
 
 test "a job can't start before the end of one that it follows, even through one that's left out" {
   var stop = sample_stop_after("AMEND lamp 50s safety front either after=wash")
   expect sample_plan().is_sound(stop)
-  expect send(edit stop, "AMEND wash 10s 1s cabin either after=pads").starts_with("OK")
+  send_ok(edit stop, "AMEND wash 10s 1s cabin either after=pads")
   expect not sample_plan().is_sound(stop)
 
   var plan = sample_plan()

@@ -1,4 +1,4 @@
-import ./helpers { crew_after, linked_stop, random_stop, send, stop_after }
+import ./helpers { crew_after, linked_stop, random_stop, send_all, send_ok, stop_after }
 import ./jobs { Details }
 import ./plan { Slot }
 
@@ -196,9 +196,7 @@ test "a job waits for those that it follows, and an overrun moves it" {
     == ["00:20-06:20", "06:20-10:20", "06:40-08:40"]
   expect plan.ready_at == 620
 
-  for line in ["CHECKIN", "RAISE", "RAISED", "START pads", "ETA pads 8m"] {
-    expect send(edit stop, line).starts_with("OK")
-  }
+  send_all(edit stop, ["CHECKIN", "RAISE", "RAISED", "START pads", "ETA pads 8m"])
 
   expect times_of(first_plan(stop), "bleed") == "08:00-12:00"
   expect times_of(make_offer(stop, 490).plan, "bleed") == "09:00-13:00"
@@ -219,7 +217,7 @@ test "a job follows through one that's dropped, and a revised plan goes by the l
     ("AMEND torque 2m safety cabin either after=", "00:00-02:00"),
     ("AMEND damper 5m safety front either after=torque", "00:00-02:00"),
   ] {
-    expect send(edit stop, line).starts_with("OK")
+    send_ok(edit stop, line)
     offer = make_offer(stop, 0, offer)
     expect times_of(offer.plan, "torque") == times
   }
@@ -263,7 +261,7 @@ test "a job that's worth little stays if one that needs it pays for both" {
     ("KEEP shaft", none_dropped, 17 * 60),
     ("AMEND shaft 9m 15s under either needs= after=guard", ["guard"], 9 * 60),
   ] {
-    expect send(edit stop, line).starts_with("OK")
+    send_ok(edit stop, line)
     plan = first_plan(stop)
     expect plan.drops(stop) == drops and plan.ready_at == ready_at
   }
@@ -276,9 +274,7 @@ test "whatever a safety job needs is in every plan, however late that makes the 
     "JOB oil 1m safety front either needs=shaft",
   ])
   expect first_plan(stop).drops(stop).is_empty() and first_plan(stop).ready_at == 18 * 60
-  for line in ["CHECKIN", "START guard", "ETA guard 30m"] {
-    expect send(edit stop, line).starts_with("OK")
-  }
+  send_all(edit stop, ["CHECKIN", "START guard", "ETA guard 30m"])
 
   offer = make_offer(stop, 0)
   expect offer.plan.ready_at == 40 * 60 and offer.advice is none
@@ -297,7 +293,7 @@ fn radio_stop(seed: Int, mechanics: Size, lines: [Str]) -> Stop {
     "START radio",
     "START leak",
   ]
-  for line in start + lines { expect send(edit stop, line).starts_with("OK") }
+  send_all(edit stop, start + lines)
   stop
 }
 
@@ -312,9 +308,7 @@ test "nor if others are always free to do what its mechanic could" {
   var stop = radio_stop(each(0..16), mechanics: 1, ["MECHANIC ville radios,s0,s1,s2"])
 
   // The waiting jobs have only six positions between them.
-  for i in 1..6 {
-    expect send(edit stop, "MECHANIC m{i} s0,s1,s2,x,y").starts_with("OK")
-  }
+  for i in 1..6 { send_ok(edit stop, "MECHANIC m{i} s0,s1,s2,x,y") }
 
   expect make_offer(stop, 0).advice is none
 }

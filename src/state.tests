@@ -2,7 +2,7 @@
 import random
 import ./bare_start
 import ./display
-import ./helpers { arrival, crew_after, linked_stop, stop_after }
+import ./helpers { arrival, crew_after, linked_stop, send_all, stop_after }
 import ./plan { Plan }
 import ./timing { span_text }
 
@@ -10,6 +10,12 @@ import ./timing { span_text }
 fn State.send(edit self, line: Str, at: Int = 0) -> Text {
   :change(command) = protocol.parse(line) catch e { return e.reply() } else panic("it's a query")
   "OK {@apply(command, arrival + at * 1s) catch e { return e.reply() }}"
+}
+
+fn State.send_ok(edit self, line: Str, at: Int = 0) { expect @send(line, at).starts_with("OK") }
+
+fn State.send_all(edit self, lines: [Str]) {
+  for line in lines { @send_ok(line) }
 }
 
 fn State.plan(self) -> Plan { @offer?.plan else panic("there's no plan") }
@@ -29,7 +35,7 @@ test "START starts what the plan has next, with the plan's mechanics" {
   }
 
   expect state.send("START") == "ERR phase: the car hasn't checked in"
-  expect state.send("CHECKIN").starts_with("OK")
+  state.send_ok("CHECKIN")
   expect state.send("START pads") == "OK eero starts pads"
   expect state.send("START") == "OK aino starts gearbox"
   expect state.send("START") == "ERR plan: the plan has no job to start now"
@@ -47,7 +53,7 @@ test "a job that the plan leaves out is started by the free mechanic with the fe
     ]),
   }
 
-  expect state.send("CHECKIN").starts_with("OK")
+  state.send_ok("CHECKIN")
   expect state.plan().drops(state.stop) == ["wash", "horn"]
   expect state.send("START wash") == "OK eero starts wash"
   expect state.send("START horn") == "OK ilo starts horn"
@@ -66,7 +72,7 @@ test "a bare START drops only what it's then too late for, and what needs that" 
     ]),
   }
 
-  expect state.send("CHECKIN").starts_with("OK")
+  state.send_ok("CHECKIN")
   expect state.lines_starting("next:")
     == ["next: START (torque), which drops bed-in, disc, pads. Then RAISE"]
   expect state.send("START").ends_with(" starts torque. Dropped: bed-in, disc, pads")
@@ -84,18 +90,16 @@ test "a plan finishes a move that has begun, in the time that it had, unless the
     ]),
   }
 
-  for line in ["CHECKIN", "RAISE", "RAISED", "START", "DONE damper", "LOWER", "REDO damper"] {
-    expect state.send(line).starts_with("OK")
-  }
+  state.send_all(["CHECKIN", "RAISE", "RAISED", "START", "DONE damper", "LOWER", "REDO damper"])
 
   expect state.shown()[0] == "00:00 gone, 09:00 left, car being lowered"
   expect state.shown().last_items(2) == ["ready at 10:00, 1m late, penalty 10s", "next: LOWERED"]
 
-  expect state.send("JACK 5s").starts_with("OK")
+  state.send_ok("JACK 5s")
   expect state.shown()[1] == "00:00-01:00  LOWER"
   expect state.shown().has("ready at 08:10, 50s to spare")
 
-  expect state.send("RAISE").starts_with("OK")
+  state.send_ok("RAISE")
   expect state.shown().last_items(2) == ["ready at 07:10, 1m50s to spare", "next: RAISED"]
 }
 
@@ -104,9 +108,9 @@ test "a plan may lower the car while an either job has a part off, but the car c
     stop: stop_after(["MECHANIC aino", "JOB tyre 1m safety front either parts=wheel"]),
   }
 
-  for line in ["CHECKIN", "RAISE", "RAISED", "START"] { expect state.send(line).starts_with("OK") }
+  state.send_all(["CHECKIN", "RAISE", "RAISED", "START"])
   expect state.shown().has("off the car for tyre: wheel") and state.shown().last() == "next: LOWER"
-  for line in ["LOWER", "LOWERED"] { expect state.send(line).starts_with("OK") }
+  state.send_all(["LOWER", "LOWERED"])
   expect state.send("CHECKOUT") == "ERR unfitted: tyre still has wheel off the car"
 }
 
@@ -116,27 +120,24 @@ fn follow_plans(edit state: State, max_overrun: Int) -> Int {
   var rng = random.new(7), ends = Map<Text, Int>()
   for at in 0..20_000 {
     for job, end in ends {
-      if end == at { expect state.send("DONE {job}", at).starts_with("OK") }
+      if end == at { state.send_ok("DONE {job}", at) }
     }
 
-    if state.stop.car is :moving(to, due) and due == at {
-      expect state.send(to.name, at).starts_with("OK")
-    }
+    if state.stop.car is :moving(to, due) and due == at { state.send_ok(to.name, at) }
 
     plan = state.plan()
     if plan.made_at != at { continue }
     if plan.ready_at == at {
-      expect state.send("CHECKOUT", at).starts_with("OK")
+      state.send_ok("CHECKOUT", at)
       return cost_of(state.stop.jobs_where(job => job.progress is not :done), state.stop, at)
     }
 
     starting = bare_start.due_now(plan, state.stop)
     for slot in starting { ends[slot.job] = slot.end + rng.between(0, max_overrun) }
-    if not starting.is_empty() { expect state.send("START", at).starts_with("OK") }
+    if not starting.is_empty() { state.send_ok("START", at) }
     spells = state.plan().spells
     if spells.size > 1 and spells[0].end == at {
-      expect state.send(if spells[1].stance is :raised { "RAISE" } else { "LOWER" }, at)
-        .starts_with("OK")
+      state.send_ok(if spells[1].stance is :raised { "RAISE" } else { "LOWER" }, at)
     }
   }
 
@@ -154,7 +155,7 @@ test "a crew that follows the plans always gets the car out, however its jobs ov
   percent = each(0, 25)
   for seed in 0..20 {
     var state = State { stop: linked_stop(u64(seed), mechanics: 3, job_count: 8, percent) }
-    expect state.send("CHECKIN").starts_with("OK")
+    state.send_ok("CHECKIN")
     _ = follow_plans(edit state, max_overrun: 200)
   }
 }
@@ -166,7 +167,7 @@ test "with no overruns, a stop costs no more than its first plan said" {
       stop: linked_stop(u64(seed), mechanics: 1 + seed % 3, job_count: 7, percent),
     }
 
-    expect state.send("CHECKIN").starts_with("OK")
+    state.send_ok("CHECKIN")
     promised = cost_of(state.plan().drops(state.stop), state.stop, state.plan().ready_at)
     expect follow_plans(edit state, max_overrun: 0) <= promised
   }
@@ -513,7 +514,7 @@ test "in whatever order the drops are refused, no plan on the way costs more tha
   // Keeping one job may push out another, and then that one is kept too.
   while rng.choice(state.plan().drops(state.stop)) is some(job) {
     quoted = state.cost(state.whole_plan())
-    expect state.send("KEEP {job}").starts_with("OK")
+    state.send_ok("KEEP {job}")
     expect state.cost(state.plan()) <= quoted and state.cost(state.whole_plan()) <= quoted
   }
 }
@@ -529,7 +530,7 @@ fn State.advice_by_trial(self) -> List<Text> {
   for name, job in @stop.jobs {
     if job.progress is not :running(_, _) { continue }
     var trial = copy self
-    for part in job.parts_off { expect trial.send("FIT {name} {part}", at).starts_with("OK") }
+    for part in job.parts_off { trial.send_ok("FIT {name} {part}", at) }
     trial.offer = @offer  // The search would otherwise have had an extra turn at each FIT.
     reply = trial.send("DROP {name}", at)
     if reply.starts_with("ERR safety") { continue }
@@ -559,7 +560,7 @@ test "whichever jobs run long, the chief is told of the DROP that saves most, an
     stop: linked_stop(seed, rng.between(1, 4), job_count: rng.between(1, 8), percent: each(0, 25)),
   }
 
-  expect state.send("CHECKIN").starts_with("OK")
+  state.send_ok("CHECKIN")
   for _ in 0..20 {
     job = rng.choice(state.stop.jobs_where(each => each.is_running())) else "j0"
     line = pick(
@@ -610,7 +611,7 @@ test "the store refuses a change that restarts the clock, or alters a final pena
   expect not is_saved("CHECKIN; CHECKOUT", each("CHECKIN", "LIMIT 5m; CHECKIN; CHECKOUT"))
 
   var later = State.new(), tx = saved_state.fake_tx("", arrival)
-  expect later.send("CHECKIN", at: 60).starts_with("OK")
+  later.send_ok("CHECKIN", at: 60)
   saved_state.run_rules(state_after("CHECKIN"), later, edit tx)
   expect tx.broken_rule is not none
 }
@@ -662,21 +663,17 @@ test "on large stops, a saving counts from the plan on show, and DROP gives at l
   // two do. If a better search no longer misses on them, find other seeds.
   seed = each(0, 1, 2, 8, 73)
   var state = State { stop: linked_stop(u64(seed), mechanics: 7, job_count: 40, percent: 0) }
-  for line in ["LIMIT 12m", "CHECKIN"] {
-    expect helpers.send(edit state.stop, line).starts_with("OK")
-  }
+  send_all(edit state.stop, ["LIMIT 12m", "CHECKIN"])
 
   // With this many under way, there's no time to weigh them twice.
   for position in ["front", "left", "right", "rear", "under", "cabin"] {
-    for line in ["JOB {position} 4m 2s {position} either", "START {position}"] {
-      expect helpers.send(edit state.stop, line).starts_with("OK")
-    }
+    send_all(edit state.stop, ["JOB {position} 4m 2s {position} either", "START {position}"])
   }
 
   state.revise(arrival)
   advice = state.offer?.advice else return
   promised = advice.plan.cost(state.stop.supposing_dropped(advice.job))
   expect advice.saving == state.cost(state.plan()) - promised - 2
-  expect state.send("DROP {advice.job}").starts_with("OK")
+  state.send_ok("DROP {advice.job}")
   expect state.cost(state.plan()) <= promised
 }
