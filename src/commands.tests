@@ -460,7 +460,7 @@ test "when a safety job can't be sent back or listed, the chief is told that the
   ])
 }
 
-test "that warning comes for a job that would have become a safety job, but not one that is" {
+test "the chief is warned that the car isn't held for a would-be safety job, but not a listed one" {
   var stop = stop_after([
     "MECHANIC aino",
     "JOB guard 3m 20s under either",

@@ -125,7 +125,7 @@ fn long_wash(details: Str, choice: Str = "MAYBE") -> Stop {
   ])
 }
 
-test "a job under way, kept or not, is named only if dropping it saves more than its worth" {
+test "a job under way, kept or not, is advised to be dropped only if that saves more than its worth" {
   (importance, advice) = each(
     ("1m29s", "if you DROP wash now: ready at 05:00, 10m to spare, saves 1s"),
     ("1m30s", ""),
@@ -168,7 +168,7 @@ fn two_under_way() -> Stop {
   ])
 }
 
-test "jobs are weighed one at a time" {
+test "the advice to drop a job that's under way weighs only one at a time" {
   var stop = two_under_way()
   for (line, advice) in [
     ("ETA wash 19m30s", "if you DROP wash now: ready at 02:00, 13m to spare, saves 45s"),

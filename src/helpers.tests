@@ -2,6 +2,7 @@
 import random
 import ./commands
 import ./jobs { Details, Mechanic, Position, Stance, Typed }
+import ./plan { Plan }
 import ./protocol
 import ./stop { Stop }
 import ./timing { Terms }
@@ -52,6 +53,17 @@ pub fn expect_replies(edit stop: Stop, exchanges: [(Str, Str)], at: Duration = 0
 pub fn expect_reply_starts(edit stop: Stop, exchanges: [(Str, Str)]) {
   for (line, start) in exchanges { expect send(edit stop, line).starts_with(start) }
 }
+
+// The time that the car loses. It's added up here, and not by `Plan.cost`, so that a slip in that
+// can't hide from the tests.
+pub fn time_lost(stop: Stop, undone: [Text], leaving_at: Int) -> Int {
+  stop.terms.penalty(leaving_at) + undone.sum(name => match stop.jobs[name].details.importance {
+    :worth(seconds) => seconds
+    :safety => panic("a safety job was dropped")
+  })
+}
+
+pub fn cost(plan: Plan, stop: Stop) -> Int { time_lost(stop, plan.drops(stop), plan.ready_at) }
 
 // A stop with more work than time, and few enough skills and positions that its jobs compete.
 pub fn random_stop(seed: u64, mechanics: Size, job_count: Size) -> Stop {

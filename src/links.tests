@@ -11,7 +11,7 @@ fn chain_of_three() -> Stop {
   ])
 }
 
-test "STATUS shows both lists last, and AMEND replaces those that it gives" {
+test "STATUS shows needs= and after= last, and AMEND replaces those that it gives" {
   var stop = chain_of_three()
   for (lists, shown) in [
     ("after=B,a needs=a parts=lamp", " parts=lamp needs=a after=b,a"),
@@ -24,12 +24,12 @@ test "STATUS shows both lists last, and AMEND replaces those that it gives" {
   }
 }
 
-test "HELP explains both lists" {
+test "HELP explains needs= and after=" {
   list = each("after=a,b: ", "needs=a,b: ")
   expect display.help().any(line => line.starts_with(list))
 }
 
-test "a list can't be empty, come twice, name a job that isn't listed or make a loop" {
+test "needs= and after= can't be empty, come twice, name an unlisted job or make a loop" {
   var stop = chain_of_three()
   expect_reply_starts(edit stop, [
     ("JOB d 1m 5s under either after=a,x", "ERR missing: there's no job called x"),

@@ -1,17 +1,8 @@
-import ./helpers { crew_after, linked_stop, random_stop, send_all, send_ok, stop_after }
+import ./helpers { cost, crew_after, linked_stop, random_stop, send_all, send_ok, stop_after }
 import ./jobs { Details }
 import ./plan { Slot }
 
 fn first_plan(stop: Stop) -> Plan { make_offer(stop, 0).plan }
-
-fn cost(plan: Plan, stop: Stop) -> Int {
-  lost = plan.drops(stop).sum(name => match stop.jobs[name].details.importance {
-    :worth(seconds) => seconds
-    :safety => panic("a safety job was dropped")
-  })
-
-  stop.terms.penalty(plan.ready_at) + lost
-}
 
 test "jobs that need the car the same way go together, so it's raised only once" {
   stop = stop_after([
@@ -120,7 +111,7 @@ fn cost_of_leaving(stop: Stop, booked: [Booking]) -> Int? {
   total
 }
 
-test "on these small stops, the plan costs as little as the best that there is" {
+test "on 60 small stops, the plan costs as little as the best that there is" {
   set_time_limit(120s)
   for seed in 0..60 {
     stop = random_stop(u64(seed), mechanics: 2 + seed % 2, job_count: 6)
@@ -128,7 +119,7 @@ test "on these small stops, the plan costs as little as the best that there is" 
   }
 }
 
-test "it does so too when their jobs follow and need others" {
+test "on 60 small stops whose jobs follow and need others, the plan costs as little as the best" {
   set_time_limit(120s)
   for seed in 0..60 {
     stop = linked_stop(u64(seed), mechanics: 2 + seed % 2, job_count: 6, percent: 30)
@@ -303,7 +294,7 @@ test "a job is never advised to be dropped if its mechanic could do nothing else
   expect make_offer(stop, 0).advice is none
 }
 
-test "nor if others are always free to do what its mechanic could" {
+test "a job is never advised to be dropped if others are always free to do what its mechanic could" {
   set_time_limit(120s)
   var stop = radio_stop(each(0..16), mechanics: 1, ["MECHANIC ville radios,s0,s1,s2"])
 
@@ -313,8 +304,10 @@ test "nor if others are always free to do what its mechanic could" {
   expect make_offer(stop, 0).advice is none
 }
 
-test "nor if a spare mechanic could stand in, while the others' skills decide who does what" {
+test "a job is never advised to be dropped if a spare mechanic could stand in for its own" {
   set_time_limit(120s)
+
+  // The other mechanics' skills still decide who does what.
   stop = radio_stop(each(44..60), mechanics: 4, [
     "MECHANIC ilo radios",
     "JOB horn 7m 2m rear either skills=radios",
@@ -323,7 +316,7 @@ test "nor if a spare mechanic could stand in, while the others' skills decide wh
   expect make_offer(stop, 0).advice is none
 }
 
-test "nor for the sake of a kept job that needs it, unless that one is waiting for it" {
+test "a job is advised to be dropped for a kept job that needs it only if that one waits for it" {
   (lists, is_advised) = each(("needs=radio", true), ("needs=radio after=leak", false))
   stop = crew_after([
     "JOB radio 5m 1s cabin either",

@@ -2,7 +2,7 @@
 import random
 import ./bare_start
 import ./display
-import ./helpers { arrival, crew_after, linked_stop, send_all, stop_after }
+import ./helpers { arrival, cost, crew_after, linked_stop, send_all, stop_after, time_lost }
 import ./plan { Plan }
 import ./timing { span_text }
 
@@ -20,8 +20,16 @@ fn State.send_all(edit self, lines: [Str]) {
 
 fn State.plan(self) -> Plan { @offer?.plan else panic("there's no plan") }
 
+fn State.cost(self, plan: Plan) -> Int { cost(plan, @stop) }
+
+fn State.whole_plan(self) -> Plan { @offer?.without_drops else @plan() }
+
 // The plan as a console is sent it.
 fn State.shown(self) -> List<Text> { display.news(@stop, @offer) }
+
+fn State.lines_starting(self, prefix: Str) -> List<Text> {
+  @shown().filter(line => line.starts_with(prefix))
+}
 
 test "START starts what the plan has next, with the plan's mechanics" {
   var state = State {
@@ -129,7 +137,7 @@ fn follow_plans(edit state: State, max_overrun: Int) -> Int {
     if plan.made_at != at { continue }
     if plan.ready_at == at {
       state.send_ok("CHECKOUT", at)
-      return cost_of(state.stop.jobs_where(job => job.progress is not :done), state.stop, at)
+      return time_lost(state.stop, state.stop.jobs_where(job => job.progress is not :done), at)
     }
 
     starting = bare_start.due_now(plan, state.stop)
@@ -142,13 +150,6 @@ fn follow_plans(edit state: State, max_overrun: Int) -> Int {
   }
 
   panic("the plans never got the car out")
-}
-
-fn cost_of(drops: [Text], stop: Stop, leaving_at: Int) -> Int {
-  stop.terms.penalty(leaving_at) + drops.sum(name => match stop.jobs[name].details.importance {
-    :worth(seconds) => seconds
-    :safety => panic("a safety job was dropped")
-  })
 }
 
 test "a crew that follows the plans always gets the car out, however its jobs overrun" {
@@ -168,7 +169,7 @@ test "with no overruns, a stop costs no more than its first plan said" {
     }
 
     state.send_ok("CHECKIN")
-    promised = cost_of(state.plan().drops(state.stop), state.stop, state.plan().ready_at)
+    promised = state.cost(state.plan())
     expect follow_plans(edit state, max_overrun: 0) <= promised
   }
 }
@@ -477,10 +478,6 @@ test "whatever is typed, and however the clock jumps, a bystander sees no rule b
   }
 }
 
-fn State.cost(self, plan: Plan) -> Int { cost_of(plan.drops(@stop), @stop, plan.ready_at) }
-
-fn State.whole_plan(self) -> Plan { @offer?.without_drops else @plan() }
-
 // The countdown revises a plan only when it's stale, so this is what a silent chief is left to see.
 test "however time passes, the plan on show costs what PLAN would say now" (seed: u64) {
   has_lists = each(false, true)
@@ -519,10 +516,6 @@ test "in whatever order the drops are refused, no plan on the way costs more tha
   }
 }
 
-fn State.lines_starting(self, prefix: Str) -> List<Text> {
-  @shown().filter(line => line.starts_with(prefix))
-}
-
 // Finds the advice that a plan owes the chief, by really refitting and dropping each job in turn.
 fn State.advice_by_trial(self) -> List<Text> {
   at = @plan().made_at
@@ -536,7 +529,7 @@ fn State.advice_by_trial(self) -> List<Text> {
     if reply.starts_with("ERR safety") { continue }
 
     lost = @stop.jobs.keys().filter(each => trial.stop.jobs[each] != @stop.jobs[each])
-    saving = @cost(@plan()) - trial.cost(trial.plan()) - cost_of(lost, @stop, 0)
+    saving = @cost(@plan()) - trial.cost(trial.plan()) - time_lost(@stop, lost, leaving_at: 0)
     if saving <= largest { continue }
     var line = "if you DROP {name} now{reply.trim_prefix("OK {name} is dropped")}"
     line.add(": {trial.lines_starting("ready at")[0]}, saves {span_text(saving)}")
