@@ -652,8 +652,8 @@ test "however a stop's jobs are linked, dropped and brought back, a bystander se
 test "on large stops, a saving counts from the plan on show, and DROP gives at least that much" {
   set_time_limit(120s)
 
-  // Few stops have a DROP that's worth advising once its timetable has improved the plan. The last
-  // two do. If a better search no longer misses on them, find other seeds.
+  // Each of these stops has advice. In the last two, it's still worth giving once its timetable has
+  // improved the plan, which is rare. If a better search no longer misses on them, find others.
   seed = each(0, 1, 2, 8, 73)
   var state = State { stop: linked_stop(u64(seed), mechanics: 7, job_count: 40, percent: 0) }
   send_all(edit state.stop, ["LIMIT 12m", "CHECKIN"])
@@ -664,7 +664,7 @@ test "on large stops, a saving counts from the plan on show, and DROP gives at l
   }
 
   state.revise(arrival)
-  advice = state.offer?.advice else return
+  advice = state.offer?.advice else panic("the chief was given no advice")
   promised = advice.plan.cost(state.stop.supposing_dropped(advice.job))
   expect advice.saving == state.cost(state.plan()) - promised - 2
   state.send_ok("DROP {advice.job}")
