@@ -1,6 +1,7 @@
 // These tests play whole stops, with a plan made after each command.
 import random
 import ./bare_start
+import ./bystander { Bystander }
 import ./display
 import ./helpers { arrival, cost, crew_after, linked_stop, send_all, stop_after, time_lost }
 import ./plan { Plan }
@@ -174,249 +175,6 @@ test "with no overruns, a stop costs no more than its first plan said" {
   }
 }
 
-// What a bystander would know of the car, from the commands that were accepted and nothing else.
-type Bystander {
-  car: Text = "lowered",
-  listed: Map<Text, List<Text>> = Map(),  // Each job's words: time, worth, position, stance, ...
-  working: Map<Text, Text> = Map(),       // Each job's mechanic.
-  off: Set<(Text, Text)> = Set(),         // Jobs and parts.
-  unsafe: Set<Text> = Set(),
-  done: Set<Text> = Set(),
-  dropped: Set<Text> = Set(),
-  warned_of: Text = "",                // What the last plan said that a bare START drops.
-  has_gears: Map<Text, Bool> = Map(),  // Whether each mechanic has the one skill.
-  terms: Map<Text, Int> = Map.of_pairs([("limit", 1_800), ("penalty", 10), ("jack", 20)]),
-  checked_in: Int? = none,
-}
-
-fn Bystander.see(edit self, line: Str, reply: Str, at: Int) {
-  words = line.words().map(word => Text(word))
-  match line.words().list() {
-    ["mechanic", name, ..] => @has_gears[name] = line.ends_with(" gears")
-    ["dismiss", name] => _ = @has_gears.swap_remove(name)
-    ["limit" | "penalty" | "jack", time] => @terms[words[0]] = seconds_in(time)
-    ["checkin"] => @checked_in = at
-    ["job" | "amend", job, _, worth, ..] => {
-      earlier = (@listed.get(job) else []).filter(word => word.contains("="))
-      untyped = earlier.filter(list => not line.contains(" {list.cut('=').0}="))
-      @listed[job] = words[2..] + untyped
-      if worth == "safety" {
-        @unsafe.add(job)
-        @dropped.swap_remove(job)
-      }
-    }
-    ["keep" | "maybe", job] => _ = @dropped.swap_remove(job)
-    ["start", ..] => {
-      (started, dropped) = reply.trim_prefix("OK ").cut_text(". Dropped: ")
-      expect (dropped else "") == if line == "start" { @warned_of } else { "" }
-      @dropped.extend(names_in(dropped else ""))
-      for each in started.split(',') {
-        [mechanic, "starts", job] = each.words().list() else panic("an odd reply to START")
-        @see_start(job, mechanic)
-      }
-    }
-    ["hand", job, mechanic] => {
-      expect reply == "OK {mechanic} takes over {job} from {@working[job]}"
-      expect @working.all((_, worker) => worker != mechanic)
-      @working[job] = mechanic
-    }
-    ["remove", job, part] => expect @off.add((job, part))
-    ["fit", job, part] => _ = @off.swap_remove((job, part))
-    ["done", job] => {
-      @working.swap_remove(job)
-      @unsafe.swap_remove(job)
-      @done.add(job)
-    }
-    ["redo", job] => {
-      expect @done.swap_remove(job)
-      if @listed[job][1] == "safety" { @unsafe.add(job) }
-    }
-    ["drop", job] => {
-      expect not @unsafe.has(job)
-      @working.swap_remove(job)
-      @dropped.add(job)
-      for other in names_in(reply.cut_text("and with it ").1 else "") {
-        expect @reaches(other, job, "needs") and @dropped.add(other)
-      }
-    }
-    ["raise" | "lower" | "raised" | "lowered"] => @car = line
-    ["checkout"] => {
-      expect @off.is_empty() and @unsafe.is_empty() and @working.is_empty() and @car == "lowered"
-      expect penalty_in(reply) == @penalty(@gone(at))
-      @checked_in = none
-    }
-    ["next"] => {
-      @listed.clear()
-      @done.clear()
-      @dropped.clear()
-    }
-    else => {}
-  }
-
-  for job, mechanic in @working {
-    expect @listed[job][3] == "either" or @listed[job][3] == @car
-    expect @is_able(mechanic, job)
-  }
-
-  @check_order()
-}
-
-// The chief is warned just when the crew or the order has cost them a safety job.
-fn Bystander.see_refusal(self, line: Str, reply: Str) {
-  lost: Str? = match line.words().list() {
-    ["job" | "amend", job, _, "safety", ..] if not @unsafe.has(job) => job
-    ["redo", job] if @done.has(job) and @listed[job][1] == "safety" => job
-    else => none
-  }
-
-  is_owed = reply.starts_with("ERR order") or reply.starts_with("ERR unskilled")
-  expect reply.cut_text(". The car isn't held for ").1 == if is_owed { lost } else { none }
-}
-
-fn Bystander.check_order(self) {
-  for job, _ in @listed {
-    has_started = @working.has(job) or @done.has(job)
-    expect not (@unsafe.has(job) and @dropped.has(job))
-    for other, _ in @listed {
-      if has_started and @reaches(job, other, "needs after") {
-        expect @done.has(other) or @dropped.has(other)
-      }
-
-      if @reaches(job, other, "needs") { expect @dropped.has(job) or not @dropped.has(other) }
-    }
-  }
-}
-
-// Whether these lists lead from the job to the other, directly or not.
-fn Bystander.reaches(self, job: Str, other: Str, lists: Str) -> Bool {
-  @listed[job].any(word => match word.cut('=') {
-    (list, some(names)) if lists.words().has(list) =>
-      names_in(names).any(named => named == other or @reaches(named, other, lists))
-    else => false
-  })
-}
-
-fn names_in(list: Str) -> List<Text> { list.replace(",", " ").words().map(name => Text(name)) }
-
-fn Bystander.is_able(self, mechanic: Str, job: Str) -> Bool {
-  @has_gears.get(mechanic) is some(has_gears)
-    and (has_gears or not @listed[job].has("skills=gears"))
-}
-
-fn Bystander.gone(self, at: Int) -> Int { max(at - (@checked_in else at), 0) }
-
-fn Bystander.penalty(self, leaving_at: Int) -> Int {
-  max(leaving_at - @terms["limit"] + 59, 0) / 60 * @terms["penalty"]
-}
-
-// Reads a time such as 4m30s, however long it is.
-fn seconds_in(word: Str) -> Int {
-  var total = 0, number = 0
-  for c in word.bytes {
-    if c is '0'..='9' {
-      number = number * 10 + Int(c - '0')
-    } else {
-      total += if c == 'm' { number * 60 } else { number }
-      number = 0
-    }
-  }
-
-  total + number
-}
-
-// Reads a time such as 04:30.
-fn clock_in(word: Str) -> Int { seconds_in(word.replace(":", "m")) }
-
-// The penalty that a line gives, which is 0 if it names none.
-fn penalty_in(line: Str) -> Int {
-  rest = line.cut_text("penalty ").1 else return 0
-  seconds_in(rest.words().first() else "")
-}
-
-// A job's line in a plan, as it's printed.
-data Row { start: Int, end: Int, job: Text, mechanic: Text }
-
-// Holds a printed plan to the rules, taking the car's moves from its RAISE and LOWER lines.
-fn Bystander.read_plan(edit self, lines: [Text]) {
-  var rows = List<Row>(), car = @car, since = 0
-  expect penalty_in(lines[0]) == @penalty(clock_in(lines[0].words().first() else ""))
-  @warned_of = ""
-  for line in lines[1..] {
-    match line.words().list() {
-      ["ready", "at", time, ..] => {
-        expect car == "lowered" and since <= clock_in(time)
-        expect rows.all(row => row.end <= clock_in(time))
-        expect penalty_in(line) == @penalty(clock_in(time))
-      }
-      ["with", "no", "drops:", "ready", "at", time, ..] =>
-        expect penalty_in(line) == @penalty(clock_in(time))
-      ["if", "you", "DROP", job, ..] => {
-        expect @working.has(job) and not @unsafe.has(job)
-        expect @unsafe.all(other => not @reaches(other, job, "needs"))
-        time = (line.cut_text(": ready at ").1 else "").cut(',').0
-        expect penalty_in(line) == @penalty(clock_in(time))
-      }
-      ["DROP", job, ..] => expect not @unsafe.has(job.trim_suffix(","))
-      ["off", ..] => {}
-      ["next:", ..] => {
-        @warned_of = (line.cut_text("which drops ").1 else "").cut_text(". Then ").0
-        expect names_in(@warned_of).all(job => @listed.has(job))
-      }
-      [period, "RAISE" | "LOWER"] => {
-        (start, end) = period_in(period)
-        expect rows.all(row => row.end <= start or @listed[row.job][3] == "either")
-        expect car is "raise" | "lower" or (since <= start and end - start == @terms["jack"])
-        car = if line.ends_with("RAISE") { "raised" } else { "lowered" }
-        since = end
-      }
-      [period, job, mechanic, ..] => {
-        (start, end) = period_in(period)
-        expect @is_able(mechanic, job)
-        expect @listed[job][3] == "either" or (@listed[job][3] == car and since <= start)
-        if @working.get(job) is some(worker) {
-          expect mechanic == worker
-        } else {
-          expect end - start == seconds_in(@listed[job][0])
-        }
-
-        for other in rows.filter(row => row.start < end and start < row.end) {
-          expect other.mechanic != mechanic and @listed[other.job][2] != @listed[job][2]
-        }
-
-        rows.push(Row { start, end, job, mechanic })
-      }
-      else => panic("an odd line in a plan: {line}")
-    }
-  }
-
-  for job in @unsafe.keys() + @working.keys() { expect rows.any(row => row.job == job) }
-  for row in rows {
-    for other in rows {
-      if @reaches(row.job, other.job, "needs after") { expect other.end <= row.start }
-    }
-
-    for job, _ in @listed {
-      if @reaches(row.job, job, "needs") {
-        expect @done.has(job) or rows.any(other => other.job == job)
-      }
-    }
-  }
-}
-
-fn period_in(word: Str) -> (Int, Int) {
-  (start, end) = word.cut('-')
-  (clock_in(start), clock_in(end else ""))
-}
-
-fn Bystander.see_start(edit self, job: Str, mechanic: Str) {
-  for other, other_mechanic in @working {
-    expect other_mechanic != mechanic and @listed[other][2] != @listed[job][2]
-  }
-
-  @working[job] = mechanic
-  if @listed[job].has("parts=wheel") { @off.add((job, "wheel")) }
-}
-
 fn pick(edit rng: random.Rng, choices: Str) -> Text {
   rng.choice(choices.split('|').list()) else panic("there's always a choice")
 }
@@ -457,24 +215,48 @@ fn random_line(edit rng: random.Rng, has_lists: Bool) -> Text {
 
 test "whatever is typed, and however the clock jumps, a bystander sees no rule broken" (seed: u64) {
   has_lists = each(false, true)
-  var rng = random.new(seed), state = State.new(), bystander = Bystander {}, at = 0
+  var rng = random.new(seed), state = State.new(), bystander = Bystander.new(), at = 0
   for _ in 0..330 {
     line = random_line(edit rng, has_lists)
     at += rng.between(-20, 60)
-    reply = state.send(line, at)
-    if reply.starts_with("OK") {
-      bystander.see(line, reply, at)
-    } else {
-      bystander.see_refusal(line, reply)
-    }
+    bystander.see(line, state.send(line, at), at)
 
     if state.is_stale(arrival + at * 1s) { state.revise(arrival + at * 1s) }
     expect not state.is_stale(arrival + at * 1s)
     news = state.shown()
     if bystander.checked_in is none { continue }
     bystander.read_plan(news)
-    heading = display.status(state.stop, arrival + at * 1s)[0]
-    expect penalty_in(heading) == bystander.penalty(bystander.gone(at))
+    bystander.check_penalty(display.status(state.stop, arrival + at * 1s)[0], at)
+  }
+}
+
+test "however a stop's jobs are linked, dropped and brought back, a bystander sees them in order" (
+  seed: u64,
+) {
+  var rng = random.new(seed), state = State.new(), bystander = Bystander.new()
+  var lines: List<Text> = ["mechanic aino", "mechanic eero", "limit 5m", "checkin"]
+  names = "a|b|c|d|e"
+  for turn in 0..70 {
+    job = pick(edit rng, names)
+    details = "{job} {pick(edit rng, "1m|4m")} {pick(edit rng, "safety|1s|1s|5s|1m")} {pick(edit rng, "front|rear")} either"
+    lists = pick(edit rng, "|needs={pick(edit rng, names)} ")
+      + pick(edit rng, "|after={pick(edit rng, names)}")
+    lines.push(match rng.below(if turn < 20 { 1 } else { 5 }) {
+      0 => "{pick(edit rng, "job|amend")} {details} {lists}"
+      1 if rng.chance(0.2) => "amend {details} {pick(edit rng, "needs=|after=|needs= after=")}"
+      1 => pick(edit rng, "start|start {job}|eta {job} 20m")
+      2 => "redo {job}"
+      else => "{pick(edit rng, "done|done|drop|keep|maybe")} {job}"
+    })
+  }
+
+  for line in lines {
+    reply = state.send(line)
+    bystander.see(line, reply, 0)
+    if not reply.starts_with("OK") { continue }
+    expect Set.of(state.stop.jobs_where(job => job.progress is :dropped)) == bystander.dropped
+    expect Set.of(state.stop.jobs_where(job => job.progress is :done)) == bystander.done
+    if bystander.checked_in is not none { bystander.read_plan(state.shown()) }
   }
 }
 
@@ -566,6 +348,28 @@ test "whichever jobs run long, the chief is told of the DROP that saves most, an
   }
 }
 
+test "on large stops, a saving counts from the plan on show, and DROP gives at least that much" {
+  set_time_limit(120s)
+
+  // Each of these stops has advice. In the last two, it's still worth giving once its timetable has
+  // improved the plan, which is rare. If a better search no longer misses on them, find others.
+  seed = each(0, 1, 2, 8, 73)
+  var state = State { stop: linked_stop(u64(seed), mechanics: 7, job_count: 40, percent: 0) }
+  send_all(edit state.stop, ["LIMIT 12m", "CHECKIN"])
+
+  // With this many under way, there's no time to weigh them twice.
+  for position in ["front", "left", "right", "rear", "under", "cabin"] {
+    send_all(edit state.stop, ["JOB {position} 4m 2s {position} either", "START {position}"])
+  }
+
+  state.revise(arrival)
+  advice = state.offer?.advice else panic("the chief was given no advice")
+  promised = advice.plan.cost(state.stop.supposing_dropped(advice.job))
+  expect advice.saving == state.cost(state.plan()) - promised - 2
+  state.send_ok("DROP {advice.job}")
+  expect state.cost(state.plan()) <= promised
+}
+
 // Whether the store would save a change from the stop after some lines to the stop after others.
 fn is_saved(before: Str, after: Str) -> Bool {
   var tx = saved_state.fake_tx("", arrival)
@@ -613,60 +417,4 @@ test "the store refuses a change in which the car jumps" {
   expect is_saved("CHECKIN; RAISE", each("CHECKIN; RAISE; RAISED", "CHECKIN; RAISE; LOWER"))
   expect not is_saved("CHECKIN", "CHECKIN; RAISE; RAISED")
   expect not is_saved("CHECKIN; RAISE", "CHECKIN")
-}
-
-test "however a stop's jobs are linked, dropped and brought back, a bystander sees them in order" (
-  seed: u64,
-) {
-  var rng = random.new(seed), state = State.new(), bystander = Bystander {}
-  var lines: List<Text> = ["mechanic aino", "mechanic eero", "limit 5m", "checkin"]
-  names = "a|b|c|d|e"
-  for turn in 0..70 {
-    job = pick(edit rng, names)
-    details = "{job} {pick(edit rng, "1m|4m")} {pick(edit rng, "safety|1s|1s|5s|1m")} {pick(edit rng, "front|rear")} either"
-    lists = pick(edit rng, "|needs={pick(edit rng, names)} ")
-      + pick(edit rng, "|after={pick(edit rng, names)}")
-    lines.push(match rng.below(if turn < 20 { 1 } else { 5 }) {
-      0 => "{pick(edit rng, "job|amend")} {details} {lists}"
-      1 if rng.chance(0.2) => "amend {details} {pick(edit rng, "needs=|after=|needs= after=")}"
-      1 => pick(edit rng, "start|start {job}|eta {job} 20m")
-      2 => "redo {job}"
-      else => "{pick(edit rng, "done|done|drop|keep|maybe")} {job}"
-    })
-  }
-
-  for line in lines {
-    reply = state.send(line)
-    if not reply.starts_with("OK") {
-      bystander.see_refusal(line, reply)
-      continue
-    }
-
-    bystander.see(line, reply, 0)
-    expect Set.of(state.stop.jobs_where(job => job.progress is :dropped)) == bystander.dropped
-    expect Set.of(state.stop.jobs_where(job => job.progress is :done)) == bystander.done
-    if bystander.checked_in is not none { bystander.read_plan(state.shown()) }
-  }
-}
-
-test "on large stops, a saving counts from the plan on show, and DROP gives at least that much" {
-  set_time_limit(120s)
-
-  // Each of these stops has advice. In the last two, it's still worth giving once its timetable has
-  // improved the plan, which is rare. If a better search no longer misses on them, find others.
-  seed = each(0, 1, 2, 8, 73)
-  var state = State { stop: linked_stop(u64(seed), mechanics: 7, job_count: 40, percent: 0) }
-  send_all(edit state.stop, ["LIMIT 12m", "CHECKIN"])
-
-  // With this many under way, there's no time to weigh them twice.
-  for position in ["front", "left", "right", "rear", "under", "cabin"] {
-    send_all(edit state.stop, ["JOB {position} 4m 2s {position} either", "START {position}"])
-  }
-
-  state.revise(arrival)
-  advice = state.offer?.advice else panic("the chief was given no advice")
-  promised = advice.plan.cost(state.stop.supposing_dropped(advice.job))
-  expect advice.saving == state.cost(state.plan()) - promised - 2
-  state.send_ok("DROP {advice.job}")
-  expect state.cost(state.plan()) <= promised
 }
