@@ -16,10 +16,14 @@ pub fn run(edit stop: Stop, plan: Plan?, command: Command, now: Moment) -> Text 
       and if succeeds { was_followed(old stop, offered, stop) }
   }
 
-  claim if succeeds { was_obeyed(old stop, command, now, stop) }
+  claim if succeeds { was_obeyed(old stop, command, now, stop) } by { cases command }
   claim if (old stop).is_staffed() { stop.is_staffed() }
   claim if is_in_order((old stop).jobs) { is_in_order(stop.jobs) }
 
+  carry_out(edit stop, plan, command, now) catch e { fail warn_if_unheld(e, stop, command) }
+}
+
+fn carry_out(edit stop: Stop, plan: Plan?, command: Command, now: Moment) -> Text {
   match command {
     :set_mechanic(name, mechanic) => {
       stop.set_mechanic(name, mechanic)
@@ -30,18 +34,11 @@ pub fn run(edit stop: Stop, plan: Plan?, command: Command, now: Moment) -> Text 
       "{name} has left the crew"
     }
     :add_job(name, details) => {
-      stop.add_job(name, details) catch e {
-        fail if details.importance is :safety { e.leaving_unheld(name) } else { e }
-      }
-
+      stop.add_job(name, details)
       "{name} is listed"
     }
     :amend_job(name, typed) => {
-      stop.amend_job(name, typed) catch e {
-        is_new = typed.importance is :safety and not is_safety_job(stop, name)
-        fail if is_new { e.leaving_unheld(name) } else { e }
-      }
-
+      stop.amend_job(name, typed)
       "{name} is amended"
     }
     :drop(job) => {
@@ -87,10 +84,7 @@ pub fn run(edit stop: Stop, plan: Plan?, command: Command, now: Moment) -> Text 
       "{job} is done"
     }
     :redo(job) => {
-      stop.redo_job(job) catch e {
-        fail if is_safety_job(stop, job) { e.leaving_unheld(job) } else { e }
-      }
-
+      stop.redo_job(job)
       "{job} is waiting again"
     }
     :begin_move(stance) => {
@@ -106,6 +100,29 @@ pub fn run(edit stop: Stop, plan: Plan?, command: Command, now: Moment) -> Text 
       stop = stop.next()
       "ready for the next stop's jobs"
     }
+  }
+}
+
+// A safety job that's refused doesn't hold the car. The chief is warned of that if the crew or the
+// order of jobs is what's in the way.
+fn warn_if_unheld(refusal: Refusal, stop: Stop, command: Command) -> Refusal {
+  job = new_safety_job(stop, command) else return refusal
+  match refusal {
+    // JOB, AMEND and REDO get no other `ERR unskilled` or `ERR order`. The rest of those come only
+    // from MECHANIC, HAND and START.
+    :unskilled(_) | :needs_dropped(_, _) | :too_late(_, _) | :followed(_, _) =>
+      :not_held(job, refusal)
+    else => refusal
+  }
+}
+
+// The safety job that would begin to hold the car if this command were accepted.
+fn new_safety_job(stop: Stop, command: Command) -> Text? {
+  match command {
+    :add_job(job, details) if details.importance is :safety => job
+    :amend_job(job, typed) if typed.importance is :safety and not is_safety_job(stop, job) => job
+    :redo(job) if is_safety_job(stop, job) => job
+    else => none
   }
 }
 

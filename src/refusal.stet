@@ -38,15 +38,6 @@ pub type Refusal =
   | not_off(job: Text, part: Text)
   | not_held(job: Text, reason: Refusal)
 
-// The same refusal, of a command that would have had this safety job hold the car. If the crew or
-// the order of jobs is what's in the way, the chief is warned that it doesn't.
-pub fn Refusal.leaving_unheld(self, job: Str) -> Refusal {
-  match self {
-    :unskilled(_) | :needs_dropped(_, _) | :too_late(_, _) | :followed(_, _) => :not_held(job, self)
-    else => self
-  }
-}
-
 // The line that a console gets: a code for programs, and then a sentence for the chief.
 pub fn Refusal.reply(self) -> Text {
   match self {
