@@ -110,8 +110,10 @@ fn warn_if_unheld(refusal: Refusal, stop: Stop, command: Command) -> Refusal {
   match refusal {
     // JOB, AMEND and REDO get no other `ERR unskilled` or `ERR order`. The rest of those come only
     // from MECHANIC, HAND and START.
-    :unskilled(_) | :needs_dropped(_, _) | :too_late(_, _) | :followed(_, _) =>
-      :not_held(job, refusal)
+    :no_mechanic_for(_)
+      | :needs_dropped(_, _)
+      | :ahead_of_started(_, _)
+      | :redo_ahead_of_started(_, _) => :not_held(job, refusal)
     else => refusal
   }
 }

@@ -11,15 +11,21 @@ pub type Refusal =
   | missing(kind: Text, name: Text)
   | exists(job: Text)
   | follows_itself(job: Text)
-  | unskilled(job: Text)
-  | needs_skills(mechanic: Text, job: Text)
-  | lacks_skill(mechanic: Text, job: Text)
+  // Nobody in the crew would have the job's skills.
+  | no_mechanic_for(job: Text)
+  // MECHANIC would take away a skill that their job under way takes.
+  | skill_in_use(mechanic: Text, job: Text)
+  // HAND names a mechanic who lacks one of the job's skills.
+  | unable_to_take_over(mechanic: Text, job: Text)
   | safety(job: Text)
   | needed(job: Text, safety_jobs: List<Text>)
   | needs_dropped(job: Text, dropped: List<Text>)
-  | too_early(job: Text, awaited: List<Text>)
-  | too_late(jobs: List<Text>, follower: Text)
-  | followed(job: Text, started: List<Text>)
+  // START names a job that follows some that aren't done or dropped.
+  | start_before_turn(job: Text, awaited: List<Text>)
+  // AMEND, KEEP or MAYBE would leave these jobs unfinished, though one that follows has started.
+  | ahead_of_started(jobs: List<Text>, follower: Text)
+  // REDO would do the same, and the chief can get past that by sending the followers back first.
+  | redo_ahead_of_started(job: Text, started: List<Text>)
   | not_checked_in
   | checked_in
   | not_checked_out
@@ -36,6 +42,7 @@ pub type Refusal =
   | wrong_stance(what: Text, needed: Stance)
   | unfitted(job: Text, parts: List<Text>)
   | not_off(job: Text, part: Text)
+  // Another refusal, with a warning that this safety job doesn't hold the car.
   | not_held(job: Text, reason: Refusal)
 
 // The line that a console gets: a code for programs, and then a sentence for the chief.
@@ -50,19 +57,20 @@ pub fn Refusal.reply(self) -> Text {
     :missing(kind, name) => "ERR missing: there's no {kind} called {name}"
     :exists(job) => "ERR exists: {job} is already listed. AMEND changes a job"
     :follows_itself(job) => "ERR loop: {job} would follow itself"
-    :unskilled(job) => "ERR unskilled: nobody in the crew could do {job}"
-    :needs_skills(mechanic, job) => "ERR unskilled: {mechanic} is on {job}, and needs its skills"
-    :lacks_skill(mechanic, job) => "ERR unskilled: {mechanic} lacks a skill that {job} takes"
+    :no_mechanic_for(job) => "ERR unskilled: nobody in the crew could do {job}"
+    :skill_in_use(mechanic, job) => "ERR unskilled: {mechanic} is on {job}, and needs its skills"
+    :unable_to_take_over(mechanic, job) =>
+      "ERR unskilled: {mechanic} lacks a skill that {job} takes"
     :safety(job) => "ERR safety: {job} is a safety job, and has to be done"
     :needed(job, [other]) => "ERR safety: {job} is needed by {other}, which is a safety job"
     :needed(job, others) =>
       "ERR safety: {job} is needed by {others.join(", ")}, which are safety jobs"
     :needs_dropped(job, [other]) => "ERR order: {job} needs {other}, which is dropped"
     :needs_dropped(job, others) => "ERR order: {job} needs {others.join(", ")}, which are dropped"
-    :too_early(job, awaited) => "ERR order: {job} has to wait for {awaited.join(", ")}"
-    :too_late(jobs, follower) => "ERR order: {follower} has started, so {jobs.join(", ")} can't come before it. List the work as a new job"
-    :followed(job, [other]) => "ERR order: {other} has started, so {job} can't come before it. List the work as a new job, or first REDO {other} once it's done"
-    :followed(job, others) => "ERR order: {others.join(", ")} have started, so {job} can't come before them. List the work as a new job, or first REDO them once they're done"
+    :start_before_turn(job, awaited) => "ERR order: {job} has to wait for {awaited.join(", ")}"
+    :ahead_of_started(jobs, follower) => "ERR order: {follower} has started, so {jobs.join(", ")} can't come before it. List the work as a new job"
+    :redo_ahead_of_started(job, [other]) => "ERR order: {other} has started, so {job} can't come before it. List the work as a new job, or first REDO {other} once it's done"
+    :redo_ahead_of_started(job, others) => "ERR order: {others.join(", ")} have started, so {job} can't come before them. List the work as a new job, or first REDO them once they're done"
     :not_checked_in => "ERR phase: the car hasn't checked in"
     :checked_in => "ERR phase: the car has already checked in"
     :not_checked_out => "ERR phase: the car hasn't checked out"

@@ -243,7 +243,7 @@ pub fn Stop.set_mechanic(edit self, name: Str, take mechanic: Mechanic) {
 
   for job_name, job in @jobs {
     if job.is_worked_by(name) and not mechanic.can_do(job.details) {
-      fail Refusal.needs_skills(name, job_name)
+      fail Refusal.skill_in_use(name, job_name)
     }
   }
 
@@ -279,7 +279,7 @@ fn Stop.set_crew(edit self, take crew: Map<Text, Mechanic>) {
 
 // A job that nobody could do would leave the stop with no plan.
 fn check_skills(crew: Map<Text, Mechanic>, name: Str, details: Details) {
-  if not crew.any((_, mechanic) => mechanic.can_do(details)) { fail Refusal.unskilled(name) }
+  if not crew.any((_, mechanic) => mechanic.can_do(details)) { fail Refusal.no_mechanic_for(name) }
 }
 
 // ## The list of jobs
@@ -379,7 +379,7 @@ fn check_started_in_turn(jobs: Map<Text, Job>) {
   for name, job in jobs {
     if not job.has_started() { continue }
     late = awaited(jobs, name)
-    if not late.is_empty() { fail Refusal.too_late(late, name) }
+    if not late.is_empty() { fail Refusal.ahead_of_started(late, name) }
   }
 }
 
@@ -534,7 +534,7 @@ pub fn Stop.check_ready(self, name: Str) {
   job = @unstarted_job(name)
   if job.progress is :dropped { fail Refusal.progress(name, "dropped") }
   earlier = awaited(@jobs, name)
-  if not earlier.is_empty() { fail Refusal.too_early(name, earlier) }
+  if not earlier.is_empty() { fail Refusal.start_before_turn(name, earlier) }
   if job.details.stance is some(needed) and @car != :standing(needed) {
     fail Refusal.wrong_stance(name, needed)
   }
@@ -561,7 +561,7 @@ pub fn Stop.start_job(edit self, name: Str, mechanic: Str, now: Moment) {
   @check_ready(name)
   job = @job(name)
   member = @crew.get(mechanic) else fail Refusal.missing("mechanic", mechanic)
-  if not member.can_do(job.details) { fail Refusal.unskilled(name) }
+  if not member.can_do(job.details) { fail Refusal.no_mechanic_for(name) }
   @check_free(mechanic)
   proof links.named_jobs_are_linked(@jobs, name)
   @jobs[name] = Job {
@@ -595,7 +595,7 @@ pub fn Stop.hand_job(edit self, name: Str, mechanic: Str) -> Text {
   job = @job(name)
   member = @crew.get(mechanic) else fail Refusal.missing("mechanic", mechanic)
   :running(relieved, due) = job.progress else fail Refusal.progress(name, "not under way")
-  if not member.can_do(job.details) { fail Refusal.lacks_skill(mechanic, name) }
+  if not member.can_do(job.details) { fail Refusal.unable_to_take_over(mechanic, name) }
   @check_free(mechanic)
   @jobs[name] = Job { ..job, progress: :running(mechanic, due) }
   proof links_are_kept(old @jobs, @jobs)
@@ -637,7 +637,7 @@ pub fn Stop.redo_job(edit self, name: Str) {
   check_skills(@crew, name, job.details)
   started = @jobs.keys()
     .filter(other => @jobs[other].has_started() and linked(@jobs, :follows, other).has(name))
-  if not started.is_empty() { fail Refusal.followed(name, started) }
+  if not started.is_empty() { fail Refusal.redo_ahead_of_started(name, started) }
   prove every other, follower in @jobs {
     if follower.details.needs.has(name) { is_linked(@jobs, :follows, other, name) }
   } by {
