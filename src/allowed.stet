@@ -40,8 +40,8 @@ pub spec fn Stop.may_list(self, name: Str, details: Details) -> Bool {
 }
 
 // It goes by the job as it would then be. `was_amended`, in outcomes.stet, says what that is.
-pub spec fn Stop.may_amend(self, name: Str, typed: Typed) -> Bool {
-  @jobs.get(name) is some(job) and @may_replace(name, typed.details(earlier: job.details))
+pub spec fn Stop.may_amend(self, name: Str, amendment: Amendment) -> Bool {
+  @jobs.get(name) is some(job) and @may_replace(name, amendment.applied_to(job.details))
 }
 
 spec fn Stop.may_replace(self, name: Str, details: Details) -> Bool {

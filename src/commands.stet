@@ -37,8 +37,8 @@ fn carry_out(edit stop: Stop, plan: Plan?, command: Command, now: Moment) -> Tex
       stop.add_job(name, details)
       "{name} is listed"
     }
-    :amend_job(name, typed) => {
-      stop.amend_job(name, typed)
+    :amend_job(name, amendment) => {
+      stop.amend_job(name, amendment)
       "{name} is amended"
     }
     :drop(job) => {
@@ -122,7 +122,8 @@ fn warn_if_unheld(refusal: Refusal, stop: Stop, command: Command) -> Refusal {
 fn new_safety_job(stop: Stop, command: Command) -> Text? {
   match command {
     :add_job(job, details) if details.importance is :safety => job
-    :amend_job(job, typed) if typed.importance is :safety and not is_safety_job(stop, job) => job
+    :amend_job(job, amendment)
+      if amendment.details.importance is :safety and not is_safety_job(stop, job) => job
     :redo(job) if is_safety_job(stop, job) => job
     else => none
   }

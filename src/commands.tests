@@ -2,7 +2,7 @@
 import ./helpers {
   arrival, expect_replies, expect_reply_starts, send, send_all, send_ok, stop_after,
 }
-import ./jobs
+import ./jobs { ListName }
 
 fn listed_stop() -> Stop {
   stop_after([
@@ -93,7 +93,6 @@ test "a safety job can be corrected, but not dropped or made less important" {
   expect stop.job("pads").details.duration == 300
 }
 
-type ListName = skills | parts | needs | after
 type Given = left_out | emptied | a | b | both
 
 test "over any run of AMENDs, each list is as it was last typed" (

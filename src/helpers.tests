@@ -1,7 +1,7 @@
 // Lets a test type commands with no server.
 import random
 import ./commands
-import ./jobs { Details, Mechanic, Position, Stance, Typed }
+import ./jobs { Amendment, Details, Mechanic, Position, Stance }
 import ./plan { Plan }
 import ./protocol
 import ./stop { Stop }
@@ -99,8 +99,8 @@ pub fn linked_stop(seed: u64, mechanics: Size, job_count: Size, percent: Int) ->
       if rng.chance(0.6) { needs.push(earlier) } else { after.push(earlier) }
     }
 
-    Details { duration, importance, positions, stance, .. } = copy stop.jobs[name].details
-    stop.amend_job(name, Typed { duration, importance, positions, stance, needs, after })
+    details = Details { ..stop.jobs[name].details, needs, after }
+    stop.amend_job(name, Amendment { details, given: [:needs, :after] })
   }
 
   stop

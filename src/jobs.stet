@@ -36,29 +36,20 @@ pub data Details {
   after: List<Text> = [],  // The jobs that have to be done before it, unless they're dropped.
 }
 
-// A job's details as one line gives them. A list is none if the line leaves it out.
-pub data Typed {
-  duration: Span,
-  importance: Importance,
-  positions: List<Position>,
-  stance: Stance? = none,
-  skills: List<Text>? = none,
-  parts: List<Text>? = none,
-  needs: List<Text>? = none,
-  after: List<Text>? = none,
-}
+// The lists in a job's details, by the words that the chief types.
+pub type ListName = skills | parts | needs | after
 
-// The details that a job then has. It keeps its earlier lists where the line gives none.
-pub fn Typed.details(self, earlier: Details? = none) -> Details {
+// What AMEND says about a job. Of the lists in `details`, only those that it gives count.
+pub data Amendment { details: Details, given: List<ListName> }
+
+// The details that the job then has. It keeps each list that isn't given.
+pub fn Amendment.applied_to(self, earlier: Details) -> Details {
   Details {
-    duration: @duration,
-    importance: @importance,
-    positions: @positions,
-    stance: @stance,
-    skills: @skills else earlier?.skills else [],
-    parts: @parts else earlier?.parts else [],
-    needs: @needs else earlier?.needs else [],
-    after: @after else earlier?.after else [],
+    ..@details,
+    skills: if @given.has(:skills) { @details.skills } else { earlier.skills },
+    parts: if @given.has(:parts) { @details.parts } else { earlier.parts },
+    needs: if @given.has(:needs) { @details.needs } else { earlier.needs },
+    after: if @given.has(:after) { @details.after } else { earlier.after },
   }
 }
 

@@ -1,5 +1,5 @@
 // What each command has to come to, for the claims on carrying it out. These only read a stop.
-import ./jobs { Details, Job, Typed }
+import ./jobs { Amendment, Details, Job }
 import ./links { is_linked }
 import ./plan { Plan, Slot }
 import ./protocol { Command }
@@ -13,7 +13,7 @@ pub spec fn verdict(stop: Stop, command: Command) -> Bool? {
     :set_mechanic(name, mechanic) => stop.may_set_mechanic(name, mechanic)
     :dismiss(name) => stop.may_dismiss(name)
     :add_job(job, details) => stop.may_list(job, details)
-    :amend_job(job, typed) => stop.may_amend(job, typed)
+    :amend_job(job, amendment) => stop.may_amend(job, amendment)
     :keep(job) => stop.may_queue(job, is_kept: true)
     :maybe(job) => stop.may_queue(job, is_kept: false)
     :drop(job) => stop.may_drop(job)
@@ -114,9 +114,9 @@ spec fn jobs_obey(before: Stop, command: Command, at: Int, after: Stop) -> Bool 
 
 spec fn job_obeys(before: Stop, name: Str, was: Job, command: Command, at: Int, job: Job) -> Bool {
   match command {
-    :amend_job(named, typed) if named == name => was_amended(was.details, typed, job.details)
+    :amend_job(named, amendment) if named == name => keeps_choice(was, job)
+      and was_amended(was.details, amendment, job.details)
       and job.parts_off == was.parts_off
-      and keeps_choice(was, job)
     :drop(named) | :keep(named) | :maybe(named) | :done(named) | :redo(named)
       if named == name => job == Job { ..was, progress: job.progress }
     :eta(named, _) if named == name =>
@@ -135,19 +135,20 @@ spec fn job_obeys(before: Stop, name: Str, was: Job, command: Command, at: Int, 
 }
 
 // The job has all that was typed, and no list that wasn't typed has changed.
-spec fn was_amended(was: Details, typed: Typed, details: Details) -> Bool {
-  details.duration == typed.duration
-    and details.importance == typed.importance
-    and details.positions == typed.positions
-    and details.stance == typed.stance
-    and list_obeys(was.skills, typed.skills, details.skills)
-    and list_obeys(was.parts, typed.parts, details.parts)
-    and list_obeys(was.needs, typed.needs, details.needs)
-    and list_obeys(was.after, typed.after, details.after)
+spec fn was_amended(was: Details, amendment: Amendment, now: Details) -> Bool {
+  Amendment { details: typed, given } = amendment
+  now.duration == typed.duration
+    and now.importance == typed.importance
+    and now.positions == typed.positions
+    and now.stance == typed.stance
+    and list_obeys(given.has(:skills), was.skills, typed.skills, now.skills)
+    and list_obeys(given.has(:parts), was.parts, typed.parts, now.parts)
+    and list_obeys(given.has(:needs), was.needs, typed.needs, now.needs)
+    and list_obeys(given.has(:after), was.after, typed.after, now.after)
 }
 
-spec fn list_obeys(before: [Text], typed: List<Text>?, after: [Text]) -> Bool {
-  if typed is some(names) { after == names } else { after == before }
+spec fn list_obeys(is_given: Bool, before: [Text], typed: [Text], after: [Text]) -> Bool {
+  if is_given { after == typed } else { after == before }
 }
 
 // Only safety overrules the chief's choice to drop a job, keep it or leave it to the plan.

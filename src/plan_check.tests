@@ -20,6 +20,13 @@ fn sample_stop() -> Stop {
   ])
 }
 
+// The sample stop, with one more line typed.
+fn sample_stop_after(line: Str) -> Stop {
+  var stop = sample_stop()
+  send_ok(edit stop, line)
+  stop
+}
+
 fn slot(job: Str, mechanic: Str, start: Elapsed, end: Elapsed) -> Slot {
   Slot { job, mechanic, start, end }
 }
@@ -82,13 +89,7 @@ test "a plan can't bring back a job that the chief has dropped" {
 }
 
 test "two mechanics can't share a position" {
-  var stop = sample_stop()
-  stop.amend_job("lamp", jobs.Typed {
-    duration: 50,
-    importance: :safety,
-    positions: [:front, :front_left],
-  })
-
+  stop = sample_stop_after("AMEND lamp 50s safety front,front-left either")
   expect not sample_plan().is_sound(stop)
 }
 
@@ -99,13 +100,6 @@ test "the car has to have time to move, and end on its wheels" {
     plan.spells[1].end = 200
     plan.spells.push(Spell { stance: :raised, start: 210, end: 300 })
   })
-}
-
-// The sample stop, with one more line typed.
-fn sample_stop_after(line: Str) -> Stop {
-  var stop = sample_stop()
-  send_ok(edit stop, line)
-  stop
 }
 
 test "a job can't start before the end of one that it follows, even through one that's left out" {

@@ -1,6 +1,6 @@
 // Reads a line that was typed at a console. Case doesn't matter.
 import unicode
-import ./jobs { Details, Importance, Mechanic, Position, Stance, Typed }
+import ./jobs { Amendment, Details, Importance, ListName, Mechanic, Position, Stance }
 import ./refusal { Refusal }
 import ./timing { Span }
 
@@ -14,7 +14,7 @@ pub type Command =
   | set_mechanic(name: Text, Mechanic)
   | dismiss(name: Text)
   | add_job(name: Text, Details)
-  | amend_job(name: Text, Typed)
+  | amend_job(name: Text, Amendment)
   | drop(job: Text)
   | keep(job: Text)
   | maybe(job: Text)
@@ -88,8 +88,8 @@ fn parse_command(verb: Verb, arguments: [Str]) -> Command {
     (:mechanic, [name, skills]) =>
       :set_mechanic(parse_name(name), Mechanic { skills: parse_names(skills) })
     (:dismiss, [name]) => :dismiss(parse_name(name))
-    (:job, [name, ..]) => :add_job(parse_name(name), parse_details(verb, arguments[1..]).details())
-    (:amend, [name, ..]) => :amend_job(parse_name(name), parse_details(verb, arguments[1..]))
+    (:job, [name, ..]) => :add_job(parse_name(name), parse_details(arguments[1..], parse_list))
+    (:amend, [name, ..]) => :amend_job(parse_name(name), parse_amendment(arguments[1..]))
     (:drop, [job]) => :drop(parse_name(job))
     (:keep, [job]) => :keep(parse_name(job))
     (:maybe, [job]) => :maybe(parse_name(job))
@@ -115,36 +115,57 @@ fn parse_command(verb: Verb, arguments: [Str]) -> Command {
   }
 }
 
-fn parse_details(verb: Verb, words: [Str]) -> Typed {
+// AMEND takes the same details as JOB, but may also empty a list, with nothing after its `=`.
+fn parse_amendment(words: [Str]) -> Amendment {
+  details = parse_details(words, parse_list_or_nothing)
+  Amendment { details, given: words.filter_map(word => cut_list(word)?.0) }
+}
+
+// The words are read in order, so a line is refused for the first that's wrong.
+fn parse_details(
+  words: [Str],
+  read_list: fn(ListName, Str) -> List<Text> fails Refusal,
+) -> Details {
   [duration, importance, positions, stance, ..] =
     words else fail Refusal.usage("a job's details are {details_form}")
-  var typed = Typed {
+  var details = Details {
     duration: parse_span(duration),
     importance: parse_importance(importance),
     positions: parse_positions(positions),
     stance: parse_stance(stance),
   }
 
+  var seen = Set<ListName>()
   for word in words[4..] {
-    match word.cut('=') {
-      ("skills", some(names)) if typed.skills is none =>
-        typed.skills = parse_list(verb, names, parse_names)
-      ("parts", some(names)) if typed.parts is none =>
-        typed.parts = parse_list(verb, names, parse_parts_off)
-      ("needs", some(names)) if typed.needs is none =>
-        typed.needs = parse_list(verb, names, parse_names)
-      ("after", some(names)) if typed.after is none =>
-        typed.after = parse_list(verb, names, parse_names)
-      else => fail bad(word, "skills=..., parts=..., needs=... or after=..., each given once")
+    (list, names) = cut_list(word) else fail bad_list(word)
+    if not seen.add(list) { fail bad_list(word) }
+    match list {
+      :skills => details.skills = read_list(list, names)
+      :parts => details.parts = read_list(list, names)
+      :needs => details.needs = read_list(list, names)
+      :after => details.after = read_list(list, names)
     }
   }
 
-  typed
+  details
 }
 
-// Only AMEND may give a list with nothing after its `=`.
-fn parse_list(verb: Verb, word: Str, parse_all: fn(Str) -> List<Text> fails Refusal) -> List<Text> {
-  if verb is :amend and word.is_empty() { [] } else { parse_all(word) }
+// Cuts a word such as `parts=a,b` at its `=`.
+fn cut_list(word: Str) -> (ListName, Str)? {
+  (label, names) = word.cut('=')
+  (try ListName.from_name(label), try names)
+}
+
+fn bad_list(word: Str) -> Refusal {
+  bad(word, "skills=..., parts=..., needs=... or after=..., each given once")
+}
+
+fn parse_list(list: ListName, names: Str) -> List<Text> {
+  if list is :parts { parse_parts_off(names) } else { parse_names(names) }
+}
+
+fn parse_list_or_nothing(list: ListName, names: Str) -> List<Text> {
+  if names.is_empty() { [] } else { parse_list(list, names) }
 }
 
 fn parse_span(word: Str) -> Span {

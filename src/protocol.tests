@@ -54,15 +54,14 @@ test "every name in a list reaches its command, however many fit on the line" {
   expect command("MECHANIC a {list}") == :set_mechanic("a", Mechanic { skills: names })
 
   plain = Details { duration: 60, importance: :safety, positions: [:front] }
-  typed = Typed { duration: 60, importance: :safety, positions: [:front] }
   expect command("JOB a 1m safety front either parts={list}")
     == :add_job("a", Details { ..plain, parts: names })
   expect command("AMEND a 1m safety front either skills={list}")
-    == :amend_job("a", Typed { ..typed, skills: names })
+    == :amend_job("a", Amendment { details: Details { ..plain, skills: names }, given: [:skills] })
   expect command("JOB a 1m safety front either needs={list},n0")
     == :add_job("a", Details { ..plain, needs: names })
   expect command("AMEND a 1m safety front either after={list},n0")
-    == :amend_job("a", Typed { ..typed, after: names })
+    == :amend_job("a", Amendment { details: Details { ..plain, after: names }, given: [:after] })
 }
 
 test "a job's details are read as they were typed" (duration: Span, worth: Span?, stance: Stance?) {

@@ -2,7 +2,7 @@
 part allowed
 
 import bytes { Bytes }
-import ./jobs { Car, Details, Job, Mechanic, Stance, Typed }
+import ./jobs { Amendment, Car, Details, Job, Mechanic, Stance }
 import ./links { awaited, has_its_turn, is_linked, linked, linked_where, links_are_kept }
 import ./refusal { Refusal }
 import ./timing { Elapsed, Span, Terms }
@@ -326,12 +326,12 @@ pub fn Stop.add_job(edit self, name: Str, take details: Details) {
 }
 
 // A dropped job stays dropped, unless it becomes a safety job.
-pub fn Stop.amend_job(edit self, name: Str, typed: Typed) {
-  claim succeeds == (old self).may_amend(name, typed)
+pub fn Stop.amend_job(edit self, name: Str, amendment: Amendment) {
+  claim succeeds == (old self).may_amend(name, amendment)
 
   @check_not_over()
   job = @unstarted_job(name)
-  details = typed.details(earlier: job.details)
+  details = amendment.applied_to(job.details)
   if job.is_safety() and details.importance is not :safety { fail Refusal.safety(name) }
   check_skills(@crew, name, details)
   comes_back = job.progress is :dropped and details.importance is :safety
