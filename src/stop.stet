@@ -236,6 +236,11 @@ pub proof fn lateness_is_charged(stop: Stop, earlier: Moment, later: Moment) {
 // cover any job that they're on.
 pub fn Stop.set_mechanic(edit self, name: Str, take mechanic: Mechanic) {
   claim succeeds == (old self).may_set_mechanic(name, old mechanic)
+  claim if succeeds {
+    every each: Text {
+      @crew.get(each) == if each == name { some(old mechanic) } else { (old @crew).get(each) }
+    }
+  }
 
   if not @crew.has(name) and @crew.size >= max_mechanics {
     fail Refusal.full(max_mechanics, "mechanics")
@@ -318,11 +323,7 @@ pub fn Stop.add_job(edit self, name: Str, take details: Details) {
   @check_not_over()
   if @jobs.has(name) { fail Refusal.exists(name) }
   if @jobs.size >= max_jobs { fail Refusal.full(max_jobs, "jobs") }
-  check_skills(@crew, name, details)
-  @check_order(name, Job { details })
-  @jobs[name] = Job { details }
-  prove (old self).would_have(@jobs, name, @jobs[name])
-  proof links.named_jobs_are_linked(@jobs, name)
+  @put_job(name, Job { details })
 }
 
 // A dropped job stays dropped, unless it becomes a safety job.
@@ -333,11 +334,27 @@ pub fn Stop.amend_job(edit self, name: Str, amendment: Amendment) {
   job = @unstarted_job(name)
   details = amendment.applied_to(job.details)
   if job.is_safety() and details.importance is not :safety { fail Refusal.safety(name) }
-  check_skills(@crew, name, details)
   comes_back = job.progress is :dropped and details.importance is :safety
-  amended = Job { details, progress: if comes_back { :waiting } else { job.progress } }
-  @check_order(name, amended)
-  @jobs[name] = amended
+  @put_job(name, Job { details, progress: if comes_back { :waiting } else { job.progress } })
+}
+
+// Lists a job, or puts it in place of the one with its name, if the crew and the order allow.
+fn Stop.put_job(edit self, name: Str, take job: Job) {
+  // It's no way to start a job, drop one, make one less important or change one that has started.
+  proved require @phase is not :checked_out(_) and job.parts_off.is_empty()
+  proved require job.is_pending()
+    or (job.progress is :dropped and @jobs.get(name)?.progress == :dropped and not job.is_safety())
+  proved require if @jobs.get(name) is some(was) {
+    not was.has_started() and (job.is_safety() or not was.is_safety())
+  }
+
+  claim identical(@crew, old @crew)
+  claim if succeeds { (old self).would_have(@jobs, name, old job) }
+  claim if is_in_order(old @jobs) { is_in_order(@jobs) }
+
+  check_skills(@crew, name, job.details)
+  @check_order(name, job)
+  @jobs[name] = job
   prove (old self).would_have(@jobs, name, @jobs[name])
   proof links.named_jobs_are_linked(@jobs, name)
 }
@@ -472,12 +489,7 @@ pub fn Stop.queue_job(edit self, name: Str, is_kept: Bool) {
 
   @check_not_over()
   job = @unstarted_job(name)
-  check_skills(@crew, name, job.details)
-  queued = Job { ..job, progress: if is_kept { :kept } else { :waiting } }
-  @check_order(name, queued)
-  @jobs[name] = queued
-  prove (old self).would_have(@jobs, name, @jobs[name])
-  proof links.named_jobs_are_linked(@jobs, name)
+  @put_job(name, Job { ..job, progress: if is_kept { :kept } else { :waiting } })
 }
 
 // **Nothing that a safety job needs is ever dropped,** however many jobs lie between them, and all
@@ -686,6 +698,11 @@ pub fn Stop.remove_parts(edit self, name: Str, parts: [Text]) {
     @jobs.get(name) is some(job) and every part in parts { job.parts_off.has(part) }
   }
 
+  claim if succeeds {
+    was = (old self).jobs[name]
+    (old self).would_have(@jobs, name, Job { ..was, parts_off: was.parts_off + parts })
+  }
+
   job = @job(name)
   if not job.is_running() { fail Refusal.unrecorded(name, parts) }
   for part in parts {
@@ -702,6 +719,11 @@ pub fn Stop.fit_parts(edit self, name: Str, parts: [Text]) {
   claim succeeds == (old self).may_fit(name, parts)
   claim if succeeds {
     @jobs.get(name) is some(job) and every part in parts { not job.parts_off.has(part) }
+  }
+
+  claim if succeeds {
+    was = (old self).jobs[name]
+    (old self).would_have(@jobs, name, Job { ..was, parts_off: @jobs[name].parts_off })
   }
 
   // Only the parts that were named stop counting as off.
