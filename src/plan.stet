@@ -41,8 +41,7 @@ pub fn Plan.drops(self, stop: Stop) -> List<Text> {
 
 // The time that the car loses by this plan: its penalty, and the worth of its drops.
 pub fn Plan.cost(self, stop: Stop) -> Int {
-  stop.terms.penalty(@ready_at)
-    + @drops(stop).sum(name => stop.jobs[name].worth() else panic("a plan drops no safety job"))
+  stop.terms.penalty(@ready_at) + stop.worth_of(@drops(stop))
 }
 
 fn Plan.has_job(self, name: Str) -> Bool { @slots.any(slot => slot.job == name) }

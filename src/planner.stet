@@ -3,7 +3,7 @@ import ./links { linked }
 import ./plan { clash, Plan }
 import ./schedule { Problem, Step }
 import ./search { Order }
-import ./stop { needs_are_met, Stop }
+import ./stop { Stop }
 import ./timing { Elapsed }
 
 // If the plan drops anything, `without_drops` is what the chief would get by refusing to.
@@ -181,8 +181,10 @@ fn Offer.improve_and_advise(edit self, stop: Stop) -> Advice? {
 fn Offer.try_dropping(self, name: Str, stop: Stop) -> Trial? {
   claim if result is some(trial) { may_advise_dropping(stop, trial.job) }
 
-  if not stop.jobs[name].is_running() { return none }
-  worth = try worth_with_dependents(stop, name)
+  job = stop.jobs[name]
+  if not job.is_running() or job.is_safety() { return none }
+  if not stop.safety_jobs_needing(name).is_empty() { return none }
+  worth = stop.worth_of(stop.dependents(name) + [name])
   to_beat = @plan.cost(stop)
   if worth >= to_beat { return none }  // Not even a plan that cost nothing would do.
 
@@ -190,18 +192,6 @@ fn Offer.try_dropping(self, name: Str, stop: Stop) -> Trial? {
   plan = propose(supposed, @plan.made_at, self).plan
   cost = worth + plan.cost(supposed)
   if cost < to_beat { Trial { job: name, plan, cost } } else { none }
-}
-
-// What the car would lose by a DROP of this job. It's none if that would take a safety job.
-fn worth_with_dependents(stop: Stop, name: Str) -> Int? {
-  claim if result is not none and stop.is_under_way(name) {
-    stop.jobs[name].details.importance is not :safety and not stop.is_needed_for_safety(name)
-  }
-
-  proof needs_are_met(stop)
-  var total: Int = try stop.jobs[name].worth()
-  for other in stop.dependents(name) { total += try stop.jobs[other].worth() }
-  total
 }
 
 // The trial's timetable, with others standing in for the job's mechanic if they're free to.

@@ -407,6 +407,18 @@ pub fn Stop.dependents(self, name: Str) -> List<Text> {
   @jobs.keys().filter(other => @jobs[other].is_pending() and linked(@jobs, :needs, other).has(name))
 }
 
+// These keep the job from being dropped. They're in the order that they were listed.
+pub fn Stop.safety_jobs_needing(self, name: Str) -> List<Text> {
+  claim result.is_empty() == not @is_needed_for_safety(name)
+
+  @jobs.keys().filter(other => @jobs[other].is_safety() and linked(@jobs, :needs, other).has(name))
+}
+
+// The time that the car would lose on the stages without these jobs.
+pub fn Stop.worth_of(self, names: [Text]) -> Int {
+  names.sum(name => @jobs[name].worth() else panic("a safety job is never dropped"))
+}
+
 // A job that's under way can be dropped too, which frees its mechanic. Returns the jobs that were
 // dropped with it.
 pub fn Stop.drop_job(edit self, name: Str) -> List<Text> {
@@ -422,10 +434,10 @@ pub fn Stop.drop_job(edit self, name: Str) -> List<Text> {
   job = @job(name)
   if job.progress is :done { fail Refusal.progress(name, "done") }
   if job.is_safety() { fail Refusal.safety(name) }
-  dependents = @dependents(name)
-  safety_jobs = dependents.filter(other => @jobs[other].is_safety())
+  safety_jobs = @safety_jobs_needing(name)
   if not safety_jobs.is_empty() { fail Refusal.needed(name, safety_jobs) }
   check_fitted(name, job)
+  dependents = @dependents(name)
   @jobs = @jobs_after_drop(name)
   dependents
 }
@@ -436,7 +448,7 @@ pub fn Stop.supposing_dropped(self, name: Str) -> Stop {
   require @jobs.get(name) is some(job) and not job.is_safety() and job.progress is not :done
   claim @is_dropped_in(name, result.jobs)
 
-  if @dependents(name).any(other => @jobs[other].is_safety()) { panic("a safety job needs it") }
+  if not @safety_jobs_needing(name).is_empty() { panic("a safety job needs it") }
   Stop { ..self, jobs: @jobs_after_drop(name) }
 }
 
