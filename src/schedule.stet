@@ -6,11 +6,14 @@ import ./plan { Plan, Slot, Spell }
 import ./stop { Stop }
 import ./timing { Elapsed, Span, Terms }
 
+// A plan may not leave out a safety job, one that's kept, or one that either of those needs.
+pub type Priority = required | optional(worth: Span)
+
 // A job that has yet to start.
 pub data Task {
   name: Text,
   duration: Span,
-  worth: Span?,  // This is none if a plan may not leave it out.
+  priority: Priority,
   positions: List<Size>,
   stance: Stance?,
   mechanics: List<Size>,     // Those who can do it, with the least skilled first.
@@ -18,6 +21,8 @@ pub data Task {
   follows: List<Size> = [],  // This includes the tasks that it follows through others.
   needs: List<Size> = [],    // So does this, which has each after those that it follows.
 }
+
+pub fn Task.is_required(self) -> Bool { @priority is :required }
 
 // One place in an order. With no mechanic, the task goes to whoever can start it first.
 pub data Step { task: Size, mechanic: Size? = none }
@@ -76,13 +81,13 @@ fn link_tasks(edit tasks: List<Task>, stop: Stop, running: [Slot]) {
   depths = tasks.map(task => task.follows.size)
   for edit task in tasks { task.needs.sort_by(needed => depths[needed]) }
 
-  required = tasks.filter(task => task.worth is none).flat_map(task => task.needs)
-  for needed in required { tasks[needed].worth = none }
+  required = tasks.filter(task => task.is_required()).flat_map(task => task.needs)
+  for needed in required { tasks[needed].priority = :required }
 }
 
 // The same problem, for a chief who won't drop anything.
 pub fn Problem.without_drops(self) -> Problem {
-  Problem { ..self, tasks: @tasks.map(task => Task { ..task, worth: none }) }
+  Problem { ..self, tasks: @tasks.map(task => Task { ..task, priority: :required }) }
 }
 
 // The steps that repeat an earlier plan, as far as its jobs, their order and the crew still allow.
@@ -130,15 +135,15 @@ fn to_task(name: Str, job: Job, skills: [Set<Text>]) -> Task {
   Task {
     name,
     duration: job.details.duration,
-    worth: if job.progress is :waiting and job.details.importance is :worth(worth) {
-      worth
-    } else {
-      none
-    },
+    priority: priority_of(job),
     positions: job.details.positions.map(position => Size(Int(position))),
     stance: job.details.stance,
     mechanics: able,
   }
+}
+
+fn priority_of(job: Job) -> Priority {
+  if job.progress is :waiting and job.worth() is some(worth) { :optional(worth) } else { :required }
 }
 
 fn Bay.empty(car: Car, now: Elapsed) -> Bay {

@@ -39,7 +39,7 @@ type Tally { bay: Bay, lost: Int, drops: Int, urgency: Int = 0 }
 fn Tally.new(problem: Problem) -> Tally {
   Tally {
     bay: problem.bay,
-    lost: problem.tasks.sum(task => task.worth else 0),
+    lost: problem.tasks.sum(task => loss_without(task)),
     drops: problem.tasks.size,
   }
 }
@@ -47,7 +47,7 @@ fn Tally.new(problem: Problem) -> Tally {
 fn Tally.add(edit self, problem: Problem, step: Step) {
   task = problem.tasks[step.task]
   end = @bay.place(problem, step).end
-  @lost -= task.worth else 0
+  @lost -= loss_without(task)
   @drops -= 1
   @urgency += weight(task) * (end - problem.now)
 }
@@ -64,7 +64,20 @@ fn Tally.rank_after(self, problem: Problem, steps: [Step]) -> Rank {
   }
 }
 
-fn weight(task: Task) -> Int { task.worth else (timing.max_span + 1) }
+// A required task is always added in the end, so an order isn't charged for lacking it meanwhile.
+fn loss_without(task: Task) -> Int {
+  match task.priority {
+    :required => 0
+    :optional(worth) => worth
+  }
+}
+
+fn weight(task: Task) -> Int {
+  match task.priority {
+    :required => timing.max_span + 1
+    :optional(worth) => worth
+  }
+}
 
 // The first and last places that are after each step that the task follows, and before each that
 // follows it.
@@ -105,7 +118,7 @@ fn Order.consider(
   others = @steps.filter(other => not problem.tasks[other.task].needs.has(step.task))
   if others.size < @steps.size { self = Order(problem, others) }
   if longer is some(order)
-      and (is_forced or problem.tasks[step.task].worth is none or order.beats(self)) {
+      and (is_forced or problem.tasks[step.task].is_required() or order.beats(self)) {
     self = order
   }
 }
@@ -114,7 +127,7 @@ fn Order.consider(
 // group uses up `spare` effort, and the result is none once that has run out.
 fn Order.adding_with_needs(self, problem: Problem, step: Step, edit spare: Int) -> Order? {
   missing = problem.tasks[step.task].needs.filter(task => not @has(task))
-  is_rationed = missing.size > max_tasks_per_round and problem.tasks[step.task].worth is not none
+  is_rationed = missing.size > max_tasks_per_round and not problem.tasks[step.task].is_required()
   if is_rationed and spare <= 0 { return none }
 
   var longer = copy self
