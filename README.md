@@ -1,6 +1,6 @@
 # Rally Service Countdown
 
-A TCP console that plans a rally car's service stop. The crew chief lists the jobs, and the server assigns mechanics, counts down, and says what to drop when a repair runs long.
+A rally crew has only minutes to repair its car between stages. This server plans that stop. The crew chief lists the jobs at a TCP console, and the server assigns mechanics, counts down, and says what to drop when a repair runs long.
 
     stet build
     tmp/main --listen 127.0.0.1:7000 --data data
@@ -8,159 +8,141 @@ A TCP console that plans a rally car's service stop. The crew chief lists the jo
 
 A server looks after one car. There's no sign-in, so listen only where the crew alone can reach it.
 
-## A stop
-The lines with `>` are typed, and most replies are left out.
+## Running a stop
+Type the lines that begin with `>` at a server with no saved data. QUIET keeps this example short. Without it, a console is sent each revised plan, in lines that begin with `* `.
 
+First, list the crew and the jobs.
+
+    > QUIET
+    OK quiet
     > LIMIT 15m
+    OK limit 15m, penalty 10s a minute, jack 20s
     > MECHANIC Aino suspension,brakes
+    OK aino is in the crew
     > MECHANIC Väinö brakes
+    OK väinö is in the crew
     > JOB damper 7m safety front-left raised skills=suspension parts=wheel,damper
+    OK damper is listed
     > JOB pads 5m safety rear-left,rear-right raised skills=brakes
+    OK pads is listed
     > JOB align 5m 25s front-left,front-right lowered skills=suspension
+    OK align is listed
+
+A job has a name, a duration, an importance and its positions, and needs the car `raised`, `lowered` or `either`. It may also name the skills that it takes and the parts that come off for it. Its importance is `safety`, or its *worth*, which is the time that the car would lose on the stages without it.
+
+When the car arrives, start the clock and the work. Type RAISE or LOWER before anyone touches the jack, and RAISED or LOWERED afterwards. A bare START, which names no job, starts what the plan has next. Here the damper turns out to need 13 minutes.
+
     > CHECKIN
+    OK checked in, with 15:00 to go
     > RAISE
+    OK go ahead, and type RAISED when it's done
     > RAISED
+    OK the car is raised
     > START
     OK väinö starts pads, aino starts damper
     > ETA damper 13m
     OK damper needs 13m more
-    * 00:00 gone, 15:00 left, car raised
-    * 00:00-13:00  damper  aino   front-left            safety  under way
-    * 00:00-05:00  pads    väinö  rear-left,rear-right  safety  under way
-    * 13:00-13:20  LOWER
-    * off the car for damper: wheel, damper
-    * DROP align, worth 25s
-    * ready at 13:20, 1m40s to spare
-    * with no drops: ready at 18:20, 3m20s late, penalty 40s
+    > PLAN
+      00:00 gone, 15:00 left, car raised
+      00:00-13:00  damper  aino   front-left            safety  under way
+      00:00-05:00  pads    väinö  rear-left,rear-right  safety  under way
+      13:00-13:20  LOWER
+      off the car for damper: wheel, damper
+      DROP align, worth 25s
+      ready at 13:20, 1m40s to spare
+      with no drops: ready at 18:20, 3m20s late, penalty 40s
+    OK
+
+A plan aims to lose the least time, counting the penalty and the worth of what it drops. This one drops align, which is worth 25s and would bring a penalty of 40s.
+
+Report each job as it ends. The car can't leave until its safety jobs are done and its parts are back on.
+
     > DONE pads
+    OK pads is done
     > CHECKOUT
     ERR unfitted: damper still has wheel, damper off the car
     > FIT damper wheel,damper
+    OK damper has nothing off the car
     > DONE damper
+    OK damper is done
     > LOWER
+    OK go ahead, and type LOWERED when it's done
     > LOWERED
+    OK the car is lowered
     > CHECKOUT
+    OK checked out at 00:00, 15m to spare. Not done: align
 
-A job has a name, a duration, an importance, its positions, and whether it needs the car `raised`, `lowered` or `either`. It may also name the skills that it takes, the parts that come off for it, and the jobs that it follows. Its importance is `safety`, or its *worth*: the time that the car would lose on the stages without it.
-
-**List any job that takes a wheel off as `raised`.** The server doesn't know what a part is, so it lets the car be lowered while an `either` job has parts off. Give each of a job's parts its own name, such as `wheel` and `wheel-2`.
-
-AMEND corrects a job that hasn't started. It keeps each of `skills=`, `parts=`, `needs=` and `after=` that you don't give, and one that you give replaces that list alone. To empty a list, put nothing after its `=`, as in `AMEND pads 2m safety front raised parts=`. Its refusals go by the job as it would then be, with the lists that it keeps.
-
-A job can't be paused, but `HAND pads eero` gives one that's under way to a free mechanic who has its skills. It keeps its due time, its positions and the parts that it has off. The first mechanic is free at once, so if they're hurt, DISMISS them, or the plan may give them another job.
-
-If a finished job turns out to be wrong, `REDO pads` makes it wait again, with its details and its place in the list. It's no longer kept, so the plan gives it its full time or may leave it out. AMEND it if the second go will be quicker. Its listed parts come off again when it starts, and a safety job holds the car until it's done again.
-
-REDO is refused if nobody left in the crew could do the job, or if a job that follows it is under way or done. The job then still counts as done.
-
-**A safety job that's refused doesn't hold the car.** When JOB, AMEND or REDO would have given you one, and gets `ERR order` or `ERR unskilled`, the reply says so.
-
-    > JOB arm 3m safety rear either skills=weld
-    ERR unskilled: nobody in the crew could do arm. The car isn't held for arm
-
-A plan aims for the least time lost, counting the penalty and the worth of what's dropped. Its drops are advice: START passes those jobs over, and they come back if time is regained. If you KEEP them, in any order, and nothing else changes, the plan costs no more than its `with no drops` line said.
-
-The timetable keeps every job that's under way. But if dropping one would save time, even counting its worth, the plan names the one that would save most. It's never a safety job, one that a safety job needs, or one that holds up neither another job nor the car, and it carries on until you type DROP.
-
-    * if you DROP wash now: ready at 05:00, 10m to spare, saves 1m25s, less the time to refit grille, lamp
-
-- If the timetable behind that line works as well with the job carrying on, you're offered that plan or a better one. Any saving counts from the plan that you're offered.
-- Only one job is weighed at a time. If two run equally long, and only dropping both would help, you aren't told.
-- Refitting isn't counted in the figures, and DROP is refused until the job's parts are fitted.
-- You must judge whether the car can be driven with the job half done.
+The figures in PLAN and in the last reply are for lines that all arrive within a second of CHECKIN. If you type more slowly, the times will be later, there will be less to spare, and the penalties may be higher.
 
 | When | Commands (HELP explains each) |
 |-|-|
 | Setting up, or later | `MECHANIC` `DISMISS` `JOB` `AMEND` `LIMIT` `PENALTY` `JACK` |
 | The clock | `CHECKIN` `CHECKOUT` `NEXT` |
 | The work | `START` `ETA` `HAND` `REMOVE` `FIT` `DONE` `REDO` |
-| The car | `RAISE` or `LOWER` before touching the jack, then `RAISED` or `LOWERED` |
+| The car | `RAISE` `RAISED` `LOWER` `LOWERED` |
 | Overruling the plan | `KEEP` `DROP` `MAYBE` `START job` |
 | Looking | `PLAN` `STATUS` `WATCH` `QUIET` |
 
-A reply ends with a line that begins `OK` or `ERR code:`, and any lines before that are indented. Lines that begin `* ` are a revised plan. From check-in, one goes to every console that has sent a command, at each change, each overrun of a job and each minute of the countdown. One also goes as soon as any other delay, such as a late start or a stuck jack, raises the penalty that the last plan gave.
+## When things change
+**A plan's drops are advice.** A bare START passes those jobs over, and they come back if time is regained. KEEP puts a job in every plan, DROP takes it out, and MAYBE leaves it to the plan again.
 
-## Jobs that follow others
-Two lists in JOB and AMEND put jobs in order. They can name only jobs that are already listed.
+**A job that's under way carries on until you drop it.** If dropping one would save time, even counting its worth, the plan names the one that would save most in a line that begins `if you DROP`. You must judge whether the car can be driven with the job half done. You must also refit its parts first, and the figures don't count that time.
 
-    > JOB oil 3m safety under raised needs=gearbox
-    > JOB torque 2m safety front-left,front-right lowered after=damper,pads
+**AMEND** corrects a job that hasn't started, and keeps each list that you don't give. **HAND** gives a job that's under way to a free mechanic, since a job can't be paused. If the first mechanic is hurt, DISMISS them, or the plan may give them more work. **REDO** makes a finished job wait again.
 
-- `after=a,b` is order alone. If one of those is dropped, this job still goes ahead.
-- `needs=a,b` is the same order, but this job can't be done without them. It wins if both lists name a job.
+**Jobs can follow others.** A job with `after=pads` waits for pads, but still goes ahead if pads is dropped. A job with `needs=pads` waits too, and is dropped if pads is. A bare START may start a job that follows one that the plan leaves out, which then really is dropped. The plan's `next:` line warns you of that, and KEEP prevents it.
 
-A job *follows* those that it names, and all that they follow, even through a dropped job. It also *needs* whatever the jobs that it needs do. No job may follow itself.
+## Limits to know about
+- A plan may ask for LOWER while an `either` job has parts off, or is under the car, and LOWER is accepted. **List such a job as `raised`.**
+- A safety job that's refused doesn't hold the car. If JOB, AMEND or REDO gets `ERR order` or `ERR unskilled` for one, the reply says so.
+- A job that's under way can't be made a safety job.
+- A bare START follows the latest plan, which may be newer than the one that you last read.
+- Only one job that's under way is weighed at a time. If only dropping two would help, you aren't told.
+- CHECKOUT is final, even with a kept job waiting.
+- The clock follows the machine's, so resetting that can change the penalty. If it's set back past check-in, the countdown stands at 00:00 until it catches up.
+- A console has to send UTF-8.
 
-**Plans** start a job only once each that it follows has ended or is left out. A plan that leaves a job out also leaves out those that need it, so whatever a safety job or a kept job needs is in every plan. A job that's worth little stays if one that needs it pays for both.
-
-**Starting.** `START job` is refused until each job that it follows is done or dropped. A bare START may start a job that follows some that the plan leaves out. It's then too late for those, so it really drops them, and those that need them. The plan warns you first, and KEEP prevents it.
-
-    * next: START (torque), which drops pads, bed-in
-    > START
-    OK aino starts torque. Dropped: pads, bed-in
-
-A dropped job can't come back while one that follows it is under way or done. List the work as a new job.
-
-**Sending back.** After REDO, the jobs that follow that one wait for it again. If some have started, finish them and send them back first, beginning with the last. If they needn't be repeated, list the work as a new job instead.
-
-    > REDO pads
-    ERR order: bleed has started, so pads can't come before it. List the work as a new job, or first REDO bleed once it's done. The car isn't held for pads
-    > REDO bleed
-    > REDO pads
-    OK pads is waiting again
-
-**Dropping** a job also drops those that need it, even if they're kept, and is refused if one is a safety job. The `if you DROP` line names them and counts their worth. KEEP and MAYBE bring back only the job that they name, so bring back what it needs first.
-
-    > DROP guard
-    OK guard is dropped, and with it shaft, oil
+NOTES.md has the finer rules.
 
 ## What's proved
-These are about the server's record of a stop, which knows only what it's told. They hold for every change that the server saves.
-- Two jobs that are under way never have the same mechanic or share a position.
-- A job is started by or handed to only a mechanic who has its skills, and they keep those while they're on it. The crew always has someone who could do each waiting job. (An earlier version let a mechanic lose a skill during a job. A stop that was saved like that still loads.)
-- While a job is under way, the car stands as the job needs it to, so raised and lowered jobs never overlap. The car moves only by RAISE, LOWER, RAISED and LOWERED.
-- A safety job is never dropped or made less important, and counts as done only once DONE names it. It stays on the list until NEXT, which is refused before checkout.
+The proofs are about the server's record of a stop, which knows only what it's told. They hold for every change that it saves.
+- Two jobs that are under way never share a mechanic or a position, and the car stands as each needs it to. The car moves only by RAISE, LOWER, RAISED and LOWERED.
+- A job is started by or handed to only a mechanic who has its skills, and no change takes those away during the job. The crew always has someone for each waiting job.
+- A safety job is never made less important, and neither it nor anything that it needs is ever dropped. It stays on the list until NEXT, and counts as done only once DONE names it.
 - While a job is under way or done, each job that it follows is done or dropped, and each that it needs is done.
-- A job that isn't dropped never needs one that is, so nothing that a safety job needs is ever dropped. DROP drops its job and the waiting or kept jobs that need it, and no others.
-- A job's parts count as off from its start or from REMOVE, until FIT names each, and the job can't end before then. REMOVE records every part that it names, or none if it's refused, as when the job isn't under way or already has one of them off.
-- Checkout succeeds exactly when the car is checked in and on its wheels, every safety job is done, and no job is under way, which means that no part is off.
-- The clock counts whole seconds from CHECKIN until CHECKOUT, and no command restarts it during a stop. Resetting the machine's clock does move it, and so can change the penalty.
-- The penalty for a given leaving time is nothing within the limit, and the set amount for each minute begun after it. Only LIMIT and PENALTY change those figures, and not once the car has left.
-- A valid command is accepted and recorded, unless it can't be saved, and an invalid one is refused.
-- A bare START starts exactly the jobs that the latest plan begins at once, with that plan's mechanics. **That plan may be newer than the one you last read.** START drops exactly the waiting jobs that those follow, and the ones that need them. None of these is kept or in that plan.
-- When a job starts, it's due to end after its listed duration.
-- AMEND gives a job all that was typed, and changes no list that wasn't.
-- HAND changes only who is on the job, and frees the mechanic who had it.
-- REDO is accepted exactly when the car hasn't left, the job is done, someone in the crew could do it, and no job that follows it is under way or done. The job is then waiting, with the same details and place in the list and nothing off the car, and no other job changes. A safety job holds the car until DONE names it again. Nothing else takes DONE back during a stop.
-- The advice to drop a job that's under way never names a safety job, or one that a safety job needs. Making a plan, with or without that advice, stops no job and starts none.
+- A part counts as off from its job's start or from REMOVE until FIT names it, and the job can't end before then.
+- Checkout succeeds exactly when the car is checked in and on its wheels, every safety job is done, and no job is under way, so no part is off.
+- The clock counts whole seconds from CHECKIN to CHECKOUT, and no command restarts it during a stop. The penalty is the set amount for each minute begun after the limit, and is final once the car has left.
+- A valid command is accepted unless it can't be saved, and an invalid one is refused. An accepted one is recorded, and changes no other part of the stop. For example, AMEND changes no list that wasn't typed, HAND changes only who is on the job, and REDO changes no other job.
+- DROP drops just its job and the waiting or kept jobs that need it. A bare START starts just the jobs that the plan begins at once, with the plan's mechanics. It drops just the waiting jobs that those follow and any that need them, none of which is kept or in that plan.
+- The `if you DROP` line never names a safety job or one that a safety job needs. Making a plan stops no job and starts none.
 
-**Checked on every plan,** before it's offered:
-- It has every unfinished safety job, and every job that's kept or under way, so none of those is among its drops.
-- It gives each job its full time, and a mechanic with its skills. A job that's under way stays with its mechanic.
-- It starts no job before the end of one in the plan that it follows, and whatever its jobs need is done or in the plan too.
+**Every plan is checked** before it's offered. It's proved that the check can't be skipped, and that a plan that passes it keeps these rules:
+- It has every unfinished safety job, every job that's kept or under way, and whatever unfinished jobs its own jobs need.
+- It gives each job its full time, after those that it follows, with a mechanic who has its skills. A job that's under way stays with its mechanic.
 - It assigns no mechanic or position twice at once.
-- The car stands as each job needs throughout that job, has time for each move, and ends on its wheels.
+- The car stands as each job needs, has time for each move, and ends on its wheels.
 
-It's proved that passing the check means all of that, that the planner can't skip it, and that the saved plan meets those rules after every change. The plan behind an `if you DROP` line gets the same check, as if its job and those that need it had been dropped.
+The plan behind an `if you DROP` line gets the same check, and the line's job is checked to hold something up. What that last check catches is only tested.
 
-That line also has to pass a check that its job holds something up. Before the job ends, the timetable without it must use its mechanic or one of its positions, start a job that follows it, move a car that it needs to stand still, or have the car ready. Or else the plan on offer must start a job that needs it just as it ends. It's proved that this check can't be skipped, but what it catches is only tested.
+The proofs begin with a command that has been read, and end with what's handed to Stet's store, which they trust. A command succeeds only once the store reports it saved, but turning that into `OK` or `ERR` is only tested. The proofs don't rule out a panic, which saves nothing, and a plan that fails its check causes one.
 
-**Where the proofs stop.** They begin with a command that has been read and a time, and end with what's handed to Stet's store, which they trust. It's proved that a command succeeds only once the store reports it saved, but turning that into `OK` or `ERR` is only tested. The proofs don't rule out a panic, which saves nothing. A plan that fails its check causes one.
-
-**Only tested:**
-- That a plan is always found, and how good it is, including that the one "with no drops" drops nothing. The search matches an exhaustive one on 120 stops of six jobs, half of them made with random `needs=` and `after=` lists, but may miss the very best plan. It misses by more on a stop of dozens of jobs, and more again if many follow others.
-- That refusing the drops costs no more than was quoted. A test keeps them in a random order on 24 stops of 20 jobs.
-- Which job the `if you DROP` line names, and its figures. A test compares them with really dropping each job at that second. Others put a job that's in nobody's way among two dozen random ones, and expect no line. On a large stop, part of a saving can still come from a plan that the search had missed, and DROP may give a better plan than the line said. A later DROP may give a different one.
-- Which refusal comes first, when it warns that the car isn't held, and which jobs a reply or the `which drops` warning names, in what order.
-- Reading commands, including that no part is lost from a list or named twice in it, and all that's displayed. One test types random commands, reads each printed plan and penalty, and holds them to the rules above.
-- That STATUS, plans and CHECKOUT all go by the machine's clock, even when that's reset.
-- That the plan on show is made afresh at each change, such as a new LIMIT, and whenever a delay changes what it would cost or what its advice would save.
-- The sending of plans, consoles acting at once, and that confirmed changes survive a crash.
-- That the largest stop, of 20 mechanics and 100 jobs, is planned in time, even with ten jobs under way. It takes under a second, and the test allows five. With 200 names in its jobs' lists it takes about as long, and the test allows two. The slowest that was found, where many jobs each need dozens that aren't worth doing, takes about one second, and its test allows five.
+## What's only tested
+- A plan is always found, and the one `with no drops` drops nothing. On 120 stops of six jobs, the plan is as good as an exhaustive search's. It may miss the very best, and by more on a stop of dozens of jobs or where many follow others.
+- Refusing the drops costs no more than was quoted.
+- The `if you DROP` line names the right job, with the right figures. On a large stop, part of a saving can come from a luckier search, and DROP may give a better plan than the line said. A later DROP may give a different one.
+- Commands are read as they were typed, and the replies, warnings and plans are worded correctly, with the right refusal first.
+- Plans are revised and sent on time, and agree with STATUS and CHECKOUT even when the machine's clock is reset.
+- Consoles can act at once, and confirmed changes survive a crash.
+- The largest stops, of 20 mechanics and 100 jobs, are planned in time. They take up to about a second, and the tests allow two to five.
 
 ## The code
-- **stop.stet** has the rules and their claims, using the types in **jobs.stet** and **timing.stet**. **links.stet** finds the jobs that a job follows or needs.
-- **allowed.stet** and **outcomes.stet** are only for claims. They say when each command is valid, and what it may change.
-- **planner.stet** makes a plan: **search.stet** picks an order, **schedule.stet** times it, and **plan.stet** checks it.
-- **talk.stet** serves a console, with **protocol.stet**, **commands.stet**, **display.stet** and **refusal.stet**.
-- **state.stet** is what's saved, with the rules for every change, and **countdown.stet** revises the plan as time passes.
+The code is in src/, and test/run.stet runs the built server on the largest stops.
+- **main.stet** starts the server, and **countdown.stet** revises the plan as time passes.
+- **talk.stet** serves a console. **protocol.stet** reads its lines, and **display.stet** and **refusal.stet** word what it's sent.
+- **commands.stet** carries out a command, with **bare_start.stet** for a START that names no job.
+- **state.stet** is what's saved, with the rules for every change.
+- **stop.stet** has a stop's rules and their claims, using the types in **jobs.stet** and **timing.stet**. **links.stet** finds the jobs that a job follows or needs.
+- **planner.stet** makes an offer and its advice. **search.stet** picks an order of jobs, and **schedule.stet** times it. **plan.stet** says what a plan is, and **plan_check.stet** checks one.
+- **allowed.stet**, **outcomes.stet** and **plan_rules.stet** are only for claims. They say when a command is valid, what it may change, and when a plan is safe.
+- A `.tests` file tests the module of the same name, except that **helpers.tests** has shared helpers, and **bystander.tests** is an independent model of a stop.

@@ -23,6 +23,19 @@ fn send(console: Str, line: Str) -> Text {
 
 fn receive(console: Str) -> Text { write_bytes(console, "", 1s).bytes().utf8_lossy().trim_end() }
 
+const readme: [u8] = embed "../README.md"
+
+test "README.md's example gets the replies that it shows" {
+  section = readme.utf8_lossy().cut_text("## Running a stop").1 else panic("it has no example")
+  shown = section.cut_text("\n## ").0.lines().filter_map(line => line.strip_prefix("    "))
+  typed = shown.filter_map(line => line.strip_prefix("> "))
+  replies = shown.filter(line => not line.starts_with("> "))
+  expect typed.last() == "CHECKOUT"
+  with_server(() => {
+    expect exchange("chief", typed.join("\n")) == replies.join("\n")
+  })
+}
+
 test "consoles share the crew, and it survives a power failure" {
   with_server(() => {
     expect send("chief", "MECHANIC Väinö brakes,Engine") == "OK väinö is in the crew"
