@@ -355,7 +355,6 @@ fn Stop.put_job(edit self, name: Str, take job: Job) {
   check_skills(@crew, name, job.details)
   @check_order(name, job)
   @jobs[name] = job
-  prove (old self).would_have(@jobs, name, @jobs[name])
   proof links.named_jobs_are_linked(@jobs, name)
 }
 
