@@ -141,6 +141,7 @@ fn with_advice(proposal: Offer, stop: Stop) -> Offer {
     advice.is_safe(stop) and holds_something_up(advice.job, result.plan, advice.plan, stop)
   }
 
+  // The advice joins the offer only at the end, or the next round's trials would carry it over.
   var offer = copy proposal, advice: Advice? = none
   for _ in 0..affordable_rounds(stop) {
     cost = offer.plan.cost(stop)
